@@ -1,0 +1,81 @@
+// What the bird has learned. `Skills.learn` is the only way to raise a level.
+import json { Json }
+import ./moves { Move }
+
+pub table Skill | label: Str {
+  piercing      | "Piercing"
+  threading     | "Threading"
+  tightening    | "Tightening"
+}
+
+// A new habit, which comes when a skill reaches a level.
+pub table Knack | skill: Skill | level: Int | label: Str {
+  second_peck   | :piercing    | 25         | "pecks again after a miss"
+  level_rows    | :piercing    | 60         | "keeps her rows level"
+  measuring     | :threading   | 30         | "measures strands by eye"
+  zigzag        | :threading   | 50         | "sews a zigzag"
+  cross_stitch  | :threading   | 75         | "sews cross-stitch"
+  second_tug    | :tightening  | 25         | "tugs a slack stitch again"
+  mending       | :tightening  | 55         | "goes back to mend gaps"
+}
+
+pub type Level = Int where 0 <= it <= 100
+
+// A drill teaches twice as fast as work on a real nest.
+pub table Lesson | pace: Int {
+  drill          | 2
+  nest           | 1
+}
+
+// She learns nothing more from a skill after using it this often in one lesson.
+const attention_span = 4
+
+pub type Skills { piercing: Level = 5, threading: Level = 5, tightening: Level = 5 }
+pub Skills is Json
+
+pub fn Skills.new(piercing: Level = 5, threading: Level = 5, tightening: Level = 5) -> Skills {
+  Skills { piercing, threading, tightening }
+}
+
+pub fn Skills.level(self, skill: Skill) -> Level {
+  match skill {
+    :piercing => @piercing
+    :threading => @threading
+    :tightening => @tightening
+  }
+}
+
+pub fn Skills.has(self, knack: Knack) -> Bool { @level(knack.skill) >= knack.level }
+
+pub fn Skills.next_knack(self, skill: Skill) -> Knack? {
+  Knack.all.first_where(knack => knack.skill == skill and not @has(knack))
+}
+
+pub fn skill_of(move: Move) -> Skill {
+  match move {
+    :pierce(_) | :miss_leaf(_) => :piercing
+    :thread(_) | :miss_hole(_) => :threading
+    :tug(_, _) => :tightening
+  }
+}
+
+pub fn uses(moves: [Move], skill: Skill) -> Size { moves.count(move => skill_of(move) == skill) }
+
+pub fn Skills.learn(edit self, moves: [Move], lesson: Lesson) {
+  // A skill improves exactly when it was used and has room to, and none is ever forgotten.
+  claim every skill: Skill {
+    (@level(skill) > old @level(skill)) == (uses(moves, skill) > 0 and old @level(skill) < 100)
+  }
+
+  claim every skill: Skill { @level(skill) >= old @level(skill) }
+
+  @piercing = raised(@piercing, uses(moves, :piercing), lesson)
+  @threading = raised(@threading, uses(moves, :threading), lesson)
+  @tightening = raised(@tightening, uses(moves, :tightening), lesson)
+}
+
+// A beginner gains the most, which is 8 levels from a full drill.
+fn raised(level: Level, times_used: Size, lesson: Lesson) -> Level {
+  effort = min(times_used, attention_span) * lesson.pace
+  min(level + (effort * (140 - level)).ceil_div(140), 100)
+}

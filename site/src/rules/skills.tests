@@ -1,0 +1,28 @@
+import ./seam { Spot }
+
+const peck = Move.miss_leaf(Spot { side: :left, inset: 8, depth: 7 })
+const tug = Move.tug(0, :too_weak)
+
+test "mistakes teach too, but only the skill that made them" {
+  var skills = Skills()
+  skills.learn([peck, peck, peck, peck, tug], :drill)
+  expect skills == Skills(piercing: 13, threading: 5, tightening: 7)
+}
+
+test "a nest teaches half as much as a drill, however long it takes" {
+  var skills = Skills()
+  skills.learn(List.filled(30, peck), :nest)
+  expect skills == Skills(piercing: 9)
+}
+
+test "a level stops at 100" {
+  var skills = Skills(tightening: 99)
+  skills.learn([tug, tug, tug, tug], :drill)
+  expect skills.level(:tightening) == 100
+}
+
+test "a knack comes at its level, in its own skill" {
+  expect Skills(piercing: 100, threading: 49).next_knack(:threading) == Knack.zigzag
+  expect Skills(threading: 50).next_knack(:threading) == Knack.cross_stitch
+  expect Skills(threading: 75).next_knack(:threading) is none
+}
