@@ -1,0 +1,50 @@
+// How well a single move comes off, which depends on the bird's skill and on luck.
+import random { Rng }
+import ./materials { Leaf }
+import ./moves { Move, Pull }
+import ./seam { Damage, Pass, Seam, Side, Spot }
+import ./skills { Skill, Skills }
+import ./strength
+
+pub const row_count = 6
+const row_spacing = 14
+
+// Where a perfect tailor would put a hole.
+pub fn ideal_spot(side: Side, row: Int) -> Spot {
+  Spot { side, inset: strength.safe_inset, depth: u8(row * row_spacing + row_spacing / 2) }
+}
+
+pub data Beak { skills: Skills, leaf: Leaf, rng: Rng }
+
+// Scales `worst`, which is for a bird with no skill, down to nothing for a perfect one.
+fn Beak.clumsiness(self, skill: Skill, worst: Int) -> Int {
+  worst * (100 - @skills.level(skill)) / 100
+}
+
+fn Beak.fumbles(edit self, skill: Skill, worst_percent: Int) -> Bool {
+  chance = @clumsiness(skill, worst_percent)
+  @rng.below(100) < chance
+}
+
+fn Beak.stray(edit self, aim: u8, worst: Int) -> u8 {
+  reach = @clumsiness(:piercing, worst)
+  u8(Int(aim) - reach + @rng.below(2 * reach + 1))
+}
+
+pub fn Beak.peck(edit self, side: Side, row: Int) -> Move {
+  aim = ideal_spot(side, row)
+  drift = if @skills.has(:level_rows) { 0 } else { 6 }
+  spot = Spot { side, inset: @stray(aim.inset, 7), depth: @stray(aim.depth, drift) }
+  miss_percent = 30 + @leaf.hardness
+  if @fumbles(:piercing, miss_percent) { :miss_leaf(spot) } else { :pierce(spot) }
+}
+
+pub fn Beak.thread(edit self, pass: Pass) -> Move {
+  if @fumbles(:threading, 45) { :miss_hole(pass) } else { :thread(pass) }
+}
+
+pub fn Beak.tug(edit self, seam: Seam, stitch: Size) -> Move {
+  if not @fumbles(:tightening, 70) { return :tug(stitch, :just_right) }
+  if @rng.chance(0.5) { return :tug(stitch, :too_weak) }
+  :tug(stitch, :too_hard(strength.weak_point(seam, @leaf, stitch)))
+}

@@ -1,0 +1,90 @@
+// The order in which the bird goes about a nest.
+import ./beak { Beak, ideal_spot, row_count }
+import ./materials { Strand }
+import ./moves { Move }
+import ./record { Record }
+import ./seam { Pass, Seam, Side }
+
+// A seam, and the moves that have been made on it.
+pub data Work { seam: Seam = Seam(), moves: List<Move> = [] }
+
+pub fn Work.make(edit self, move: Move) {
+  move.apply(edit @seam)
+  @moves.push(move)
+}
+
+type Tailor { beak: Beak, record: Record, strands: List<Strand>, work: Work = Work {} }
+
+// She pierces both edges, and then joins them straight across, from the tip upward. Her knacks add
+// more passes.
+pub fn sew(take beak: Beak, record: Record, strands: [Strand]) -> Work {
+  skills = copy beak.skills
+  var tailor = Tailor { beak, record, strands }
+  for side in Side.all {
+    for row in 0..row_count { tailor.pierce(side, row) }
+  }
+
+  tailor.sew_rungs()
+  if skills.has(:mending) { tailor.sew_rungs() }
+  for row in 1..row_count {
+    if skills.has(:zigzag) { tailor.join(row - 1, row) }
+    if skills.has(:cross_stitch) { tailor.join(row, row - 1) }
+  }
+
+  tailor.work
+}
+
+fn Tailor.pierce(edit self, side: Side, row: Int) {
+  peck = @beak.peck(side, row)
+  @work.make(peck)
+  if peck is :miss_leaf(_) and @beak.skills.has(:second_peck) { @work.make(@beak.peck(side, row)) }
+}
+
+fn Tailor.sew_rungs(edit self) {
+  for row in reverse 0..row_count { @join(row, row) }
+}
+
+// Where a hole is missing she makes do with the nearest, which is why early stitches are crooked.
+fn Tailor.join(edit self, left_row: Int, right_row: Int) {
+  left = nearest_hole(@work.seam, :left, left_row) else return
+  right = nearest_hole(@work.seam, :right, right_row) else return
+  if are_joined(@work.seam, left, right) { return }
+
+  strand = @fetch_strand(left, right) else return
+  stitch = @work.seam.stitches.size
+  @work.make(@beak.thread(Pass { strand, left, right }))
+  if @work.seam.stitches.size > stitch { @tighten(stitch) }
+}
+
+fn Tailor.fetch_strand(edit self, left: Size, right: Size) -> Strand? {
+  can_measure = @beak.skills.has(:measuring)
+  likely =
+    @strands.filter(strand => not can_measure or @work.seam.can_join(Pass { strand, left, right }))
+  chosen = try @record.choose_strand(likely)
+  @strands.remove(try @strands.find(chosen))
+}
+
+fn Tailor.tighten(edit self, stitch: Size) {
+  tug = @beak.tug(@work.seam, stitch)
+  @work.make(tug)
+  if tug is :tug(_, :too_weak) and @beak.skills.has(:second_tug) {
+    again = @beak.tug(@work.seam, stitch)
+    @work.make(again)
+  }
+}
+
+fn nearest_hole(seam: Seam, side: Side, row: Int) -> Size? {
+  var usable = List<Size>()
+  for at, hole in seam.holes {
+    if hole.spot.side == side and not hole.is_torn { usable.push(at) }
+  }
+
+  depth = Int(ideal_spot(side, row).depth)
+  usable.min_by(at => (depth - seam.holes[at].spot.depth).abs())
+}
+
+fn are_joined(seam: Seam, left: Size, right: Size) -> Bool {
+  seam.stitches.any(
+    stitch => stitch.state.is_holding and stitch.pass.left == left and stitch.pass.right == right
+  )
+}
