@@ -1,0 +1,40 @@
+import ./samples { all_rows, nest_of }
+
+test "noodles fail her inspection, so she lays nothing" {
+  nest = nest_of(all_rows, :noodle)
+  expect nest.outcome == :abandoned and nest.eggs == 0 and nest.cradle.holding() == 0
+  expect nest.trials.map(trial => trial.strain) == [:inspection]
+}
+
+test "a strong cradle is abandoned if two rows in a row are open, wherever they are" {
+  rows = each([2, 3, 4, 5], [0, 1, 4, 5], [0, 1, 2, 3])
+  nest = nest_of(rows, :silk)
+  expect nest.capacity() == 48 and nest.outcome == :abandoned
+}
+
+test "a closed cradle is abandoned if it's too weak" {
+  var work = samples.rungs([1, 3], :grass)
+  work.make(:pierce(seam.Spot { side: :left, inset: 8, depth: 70 }))
+  work.make(:pierce(seam.Spot { side: :right, inset: 8, depth: 70 }))
+  work.make(:thread(seam.Pass { ..work.seam.stitches[0].pass, left: 4, right: 5 }))
+  nest = Nest(work, :teak, :spring, 1)
+  expect not safety.has_gap(nest.cradle) and nest.capacity() == 12 and nest.outcome == :abandoned
+}
+
+test "a leaf with no stitches is abandoned" { expect nest_of([], :silk).outcome == :abandoned }
+
+test "three stitches of grass hold two eggs, but not two chicks" {
+  nest = nest_of([1, 3, 5], :grass)
+  expect nest.capacity() == 15 and nest.eggs == 2
+  expect nest.outcome == :outgrown and nest.fledglings() == 0
+}
+
+test "grass is enough for a breeze, but not for a gale" {
+  expect nest_of(all_rows, :grass).fledglings() == 2
+  expect nest_of(all_rows, :grass, season: :monsoon).outcome == :blown_open
+}
+
+test "silk in teak comes through a gale whole" {
+  nest = nest_of(all_rows, :silk, season: :monsoon)
+  expect nest.fledglings() == 3 and nest.remains == nest.cradle and nest.trials.size == 7
+}

@@ -1,0 +1,41 @@
+// What makes a cradle safe.
+import ./materials { Leaf }
+import ./seam { Seam, Stitch, seam_length }
+import ./strength
+
+// These are in grams.
+pub const bird_weight = 10
+pub const egg_weight = 2
+
+// An egg can slip out wherever this many millimeters of the seam have no stitch.
+pub const dangerous_gap = 32
+
+// How far below the rim a stitch crosses from one edge to the other.
+pub fn crossing(seam: Seam, stitch: Stitch) -> Int {
+  (Int(seam.holes[stitch.pass.left].spot.depth) + seam.holes[stitch.pass.right].spot.depth) / 2
+}
+
+pub fn is_closed_below(seam: Seam, top: Int) -> Bool {
+  seam.stitches.any(
+    stitch => stitch.state.is_holding and top <= crossing(seam, stitch) <= top + dangerous_gap
+  )
+}
+
+pub fn has_gap(seam: Seam) -> Bool {
+  any top in 0..=seam_length - dangerous_gap { not is_closed_below(seam, top) }
+}
+
+// Whether the cradle can carry the bird and a brood that weighs this much, with no way to fall out.
+pub fn is_safe(seam: Seam, leaf: Leaf, brood_weight: Int) -> Bool {
+  not has_gap(seam) and strength.capacity(seam, leaf) >= bird_weight + brood_weight
+}
+
+// She lays nothing in an unsafe cradle, and more eggs in a stronger one.
+pub fn clutch_size(seam: Seam, leaf: Leaf) -> Int {
+  claim (result == 0) == not is_safe(seam, leaf, 2 * egg_weight)
+  claim result == 0 or (2 <= result <= 4 and is_safe(seam, leaf, result * egg_weight))
+
+  if not is_safe(seam, leaf, 2 * egg_weight) { return 0 }
+  capacity = strength.capacity(seam, leaf)
+  if capacity >= 100 { 4 } else if capacity >= 45 { 3 } else { 2 }
+}
