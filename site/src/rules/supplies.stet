@@ -1,0 +1,52 @@
+// The player's bundles of fiber. The bird can only get at those on the tray.
+import json { Json }
+import random { Rng }
+import ./materials { Fiber, Strand }
+
+pub const tray_size = 5
+pub const strands_in_a_bundle = 4
+pub const garden_fibers: List<Fiber> = [:grass, :cotton, :silk]
+
+pub type Supplies { pub readonly basket: List<Fiber>, pub readonly tray: List<Fiber> }
+  claim @tray.size <= tray_size
+
+pub Supplies is Json
+
+pub fn Supplies.new() -> Supplies {
+  Supplies { basket: [:grass, :cotton, :cotton], tray: [:grass, :grass] }
+}
+
+pub fn Supplies.can_leave_out(self, fiber: Fiber) -> Bool {
+  @tray.size < tray_size and @basket.has(fiber)
+}
+
+pub fn Supplies.leave_out(edit self, fiber: Fiber) {
+  claim is_permutation(@basket + @tray, old @basket + old @tray)
+
+  if @tray.size < tray_size and @basket.find(fiber) is some(at) { @tray.push(@basket.remove(at)) }
+}
+
+pub fn Supplies.take_back(edit self, fiber: Fiber) {
+  claim is_permutation(@basket + @tray, old @basket + old @tray)
+
+  if @tray.find(fiber) is some(at) { @basket.push(@tray.remove(at)) }
+}
+
+// What was on the tray is used or blown away. The same is left out again, as far as it will go.
+pub fn Supplies.restock(edit self, harvest: [Fiber]) {
+  @basket.extend(harvest)
+  usual = replace(edit @tray, [])
+  for fiber in usual { @leave_out(fiber) }
+}
+
+// The silly things that blow into the garden in a season, with one item for each strand.
+pub fn litter(turn: Size) -> List<Fiber> {
+  kinds: List<Fiber> = [:noodle, :tinsel, :rubber_band, :licorice]
+  List.filled(if turn == 0 { 3 } else { 1 }, kinds[turn % kinds.size])
+}
+
+// All that the bird has to choose from in a season.
+pub fn Supplies.strands(self, turn: Size, edit rng: Rng) -> List<Strand> {
+  fibers = litter(turn) + @tray.flat_map(fiber => List.filled(strands_in_a_bundle, fiber))
+  fibers.map(fiber => Strand { fiber, length: u8(rng.between(fiber.shortest, fiber.longest)) })
+}
