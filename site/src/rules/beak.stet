@@ -16,9 +16,11 @@ pub fn ideal_spot(side: Side, row: Int) -> Spot {
 
 pub data Beak { skills: Skills, leaf: Leaf, rng: Rng }
 
-// Scales `worst`, which is for a bird with no skill, down to nothing for a perfect one.
+// Scales `worst`, which is for a bird with no skill, down to nothing for a perfect one. It falls
+// fastest at first, so that her early lessons show.
 fn Beak.clumsiness(self, skill: Skill, worst: Int) -> Int {
-  worst * (100 - @skills.level(skill)) / 100
+  to_learn = 100 - @skills.level(skill)
+  worst * to_learn * (to_learn + 50) / 15_000
 }
 
 fn Beak.fumbles(edit self, skill: Skill, worst_percent: Int) -> Bool {
@@ -40,11 +42,11 @@ pub fn Beak.peck(edit self, side: Side, row: Int) -> Move {
 }
 
 pub fn Beak.thread(edit self, pass: Pass) -> Move {
-  if @fumbles(:threading, 45) { :miss_hole(pass) } else { :thread(pass) }
+  if @fumbles(:threading, 40) { :miss_hole(pass) } else { :thread(pass) }
 }
 
 pub fn Beak.tug(edit self, seam: Seam, stitch: Size) -> Move {
-  if not @fumbles(:tightening, 70) { return :tug(stitch, :just_right) }
+  if not @fumbles(:tightening, 75) { return :tug(stitch, :just_right) }
   if @rng.chance(0.5) { return :tug(stitch, :too_weak) }
   :tug(stitch, :too_hard(strength.weak_point(seam, @leaf, stitch)))
 }

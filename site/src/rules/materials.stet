@@ -16,7 +16,7 @@ pub table Fiber | label: Str    | strength: Int | shortest: u8 | longest: u8 {
 pub table Leaf | label: Str | toughness: Int | hardness: Int {
   teak         | "teak"     | 12             | 25
   almond       | "almond"   | 9              | 10
-  turmeric     | "turmeric" | 6              | 0
+  turmeric     | "turmeric" | 7              | 0
 }
 
 pub Fiber is Json

@@ -11,7 +11,7 @@ import ./strength
 
 // These are in grams.
 const inspection_tug = 2
-pub const chick_weights: List<Int> = [4, 6, 8]
+pub const chick_weights: List<Int> = [3, 5, 7]
 
 const gust_count = 3
 
@@ -117,7 +117,7 @@ fn Ordeal.outlasts_wind(edit self, season: Season, eggs: Int, edit rng: Rng) -> 
 
 fn Ordeal.outlasts_chicks(edit self, chicks: Int) -> Bool {
   for weight in chick_weights {
-    @endure(:chicks(weight), sharers => (bird_weight + chicks * weight).ceil_div(sharers))
+    @endure(:chicks(weight), sharers => (bird_weight + chicks * weight) / sharers)
     if not is_safe(@seam, @leaf, chicks * weight) { return false }
   }
 

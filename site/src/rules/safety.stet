@@ -4,7 +4,7 @@ import ./seam { Seam, Stitch, seam_length }
 import ./strength
 
 // These are in grams.
-pub const bird_weight = 10
+pub const bird_weight = 9
 pub const egg_weight = 2
 
 // An egg can slip out wherever this many millimeters of the seam have no stitch.

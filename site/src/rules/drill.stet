@@ -1,0 +1,44 @@
+// A morning's practice of one skill. The player prepares a scrap leaf so that she needs no other.
+import ./beak { Beak, ideal_spot }
+import ./materials { Strand }
+import ./moves { Move }
+import ./seam { Pass, Seam, Side }
+import ./sewing { Work }
+import ./skills { Skill, skill_of }
+
+const tries = 4
+
+pub data Drill { skill: Skill, prepared: Seam, moves: List<Move> }
+
+pub fn Drill.new(skill: Skill, edit beak: Beak) -> Drill {
+  claim result.moves.size == tries and every move in result.moves { skill_of(move) == skill }
+
+  prepared = prepare(skill)
+  var work = Work { seam: prepared }
+  for at in 0..tries {
+    move = match skill {
+      :piercing => beak.peck(Side.all[at % 2], at + 1)
+      :threading => beak.thread(practice_pass(at))
+      :tightening => beak.tug(work.seam, at)
+    }
+
+    work.make(move)
+  }
+
+  Drill { skill, prepared, moves: work.moves }
+}
+
+fn prepare(skill: Skill) -> Seam {
+  var seam = Seam()
+  if skill == :piercing { return seam }
+  for at in 0..tries {
+    for side in Side.all { seam.pierce(ideal_spot(side, at + 1)) }
+    if skill == :tightening { seam.thread(practice_pass(at)) }
+  }
+
+  seam
+}
+
+fn practice_pass(at: Size) -> Pass {
+  Pass { strand: Strand { fiber: :cotton, length: 40 }, left: 2 * at, right: 2 * at + 1 }
+}

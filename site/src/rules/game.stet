@@ -1,0 +1,100 @@
+// A whole apprenticeship, and all that the player can do in it.
+import json { Json }
+import random
+import ./beak { Beak }
+import ./calendar { Season }
+import ./drill { Drill }
+import ./garden { Bed, Garden, Plant }
+import ./materials { Fiber, Leaf }
+import ./nest { Nest }
+import ./record { Record }
+import ./sewing
+import ./skills { Skill, Skills, uses }
+import ./supplies { Supplies }
+
+pub const mornings_in_a_season = 3
+type Mornings = Int where 0 <= it <= mornings_in_a_season
+
+pub type Game {
+  pub readonly skills: Skills,
+  pub readonly garden: Garden,
+  pub readonly supplies: Supplies,
+  pub readonly mornings_left: Mornings,
+  // There's one nest for each season that has passed.
+  pub readonly sampler: List<Nest>,
+}
+  // Only practice and nest building change a skill.
+  claim every method except [practice, build_nest] { @skills == old @skills }
+  // A nest that's in the sampler stays there, just as it was.
+  claim every method {
+    @sampler.size >= old @sampler.size and @sampler[..old @sampler.size] == old @sampler
+  }
+
+pub Game is Json
+
+pub fn Game.new() -> Game {
+  Game {
+    skills: Skills(),
+    garden: Garden(),
+    supplies: Supplies(),
+    mornings_left: mornings_in_a_season,
+    sampler: [],
+  }
+}
+
+pub fn Game.turn(self) -> Size { @sampler.size }
+
+pub fn Game.season(self) -> Season { calendar.season_of(@turn()) }
+
+// Her record is worked out from the nests themselves, so it can't disagree with them.
+pub fn Game.record(self) -> Record {
+  var record = Record()
+  for nest in @sampler { record.remember(nest.leaf, nest.remains) }
+  record
+}
+
+pub fn Game.favorite_leaf(self) -> Leaf {
+  @record().choose_leaf(@garden.leaves()) else panic("a garden always has a grown leaf")
+}
+
+pub fn Game.plant(edit self, bed: Bed, plant: Plant) { @garden.plant(bed, plant) }
+
+pub fn Game.leave_out(edit self, fiber: Fiber) { @supplies.leave_out(fiber) }
+
+pub fn Game.take_back(edit self, fiber: Fiber) { @supplies.take_back(fiber) }
+
+// Returns none if the season's mornings are all spent.
+pub fn Game.practice(edit self, skill: Skill, seed: Int) -> Drill? {
+  claim (result is none) == (old @mornings_left == 0)
+  claim every other: Skill {
+    (other == skill and result is not none) or @skills.level(other) == old @skills.level(other)
+  }
+
+  if @mornings_left == 0 { return none }
+  var beak = Beak { skills: @skills, leaf: :turmeric, rng: random.new(seed) }
+  drill = Drill(skill, edit beak)
+  @skills.learn(drill.moves, :drill)
+  @mornings_left -= 1
+  drill
+}
+
+// She sews a nest, it's put to the test, and the next season begins.
+pub fn Game.build_nest(edit self, seed: Int) -> Nest {
+  claim @sampler == old @sampler + [result]
+  claim every skill: Skill {
+    uses(result.moves, skill) > 0 or @skills.level(skill) == old @skills.level(skill)
+  }
+
+  var rng = random.stream(seed, 1)
+  strands = @supplies.strands(@turn(), edit rng)
+  leaf = @favorite_leaf()
+  work = sewing.sew(Beak { skills: @skills, leaf, rng }, @record(), strands)
+  nest = Nest(work, leaf, @season(), seed)
+
+  @skills.learn(nest.moves, :nest)
+  @sampler.push(nest)
+  @garden.grow()
+  @supplies.restock(@garden.harvest())
+  @mornings_left = mornings_in_a_season
+  nest
+}

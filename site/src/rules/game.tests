@@ -1,0 +1,52 @@
+import ./supplies { garden_fibers }
+
+fn levels(game: Game) -> List<Int> { Skill.all.map(skill => Int(game.skills.level(skill))) }
+
+test "a season has three mornings of practice, which leave her record alone" {
+  var game = Game()
+  for seed in 0..3 { expect game.practice(:threading, seed) is not none }
+  expect game.practice(:piercing, 3) is none
+  expect levels(game) == [5, 28, 5] and game.record() == Record()
+  _ = game.build_nest(1)
+  expect game.mornings_left == 3 and game.season() == :summer
+}
+
+test "she moves to a new leaf once it has grown, since she has never seen it fail" {
+  var game = Game()
+  game.plant(2, :almond)
+  for seed in 0..3 { _ = game.build_nest(seed) }
+  expect game.sampler.map(nest => nest.leaf) == [:turmeric, :turmeric, :almond]
+}
+
+// Grows the strong materials, leaves out the best of them, and drills her weakest skill.
+fn play_well(seasons: Int, seed: Int) -> Game {
+  var game = Game()
+  game.plant(2, :teak)
+  game.plant(3, :cotton)
+  for turn in 0..seasons {
+    if turn == 4 { game.plant(0, :jasmine) }
+    if turn == 5 { game.plant(1, :cotton) }
+    for fiber in copy game.supplies.tray { game.take_back(fiber) }
+    for fiber in reverse garden_fibers {
+      for _ in 0..(if game.skills.has(:zigzag) { 3 } else { 1 }) { game.leave_out(fiber) }
+    }
+
+    for _ in 0..3 {
+      _ = game.practice(Skill.all.min_by(skill => game.skills.level(skill)) else :piercing, seed)
+    }
+
+    _ = game.build_nest(seed * 100 + turn)
+  }
+
+  game
+}
+
+test "a game reads back from its saved text" {
+  game = play_well(9, 1)
+  expect json.try_decode<Game>(json.encode(game)) == game
+}
+
+test "good care takes her from a disaster to four chicks in a monsoon" {
+  sampler = play_well(15, each(0..8)).sampler
+  expect sampler[0].outcome == :abandoned and sampler[14].fledglings() == 4
+}
