@@ -2,6 +2,17 @@
 
 @palette { color: #a8452a; gray: warm }
 
+:root {
+  --background: #f7f0df;
+  --font-heading: "Iowan Old Style", "Palatino Linotype", Palatino, Georgia, "Liberation Serif", serif;
+  --paper: #fffcf4;
+  --hem: #d9c9a8;
+  --moss: #4c7a34;
+  --madder: #a8452a;
+}
+
+h1, h2, h3 { font-family: var(--font-heading); letter-spacing: 0; color: #33401f }
+
 /* Each material has one look, wherever it's drawn. */
 .leaf-turmeric { --leaf: #74ad48; --vein: #e2f3a8 }
 .leaf-almond { --leaf: #3f8b52; --vein: #f3c98a }

@@ -1,15 +1,18 @@
-import ./art/cradle { Cradle }
-import ./art/pouch { Pouch }
 import ./play
+import ./rules/calendar
+import ./ui/scene { Scene }
 
 view Page() {
-  <main>
-    <h1>"The Tailorbird’s Apprenticeship"</h1>
-    <button class="primary" on.click={play.build_nest()}>"Let her sew a nest"</button>
-    for turn, nest in play.game.sampler key turn {
-      <svg viewBox="-55 -72 110 190" width="300" role="img" aria-label="A nest">
-        <Cradle seam={nest.cradle} leaf={nest.leaf} pouch={Pouch(nest.cradle)}/>
-      </svg>
-    }
+  <main class="light">
+    <header>
+      <h1>"The Tailorbird’s Apprenticeship"</h1>
+    </header>
+    <div class="workshop">
+      <Scene/>
+      <div class="plans">
+        <h2>{calendar.date_of(play.game.turn())}</h2>
+        <button class="primary" on.click={play.build_nest()}>"Let her sew a nest"</button>
+      </div>
+    </div>
   </main>
 }
