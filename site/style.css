@@ -13,6 +13,10 @@
 
 h1, h2, h3 { font-family: var(--font-heading); letter-spacing: 0; color: #33401f }
 
+.sheet { border: 1px solid var(--hem); border-radius: 1rem; background: var(--paper); box-shadow: 0 2px 10px #5a431612 }
+.material { display: block }
+.material::first-letter { text-transform: uppercase }
+
 /* Each material has one look, wherever it's drawn. */
 .leaf-turmeric { --leaf: #74ad48; --vein: #e2f3a8 }
 .leaf-almond { --leaf: #3f8b52; --vein: #f3c98a }

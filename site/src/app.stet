@@ -1,5 +1,4 @@
-import ./play
-import ./rules/calendar
+import ./ui/plans { Plans }
 import ./ui/scene { Scene }
 
 view Page() {
@@ -9,10 +8,7 @@ view Page() {
     </header>
     <div class="workshop">
       <Scene/>
-      <div class="plans">
-        <h2>{calendar.date_of(play.game.turn())}</h2>
-        <button class="primary" on.click={play.build_nest()}>"Let her sew a nest"</button>
-      </div>
+      <Plans/>
     </div>
   </main>
 }

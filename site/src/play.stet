@@ -1,6 +1,8 @@
 // The game that's being played, which is kept in the browser.
 import storage
 import ./rules/game { Game }
+import ./rules/garden { Bed, Plant }
+import ./rules/materials { Fiber }
 
 live saved = storage.slot("tailorbird", Game())
 
@@ -12,3 +14,9 @@ pub fn build_nest() {
   seed = new_seed()
   _ = @saved.change(it => it.build_nest(seed))
 }
+
+pub fn plant(bed: Bed, seedling: Plant) { @saved.change(it => it.plant(bed, seedling)) }
+
+pub fn leave_out(fiber: Fiber) { @saved.change(it => it.leave_out(fiber)) }
+
+pub fn take_back(fiber: Fiber) { @saved.change(it => it.take_back(fiber)) }

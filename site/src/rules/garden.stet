@@ -4,13 +4,13 @@ import ./materials { Fiber, Leaf }
 
 pub type Crop = leaves(Leaf) | bundles(fiber: Fiber, count: Int)
 
-pub table Plant | label: Str      | seasons_to_grow: Size {
-  turmeric      | "Turmeric"      | 1
-  almond        | "Indian almond" | 2
-  teak          | "Teak"          | 4
-  lemongrass    | "Lemongrass"    | 1
-  cotton        | "Cotton"        | 2
-  jasmine       | "Jasmine"       | 2
+pub table Plant | label: Str   | seasons_to_grow: Size {
+  turmeric      | "Turmeric"   | 1
+  almond        | "Almond"     | 2
+  teak          | "Teak"       | 4
+  lemongrass    | "Lemongrass" | 1
+  cotton        | "Cotton"     | 2
+  jasmine       | "Jasmine"    | 2
 }
 
 pub Plant is Json

@@ -4,6 +4,7 @@ import ./materials { Strand }
 import ./moves { Move }
 import ./record { Record }
 import ./seam { Pass, Seam, Side }
+import ./skills { Skills }
 
 // A seam, and the moves that have been made on it.
 pub data Work { seam: Seam = Seam(), moves: List<Move> = [] }
@@ -32,6 +33,12 @@ pub fn sew(take beak: Beak, record: Record, strands: [Strand]) -> Work {
   }
 
   tailor.work
+}
+
+// How many stitches she would make if nothing went wrong.
+pub fn stitches_planned(skills: Skills) -> Int {
+  diagonals = if skills.has(:cross_stitch) { 2 } else if skills.has(:zigzag) { 1 } else { 0 }
+  row_count + diagonals * (row_count - 1)
 }
 
 fn Tailor.pierce(edit self, side: Side, row: Int) {

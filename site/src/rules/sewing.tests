@@ -56,3 +56,8 @@ test "each strand is one that was left out, is used once, and is the best on her
 
   expect seam == work.seam
 }
+
+test "she plans more stitches as her threading improves" {
+  levels: List<Level> = [49, 50, 75]
+  expect levels.map(level => stitches_planned(Skills(threading: level))) == [6, 11, 16]
+}

@@ -1,0 +1,15 @@
+.beds { display: grid; grid-template-columns: repeat(4, minmax(0, 1fr)); gap: .4rem }
+.bed, .packet { display: grid; justify-items: center; align-content: start; gap: 0; padding: .3rem .1rem; border: 1px solid var(--hem); border-radius: .6rem; background: #f3f3de; text-align: center; white-space: normal; line-height: 1.25 }
+:is(.bed, .packet):hover:enabled { border-color: var(--moss); background: #e8efcf }
+.bed { font-size: .78rem }
+.bed svg { height: 3.2rem }
+.bed small { font-size: .72rem }
+small { display: block; color: var(--muted-foreground) }
+.invitation { color: var(--madder); text-decoration: underline }
+
+.seeds { width: min(44rem, 94vw); max-width: none }
+.packets { display: grid; grid-template-columns: repeat(auto-fit, minmax(min(11rem, 40%), 1fr)); gap: .6rem }
+.packet { gap: .3rem; padding: .7rem; font-size: .85rem }
+.packet:disabled { opacity: .45 }
+.packet svg { height: 5.5rem }
+.packet small { margin-top: .3rem }

@@ -1,0 +1,36 @@
+import test_tabs { css, open_tab }
+
+with test_tabs
+
+test "a seedling says how long it needs, and is still there after a reload" {
+  tab = open_tab("/")
+  tab.click("Pot 4: empty")
+  tab.click("Plant Teak")
+  tab.reload()
+  expect tab.texts(css(".bed b")) == ["Turmeric", "Lemongrass", "Empty", "Teak"]
+  expect tab.texts(css(".bed small")) == ["grown", "grown", "plant it", "in 4 seasons"]
+  expect tab.count(css(".scene .plant")) == 3
+}
+
+test "her only leaves can't be dug up, and backing out digs up nothing" {
+  tab = open_tab("/")
+  tab.click("Pot 1: Turmeric")
+  expect tab.is_disabled("Plant Cotton")
+  tab.press("escape")
+  tab.click("Pot 2: Lemongrass")
+  expect tab.is_visible("Lemongrass is growing here, and will be dug up.")
+  expect tab.is_disabled("Plant Lemongrass") and not tab.is_disabled("Plant Cotton")
+  tab.click("Leave it")
+  expect tab.texts(css(".bed b")) == ["Turmeric", "Lemongrass", "Empty", "Empty"]
+}
+
+test "bundles move between the basket and the tray" {
+  tab = open_tab("/")
+  tab.click("Take back grass")
+  for _ in 0..2 { tab.click("Leave out cotton") }
+  expect tab.texts(css("output")) == ["1", "2", "0"]
+  expect tab.texts(css(".spare")) == ["2 spare", "0 spare", "0 spare"]
+  expect tab.is_disabled("Leave out cotton") and tab.is_disabled("Take back spider silk")
+  expect tab.is_visible("3 of 5 bundles out: 12 strands for the 6 stitches she’ll try.")
+  expect tab.count(css(".tray .fiber-cotton")) == 2
+}
