@@ -17,6 +17,10 @@ h1, h2, h3 { font-family: var(--font-heading); letter-spacing: 0; color: #33401f
 .material { display: block }
 .material::first-letter { text-transform: uppercase }
 
+/* A bar that fills with stitches. */
+.running-stitch { height: 6px; background: #e8dec6; mask: repeating-linear-gradient(110deg, black 0 8px, transparent 8.5px 11px) }
+.running-stitch > div { height: 100%; background: var(--stitch, var(--madder)); transition: width .8s }
+
 /* Each material has one look, wherever it's drawn. */
 .leaf-turmeric { --leaf: #74ad48; --vein: #e2f3a8 }
 .leaf-almond { --leaf: #3f8b52; --vein: #f3c98a }

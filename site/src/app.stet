@@ -1,4 +1,5 @@
 import ./ui/plans { Plans }
+import ./ui/record_panel { RecordPanel }
 import ./ui/scene { Scene }
 
 view Page() {
@@ -10,5 +11,6 @@ view Page() {
       <Scene/>
       <Plans/>
     </div>
+    <RecordPanel/>
   </main>
 }

@@ -3,6 +3,7 @@ import storage
 import ./rules/game { Game }
 import ./rules/garden { Bed, Plant }
 import ./rules/materials { Fiber }
+import ./rules/skills { Skill }
 
 live saved = storage.slot("tailorbird", Game())
 
@@ -20,3 +21,8 @@ pub fn plant(bed: Bed, seedling: Plant) { @saved.change(it => it.plant(bed, seed
 pub fn leave_out(fiber: Fiber) { @saved.change(it => it.leave_out(fiber)) }
 
 pub fn take_back(fiber: Fiber) { @saved.change(it => it.take_back(fiber)) }
+
+pub fn practice(skill: Skill) {
+  seed = new_seed()
+  _ = @saved.change(it => it.practice(skill, seed))
+}

@@ -7,7 +7,7 @@ import ./drill { Drill }
 import ./garden { Bed, Garden, Plant }
 import ./materials { Fiber, Leaf }
 import ./nest { Nest }
-import ./record { Record }
+import ./record { Material, Record }
 import ./sewing
 import ./skills { Skill, Skills, uses }
 import ./supplies { Supplies }
@@ -55,6 +55,22 @@ pub fn Game.record(self) -> Record {
 
 pub fn Game.favorite_leaf(self) -> Leaf {
   @record().choose_leaf(@garden.leaves()) else panic("a garden always has a grown leaf")
+}
+
+// What's lying on the tray, with an item for each piece of litter and each bundle.
+pub fn Game.on_offer(self) -> List<Fiber> { supplies.litter(@turn()) + @supplies.tray }
+
+// All that she has tried or can get at now, with her first choice first.
+pub fn Game.known_materials(self) -> List<Material> {
+  record = @record()
+  at_hand = materials_of(@on_offer(), @garden.leaves())
+  materials_of(Fiber.all, Leaf.all)
+    .filter(material => at_hand.has(material) or record.tally(material).tried > 0)
+    .sorted_by(material => record.rank(material))
+}
+
+fn materials_of(fibers: [Fiber], leaves: [Leaf]) -> List<Material> {
+  fibers.map(fiber => Material.fiber(fiber)) + leaves.map(leaf => Material.leaf(leaf))
 }
 
 pub fn Game.plant(edit self, bed: Bed, plant: Plant) { @garden.plant(bed, plant) }

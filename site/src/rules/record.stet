@@ -5,6 +5,13 @@ import ./seam { Seam }
 
 pub type Material = fiber(Fiber) | leaf(Leaf)
 
+pub fn Material.label(self) -> Text {
+  match self {
+    :fiber(fiber) => fiber.label
+    :leaf(leaf) => leaf.label
+  }
+}
+
 pub data Tally { held: Int = 0, tried: Int = 0 } where 0 <= held <= tried
 
 pub type Record { tallies: Map<Material, Tally> = Map() }

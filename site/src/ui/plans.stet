@@ -2,6 +2,7 @@
 import ../play
 import ../rules/calendar
 import ./garden_panel { GardenPanel }
+import ./practice_panel { PracticePanel }
 import ./tray_panel { TrayPanel }
 
 pub view Plans() {
@@ -15,7 +16,15 @@ pub view Plans() {
       </p>
     </header>
     <section><h3>"Grow"</h3><GardenPanel/></section>
-    <section><h3>"Leave out"</h3><TrayPanel/></section>
+    <section>
+      <h3>"Leave out" <small>"what she doesn’t use blows away"</small></h3><TrayPanel/>
+    </section>
+    <section>
+      <h3>
+        "Practice" <small>"{play.game.mornings_left.with_noun("morning", "mornings")} left"</small>
+      </h3>
+      <PracticePanel/>
+    </section>
     <button class="primary" on.click={play.build_nest()}>"Let her sew a nest"</button>
   </fieldset>
 }

@@ -34,3 +34,12 @@ test "bundles move between the basket and the tray" {
   expect tab.is_visible("3 of 5 bundles out: 12 strands for the 6 stitches she’ll try.")
   expect tab.count(css(".tray .fiber-cotton")) == 2
 }
+
+test "practice raises only its own skill, and uses up the mornings" {
+  tab = open_tab("/")
+  tab.click("Practice tightening")
+  expect tab.texts(css(".level")) == ["5", "5", "13"] and tab.is_visible("2 mornings left")
+  for _ in 0..2 { tab.click("Practice tightening") }
+  expect tab.texts(css(".level")) == ["5", "5", "28"] and tab.is_disabled("Practice piercing")
+  expect tab.is_visible("At 55, she goes back to mend gaps.")
+}

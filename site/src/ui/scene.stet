@@ -6,7 +6,6 @@ import ../art/point { Point }
 import ../art/pouch { Pouch }
 import ../play
 import ../rules/seam { Seam }
-import ../rules/supplies
 
 pub view Scene() {
   live leaf = play.game.favorite_leaf()
@@ -18,7 +17,7 @@ pub view Scene() {
     aria-label="Darzi in the garden, with a leaf of {@leaf.label}"
   >
     <Backdrop garden={play.game.garden}/>
-    <Tray fibers={supplies.litter(play.game.turn()) + play.game.supplies.tray}/>
+    <Tray fibers={play.game.on_offer()}/>
     <Cradle seam={Seam()} leaf={@leaf} pouch={Pouch(Seam())}/>
     <Bird pose={Pose { beak: Point(62.0, -23.0) }}/>
   </svg>

@@ -1,0 +1,4 @@
+.skill { display: grid; grid-template-columns: 4.9rem 1fr 1.7rem auto; align-items: center; column-gap: .5rem; line-height: 1.2 }
+.level { font-weight: 600; text-align: right; font-variant-numeric: tabular-nums }
+button { grid-row: span 2 }
+small { grid-column: span 3; color: var(--muted-foreground); font-size: .78rem }

@@ -1,0 +1,18 @@
+import test_tabs { css, open_tab }
+import ../rules/samples { all_rows, nest_of }
+import ./saved_games { open_game }
+
+with test_tabs
+
+test "at first she knows only what's in the garden, and likes the noodle best" {
+  tab = open_tab("/")
+  expect tab.texts(css(".record b")) == ["noodle", "grass", "turmeric"]
+  expect tab.texts(css(".record small")) == ["new to her", "new to her", "new to her"]
+}
+
+test "her record adds up every nest, with her first choice at the top" {
+  tab = open_game([nest_of([0, 1], :noodle), nest_of(all_rows, :grass), nest_of([0], :grass)])
+  expect tab.texts(css(".record b")) == ["licorice", "grass", "noodle", "turmeric", "teak"]
+  expect tab.texts(css(".record small"))
+    == ["new to her", "7 of 7 held", "0 of 2 held", "new to her", "7 of 9 held"]
+}
