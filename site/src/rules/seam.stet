@@ -126,7 +126,7 @@ fn Stitch.after_tear(self, hole: Size) -> Stitch {
 
 pub fn Seam.holding(self) -> Int { @stitches.count(stitch => stitch.state.is_holding) }
 
-// The distance between the holes of a pass, on the open leaf.
-pub fn Seam.span(self, pass: Pass) -> F64 {
-  F64(span_squared(@holes[pass.left].spot, @holes[pass.right].spot)).sqrt()
+// The distance between the holes of a pass, on the open leaf, rounded up.
+pub fn Seam.span(self, pass: Pass) -> Int {
+  F64(span_squared(@holes[pass.left].spot, @holes[pass.right].spot)).sqrt().ceil().to_int_clamped()
 }

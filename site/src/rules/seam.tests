@@ -18,7 +18,7 @@ test "a strand that just reaches makes a stitch, and a shorter one hangs loose" 
   expect seam.stitches.is_empty() and seam.loose_ends == [grass(39, 0, 2)]
   seam.thread(grass(40, 0, 2))
   expect seam.stitches == [Stitch { pass: grass(40, 0, 2), state: :slack }]
-  expect seam.span(grass(40, 0, 2)) == 40.0
+  expect seam.span(grass(40, 0, 2)) == 40
 }
 
 test "a stitch needs a real hole in each edge" {
