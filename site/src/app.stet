@@ -1,6 +1,6 @@
 import ./ui/plans { Plans }
 import ./ui/record_panel { RecordPanel }
-import ./ui/scene { Scene }
+import ./ui/stage { Stage }
 
 view Page() {
   <main class="light">
@@ -8,7 +8,7 @@ view Page() {
       <h1>"The Tailorbird’s Apprenticeship"</h1>
     </header>
     <div class="workshop">
-      <Scene/>
+      <Stage/>
       <Plans/>
     </div>
     <RecordPanel/>

@@ -1,11 +1,12 @@
 // A morning's practice of one skill. The player prepares a scrap leaf so that she needs no other.
 import ./beak { Beak, ideal_spot }
-import ./materials { Strand }
+import ./materials { Leaf, Strand }
 import ./moves { Move }
 import ./seam { Pass, Seam, Side }
 import ./sewing { Work }
 import ./skills { Skill, skill_of }
 
+pub const scrap_leaf = Leaf.turmeric
 const tries = 4
 
 pub data Drill { skill: Skill, prepared: Seam, moves: List<Move> }

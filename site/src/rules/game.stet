@@ -3,7 +3,7 @@ import json { Json }
 import random
 import ./beak { Beak }
 import ./calendar { Season }
-import ./drill { Drill }
+import ./drill { Drill, scrap_leaf }
 import ./garden { Bed, Garden, Plant }
 import ./materials { Fiber, Leaf }
 import ./nest { Nest }
@@ -87,7 +87,7 @@ pub fn Game.practice(edit self, skill: Skill, seed: Int) -> Drill? {
   }
 
   if @mornings_left == 0 { return none }
-  var beak = Beak { skills: @skills, leaf: :turmeric, rng: random.new(seed) }
+  var beak = Beak { skills: @skills, leaf: scrap_leaf, rng: random.new(seed) }
   drill = Drill(skill, edit beak)
   @skills.learn(drill.moves, :drill)
   @mornings_left -= 1

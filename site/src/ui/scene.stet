@@ -1,24 +1,45 @@
 // The picture of the garden. It's measured in millimeters, from the top of the nest's seam.
 import ../art/backdrop { Backdrop, Tray }
-import ../art/birds { Bird, Pose }
-import ../art/cradle { Cradle }
-import ../art/point { Point }
+import ../art/birds { Bird }
+import ../art/cradle { Cradle, Thread }
 import ../art/pouch { Pouch }
 import ../play
+import ../rules/calendar { Season, season_of }
+import ../rules/materials { Leaf }
 import ../rules/seam { Seam }
+import ../story/captions
+import ../story/choreography { Shot, perched }
+import ../theater
 
 pub view Scene() {
-  live leaf = play.game.favorite_leaf()
+  live leaf = theater.show?.leaf else play.game.favorite_leaf()
+  live season = season_of(theater.show?.turn else play.game.turn())
 
   <svg
-    class="scene {play.game.season().name}"
+    class="scene {@season.name}"
+    class.drill={theater.show?.occasion == theater.Occasion.drill}
     viewBox="-150 -92 300 215"
     role="img"
     aria-label="Darzi in the garden, with a leaf of {@leaf.label}"
   >
     <Backdrop garden={play.game.garden}/>
     <Tray fibers={play.game.on_offer()}/>
-    <Cradle seam={Seam()} leaf={@leaf} pouch={Pouch(Seam())}/>
-    <Bird pose={Pose { beak: Point(62.0, -23.0) }}/>
+    if theater.shot is some(shot) {
+      <Performance shot={shot} time={theater.time} leaf={@leaf} season={@season}/>
+    } else {
+      <g class="idle"><Cradle seam={Seam()} leaf={@leaf} pouch={Pouch(Seam())}/></g>
+      <Bird pose={perched}/>
+    }
   </svg>
+}
+
+view Performance(shot: Shot, time: F64, leaf: Leaf, season: Season) {
+  <g transform="rotate({shot.swing(time, season.wind).to_fixed(2)} 0 -68)">
+    <Cradle seam={shot.seam(time)} leaf={leaf} pouch={shot.pouch(time)}/>
+    if shot.carried(time) is some((fiber, path)) { <Thread fiber={fiber} path={path}/> }
+    <Bird pose={shot.pose(time)}/>
+  </g>
+  if time >= shot.impact() and captions.cry(shot.beat) is some(cry) {
+    <text class="cry" x="-84" y="-32">{cry}</text>
+  }
 }

@@ -1,0 +1,37 @@
+import test_tabs { css, open_tab, wait }
+import ./saved_games { master, open_game }
+
+with test_tabs
+
+test "a drill plays move by move, and stands still while it's paused" {
+  tab = open_game([], skills: master)
+  tab.click("Practice piercing")
+  wait(900ms)
+  tab.click("Pause")
+  wait(5s)
+  expect tab.count(css(".scene .hole")) == 2 and tab.is_visible("She pierces the right edge.")
+  tab.click("Resume")
+  wait(5s)
+  expect tab.count(css(".scene .hole")) == 4 and tab.count(css(".scene .stitch")) == 0
+  expect not tab.is_visible("Pause")
+}
+
+test "Faster plays three times as fast" {
+  tab = open_game([], skills: master)
+  tab.click("Practice piercing")
+  tab.click("Faster")
+  wait(520ms)
+  expect tab.count(css(".scene .hole")) == 3
+}
+
+test "a second drill takes over from a paused one, and both count" {
+  tab = open_tab("/")
+  tab.click("Practice piercing")
+  wait(2s)
+  tab.click("Pause")
+  tab.click("Practice threading")
+  expect tab.is_visible("Pause") and tab.count(css(".scene .stitch, .scene .loose-end")) == 0
+  tab.click("Skip")
+  expect tab.count(css(".scene .stitch, .scene .loose-end")) == 4
+  expect tab.texts(css(".level")) == ["13", "13", "5"]
+}
