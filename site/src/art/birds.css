@@ -5,7 +5,7 @@
 @media (prefers-reduced-motion: no-preference) {
   .tail { transform-origin: 50px 12px; animation: flick 2.6s infinite }
   .eye { transform-origin: 19px -2px; animation: blink 4.3s infinite }
-  .flying .wing { transform-origin: 30px 8px; animation: flap .09s infinite alternate }
+  .flying .wing { transform-origin: 30px 8px; animation: flap .13s infinite alternate }
 }
 
 @keyframes flick { 0%, 70%, 86%, 100% { rotate: 0deg } 78%, 93% { rotate: -13deg } }

@@ -1,17 +1,16 @@
-// Darzi and her brood.
+// A tailorbird, which is drawn from the tip of its beak.
 import ./point { Point, mix }
 
 // `beak` is where the tip of her beak is. She faces left at 1 and right at -1, and turns through
 // the numbers between. A positive `tilt` raises her beak, in degrees.
-pub data Pose { beak: Point, facing: F64 = 1.0, tilt: F64 = 0.0, is_flying: Bool = false }
+pub data Pose { beak: Point, facing: F64 = 1.0, tilt: F64 = 0.0, is_flying: Bool = true }
 
-// She hops a short way, and flies a long one.
 pub fn Pose.toward(self, other: Pose, share: F64) -> Pose {
   Pose {
     beak: @beak.toward(other.beak, share),
     facing: mix(@facing, other.facing, share),
     tilt: mix(@tilt, other.tilt, share),
-    is_flying: (other.beak.x - @beak.x).hypot(other.beak.y - @beak.y) > 30.0,
+    is_flying: @is_flying or other.beak != @beak,
   }
 }
 

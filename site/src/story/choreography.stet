@@ -9,9 +9,9 @@ import ../rules/moves { Pull }
 import ../rules/seam { Pass, Seam, Spot }
 import ./script { Beat }
 
-pub const perched = Pose { beak: Point(62.0, -23.0) }
-const on_the_rim = Pose { beak: Point(-1.0, -44.0), tilt: -18.0 }
-const at_the_tray = Pose { beak: tray_place.plus(0.0, -7.0), facing: -1.0, tilt: -45.0 }
+pub const perched = Pose { beak: Point(62.0, -23.0), is_flying: false }
+const on_the_rim = Pose { beak: Point(-5.0, -46.0), tilt: -8.0, is_flying: false }
+const at_the_tray = Pose { beak: tray_place.plus(-8.0, -7.0), tilt: -40.0 }
 
 // A pose, and the time by which she reaches it.
 type Cue = (F64, Pose)
@@ -82,7 +82,9 @@ fn Shot.cues(self) -> List<Cue> {
       (0.8, Pose { beak: Point(18.0, 72.0), tilt: -10.0 }),
     ]
     :trial(_) | :lay => [(0.3, on_the_rim)]
-    :ending(:abandoned) => [(0.4, Pose { beak: Point(136.0, -13.0), facing: -1.0, tilt: -15.0 })]
+    :ending(:abandoned) => [
+      (0.4, Pose { beak: Point(136.0, -13.0), facing: -1.0, tilt: -15.0, is_flying: false }),
+    ]
     :ending(_) | :rest => [(0.4, perched)]
   }
 }

@@ -56,3 +56,9 @@ pub fn Beat.is_blunder(self) -> Bool {
     else => true
   }
 }
+
+pub fn Beat.is_gust(self) -> Bool { @action is :trial(trial) and trial.strain == :gust }
+
+pub fn Beat.outcome(self) -> Outcome? {
+  if @action is :ending(outcome) { outcome } else { none }
+}

@@ -1,8 +1,10 @@
 // The picture of the garden. It's measured in millimeters, from the top of the nest's seam.
 import ../art/backdrop { Backdrop, Tray }
 import ../art/birds { Bird }
+import ../art/brood { Lining, Nestlings }
 import ../art/cradle { Cradle, Thread }
 import ../art/pouch { Pouch }
+import ../art/weather { Gust, Rain }
 import ../play
 import ../rules/calendar { Season, season_of }
 import ../rules/materials { Leaf }
@@ -30,15 +32,20 @@ pub view Scene() {
       <g class="idle"><Cradle seam={Seam()} leaf={@leaf} pouch={Pouch(Seam())}/></g>
       <Bird pose={perched}/>
     }
+    if @season == :monsoon { <Rain/> }
   </svg>
 }
 
 view Performance(shot: Shot, time: F64, leaf: Leaf, season: Season) {
   <g transform="rotate({shot.swing(time, season.wind).to_fixed(2)} 0 -68)">
-    <Cradle seam={shot.seam(time)} leaf={leaf} pouch={shot.pouch(time)}/>
+    <Cradle seam={shot.seam(time)} leaf={leaf} pouch={shot.pouch(time)}>
+      <Nestlings brood={shot.beat.brood} outcome={shot.beat.outcome()} time={time}/>
+      if shot.beat.brood.count > 0 { <Lining/> }
+    </Cradle>
     if shot.carried(time) is some((fiber, path)) { <Thread fiber={fiber} path={path}/> }
     <Bird pose={shot.pose(time)}/>
   </g>
+  if shot.beat.is_gust() { <Gust wind={season.wind} time={time}/> }
   if time >= shot.impact() and captions.cry(shot.beat) is some(cry) {
     <text class="cry" x="-84" y="-32">{cry}</text>
   }

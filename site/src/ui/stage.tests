@@ -1,4 +1,5 @@
-import test_tabs { css, open_tab, wait }
+import test_tabs { becomes_true, css, open_tab, wait }
+import ../rules/samples { nest_of }
 import ./saved_games { master, open_game }
 
 with test_tabs
@@ -34,4 +35,15 @@ test "a second drill takes over from a paused one, and both count" {
   tab.click("Skip")
   expect tab.count(css(".scene .stitch, .scene .loose-end")) == 4
   expect tab.texts(css(".level")) == ["13", "13", "5"]
+}
+
+test "a sound nest has eggs in the wind, then chicks, and then fledglings" {
+  tab = open_game(List.filled(3, nest_of([0], :licorice)), skills: master)
+  tab.set_frame_rate(5)
+  tab.click("Let her sew a nest")
+  expect becomes_true(60s, () => tab.count(css(".streak")) == 4)
+  expect tab.count(css(".scene .egg")) == 2 and tab.count(css(".scene .chick")) == 0
+  expect becomes_true(20s, () => tab.count(css(".scene .chick")) == 2)
+  expect tab.count(css(".scene .egg")) == 0
+  expect becomes_true(20s, () => tab.count(css(".scene .fledgling")) == 2)
 }
