@@ -7,6 +7,9 @@
   --font-heading: "Iowan Old Style", "Palatino Linotype", Palatino, Georgia, "Liberation Serif", serif;
   --paper: #fffcf4;
   --hem: #d9c9a8;
+  --linen:
+    repeating-linear-gradient(0deg, #8a70400f 0 1px, transparent 1px 4px),
+    repeating-linear-gradient(90deg, #8a70400f 0 1px, transparent 1px 4px) #f3e9d0;
   --moss: #4c7a34;
   --madder: #a8452a;
 }
@@ -16,6 +19,11 @@ h1, h2, h3 { font-family: var(--font-heading); letter-spacing: 0; color: #33401f
 .sheet { border: 1px solid var(--hem); border-radius: 1rem; background: var(--paper); box-shadow: 0 2px 10px #5a431612 }
 .material { display: block }
 .material::first-letter { text-transform: uppercase }
+
+.figures { display: grid; grid-template-columns: repeat(3, 1fr); gap: 0; margin: 0; padding-block: .6rem; border-block: 2px dashed var(--hem); text-align: center }
+.figures > div { display: block }
+.figures dt { color: var(--muted-foreground); font-size: .78rem; font-weight: 400 }
+.figures dd { margin: 0; font: bold 1.6rem/1.2 var(--font-heading) }
 
 /* A bar that fills with stitches. */
 .running-stitch { height: 6px; background: #e8dec6; mask: repeating-linear-gradient(110deg, black 0 8px, transparent 8.5px 11px) }

@@ -8,18 +8,29 @@ import ./rules/skills { Skill }
 import ./story/script
 import ./theater { Show }
 
-live saved = storage.slot("tailorbird", Game())
+live saved = storage.slot("tailorbird", Game(), on.outside_change: carry_on())
 
-pub live game = @saved.value
+// A season is saved before it's shown. Until the player has seen it through, the page goes on
+// drawing the game as it was, so as not to give the ending away.
+var before_the_show: Game? = none
+
+pub live latest = @saved.value
+pub live game = @before_the_show else @latest
+
+pub fn carry_on() {
+  @before_the_show = none
+  theater.close()
+}
 
 fn new_seed() -> Int { Random.below(1_000_000_000) }
 
 pub fn build_nest() {
   seed = new_seed()
+  @before_the_show = @latest
   nest = @saved.change(it => it.build_nest(seed))
   theater.start(Show {
     occasion: :new_nest,
-    turn: @game.turn() - 1,
+    turn: @latest.turn() - 1,
     leaf: nest.leaf,
     beats: script.of_nest(nest),
   })

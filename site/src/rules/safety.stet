@@ -6,6 +6,7 @@ import ./strength
 // These are in grams.
 pub const bird_weight = 9
 pub const egg_weight = 2
+pub const least_capacity = bird_weight + 2 * egg_weight
 
 // An egg can slip out wherever this many millimeters of the seam have no stitch.
 pub const dangerous_gap = 32

@@ -47,6 +47,11 @@ pub fn Skills.level(self, skill: Skill) -> Level {
 
 pub fn Skills.has(self, knack: Knack) -> Bool { @level(knack.skill) >= knack.level }
 
+// This is none once she has mastered them all.
+pub fn Skills.most_in_need(self) -> Skill? {
+  Skill.all.filter(skill => @level(skill) < 100).min_by(skill => @level(skill))
+}
+
 pub fn Skills.next_knack(self, skill: Skill) -> Knack? {
   Knack.all.first_where(knack => knack.skill == skill and not @has(knack))
 }

@@ -1,14 +1,27 @@
 // All that the player decides in a season.
+import widgets/dialog
 import ../play
 import ../rules/calendar
 import ./garden_panel { GardenPanel }
 import ./practice_panel { PracticePanel }
 import ./tray_panel { TrayPanel }
 
+// A newcomer gets to watch her first nest at once. After that, lost practice is worth a question.
+fn is_ready() -> Bool {
+  could_learn = play.game.mornings_left > 0 and play.game.skills.most_in_need() is not none
+  if play.game.turn() == 0 or not could_learn { return true }
+  await dialog.confirm(
+    "She still has time to practice",
+    detail: "Mornings that she doesn’t use this season are lost.",
+    accept: "Sew anyway",
+    decline: "Practice first",
+  )
+}
+
 pub view Plans() {
   live season = play.game.season()
 
-  <fieldset class="plans sheet" aria-label="This season">
+  <section class="plans sheet" aria-label="This season">
     <header>
       <h2>{calendar.date_of(play.game.turn())}</h2>
       <p class="forecast">
@@ -25,6 +38,8 @@ pub view Plans() {
       </h3>
       <PracticePanel/>
     </section>
-    <button class="primary" on.click={play.build_nest()}>"Let her sew a nest"</button>
-  </fieldset>
+    <button class="primary" on.click={if await is_ready() { play.build_nest() }}>
+      "Let her sew a nest"
+    </button>
+  </section>
 }

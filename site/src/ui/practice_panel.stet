@@ -12,7 +12,7 @@ pub view PracticePanel() {
       <button
         class="small"
         aria-label="Practice {skill.name}"
-        disabled={play.game.mornings_left == 0}
+        disabled={play.game.mornings_left == 0 or level == 100}
         on.click={play.practice(skill)}
       >
         "Practice"

@@ -1,11 +1,12 @@
 import test_tabs { becomes_true, css, open_tab, wait }
 import ../rules/samples { nest_of }
+import ../rules/skills { Skills }
 import ./saved_games { master, open_game }
 
 with test_tabs
 
 test "a drill plays move by move, and stands still while it's paused" {
-  tab = open_game([], skills: master)
+  tab = open_game([], skills: Skills(piercing: 99))
   tab.click("Practice piercing")
   wait(900ms)
   tab.click("Pause")
@@ -14,11 +15,11 @@ test "a drill plays move by move, and stands still while it's paused" {
   tab.click("Resume")
   wait(5s)
   expect tab.count(css(".scene .hole")) == 4 and tab.count(css(".scene .stitch")) == 0
-  expect not tab.is_visible("Pause")
+  expect not tab.is_visible("Pause") and tab.is_disabled("Practice piercing")
 }
 
 test "Faster plays three times as fast" {
-  tab = open_game([], skills: master)
+  tab = open_game([], skills: Skills(piercing: 99))
   tab.click("Practice piercing")
   tab.click("Faster")
   wait(520ms)

@@ -1,0 +1,68 @@
+import test_tabs { css, open_tab, wait }
+import ../rules/samples { nest_of }
+import ../rules/skills { Skills }
+import ./saved_games { master, open_game }
+
+with test_tabs
+
+test "nothing gives the ending away until the player moves on" {
+  tab = open_tab("/")
+  tab.click("Let her sew a nest")
+  expect tab.texts(css(".figures dd")) == ["0", "0", "0 g"] and not tab.is_visible("Abandoned")
+  expect tab.texts(css(".record b")) == ["noodle", "grass", "turmeric"]
+  tab.click("Skip")
+  expect tab.texts(css(".verdict")) == ["Abandoned"] and tab.count(css(".scene .egg")) == 0
+  expect tab.is_visible("First try! You’ve helped her sew her first nest.")
+  expect tab.count(css(".patch")) == 0
+  tab.click("On to Summer, year 1")
+  expect tab.count(css(".patch")) == 1
+  expect tab.texts(css(".record b"))[0] == "tinsel" and tab.is_visible("3 mornings left")
+}
+
+test "the report counts her work, in which a strand of licorice fails and eight of grass hold" {
+  tab = open_game(List.filled(3, nest_of([], :grass)), skills: master)
+  tab.click("Let her sew a nest")
+  tab.click("Skip")
+  expect tab.texts(css(".figures dd")) == ["12", "8", "40 g"]
+  expect tab.texts(css(".score"))
+    == ["12 of 12 went right", "9 of 9 went right", "9 of 9 went right"]
+  expect tab.count(css(".scene .snug .fiber-grass")) == 8
+  expect tab.count(css(".scene .snapped .fiber-licorice")) == 1
+  expect tab.texts(css(".verdict")) == ["2 fledged"]
+}
+
+test "the report gives each skill's gain, and any new knack" {
+  tab = open_game([], skills: Skills(piercing: 24, threading: 100, tightening: 100))
+  tab.click("Let her sew a nest")
+  tab.click("Skip")
+  expect tab.texts(css(".gain")) == ["+4", "", ""]
+  expect tab.is_visible("A new knack: she pecks again after a miss.")
+}
+
+test "a reload in the middle of a show neither loses the season nor repeats it" {
+  tab = open_tab("/")
+  tab.click("Let her sew a nest")
+  wait(1s)
+  tab.reload()
+  expect tab.texts(css(".plans h2")) == ["Summer, year 1"]
+}
+
+test "two tabs share one game, and a show stops when the other tab moves on" {
+  (first, second) = (open_tab("/"), open_tab("/"))
+  first.click("Practice piercing")
+  second.click("Practice piercing")
+  expect first.texts(css(".level")) == ["21", "5", "5"]
+  first.click("Let her sew a nest")
+  second.click("Practice threading")
+  expect first.texts(css(".plans h2")) == ["Summer, year 1"] and first.is_visible("2 mornings left")
+}
+
+test "after her first nest, the player is asked before unspent mornings are lost" {
+  tab = open_game([nest_of([], :grass)])
+  tab.click("Let her sew a nest")
+  tab.click("Practice first")
+  expect tab.is_visible("3 mornings left")
+  tab.click("Let her sew a nest")
+  tab.click("Sew anyway")
+  expect tab.is_visible("Skip")
+}

@@ -1,0 +1,70 @@
+// The cloth on which every nest is kept, from the first disaster onward.
+import ../art/cradle { Cradle }
+import ../art/pouch { Pouch }
+import ../play
+import ../rules/calendar { date_of }
+import ../rules/nest { Nest }
+import ../story/milestones
+import ../story/review
+
+pub view Sampler() {
+  live nests = play.game.sampler
+
+  <section class="sampler">
+    <Border/>
+    <hgroup>
+      <h2>"Darzi, Her Work"</h2>
+      <p class="totals">
+        "A sampler of {@nests.size.with_noun("nest", "nests")}, "
+        "with {@nests.sum(nest => nest.fledglings()).with_noun("chick", "chicks")} fledged"
+      </p>
+    </hgroup>
+    <div class="patches">
+      for turn, nest in @nests key turn { <Patch nest={nest} turn={turn}/> }
+      <p class="blank">
+        if @nests.is_empty() {
+          "Her first nest will be kept here, however it turns out."
+        } else {
+          "Room for {date_of(@nests.size)}"
+        }
+      </p>
+    </div>
+    <Border/>
+  </section>
+}
+
+view Patch(nest: Nest, turn: Size) {
+  <div class="patch">
+    <svg viewBox="-52 -72 104 188" aria-hidden="true">
+      <Cradle seam={nest.cradle} leaf={nest.leaf} pouch={Pouch(nest.cradle)}/>
+      <path class="tack" d="M-4,-66l8,8m0,-8l-8,8"/>
+    </svg>
+    <b class={if nest.fledglings() > 0 { "fledged" } else { "failed" }}>
+      {review.verdict(nest)}
+    </b>
+    <small>{date_of(turn)}</small>
+    if milestones.earned(play.game.sampler, turn) is some(milestone) {
+      <span class="ribbon">{milestone.label}</span>
+    }
+  </div>
+}
+
+// A band of cross-stitch, in a zigzag with a bud in each bend.
+view Border() {
+  <svg class="border" viewBox="0 0 1440 24" preserveAspectRatio="xMidYMid slice" aria-hidden="true">
+    <path stroke="var(--moss)" d={crosses([0, 1, 2, 3, 2, 1])}/>
+    <path stroke="var(--madder)" d={crosses([3, none, none, 0, none, none])}/>
+  </svg>
+}
+
+// `rows` says which row has a cross in each column, and is repeated along the band.
+fn crosses(rows: [Int?]) -> Text {
+  var path = ""
+  for column in 0..240 {
+    if rows[column % rows.size] is some(row) {
+      path += "M{column * 6 + 1},{row * 6 + 1}l4,4m0,-4l-4,4"
+    }
+  }
+
+  path
+}
