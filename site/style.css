@@ -20,11 +20,6 @@ h1, h2, h3 { font-family: var(--font-heading); letter-spacing: 0; color: #33401f
 .material { display: block }
 .material::first-letter { text-transform: uppercase }
 
-.figures { display: grid; grid-template-columns: repeat(3, 1fr); gap: 0; margin: 0; padding-block: .6rem; border-block: 2px dashed var(--hem); text-align: center }
-.figures > div { display: block }
-.figures dt { color: var(--muted-foreground); font-size: .78rem; font-weight: 400 }
-.figures dd { margin: 0; font: bold 1.6rem/1.2 var(--font-heading) }
-
 /* A bar that fills with stitches. */
 .running-stitch { height: 6px; background: #e8dec6; mask: repeating-linear-gradient(110deg, black 0 8px, transparent 8.5px 11px) }
 .running-stitch > div { height: 100%; background: var(--stitch, var(--madder)); transition: width .8s }

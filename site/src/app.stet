@@ -22,7 +22,7 @@ view Page() {
     </header>
     <div class="workshop">
       <Stage/>
-      if theater.show is some(show) and show.occasion != :drill {
+      if theater.show is some(show) and show.lesson == :nest {
         <FieldNotes show={show}/>
       } else {
         <Plans/>

@@ -4,6 +4,7 @@ import ./rules/drill { scrap_leaf }
 import ./rules/game { Game }
 import ./rules/garden { Bed, Plant }
 import ./rules/materials { Fiber }
+import ./rules/nest { Nest }
 import ./rules/skills { Skill }
 import ./story/script
 import ./theater { Show }
@@ -28,12 +29,16 @@ pub fn build_nest() {
   seed = new_seed()
   @before_the_show = @latest
   nest = @saved.change(it => it.build_nest(seed))
-  theater.start(Show {
-    occasion: :new_nest,
-    turn: @latest.turn() - 1,
-    leaf: nest.leaf,
-    beats: script.of_nest(nest),
-  })
+  show_nest(nest, @latest.turn() - 1)
+}
+
+pub fn replay(nest: Nest, turn: Size) {
+  show_nest(nest, turn)
+  @before_the_show = none
+}
+
+fn show_nest(nest: Nest, turn: Size) {
+  theater.start(Show { lesson: :nest, turn, leaf: nest.leaf, beats: script.of_nest(nest) })
 }
 
 pub fn plant(bed: Bed, seedling: Plant) { @saved.change(it => it.plant(bed, seedling)) }
@@ -46,7 +51,7 @@ pub fn practice(skill: Skill) {
   seed = new_seed()
   drill = @saved.change(it => it.practice(skill, seed)) else return
   theater.start(Show {
-    occasion: :drill,
+    lesson: :drill,
     turn: @game.turn(),
     leaf: scrap_leaf,
     beats: script.of_drill(drill),

@@ -1,14 +1,13 @@
 // Plays a show in the garden. A show only retells what the game has already decided and saved, so
 // it can be paused, skipped or interrupted without changing anything.
 import ./rules/materials { Leaf }
+import ./rules/skills { Lesson }
 import ./story/choreography { Shot }
 import ./story/script { Beat }
 
 const fast_forward = 3.0
 
-pub type Occasion = drill | new_nest
-
-pub data Show { occasion: Occasion, turn: Size, leaf: Leaf, beats: List<Beat> }
+pub data Show { lesson: Lesson, turn: Size, leaf: Leaf, beats: List<Beat> }
 
 pub var show: Show? = none
 pub var beat: Size = 0
@@ -17,10 +16,20 @@ pub var is_paused = false
 pub var is_fast = false
 
 pub live shot = @show.map(it => Shot(it.beats, @beat))
+pub live is_drill = @show?.lesson == Lesson.drill
 pub live is_playing = @show is not none and @time < 1.0
 
 pub fn start(next: Show) {
   (@show, @beat, @time, @is_paused) = (next, 0, 0.0, false)
+  raise_curtain()
+}
+
+// This waits for any dialog to close, since that takes the page back to where it was opened.
+action raise_curtain() {
+  restart if running
+
+  await next_draw()
+  if not @is_drill { Window.focus("stage") }
   Window.scroll_into_view("stage")
 }
 

@@ -1,5 +1,6 @@
 // Retells a drill or a nest as a list of beats, for the page to play one after another.
 import ../rules/drill { Drill }
+import ../rules/materials { Fiber }
 import ../rules/moves { Move }
 import ../rules/nest { Nest, Outcome, Trial }
 import ../rules/seam { Seam }
@@ -61,4 +62,13 @@ pub fn Beat.is_gust(self) -> Bool { @action is :trial(trial) and trial.strain ==
 
 pub fn Beat.outcome(self) -> Outcome? {
   if @action is :ending(outcome) { outcome } else { none }
+}
+
+// Each kind of fiber that she goes to the tray for in these beats.
+pub fn fibers_fetched(beats: [Beat]) -> List<Fiber> {
+  Fiber.all.filter(
+    fiber => beats.any(
+      beat => beat.action is :move(:thread(pass) | :miss_hole(pass)) and pass.strand.fiber == fiber
+    )
+  )
 }

@@ -4,11 +4,11 @@ import ../rules/calendar
 import ../rules/nest { Nest }
 import ../rules/safety { least_capacity }
 import ../rules/skills { Skill }
-import ../rules/strength
 import ../story/captions
 import ../story/milestones
 import ../story/review
 import ../theater { Show }
+import ./figures { Figures }
 
 const lines_in_the_log = 10
 
@@ -22,11 +22,7 @@ pub view FieldNotes(show: Show) {
         "Her cradle of {show.leaf.label} has to hold {least_capacity} g, with no wide gap, before she’ll lay."
       </p>
     </hgroup>
-    <dl class="figures">
-      <div><dt>"Holes"</dt><dd>"{seam.holes.size}"</dd></div>
-      <div><dt>"Stitches holding"</dt><dd>"{seam.holding()}"</dd></div>
-      <div><dt>"It can hold"</dt><dd>"{strength.capacity(seam, show.leaf)} g"</dd></div>
-    </dl>
+    <Figures seam={seam} leaf={show.leaf}/>
     if theater.is_playing {
       <ol class="log">
         for at in reverse max(theater.beat - lines_in_the_log, 0)..theater.beat {

@@ -7,6 +7,7 @@ h2 { color: var(--madder); font-size: 1.7rem; font-variant: small-caps; letter-s
 .patches { display: flex; flex-wrap: wrap; justify-content: center; gap: 1rem .5rem }
 .patch, .blank { width: min(10.6rem, 47%); border-radius: .6rem; text-align: center }
 .patch { display: grid; justify-items: center; align-content: start; gap: .1rem; padding: .5rem 1rem; font-family: var(--font-heading) }
+.patch:hover { background: #fff7 }
 .patch svg { width: 100%; height: auto; filter: drop-shadow(1px 3px 2px #4a2f1455) }
 .tack { stroke: var(--madder); stroke-width: 1.8; stroke-linecap: round }
 b { font-size: 1.1rem }

@@ -6,8 +6,10 @@ import ../rules/calendar { date_of }
 import ../rules/nest { Nest }
 import ../story/milestones
 import ../story/review
+import ./close_up { CloseUp }
 
 pub view Sampler() {
+  var examined: Size? = none
   live nests = play.game.sampler
 
   <section class="sampler">
@@ -20,7 +22,9 @@ pub view Sampler() {
       </p>
     </hgroup>
     <div class="patches">
-      for turn, nest in @nests key turn { <Patch nest={nest} turn={turn}/> }
+      for turn, nest in @nests key turn {
+        <Patch nest={nest} turn={turn} on.click={@examined = turn}/>
+      }
       <p class="blank">
         if @nests.is_empty() {
           "Her first nest will be kept here, however it turns out."
@@ -31,10 +35,13 @@ pub view Sampler() {
     </div>
     <Border/>
   </section>
+  if @examined is some(turn) and @nests.get(turn) is some(nest) {
+    <CloseUp nest={nest} turn={turn} on.close={@examined = none}/>
+  }
 }
 
-view Patch(nest: Nest, turn: Size) {
-  <div class="patch">
+view Patch(nest: Nest, turn: Size, ...button) {
+  <button class="plain patch" aria-label="{date_of(turn)}: {review.verdict(nest)}" ...>
     <svg viewBox="-52 -72 104 188" aria-hidden="true">
       <Cradle seam={nest.cradle} leaf={nest.leaf} pouch={Pouch(nest.cradle)}/>
       <path class="tack" d="M-4,-66l8,8m0,-8l-8,8"/>
@@ -46,7 +53,7 @@ view Patch(nest: Nest, turn: Size) {
     if milestones.earned(play.game.sampler, turn) is some(milestone) {
       <span class="ribbon">{milestone.label}</span>
     }
-  </div>
+  </button>
 }
 
 // A band of cross-stitch, in a zigzag with a bud in each bend.

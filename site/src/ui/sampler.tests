@@ -1,4 +1,4 @@
-import test_tabs { BrowserTab, css, open_tab }
+import test_tabs { BrowserTab, css, open_tab, wait }
 import ../rules/samples { all_rows, nest_of }
 import ./saved_games { open_game }
 
@@ -30,4 +30,53 @@ test "four chicks end the apprenticeship, but only in a monsoon" {
   late = open_game([strong, strong, strong])
   expect late.texts(css(".ribbon")) == ["First flight", "Masterpiece"]
   expect late.texts(css(".goal")) == ["Darzi is a master tailor, and sews on for the love of it."]
+}
+
+test "a close-up measures each stitch, before the chicks and after them" {
+  tab = open_first_year()
+  tab.click("Summer, year 1: Outgrown")
+  expect tab.texts(css("dialog dd")) == ["6", "3", "15 g"] and tab.count(css("dialog .snug")) == 3
+  expect tab.count(css("tbody tr")) == 3
+  expect tab.texts(css("tbody td"))[..5] == ["grass", "snug", "36", "32", "5"]
+  tab.click("As she left it")
+  expect tab.texts(css("dialog dd")) == ["6", "0", "0 g"] and tab.count(css("dialog .snug")) == 0
+  expect tab.texts(css("tbody td"))[..5] == ["grass", "snapped", "36", "32", "0"]
+}
+
+test "a close-up of a nest with no stitches says so" {
+  tab = open_game([nest_of([], :grass)])
+  tab.click("Spring, year 1: Abandoned")
+  expect tab.is_visible("She didn’t manage a single stitch.")
+}
+
+test "watching a nest again shows its own season, and changes nothing" {
+  tab = open_first_year()
+  saved = tab.stored(:local, "tailorbird")
+  tab.click("Monsoon, year 1: 3 fledged")
+  tab.click("Watch it again")
+  expect tab.count(css(".scene.monsoon .leaf-teak")) == 1 and tab.count(css(".scene .hole")) == 0
+  tab.click("Skip")
+  expect tab.count(css(".scene .stitch .fiber-silk")) == 6
+    and tab.texts(css(".gain")) == ["", "", ""]
+  tab.click("On to Spring, year 2")
+  expect tab.stored(:local, "tailorbird") == saved
+}
+
+test "watching an old nest in the middle of a new one keeps the new one" {
+  tab = open_first_year()
+  tab.click("Let her sew a nest")
+  tab.click("Sew anyway")
+  tab.click("Spring, year 1: Abandoned")
+  tab.click("Watch it again")
+  tab.click("Skip")
+  expect tab.count(css(".patch")) == 4 and tab.texts(css(".gain")) == ["", "", ""]
+}
+
+test "watching a nest again brings the garden into view" {
+  tab = open_first_year()
+  tab.click("Spring, year 1: Abandoned")
+  expect tab.bounding_box(css(".scene")).y < 0.0
+  tab.click("Watch it again")
+  wait(500ms)
+  expect tab.bounding_box(css(".scene")).y >= 0.0
 }

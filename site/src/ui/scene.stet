@@ -11,21 +11,24 @@ import ../rules/materials { Leaf }
 import ../rules/seam { Seam }
 import ../story/captions
 import ../story/choreography { Shot, perched }
+import ../story/script
 import ../theater
 
 pub view Scene() {
   live leaf = theater.show?.leaf else play.game.favorite_leaf()
   live season = season_of(theater.show?.turn else play.game.turn())
+  live on_tray = theater.show.map(show => script.fibers_fetched(show.beats[theater.beat..]))
+    else play.game.on_offer()
 
   <svg
     class="scene {@season.name}"
-    class.drill={theater.show?.occasion == theater.Occasion.drill}
+    class.drill={theater.is_drill}
     viewBox="-150 -92 300 215"
     role="img"
     aria-label="Darzi in the garden, with a leaf of {@leaf.label}"
   >
     <Backdrop garden={play.game.garden}/>
-    <Tray fibers={play.game.on_offer()}/>
+    <Tray fibers={@on_tray}/>
     if theater.shot is some(shot) {
       <Performance shot={shot} time={theater.time} leaf={@leaf} season={@season}/>
     } else {
