@@ -1,4 +1,5 @@
 import widgets/dialog
+import widgets/toasts
 import ./play
 import ./story/milestones
 import ./theater
@@ -7,6 +8,17 @@ import ./ui/plans { Plans }
 import ./ui/record_panel { RecordPanel }
 import ./ui/sampler { Sampler }
 import ./ui/stage { Stage }
+
+fn confirm_start_over() {
+  is_sure = await dialog.confirm(
+    "Start over with a new bird?",
+    detail: "Her skills, the garden and the whole sampler will be lost.",
+    accept: "Unpick it all",
+    decline: "Keep going",
+    is_destructive: true,
+  )
+  if is_sure { play.start_over() }
+}
 
 view Page() {
   <main class="light">
@@ -20,6 +32,11 @@ view Page() {
         }
       </p>
     </header>
+    if play.is_unreadable {
+      <p class="alert warning" role="alert">
+        "Your saved game couldn’t be read, so this is a new one."
+      </p>
+    }
     <div class="workshop">
       <Stage/>
       if theater.show is some(show) and show.lesson == :nest {
@@ -30,6 +47,13 @@ view Page() {
     </div>
     <RecordPanel/>
     <Sampler/>
+    <footer>
+      <p>
+        "Real tailorbirds do sew their nests, in gardens from India to Java. Darzi is Hindi for tailor."
+      </p>
+      <button class="ghost" on.click={await confirm_start_over()}>"Start over"</button>
+    </footer>
     <dialog.ConfirmDialog/>
+    <toasts.ToastList/>
   </main>
 }

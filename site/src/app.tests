@@ -1,4 +1,6 @@
-import test_tabs { css, open_tab }
+import test_tabs { css, open_tab, role }
+import ./rules/samples { all_rows, nest_of }
+import ./ui/saved_games { master, open_game }
 
 with test_tabs
 
@@ -9,4 +11,55 @@ test "the garden is drawn in its season, which is kept after a reload" {
   tab.click("Let her sew a nest")
   tab.reload()
   expect tab.count(css(".scene.summer .tray .fiber-tinsel")) == 1
+}
+
+test "starting over asks first, and then clears everything, even in the middle of a show" {
+  tab = open_game([nest_of(all_rows, :grass)], skills: master)
+  tab.click("Start over")
+  tab.click("Keep going")
+  expect tab.count(css(".patch")) == 1
+  tab.click("Let her sew a nest")
+  tab.click("Start over")
+  tab.click("Unpick it all")
+  expect tab.count(css(".patch")) == 0 and tab.texts(css(".level")) == ["5", "5", "5"]
+}
+
+test "a drill that brings a knack says so" {
+  tab = open_tab("/")
+  for _ in 0..3 { tab.click("Practice piercing") }
+  expect tab.count(css(".toast")) == 1
+    and tab.is_visible("A new knack: she pecks again after a miss.")
+}
+
+test "a saved game that breaks a rule isn't loaded" {
+  (honest, forged) = each((`"length":36`, `"length":31`), (`"eggs":0`, `"eggs":2`))
+  tab = open_game([nest_of([0], :grass)])
+  expect tab.count(css(".patch")) == 1
+  saved = tab.stored(:local, "tailorbird") else panic("nothing was saved")
+  tab.store(:local, "tailorbird", saved.replace(honest, forged))
+  tab.reload()
+  expect tab.count(css(".patch")) == 0 and tab.has_text(role(:alert), "couldn’t be read")
+}
+
+test "the game goes on when nothing can be saved" {
+  tab = open_tab("/")
+  tab.set_storage_full(true)
+  tab.click("Let her sew a nest")
+  tab.click("Skip")
+  tab.click("On to Summer, year 1")
+  tab.click("Practice piercing")
+  expect tab.count(css(".patch")) == 1
+}
+
+test "the page fits a phone" {
+  tab = open_game(List.filled(3, nest_of(all_rows, :grass)))
+  tab.resize(360, 740)
+  expect not tab.overflows_horizontally(css("html"))
+}
+
+test "no run of clicks breaks the page" {
+  set_time_limit(120s)
+  tab = open_game([nest_of(all_rows, :grass)])
+  tab.set_frame_rate(4)
+  tab.run_random_steps(150)
 }

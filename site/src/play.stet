@@ -1,11 +1,13 @@
 // The game that's being played, which is kept in the browser.
 import storage
+import widgets/toasts
 import ./rules/drill { scrap_leaf }
 import ./rules/game { Game }
 import ./rules/garden { Bed, Plant }
 import ./rules/materials { Fiber }
 import ./rules/nest { Nest }
 import ./rules/skills { Skill }
+import ./story/review
 import ./story/script
 import ./theater { Show }
 
@@ -17,10 +19,16 @@ var before_the_show: Game? = none
 
 pub live latest = @saved.value
 pub live game = @before_the_show else @latest
+pub live is_unreadable = @saved.is_unreadable
 
 pub fn carry_on() {
   @before_the_show = none
   theater.close()
+}
+
+pub fn start_over() {
+  carry_on()
+  @saved.set(Game())
 }
 
 fn new_seed() -> Int { Random.below(1_000_000_000) }
@@ -49,7 +57,9 @@ pub fn take_back(fiber: Fiber) { @saved.change(it => it.take_back(fiber)) }
 
 pub fn practice(skill: Skill) {
   seed = new_seed()
+  before = copy @latest.skills
   drill = @saved.change(it => it.practice(skill, seed)) else return
+  for news in review.news_of_knacks(before, @latest.skills) { toasts.show(news, kind: :success) }
   theater.start(Show {
     lesson: :drill,
     turn: @game.turn(),

@@ -1,5 +1,7 @@
 // The picture, with its caption and the buttons that control a show.
 import icons { Icon }
+import ../play
+import ../story/advice { advice }
 import ../story/captions
 import ../theater
 import ./scene { Scene }
@@ -9,7 +11,11 @@ pub view Stage() {
     <Scene/>
     <footer>
       <p class="caption">
-        if theater.shot is some(shot) { {captions.caption(shot.beat)} }
+        if theater.shot is some(shot) and (theater.is_playing or not theater.is_drill) {
+          {captions.caption(shot.beat)}
+        } else {
+          {advice(play.game)}
+        }
       </p>
       if theater.is_playing { <Controls/> }
     </footer>
