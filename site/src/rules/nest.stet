@@ -117,7 +117,7 @@ fn Ordeal.outlasts_wind(edit self, season: Season, eggs: Int, edit rng: Rng) -> 
 
 fn Ordeal.outlasts_chicks(edit self, chicks: Int) -> Bool {
   for weight in chick_weights {
-    @endure(:chicks(weight), sharers => (bird_weight + chicks * weight) / sharers)
+    @endure(:chicks(weight), sharers => (bird_weight + chicks * weight).ceil_div(sharers))
     if not is_safe(@seam, @leaf, chicks * weight) { return false }
   }
 

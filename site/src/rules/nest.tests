@@ -38,3 +38,8 @@ test "silk in teak comes through a gale whole" {
   nest = nest_of(all_rows, :silk, season: :monsoon)
   expect nest.fledglings() == 3 and nest.remains == nest.cradle and nest.trials.size == 7
 }
+
+test "a cradle that's only just outgrown is seen to give way" {
+  nest = nest_of([1, 3, 5], :silk, leaf: :turmeric)
+  expect nest.capacity() == 21 and nest.outcome == :outgrown and nest.remains.holding() == 0
+}

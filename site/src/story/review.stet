@@ -1,5 +1,8 @@
 // Sums up a season for the player.
+import ../rules/materials { Fiber }
 import ../rules/nest { Nest }
+import ../rules/record { Record }
+import ../rules/seam { State }
 import ../rules/skills { Knack, Skill, Skills, skill_of, uses }
 import ./script
 
@@ -19,6 +22,37 @@ pub fn score(nest: Nest, skill: Skill) -> Text {
   blunders = script.of_nest(nest)
     .count(beat => beat.is_blunder() and beat.action is :move(move) and skill_of(move) == skill)
   "{tries - blunders} of {tries} went right"
+}
+
+// What this nest alone adds to her record.
+pub fn memories(nest: Nest) -> Text {
+  var record = Record()
+  record.remember(nest.leaf, nest.remains)
+  tallies = Fiber.all.filter_map(fiber => {
+    tally = record.tally(:fiber(fiber))
+    if tally.tried > 0 { "{fiber.label}, {tally.held} of {tally.tried}" } else { none }
+  })
+
+  if tallies.is_empty() {
+    "She tried no fiber."
+  } else {
+    "She’ll remember what held: {tallies.join("; ")}."
+  }
+}
+
+// Why a cradle that she laid in didn't last.
+pub fn diagnosis(nest: Nest) -> Text? {
+  if nest.outcome is :abandoned | :fledged { return none }
+  if lost(nest, :torn) > lost(nest, :snapped) {
+    "The leaf tore before the fiber broke. She needs a tougher leaf, or neater piercing."
+  } else {
+    "The fiber broke before the leaf tore. She needs a stronger one, or more snug stitches."
+  }
+}
+
+fn lost(nest: Nest, state: State) -> Int {
+  nest.remains.stitches.count(it => it.state == state)
+    - nest.cradle.stitches.count(it => it.state == state)
 }
 
 pub fn news_of_knacks(before: Skills, after: Skills) -> List<Text> {

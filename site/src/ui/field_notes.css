@@ -9,5 +9,6 @@ li { padding-block: .5rem; border-bottom: 1px solid #eee4cc }
 .fledged { color: var(--moss) }
 .scores li { display: grid; grid-template-columns: 6rem 1fr auto }
 .gain { color: var(--moss); font-weight: 700 }
+.remark { font: italic 1rem/1.3 var(--font-heading) }
 .news { padding: .5rem .75rem; border-radius: .5rem; background: #fbeec1 }
 .primary { width: 100%; min-height: 2.6rem; margin-top: auto; font-size: 1rem }

@@ -39,6 +39,7 @@ view Report(nest: Nest, turn: Size) {
   (before, after) = (play.game.skills, play.latest.skills)
 
   <h3 class="verdict {nest.outcome.name}" role="status">{review.verdict(nest)}</h3>
+  if review.diagnosis(nest) is some(diagnosis) { <p class="remark">{diagnosis}</p> }
   <ul class="scores">
     for skill in Skill.all {
       gain = after.level(skill) - before.level(skill)
@@ -51,6 +52,7 @@ view Report(nest: Nest, turn: Size) {
       </li>
     }
   </ul>
+  <p class="remark">{review.memories(nest)}</p>
   if milestones.earned(play.latest.sampler, turn) is some(milestone) {
     <p class="news"><b>"{milestone.label}! "</b> "You’ve helped her {milestone.goal}."</p>
   }

@@ -29,6 +29,7 @@ test "the report counts her work, in which a strand of licorice fails and eight 
   expect tab.count(css(".scene .snug .fiber-grass")) == 8
   expect tab.count(css(".scene .snapped .fiber-licorice")) == 1
   expect tab.texts(css(".verdict")) == ["2 fledged"]
+  expect tab.is_visible("She’ll remember what held: licorice, 0 of 1; grass, 8 of 8.")
 }
 
 test "the report gives each skill's gain, and any new knack" {

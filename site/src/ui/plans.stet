@@ -28,7 +28,10 @@ pub view Plans() {
         "Expect {@season.weather}, pulling up to {@season.wind} g on a stitch."
       </p>
     </header>
-    <section><h3>"Grow"</h3><GardenPanel/></section>
+    <section>
+      <h3>"Grow" <small>"she’ll choose a leaf of {play.game.favorite_leaf().label}"</small></h3>
+      <GardenPanel/>
+    </section>
     <section>
       <h3>"Leave out" <small>"what she doesn’t use blows away"</small></h3><TrayPanel/>
     </section>

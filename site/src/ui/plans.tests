@@ -33,6 +33,7 @@ test "bundles move between the basket and the tray" {
   expect tab.is_disabled("Leave out cotton") and tab.is_disabled("Take back spider silk")
   expect tab.is_visible("3 of 5 bundles out: 12 strands for the 6 stitches she’ll try.")
   expect tab.count(css(".tray .fiber-cotton")) == 2
+  expect tab.is_visible("A bit of noodle has blown in, too.")
 }
 
 test "practice raises only its own skill, and uses up the mornings" {
