@@ -17,7 +17,7 @@
 h1, h2, h3 { font-family: var(--font-heading); letter-spacing: 0; color: #33401f }
 
 .sheet { border: 1px solid var(--hem); border-radius: 1rem; background: var(--paper); box-shadow: 0 2px 10px #5a431612 }
-.toasts { --toasts-inset: 1rem auto auto 1rem }
+.toasts { --toasts-inset: 5rem auto auto 2rem }
 .material { display: block }
 .material::first-letter { text-transform: uppercase }
 

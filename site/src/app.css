@@ -4,9 +4,9 @@ header, footer { display: flex; flex-wrap: wrap; align-items: baseline; justify-
 h1 { font-size: clamp(1.4rem, 3vw, 2rem); font-style: italic }
 h1, .goal { margin: 0 }
 .goal { color: var(--madder); font: italic 1.1rem var(--font-heading) }
-.workshop { display: grid; grid-template-columns: minmax(0, 1fr) 25rem; gap: 1.25rem; align-items: start }
+.workshop { display: grid; grid-template-columns: minmax(0, 1fr) 25rem; gap: 1.25rem; align-items: start; outline: none }
 
 @media (max-width: 58rem) {
   main { padding-inline: .75rem }
-  .workshop { grid-template-columns: minmax(0, 1fr) }
+  .workshop { display: flex; flex-direction: column; align-items: stretch; gap: .75rem }
 }

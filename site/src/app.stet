@@ -22,7 +22,7 @@ fn confirm_start_over() {
 
 view Page() {
   <main class="light">
-    <header>
+    <header id="masthead">
       <h1>"The Tailorbird’s Apprenticeship"</h1>
       <p class="goal">
         if milestones.next(play.game.sampler) is some(milestone) {
@@ -37,7 +37,7 @@ view Page() {
         "Your saved game couldn’t be read, so this is a new one."
       </p>
     }
-    <div class="workshop">
+    <div class="workshop" tabindex="-1">
       <Stage/>
       if theater.show is some(show) and show.lesson == :nest {
         <FieldNotes show={show}/>

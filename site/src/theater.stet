@@ -19,6 +19,9 @@ pub live shot = @show.map(it => Shot(it.beats, @beat))
 pub live is_drill = @show?.lesson == Lesson.drill
 pub live is_playing = @show is not none and @time < 1.0
 
+// A finished drill leaves its leaf hanging, but the player has gone back to planning.
+pub live has_the_floor = @is_playing or @show?.lesson == Lesson.nest
+
 pub fn start(next: Show) {
   (@show, @beat, @time, @is_paused) = (next, 0, 0.0, false)
   raise_curtain()
@@ -29,7 +32,11 @@ action raise_curtain() {
   restart if running
 
   await next_draw()
-  if not @is_drill { Window.focus("stage") }
+  if not @is_drill {
+    Window.focus("stage")
+    Window.scroll_into_view("masthead")
+  }
+
   Window.scroll_into_view("stage")
 }
 

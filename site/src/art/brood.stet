@@ -30,7 +30,7 @@ pub view Nestlings(brood: Brood, outcome: Outcome? = none, time: F64 = 0.0) {
 
 fn destination(outcome: Outcome?, order: F64) -> Point? {
   match try outcome {
-    :fledged => Point(-138.0 + order * 19.0, -12.0 - 24.0 * (order * 2.7).cos() + order * 7.0)
+    :fledged => Point(-128.0 + order * 20.0, -12.0 - 24.0 * (order * 2.7).cos() + order * 7.0)
     :outgrown => Point(22.0 + order * 19.0, 114.0)
     :blown_open => Point(order * 3.0, 135.0)
     :abandoned => none

@@ -3,9 +3,11 @@ h2 { font-size: 1.5rem }
 .specimen { display: grid; grid-template-columns: 20rem minmax(0, 1fr); gap: 1.25rem; align-items: start }
 .mount { overflow: hidden; border-radius: .6rem }
 svg { display: block; width: 100%; background: var(--linen) }
-.stitches { max-height: 23rem; overflow: auto }
+.stitches { max-height: 21.8rem; overflow: auto }
 
 @media (max-width: 50rem) {
   .specimen { grid-template-columns: minmax(0, 1fr) }
+  .stitches { max-height: none; font-size: .8rem }
+  .stitches :global(:is(th, td, th button)) { min-width: 0; padding-inline: .15rem; white-space: normal }
   .mount { width: min(15rem, 100%); margin: auto }
 }

@@ -10,7 +10,7 @@ import ../story/review
 import ../theater { Show }
 import ./figures { Figures }
 
-const lines_in_the_log = 10
+const lines_in_the_log = 12
 
 pub view FieldNotes(show: Show) {
   seam = theater.shot?.seam(theater.time) else return
@@ -57,7 +57,7 @@ view Report(nest: Nest, turn: Size) {
     <p class="news"><b>"{milestone.label}! "</b> "You’ve helped her {milestone.goal}."</p>
   }
   for news in review.news_of_knacks(before, after) { <p class="news">{news}</p> }
-  <button class="primary" autofocus on.click={play.carry_on()}>
+  <button class="primary" on.click={play.carry_on()}>
     "On to {calendar.date_of(play.latest.turn())}"
   </button>
 }

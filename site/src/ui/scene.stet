@@ -17,8 +17,11 @@ import ../theater
 pub view Scene() {
   live leaf = theater.show?.leaf else play.game.favorite_leaf()
   live season = season_of(theater.show?.turn else play.game.turn())
-  live on_tray = theater.show.map(show => script.fibers_fetched(show.beats[theater.beat..]))
-    else play.game.on_offer()
+  live on_tray = if theater.has_the_floor and theater.show is some(show) {
+    script.fibers_fetched(show.beats[theater.beat..])
+  } else {
+    play.game.on_offer()
+  }
 
   <svg
     class="scene {@season.name}"

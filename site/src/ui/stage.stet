@@ -11,7 +11,7 @@ pub view Stage() {
     <Scene/>
     <footer>
       <p class="caption">
-        if theater.shot is some(shot) and (theater.is_playing or not theater.is_drill) {
+        if theater.has_the_floor and theater.shot is some(shot) {
           {captions.caption(shot.beat)}
         } else {
           {advice(play.game)}

@@ -48,3 +48,11 @@ test "a sound nest has eggs in the wind, then chicks, and then fledglings" {
   expect tab.count(css(".scene .egg")) == 0
   expect becomes_true(20s, () => tab.count(css(".scene .fledgling")) == 2)
 }
+
+test "once a drill is over, the picture shows the player's tray again" {
+  tab = open_tab("/")
+  tab.click("Practice piercing")
+  tab.click("Skip")
+  tab.click("Leave out cotton")
+  expect tab.count(css(".tray .fiber-grass")) == 2 and tab.count(css(".tray .fiber-cotton")) == 1
+}
