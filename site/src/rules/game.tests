@@ -1,3 +1,4 @@
+import ./samples { all_rows, nest_of }
 import ./supplies { garden_fibers }
 
 fn levels(game: Game) -> List<Int> { Skill.all.map(skill => Int(game.skills.level(skill))) }
@@ -16,6 +17,26 @@ test "she moves to a new leaf once it has grown, since she has never seen it fai
   game.plant(2, :almond)
   for seed in 0..3 { _ = game.build_nest(seed) }
   expect game.sampler.map(nest => nest.leaf) == [:turmeric, :turmeric, :almond]
+}
+
+fn master_with(sampler: List<Nest>) -> Game {
+  Game { ..Game(), skills: Skills(piercing: 100, threading: 100, tightening: 100), sampler }
+}
+
+test "she sews by what her earlier nests taught her, even when it's wrong" {
+  // Cotton is the stronger, but here it failed her and grass didn't.
+  cotton = nest_of([1, 3, 5], :cotton, leaf: :turmeric)
+  var game = master_with([nest_of([0], :noodle), nest_of(all_rows, :grass), cotton, cotton])
+  game.leave_out(:cotton)
+  fibers = game.build_nest(1).cradle.stitches.map(stitch => stitch.pass.strand.fiber)
+  expect fibers == List.filled(8, Fiber.grass) + [Fiber.noodle] + List.filled(4, Fiber.cotton)
+}
+
+test "each nest meets its own season's wind" {
+  (turn, is_calm) = each((2, false), (3, true))
+  var game = master_with(List.filled(turn, nest_of([], :grass)))
+  nest = game.build_nest(1)
+  expect (nest.remains == nest.cradle) == is_calm
 }
 
 // Grows the strong materials, leaves out the best of them, and drills her weakest skill.

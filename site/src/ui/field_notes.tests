@@ -67,3 +67,12 @@ test "after her first nest, the player is asked before unspent mornings are lost
   tab.click("Sew anyway")
   expect tab.is_visible("Skip")
 }
+
+test "the log has the moves that are over, with the newest first" {
+  tab = open_game([], skills: master)
+  tab.click("Let her sew a nest")
+  wait(3800ms)
+  lines = tab.texts(css(".log li"))
+  expect lines.size == 7
+    and lines[..2] == ["She pierces the right edge.", "She pierces the left edge."]
+}

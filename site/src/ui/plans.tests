@@ -1,4 +1,6 @@
 import test_tabs { css, open_tab }
+import ../rules/samples { nest_of }
+import ./saved_games { open_game }
 
 with test_tabs
 
@@ -43,4 +45,9 @@ test "practice raises only its own skill, and uses up the mornings" {
   for _ in 0..2 { tab.click("Practice tightening") }
   expect tab.texts(css(".level")) == ["5", "5", "28"] and tab.is_disabled("Practice piercing")
   expect tab.is_visible("At 55, she goes back to mend gaps.")
+}
+
+test "the forecast is for the season at hand" {
+  tab = open_game(List.filled(2, nest_of([], :grass)))
+  expect tab.is_visible("Expect a gale, pulling up to 12 g on a stitch.")
 }

@@ -15,4 +15,6 @@ test "her record adds up every nest, with her first choice at the top" {
   expect tab.texts(css(".record b")) == ["licorice", "grass", "noodle", "turmeric", "teak"]
   expect tab.texts(css(".record small"))
     == ["new to her", "7 of 7 held", "0 of 2 held", "new to her", "7 of 9 held"]
+  bar = css("[aria-label=Leaves] li:last-child .running-stitch > div")
+  expect (tab.attribute(bar, "style") else "").contains("77%")
 }
