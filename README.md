@@ -24,7 +24,7 @@ It's proved that every stitch has a hole in each edge, that its strand is at lea
 It's proved that a drill changes no skill but its own, that a nest changes only the skills that its moves used, and that nothing else in a game changes any. Learning never lowers a skill, and always raises one that was used, up to 100. Which skill each kind of move belongs to is only tested.
 
 **She chooses materials by her own record of successes.**
-It's proved that, given a record and some leaves or strands, she picks one with the best percentage of tries that held. Something untried counts as 100%. It's only tested that the record is added up rightly from her nests, that a season is sewn with that record, and that ties go to the gaudier material. Once she can measure by eye, she chooses only among strands that will reach.
+It's proved that, given a record and some leaves or strands, she picks one that she trusts most, and never a fiber that has always failed over one that never has. Her trust is the percentage of tries that held, or 100% for something untried. It's only tested that the record and its percentages are worked out rightly from her nests, that a season is sewn with that record, and that ties go to the gaudier material. Once she can measure by eye, she chooses only among strands that will reach.
 
 **She abandons an unsafe nest before laying.**
 It's proved that she lays nothing in an unsafe cradle, lays two to four eggs in any other, and never lays more than it can carry. A cradle is unsafe if a 32 mm stretch of its seam has no stitch that holds, or if it can't carry her and two eggs. Working out where a stitch crosses and how much it can carry is only tested. She can't foresee the wind or the chicks, so a nest that she lays in may still be lost.

@@ -3,7 +3,7 @@
 @palette { color: #a8452a; gray: warm }
 
 :root {
-  --background: #f7f0df;
+  --background: light-dark(#f7f0df, #17140e);
   --font-heading: "Iowan Old Style", "Palatino Linotype", Palatino, Georgia, "Liberation Serif", serif;
   --paper: #fffcf4;
   --hem: #d9c9a8;
