@@ -1,3 +1,8 @@
+import ./situations { monsoon }
+
+const eyeing_teak = "She’s eyeing that teak leaf. Let her sew when you’re ready."
+const none_to_spare = "She’ll run out of strands, and there are none to spare this season. She can still learn by trying."
+
 test "advice follows what the player has left undone" {
   var game = Game()
   game.plant(2, :teak)
@@ -22,4 +27,50 @@ test "a garden of nothing but leaves is warned of" {
   var game = Game()
   for bed in 1..4 { game.plant(bed, :almond) }
   expect advice(game).starts_with("Nothing in the garden gives fiber.")
+}
+
+test "a weak fiber isn't warned of when she can't do without it" {
+  expect advice(monsoon([:cotton, :cotton, :grass], spare: [:grass])) == eyeing_teak
+  expect advice(monsoon([:cotton, :cotton, :grass], spare: [:grass], mornings_left: 1))
+    == "There’s still time to practice, and her piercing could use it."
+}
+
+test "another bundle is asked for, even if only a weak one is spare" {
+  expect advice(monsoon([:cotton, :cotton], spare: [:grass]))
+    == "She’ll run out of strands before she’s done. Leave out another bundle."
+}
+
+test "a weak bundle that she doesn't need is taken back, with nothing in its place" {
+  var game = monsoon([:cotton, :cotton, :grass, :grass], spare: [:grass])
+  expect advice(game) == "She’ll reach for grass, which this wind can snap. Leave out less of it."
+  game.take_back(:grass)
+  expect advice(game) == eyeing_teak
+}
+
+test "the fiber to offer her is the strongest that's spare" {
+  expect advice(monsoon([:grass, :grass, :silk], spare: [:cotton]))
+    == "She’ll reach for grass, which this wind can snap. Leave out less of it, and offer her cotton."
+  expect advice(monsoon([:grass, :grass, :grass], spare: [:cotton, :silk, :grass]))
+    == "She’ll reach for grass, which this wind can snap. Leave out less of it, and offer her spider silk."
+}
+
+test "with no bundles left, the last advice is that she'll run out" {
+  var game = Game()
+  game.plant(1, :jasmine)
+  game.plant(2, :teak)
+  game.plant(3, :almond)
+  for fiber in copy game.supplies.basket { game.leave_out(fiber) }
+  _ = game.build_nest(1)
+  expect game.supplies.tray.is_empty() and game.supplies.basket.is_empty()
+  for seed in 0..3 {
+    expect advice(game).starts_with("There’s still time to practice")
+    _ = game.practice(:piercing, seed)
+  }
+
+  expect advice(game) == none_to_spare
+}
+
+test "an empty basket only matters when the tray falls short" {
+  expect advice(monsoon([:cotton, :grass])) == none_to_spare
+  expect advice(monsoon([:cotton, :grass, :grass])) == eyeing_teak
 }
