@@ -1,58 +1,77 @@
 // The one most useful thing to tell the player while they plan a season.
 import ../rules/game { Game }
 import ../rules/garden { crop_of }
+import ../rules/materials { Fiber, Leaf }
 import ../rules/sewing
+import ../rules/skills { Skill }
 import ../rules/supplies { strands_in_a_bundle }
 
-pub fn advice(game: Game) -> Text {
-  if game == Game() {
-    return "Darzi is a young tailorbird, who has to sew this leaf into a nest. You grow the plants and leave out the fibers. She’ll do the rest, badly at first."
-  }
+pub type Advice =
+  | welcome
+  | fill_pot
+  | grow_fiber
+  | leave_out_more
+  | swap(weak: Fiber, strong: Fiber)
+  | dig_up(weak: Leaf, tough: Leaf)
+  | practice(Skill)
+  | sew(Leaf)
 
+pub fn advice(game: Game) -> Text {
+  match advise(game) {
+    :welcome => "Darzi is a young tailorbird, who has to sew this leaf into a nest. You grow the plants and leave out the fibers. She’ll do the rest, badly at first."
+    :fill_pot => "There’s an empty pot. The strongest plants take seasons to grow, so start early."
+    :grow_fiber => "Nothing in the garden gives fiber. Plant lemongrass, cotton or jasmine."
+    :leave_out_more => "She’ll run out of strands before she’s done. Leave out another bundle."
+    :swap(weak, strong) => "She’ll reach for {weak.label}, which this wind can snap. Leave out less of it, and offer her {strong.label}."
+    :dig_up(weak, tough) => "She trusts {weak.label}, though {tough.label} is tougher. She’ll only switch if you dig it up, or it lets her down."
+    :practice(skill) => "There’s still time to practice, and her {skill.name} could use it."
+    :sew(leaf) => "She’s eyeing that {leaf.label} leaf. Let her sew when you’re ready."
+  }
+}
+
+pub fn advise(game: Game) -> Advice {
+  if game == Game() { return :welcome }
   on_pots(game) else on_quantity(game) else on_fiber(game) else on_leaf(game) else on_practice(game)
 }
 
-fn on_pots(game: Game) -> Text? {
+fn on_pots(game: Game) -> Advice? {
   beds = game.garden.beds
-  if beds.has(none) {
-    return "There’s an empty pot. The strongest plants take seasons to grow, so start early."
-  }
-
+  if beds.has(none) { return :fill_pot }
   if beds.any(bed => bed is some(planting) and crop_of(planting.plant) is :bundles(_, _)) {
     return none
   }
 
-  "Nothing in the garden gives fiber. Plant lemongrass, cotton or jasmine."
+  :grow_fiber
 }
 
-fn on_quantity(game: Game) -> Text? {
+fn on_quantity(game: Game) -> Advice? {
   if game.supplies.tray.size * strands_in_a_bundle >= sewing.stitches_planned(game.skills) {
     return none
   }
 
   if game.supplies.basket.is_empty() { return none }
-  "She’ll run out of strands before she’s done. Leave out another bundle."
+  :leave_out_more
 }
 
-fn on_fiber(game: Game) -> Text? {
+fn on_fiber(game: Game) -> Advice? {
   record = game.record()
   favorite = try game.supplies.tray.min_by(fiber => record.rank(:fiber(fiber)))
   strongest = try (game.supplies.basket + game.supplies.tray).max_by(fiber => fiber.strength)
   if favorite.strength >= min(game.season().wind, strongest.strength) { return none }
-  "She’ll reach for {favorite.label}, which this wind can snap. Leave out less of it, and offer her {strongest.label}."
+  :swap(favorite, strongest)
 }
 
-fn on_leaf(game: Game) -> Text? {
+fn on_leaf(game: Game) -> Advice? {
   favorite = game.favorite_leaf()
   toughest = try game.garden.leaves().max_by(leaf => leaf.toughness)
   if favorite.toughness >= min(game.season().wind, toughest.toughness) { return none }
-  "She trusts {favorite.label}, though {toughest.label} is tougher. She’ll only switch if you dig it up, or it lets her down."
+  :dig_up(favorite, toughest)
 }
 
-fn on_practice(game: Game) -> Text {
+fn on_practice(game: Game) -> Advice {
   if game.mornings_left > 0 and game.skills.most_in_need() is some(skill) {
-    return "There’s still time to practice, and her {skill.name} could use it."
+    return :practice(skill)
   }
 
-  "She’s eyeing that {game.favorite_leaf().label} leaf. Let her sew when you’re ready."
+  :sew(game.favorite_leaf())
 }

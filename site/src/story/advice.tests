@@ -19,7 +19,8 @@ test "a fiber is only warned of when the wind can snap it" {
   var game = Game()
   expect on_fiber(game) is none
   _ = game.build_nest(1)
-  expect on_fiber(game)
+  for bed in 2..4 { game.plant(bed, :teak) }
+  expect advice(game)
     == "She’ll reach for grass, which this wind can snap. Leave out less of it, and offer her cotton."
 }
 
