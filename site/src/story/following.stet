@@ -1,0 +1,99 @@
+// What it means to do as the advice says, and the proofs that it's always possible and comes to an
+// end. None of this runs in the page.
+import ../rules/game { Game }
+import ../rules/garden { Bed, Plant, Planting, crop_of, grown_leaf }
+import ../rules/materials { Fiber }
+import ../rules/sewing { stitches_planned }
+import ../rules/skills { Skill }
+import ../rules/supplies { strands_in_a_bundle }
+import ./advice { advise }
+
+// One thing that the player can do. A swap takes two presses, and is done once both are made.
+pub type Step =
+  | plant(Bed, Plant)
+  | leave_out(Fiber)
+  | take_back(Fiber)
+  | swap(back: Fiber, out: Fiber)
+  | practice(Skill)
+
+// The game lets the player take this step now.
+spec fn is_possible(game: Game, step: Step) -> Bool {
+  match step {
+    :plant(bed, plant) => game.garden.can_replant(bed) and game.garden.beds[bed]?.plant != plant
+    :leave_out(fiber) => game.supplies.can_leave_out(fiber)
+    :take_back(fiber) => game.supplies.tray.has(fiber)
+    :swap(back, out) => game.supplies.tray.has(back) and game.supplies.basket.has(out)
+    :practice(skill) => game.mornings_left > 0 and game.skills.level(skill) < 100
+  }
+}
+
+// Where the advice leaves a choice of pot, plant or bundle, it asks for any of them.
+spec fn is_asked_for(game: Game, step: Step) -> Bool {
+  match (advise(game), step) {
+    (:fill_pot, :plant(bed, _)) => game.garden.beds[bed] is none
+    (:grow_fiber, :plant(_, plant)) => crop_of(plant) is :bundles(_, _)
+    (:leave_out_more, :leave_out(_)) => true
+    (:swap(weak, strong), :swap(back, out)) => back == weak and out == strong
+    (:dig_up(weak, _), :plant(bed, _)) => grown_leaf(game.garden.beds[bed]) == weak
+    (:practice(weakest), :practice(skill)) => skill == weakest
+    else => false
+  }
+}
+
+fn after(game: Game, step: Step, seed: Int) -> Game {
+  var next = game
+  match step {
+    :plant(bed, plant) => next.plant(bed, plant)
+    :leave_out(fiber) => next.leave_out(fiber)
+    :take_back(fiber) => next.take_back(fiber)
+    :swap(back, out) => {
+      next.take_back(back)
+      next.leave_out(out)
+    }
+    :practice(skill) => _ = next.practice(skill, seed)
+  }
+
+  next
+}
+
+// The advice never asks for something that the player can't do.
+pub proof fn advice_can_be_followed(game: Game) {
+  require advise(game) is not :welcome | :sew(_)
+  claim any step: Step { is_asked_for(game, step) and is_possible(game, step) }
+}
+
+// An empty pot or a grown leaf may become a leafy seedling, and that may make way for a fiber.
+spec fn replantings_left(bed: Planting?) -> Int {
+  planting = bed else return 2
+  if crop_of(planting.plant) is :bundles(_, _) {
+    0
+  } else if planting.seasons_left > 0 {
+    1
+  } else {
+    2
+  }
+}
+
+// No part of this is negative, so it can't get smaller forever. A later part may grow when an
+// earlier one shrinks, as when a drill makes her plan more stitches.
+spec fn work_left(game: Game) -> (Int, Int, Int, Int) {
+  claim result.0 >= 0 and result.1 >= 0 and result.2 >= 0 and result.3 >= 0
+
+  tray = game.supplies.tray
+  replantings = game.garden.beds.sum(replantings_left)
+  bundles_off = (tray.size - stitches_planned(game.skills).ceil_div(strands_in_a_bundle)).abs()
+  weakness = tray.sum(fiber => Fiber.silk.strength - fiber.strength)
+  (game.mornings_left, replantings, bundles_off, weakness)
+}
+
+// Whichever way the player does as it says, there's less left to do.
+pub proof fn following_comes_to_an_end(game: Game, step: Step, seed: Int) {
+  require is_asked_for(game, step) and is_possible(game, step)
+  claim work_left(after(game, step, seed)) < work_left(game)
+}
+
+// All is well only if she has strands for every stitch.
+pub proof fn last_advice_is_true(game: Game) {
+  spec has_enough = game.supplies.tray.size * strands_in_a_bundle >= stitches_planned(game.skills)
+  claim if advise(game) is :sew(_) { has_enough }
+}

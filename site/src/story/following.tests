@@ -1,0 +1,58 @@
+// The proofs are about which advice is chosen. The player here has only its words to go by.
+import random { Rng }
+import ../rules/supplies { garden_fibers }
+
+fn one_of<T: Copy>(choices: [T], edit rng: Rng) -> T {
+  if choices.is_empty() { panic("the advice can't be followed") }
+  choices[rng.below(choices.size)]
+}
+
+// This is none if the words say to let her sew.
+fn understand(words: Str, game: Game, edit rng: Rng) -> Step? {
+  if words.starts_with("She’s eyeing") or words.ends_with("learn by trying.") { return none }
+
+  beds: List<Bed> = [0, 1, 2, 3]
+  free = beds.filter(bed => game.garden.can_replant(bed))
+  if words.contains("empty pot") {
+    empty = free.filter(bed => game.garden.beds[bed] is none)
+    return :plant(one_of(empty, edit rng), one_of(Plant.all, edit rng))
+  }
+
+  if words.contains("Plant lemongrass, cotton or jasmine") {
+    return :plant(one_of(free, edit rng), one_of([Plant.lemongrass, :cotton, :jasmine], edit rng))
+  }
+
+  if words.contains("Leave out another bundle") {
+    return :leave_out(one_of(game.supplies.basket, edit rng))
+  }
+
+  if garden_fibers.first_where(fiber => words.contains("reach for {fiber.label}")) is some(weak) {
+    offer = garden_fibers.first_where(fiber => words.contains("offer her {fiber.label}"))
+    return if offer is some(strong) { :swap(weak, strong) } else { :take_back(weak) }
+  }
+
+  for bed in free {
+    planting = game.garden.beds[bed]
+    if grown_leaf(planting) is some(leaf) and words.contains("She trusts {leaf.label}") {
+      return :plant(bed, one_of(Plant.all.filter(plant => plant != planting?.plant), edit rng))
+    }
+  }
+
+  :practice(one_of(Skill.all.filter(skill => words.contains("her {skill.name}")), edit rng))
+}
+
+test "a player who does as the words say is ready to sew in each of nine seasons" (seed: u32) {
+  var game = Game(), rng = random.new(seed)
+  _ = game.build_nest(seed)
+  for _ in 0..9 {
+    var seen: List<Game> = [game]
+    while understand(advice.advice(game), game, edit rng) is some(step) {
+      if step is :swap(_, out) { expect game.supplies.basket.has(out) }
+      game = after(game, step, seed)
+      expect not seen.has(game)
+      seen.push(game)
+    }
+
+    _ = game.build_nest(rng.below(1_000_000))
+  }
+}
