@@ -12,9 +12,11 @@ pub type Advice =
   | grow_fiber
   | leave_out_more
   | swap(weak: Fiber, strong: Fiber)
+  | take_back(weak: Fiber)
   | dig_up(weak: Leaf, tough: Leaf)
   | practice(Skill)
   | sew(Leaf)
+  | sew_anyway
 
 pub fn advice(game: Game) -> Text {
   match advise(game) {
@@ -23,9 +25,12 @@ pub fn advice(game: Game) -> Text {
     :grow_fiber => "Nothing in the garden gives fiber. Plant lemongrass, cotton or jasmine."
     :leave_out_more => "She’ll run out of strands before she’s done. Leave out another bundle."
     :swap(weak, strong) => "She’ll reach for {weak.label}, which this wind can snap. Leave out less of it, and offer her {strong.label}."
+    :take_back(weak) =>
+      "She’ll reach for {weak.label}, which this wind can snap. Leave out less of it."
     :dig_up(weak, tough) => "She trusts {weak.label}, though {tough.label} is tougher. She’ll only switch if you dig it up, or it lets her down."
     :practice(skill) => "There’s still time to practice, and her {skill.name} could use it."
     :sew(leaf) => "She’s eyeing that {leaf.label} leaf. Let her sew when you’re ready."
+    :sew_anyway => "She’ll run out of strands, and there are none to spare this season. She can still learn by trying."
   }
 }
 
@@ -44,21 +49,29 @@ fn on_pots(game: Game) -> Advice? {
   :grow_fiber
 }
 
-fn on_quantity(game: Game) -> Advice? {
-  if game.supplies.tray.size * strands_in_a_bundle >= sewing.stitches_planned(game.skills) {
-    return none
-  }
+// This is negative if she'll run out. Litter doesn't count.
+fn strands_left_over(game: Game) -> Int {
+  game.supplies.tray.size * strands_in_a_bundle - sewing.stitches_planned(game.skills)
+}
 
-  if game.supplies.basket.is_empty() { return none }
+fn on_quantity(game: Game) -> Advice? {
+  if strands_left_over(game) >= 0 or game.supplies.basket.is_empty() { return none }
   :leave_out_more
 }
 
 fn on_fiber(game: Game) -> Advice? {
   record = game.record()
   favorite = try game.supplies.tray.min_by(fiber => record.rank(:fiber(fiber)))
-  strongest = try (game.supplies.basket + game.supplies.tray).max_by(fiber => fiber.strength)
-  if favorite.strength >= min(game.season().wind, strongest.strength) { return none }
-  :swap(favorite, strongest)
+  if favorite.strength >= game.season().wind { return none }
+
+  best_spare = game.supplies.basket.max_by(fiber => fiber.strength)
+  if best_spare is some(spare) and spare.strength > favorite.strength {
+    return :swap(favorite, spare)
+  }
+
+  has_stronger = game.supplies.tray.any(fiber => fiber.strength > favorite.strength)
+  if not has_stronger or strands_left_over(game) < strands_in_a_bundle { return none }
+  :take_back(favorite)
 }
 
 fn on_leaf(game: Game) -> Advice? {
@@ -73,5 +86,5 @@ fn on_practice(game: Game) -> Advice {
     return :practice(skill)
   }
 
-  :sew(game.favorite_leaf())
+  if strands_left_over(game) < 0 { :sew_anyway } else { :sew(game.favorite_leaf()) }
 }

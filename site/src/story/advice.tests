@@ -48,9 +48,31 @@ test "a weak bundle that she doesn't need is taken back, with nothing in its pla
   expect advice(game) == eyeing_teak
 }
 
+test "a bundle is taken back if that leaves just enough strands" {
+  // She'll try 16 stitches, which is exactly four bundles.
+  var game = monsoon([:cotton, :cotton, :cotton, :grass, :grass], threading: 75)
+  expect advice(game).ends_with("Leave out less of it.")
+  game.take_back(:grass)
+  expect advice(game) == eyeing_teak
+}
+
+test "her favorite isn't warned of when the player has nothing stronger" {
+  expect advice(monsoon(List.filled(5, Fiber.cotton), spare: [:cotton, :grass])) == eyeing_teak
+}
+
+test "a fiber that outlasts the wind isn't warned of, even if a stronger is spare" {
+  var game =
+    monsoon(List.filled(4, Fiber.cotton), spare: List.filled(4, Fiber.cotton) + [Fiber.silk])
+  expect on_fiber(game) is some(:swap(:cotton, :silk))
+  _ = game.build_nest(1)
+  expect game.supplies.tray.size == 4 and on_fiber(game) is none
+}
+
 test "the fiber to offer her is the strongest that's spare" {
   expect advice(monsoon([:grass, :grass, :silk], spare: [:cotton]))
     == "She’ll reach for grass, which this wind can snap. Leave out less of it, and offer her cotton."
+  expect advice(monsoon([:grass, :grass, :silk, :silk], spare: [:cotton]))
+    .ends_with("offer her cotton.")
   expect advice(monsoon([:grass, :grass, :grass], spare: [:cotton, :silk, :grass]))
     == "She’ll reach for grass, which this wind can snap. Leave out less of it, and offer her spider silk."
 }
@@ -74,4 +96,11 @@ test "with no bundles left, the last advice is that she'll run out" {
 test "an empty basket only matters when the tray falls short" {
   expect advice(monsoon([:cotton, :grass])) == none_to_spare
   expect advice(monsoon([:cotton, :grass, :grass])) == eyeing_teak
+}
+
+test "with no warning about fiber, the advice goes on to her leaf" {
+  var game = monsoon([:cotton, :cotton, :grass], spare: [:grass], let_down_by: :teak)
+  expect advice(game).starts_with("She trusts turmeric, though teak is tougher.")
+  game.plant(0, :jasmine)
+  expect advice(game) == eyeing_teak
 }

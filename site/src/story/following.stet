@@ -1,7 +1,7 @@
 // What it means to do as the advice says, and the proofs that it's always possible and comes to an
 // end. None of this runs in the page.
 import ../rules/game { Game }
-import ../rules/garden { Bed, Plant, Planting, crop_of, grown_leaf }
+import ../rules/garden { Bed, Plant, Planting, bed_count, crop_of, grown_leaf }
 import ../rules/materials { Fiber }
 import ../rules/sewing { stitches_planned }
 import ../rules/skills { Skill }
@@ -34,6 +34,7 @@ spec fn is_asked_for(game: Game, step: Step) -> Bool {
     (:grow_fiber, :plant(_, plant)) => crop_of(plant) is :bundles(_, _)
     (:leave_out_more, :leave_out(_)) => true
     (:swap(weak, strong), :swap(back, out)) => back == weak and out == strong
+    (:take_back(weak), :take_back(fiber)) => fiber == weak
     (:dig_up(weak, _), :plant(bed, _)) => grown_leaf(game.garden.beds[bed]) == weak
     (:practice(weakest), :practice(skill)) => skill == weakest
     else => false
@@ -58,8 +59,31 @@ fn after(game: Game, step: Step, seed: Int) -> Game {
 
 // The advice never asks for something that the player can't do.
 pub proof fn advice_can_be_followed(game: Game) {
-  require advise(game) is not :welcome | :sew(_)
+  require advise(game) is not :welcome | :sew(_) | :sew_anyway
   claim any step: Step { is_asked_for(game, step) and is_possible(game, step) }
+
+  prove if advise(game) is :fill_pot {
+    any bed in 0..bed_count {
+      game.garden.beds[bed] is none and is_possible(game, :plant(bed, :cotton))
+    }
+  }
+
+  prove if advise(game) is :grow_fiber {
+    any bed in 0..bed_count { is_possible(game, :plant(bed, :cotton)) }
+  }
+
+  prove if advise(game) is :leave_out_more {
+    is_possible(game, :leave_out(game.supplies.basket[0]))
+  }
+
+  prove if advise(game) is :swap(a, b) { is_possible(game, :swap(a, b)) }
+  prove if advise(game) is :take_back(a) { is_possible(game, :take_back(a)) }
+  prove if advise(game) is :practice(a) { is_possible(game, :practice(a)) }
+  prove if advise(game) is :dig_up(a, _) {
+    any bed in 0..bed_count {
+      garden.grown_leaf(game.garden.beds[bed]) == a and is_possible(game, :plant(bed, :cotton))
+    }
+  }
 }
 
 // An empty pot or a grown leaf may become a leafy seedling, and that may make way for a fiber.
@@ -89,11 +113,40 @@ spec fn work_left(game: Game) -> (Int, Int, Int, Int) {
 // Whichever way the player does as it says, there's less left to do.
 pub proof fn following_comes_to_an_end(game: Game, step: Step, seed: Int) {
   require is_asked_for(game, step) and is_possible(game, step)
-  claim work_left(after(game, step, seed)) < work_left(game)
+  claim if after(game, step, seed) returns next { work_left(next) < work_left(game) }
+
+  prove if step is :practice(_) and after(game, step, seed) returns next {
+    next.mornings_left < game.mornings_left
+  }
+
+  prove if step is :take_back(_) and after(game, step, seed) returns next {
+    next.supplies.tray.size == game.supplies.tray.size - 1
+  }
+
+  prove if step is :swap(_, _) and after(game, step, seed) returns next {
+    next.supplies.tray.size == game.supplies.tray.size
+  }
+
+  prove if step is :plant(_, _) and after(game, step, seed) returns next {
+    work_left(next) < work_left(game)
+  }
+
+  prove if step is :leave_out(_) and after(game, step, seed) returns next {
+    work_left(next) < work_left(game)
+  }
+
+  prove if step is :take_back(_) and after(game, step, seed) returns next {
+    work_left(next) < work_left(game)
+  }
+
+  prove if step is :swap(_, _) and after(game, step, seed) returns next {
+    work_left(next) < work_left(game)
+  }
 }
 
-// All is well only if she has strands for every stitch.
+// She's sent to sew with strands for every stitch, or else with all that the player has.
 pub proof fn last_advice_is_true(game: Game) {
   spec has_enough = game.supplies.tray.size * strands_in_a_bundle >= stitches_planned(game.skills)
   claim if advise(game) is :sew(_) { has_enough }
+  claim if advise(game) is :sew_anyway { not has_enough and game.supplies.basket.is_empty() }
 }
