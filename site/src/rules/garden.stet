@@ -45,7 +45,7 @@ fn ripe_crop(bed: Planting?) -> Crop? {
   if planting.seasons_left == 0 { crop_of(planting.plant) } else { none }
 }
 
-pub fn grown_leaf(bed: Planting?) -> Leaf? {
+fn grown_leaf(bed: Planting?) -> Leaf? {
   if ripe_crop(bed) is some(:leaves(leaf)) { leaf } else { none }
 }
 

@@ -1,8 +1,8 @@
 // What it means to do as the advice says, and the proofs that it's always possible and comes to an
 // end. None of this runs in the page.
 import ../rules/game { Game }
-import ../rules/garden { Bed, Plant, Planting, bed_count, crop_of, grown_leaf }
-import ../rules/materials { Fiber }
+import ../rules/garden { Bed, Plant, Planting, bed_count, crop_of }
+import ../rules/materials { Fiber, Leaf }
 import ../rules/sewing { stitches_planned }
 import ../rules/skills { Skill }
 import ../rules/supplies { strands_in_a_bundle }
@@ -27,6 +27,11 @@ spec fn is_possible(game: Game, step: Step) -> Bool {
   }
 }
 
+fn has_grown(game: Game, bed: Bed, leaf: Leaf) -> Bool {
+  planting = game.garden.beds[bed] else return false
+  planting.seasons_left == 0 and crop_of(planting.plant) == :leaves(leaf)
+}
+
 // Where the advice leaves a choice of pot, plant or bundle, it asks for any of them.
 spec fn is_asked_for(game: Game, step: Step) -> Bool {
   match (advise(game), step) {
@@ -35,7 +40,7 @@ spec fn is_asked_for(game: Game, step: Step) -> Bool {
     (:leave_out_more, :leave_out(_)) => true
     (:swap(weak, strong), :swap(back, out)) => back == weak and out == strong
     (:take_back(weak), :take_back(fiber)) => fiber == weak
-    (:dig_up(weak, _), :plant(bed, _)) => grown_leaf(game.garden.beds[bed]) == weak
+    (:dig_up(weak, _), :plant(bed, _)) => has_grown(game, bed, weak)
     (:practice(weakest), :practice(skill)) => skill == weakest
     else => false
   }
@@ -62,28 +67,27 @@ pub proof fn advice_can_be_followed(game: Game) {
   require advise(game) is not :welcome | :sew(_) | :sew_anyway
   claim any step: Step { is_asked_for(game, step) and is_possible(game, step) }
 
-  prove if advise(game) is :fill_pot {
+  spec given = advise(game)
+  prove if given is :fill_pot {
     any bed in 0..bed_count {
       game.garden.beds[bed] is none and is_possible(game, :plant(bed, :cotton))
     }
   }
 
-  prove if advise(game) is :grow_fiber {
+  prove if given is :grow_fiber {
     any bed in 0..bed_count { is_possible(game, :plant(bed, :cotton)) }
   }
 
-  prove if advise(game) is :leave_out_more {
-    is_possible(game, :leave_out(game.supplies.basket[0]))
-  }
-
-  prove if advise(game) is :swap(a, b) { is_possible(game, :swap(a, b)) }
-  prove if advise(game) is :take_back(a) { is_possible(game, :take_back(a)) }
-  prove if advise(game) is :practice(a) { is_possible(game, :practice(a)) }
-  prove if advise(game) is :dig_up(a, _) {
+  prove if given is :dig_up(weak, _) {
     any bed in 0..bed_count {
-      garden.grown_leaf(game.garden.beds[bed]) == a and is_possible(game, :plant(bed, :cotton))
+      has_grown(game, bed, weak) and is_possible(game, :plant(bed, :cotton))
     }
   }
+
+  prove if given is :leave_out_more { is_possible(game, :leave_out(game.supplies.basket[0])) }
+  prove if given is :swap(weak, strong) { is_possible(game, :swap(weak, strong)) }
+  prove if given is :take_back(weak) { is_possible(game, :take_back(weak)) }
+  prove if given is :practice(skill) { is_possible(game, :practice(skill)) }
 }
 
 // An empty pot or a grown leaf may become a leafy seedling, and that may make way for a fiber.
@@ -136,10 +140,6 @@ pub proof fn following_comes_to_an_end(game: Game, step: Step, seed: Int) {
   }
 
   prove if step is :take_back(_) and after(game, step, seed) returns next {
-    work_left(next) < work_left(game)
-  }
-
-  prove if step is :swap(_, _) and after(game, step, seed) returns next {
     work_left(next) < work_left(game)
   }
 }

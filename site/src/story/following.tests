@@ -32,9 +32,9 @@ fn understand(words: Str, game: Game, edit rng: Rng) -> Step? {
   }
 
   for bed in free {
-    planting = game.garden.beds[bed]
-    if grown_leaf(planting) is some(leaf) and words.contains("She trusts {leaf.label}") {
-      return :plant(bed, one_of(Plant.all.filter(plant => plant != planting?.plant), edit rng))
+    if Leaf.all.any(leaf => has_grown(game, bed, leaf) and words.contains("trusts {leaf.label}")) {
+      others = Plant.all.filter(plant => plant != game.garden.beds[bed]?.plant)
+      return :plant(bed, one_of(others, edit rng))
     }
   }
 
