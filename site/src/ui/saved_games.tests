@@ -9,7 +9,6 @@ import ../rules/supplies { Supplies }
 pub const master = Skills(piercing: 100, threading: 100, tightening: 100)
 
 pub fn open_game(sampler: List<Nest>, skills: Skills = Skills()) -> BrowserTab {
-  tab = open_tab("/")
   saved = json.fill(
     `{"skills": ?, "garden": ?, "supplies": ?, "mornings_left": 3, "sampler": ?}`,
     skills,
@@ -17,6 +16,11 @@ pub fn open_game(sampler: List<Nest>, skills: Skills = Skills()) -> BrowserTab {
     Supplies(),
     sampler,
   )
+  open_saved(saved)
+}
+
+pub fn open_saved(saved: Str) -> BrowserTab {
+  tab = open_tab("/")
   tab.store(:local, "tailorbird", saved)
   tab.reload()
   tab

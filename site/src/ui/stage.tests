@@ -1,7 +1,9 @@
+import json
 import test_tabs { becomes_true, css, open_tab, wait }
 import ../rules/samples { nest_of }
 import ../rules/skills { Skills }
-import ./saved_games { master, open_game }
+import ../story/situations { monsoon }
+import ./saved_games { master, open_game, open_saved }
 
 with test_tabs
 
@@ -55,4 +57,46 @@ test "once a drill is over, the picture shows the player's tray again" {
   tab.click("Skip")
   tab.click("Leave out cotton")
   expect tab.count(css(".tray .fiber-grass")) == 2 and tab.count(css(".tray .fiber-cotton")) == 1
+}
+
+test "with only grass to spare in a monsoon, the advice settles on one tray" {
+  ready = "She’s eyeing that teak leaf. Let her sew when you’re ready."
+  tab = open_saved(json.encode(monsoon([:cotton, :cotton], spare: [:grass, :grass, :grass])))
+  expect tab.is_visible("Monsoon, year 2")
+  expect tab.is_visible("She’ll run out of strands before she’s done. Leave out another bundle.")
+  tab.click("Leave out grass")
+  expect tab.is_visible(ready)
+  tab.click("Leave out grass")
+  expect tab.is_visible("She’ll reach for grass, which this wind can snap. Leave out less of it.")
+  tab.click("Take back grass")
+  expect tab.is_visible(ready)
+}
+
+test "a player with no bundles is told so, and can still let her sew" {
+  tab = open_tab("/")
+  for label in [
+    "Pot 2: Lemongrass",
+    "Plant Jasmine",
+    "Pot 3: empty",
+    "Plant Teak",
+    "Pot 4: empty",
+    "Plant Almond",
+    "Leave out grass",
+    "Leave out cotton",
+    "Leave out cotton",
+    "Let her sew a nest",
+    "Skip",
+    "On to Summer, year 1",
+  ] {
+    tab.click(label)
+  }
+
+  for _ in 0..3 { tab.click("Practice piercing") }
+  tab.click("Skip")
+  expect tab.is_visible(
+    "She’ll run out of strands, and there are none to spare this season. She can still learn by trying."
+  )
+  tab.click("Let her sew a nest")
+  tab.click("Skip")
+  expect tab.is_visible("On to Monsoon, year 1") and tab.texts(css(".gain"))[0] == "+4"
 }
