@@ -29,9 +29,12 @@ It's proved that, given a record and some leaves or strands, she picks one that 
 **She abandons an unsafe nest before laying.**
 It's proved that she lays nothing in an unsafe cradle, lays two to four eggs in any other, and never lays more than it can carry. A cradle is unsafe if a 32 mm stretch of its seam has no stitch that holds, or if it can't carry her and two eggs. Working out where a stitch crosses and how much it can carry is only tested. She can't foresee the wind or the chicks, so a nest that she lays in may still be lost.
 
+**The advice never asks for something that you can't do, and doing as it says ends with her ready to sew.**
+It's proved that whenever the advice asks for something, the game allows a way to do it, and that you can't go on doing as it says forever, whichever pot, plant or bundle you choose. "Leave out less of it, and offer her…" counts as done once you've done both. It's also proved that the last advice says all is well only if the tray has a strand for every stitch, and says there are none to spare only if she's short and the basket is empty. It's only tested that the words and the buttons match the advice that was chosen, that it never goes back to the welcome, and which warning is given when.
+
 It's also proved that no move in a game changes a nest that's in the sampler, that the garden always has a grown leaf, and that moving a bundle between the basket and the tray neither makes nor loses one. The proofs say nothing about a call that panics.
 
-The wind, the chicks, the pace of the game, saving, and all that the page draws or says are only tested.
+The wind, the chicks, the pace of the game, saving, and all else that the page draws or says are only tested.
 
 ## Choices that the brief left open
 
@@ -39,11 +42,13 @@ The wind, the chicks, the pace of the game, saving, and all that the page draws 
 - A strand counts as a success if it's still holding when she leaves the nest. So she blames her own clumsiness on the material, and can come to trust the wrong one.
 - Whatever is on the tray is gone by the end of the season. The same is left out again, if the basket has it.
 - Her last grown leafy plant can't be dug up, and a skill that's at 100 can't be drilled.
+- When the wind can snap her favorite fiber on the tray, the advice is to swap it for the strongest that's spare, if that's stronger. Failing that, it's just to leave out less, if a stronger fiber is on the tray and she can do without a bundle. Otherwise there's no warning.
+- If she has too few strands and none are spare, the last advice says so. Litter doesn't count toward her strands.
 - A season is decided and saved as soon as she starts. Skipping the show or reloading doesn't change it.
 - If a saved game can't be read, or has an impossible stitch or clutch, the page says so and starts a new one.
 
 ## The code
 
-In site/src, rules/ is the game, and has the claims. story/ retells it as beats, captions and advice. art/ draws it, and ui/ has the panels. play.stet keeps the game, and theater.stet plays the show.
+In site/src, rules/ is the game, and has its claims. story/ retells it as beats, captions and advice, and the advice's claims are in story/following.stet. art/ draws it, and ui/ has the panels. play.stet keeps the game, and theater.stet plays the show.
 
 The page uses Stet's look, icons, dialog, tabs, toasts, data_table and zoomable. It leaves out tooltips, since each explanation is written where a touch screen can show it, and shortcuts, since a season takes only a few presses. Her record is a pair of ranked lists and not a data_table, because its order is her preference and isn't the player's to sort.
