@@ -1,5 +1,6 @@
 import test_tabs { css, open_tab, role }
-import ./rules/samples { all_rows, nest_of }
+import ./rules/nest { Nest }
+import ./rules/samples { all_rows, nest_of, rungs }
 import ./ui/saved_games { master, open_game }
 
 with test_tabs
@@ -39,6 +40,19 @@ test "a saved game that breaks a rule isn't loaded" {
   tab.store(:local, "tailorbird", saved.replace(honest, forged))
   tab.reload()
   expect tab.count(css(".patch")) == 0 and tab.has_text(role(:alert), "couldn’t be read")
+}
+
+test "a saved game with a loose end in a hole that isn't there is reported, and a new one starts" {
+  var work = rungs([0], :grass)
+  work.make(:miss_hole(work.seam.stitches[0].pass))
+  tab = open_game([Nest(work, :teak, :spring, 1)])
+  expect tab.count(css(".patch .loose-end")) == 1
+  saved = tab.stored(:local, "tailorbird") else panic("nothing was saved")
+  forged = each(`"left":99,"right":1}]`, `"left":0,"right":99}]`)
+  tab.store(:local, "tailorbird", saved.replace(`"left":0,"right":1}]`, forged))
+  tab.reload()
+  expect tab.count(css(".patch")) == 0 and tab.has_text(role(:alert), "couldn’t be read")
+  expect tab.texts(css(".plans h2")) == ["Spring, year 1"]
 }
 
 test "the game goes on when nothing can be saved" {

@@ -46,6 +46,8 @@ pub type Seam {
   claim every stitch in @stitches {
     if stitch.state.is_holding { is_anchored(@holes, stitch.pass) }
   }
+  // A loose end was meant for two real holes as well, and hangs from the first.
+  claim every pass in @loose_ends { has_ends(@holes, pass) }
 
 pub Seam is Json
 
@@ -56,6 +58,11 @@ pub fn span_squared(left: Spot, right: Spot) -> Int {
   across = Int(left.inset) + open_gap + Int(right.inset)
   down = Int(left.depth) - Int(right.depth)
   across * across + down * down
+}
+
+fn has_ends(holes: [Hole], pass: Pass) -> Bool {
+  if pass.left >= holes.size or pass.right >= holes.size { return false }
+  holes[pass.left].spot.side == :left and holes[pass.right].spot.side == :right
 }
 
 fn spans(holes: [Hole], pass: Pass) -> Bool {
@@ -84,6 +91,8 @@ pub proof fn no_stitch_is_stretched(seam: Seam, at: Size) {
   claim Int(pass.strand.length) * Int(pass.strand.length) >= across * across + down * down
 }
 
+pub fn Seam.has_holes_for(self, pass: Pass) -> Bool { has_ends(@holes, pass) }
+
 pub fn Seam.can_join(self, pass: Pass) -> Bool { spans(@holes, pass) and is_anchored(@holes, pass) }
 
 pub fn Seam.pierce(edit self, spot: Spot) {
@@ -94,6 +103,7 @@ pub fn Seam.pierce(edit self, spot: Spot) {
 
 // Makes a slack stitch if the strand can join its holes, and otherwise leaves it hanging.
 pub fn Seam.thread(edit self, pass: Pass) {
+  require @has_holes_for(pass)
   claim if (old self).can_join(pass) {
     @stitches == old @stitches + [Stitch { pass, state: :slack }]
   } else {
@@ -103,7 +113,11 @@ pub fn Seam.thread(edit self, pass: Pass) {
   if @can_join(pass) { @stitches.push(Stitch { pass, state: :slack }) } else { @leave_loose(pass) }
 }
 
-pub fn Seam.leave_loose(edit self, pass: Pass) { @loose_ends.push(pass) }
+pub fn Seam.leave_loose(edit self, pass: Pass) {
+  require @has_holes_for(pass)
+
+  @loose_ends.push(pass)
+}
 
 pub fn Seam.tighten(edit self, stitch: Size) {
   if @stitches.get(stitch)?.state == State.slack { @stitches[stitch].state = :snug }
