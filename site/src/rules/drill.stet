@@ -3,7 +3,6 @@ import ./beak { Beak, ideal_spot }
 import ./materials { Leaf, Strand }
 import ./moves { Move }
 import ./seam { Pass, Seam, Side }
-import ./sewing { Work }
 import ./skills { Skill, skill_of }
 
 pub const scrap_leaf = Leaf.turmeric
@@ -15,18 +14,19 @@ pub fn Drill.new(skill: Skill, edit beak: Beak) -> Drill {
   claim result.moves.size == tries and every move in result.moves { skill_of(move) == skill }
 
   prepared = prepare(skill)
-  var work = Work { seam: prepared }
+  var seam = copy prepared, moves = List<Move>()
   for at in 0..tries {
     move = match skill {
       :piercing => beak.peck(Side.all[at % 2], at + 1)
       :threading => beak.thread(practice_pass(at))
-      :tightening => beak.tug(work.seam, at)
+      :tightening => beak.tug(seam, at)
     }
 
-    work.make(move)
+    move.apply(edit seam)
+    moves.push(move)
   }
 
-  Drill { skill, prepared, moves: work.moves }
+  Drill { skill, prepared, moves }
 }
 
 fn prepare(skill: Skill) -> Seam {

@@ -1,6 +1,7 @@
 // The single things that the bird does with her beak. Each one uses exactly one skill.
 import json { Json }
 import ./seam { Damage, Pass, Seam, Spot }
+import ./sketch { sketch_of }
 
 pub type Pull = too_weak | just_right | too_hard(Damage)
 pub Pull is Json
@@ -15,6 +16,10 @@ pub type Move =
 pub Move is Json
 
 pub fn Move.apply(self, edit seam: Seam) {
+  claim if sketch_of(old seam).allows(self) {
+    sketch_of(seam) == sketch_of(old seam).after_move(self)
+  }
+
   match self {
     :pierce(spot) => seam.pierce(spot)
     :thread(pass) => seam.thread(pass)

@@ -10,7 +10,7 @@ pub const all_rows = [0, 1, 2, 3, 4, 5]
 
 // Perfect stitches, straight across each of these rows.
 pub fn rungs(rows: [Int], fiber: Fiber) -> Work {
-  var work = Work {}
+  var work = Work()
   for at, row in rows {
     work.make(:pierce(ideal_spot(:left, row)))
     work.make(:pierce(ideal_spot(:right, row)))

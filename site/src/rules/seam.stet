@@ -1,6 +1,7 @@
 // The two edges of a leaf, with the holes and stitches in them. Lengths are in millimeters.
 import json { Json }
 import ./materials { Strand }
+import ./sketch { sketch_of }
 
 pub const seam_length = 84
 
@@ -124,6 +125,8 @@ pub fn Seam.tighten(edit self, stitch: Size) {
 }
 
 pub fn Seam.suffer(edit self, damage: Damage) {
+  claim sketch_of(self) == sketch_of(old self).after_damage(damage)
+
   match damage {
     :snap(stitch) => if stitch < @stitches.size { @stitches[stitch].state = :snapped }
     :tear(hole) => if hole < @holes.size {

@@ -4,12 +4,20 @@ import ./materials { Strand }
 import ./moves { Move }
 import ./record { Record }
 import ./seam { Pass, Seam, Side }
+import ./sketch { are_possible, sewn, sketch_of }
 import ./skills { Skills }
 
-// A seam, and the moves that have been made on it.
-pub data Work { seam: Seam = Seam(), moves: List<Move> = [] }
+// The moves that have been made on a fresh leaf, and the seam that they've made of it.
+pub type Work { pub readonly seam: Seam = Seam(), pub readonly moves: List<Move> = [] }
+  claim are_possible(@moves) and sketch_of(@seam) == sewn(@moves)
+
+pub fn Work.new() -> Work { Work {} }
 
 pub fn Work.make(edit self, move: Move) {
+  proved require sketch_of(@seam).allows(move)
+  claim @moves == old @moves + [move]
+  claim sketch_of(@seam) == sketch_of(old @seam).after_move(move)
+
   move.apply(edit @seam)
   @moves.push(move)
 }
@@ -72,6 +80,8 @@ fn Tailor.fetch_strand(edit self, left: Size, right: Size) -> Strand? {
 }
 
 fn Tailor.tighten(edit self, stitch: Size) {
+  proved require stitch < @work.seam.stitches.size
+
   tug = @beak.tug(@work.seam, stitch)
   @work.make(tug)
   if tug is :tug(_, :too_weak) and @beak.skills.has(:second_tug) {
@@ -81,6 +91,8 @@ fn Tailor.tighten(edit self, stitch: Size) {
 }
 
 fn nearest_hole(seam: Seam, side: Side, row: Int) -> Size? {
+  claim if result is some(at) { at < seam.holes.size and seam.holes[at].spot.side == side }
+
   var usable = List<Size>()
   for at, hole in seam.holes {
     if hole.spot.side == side and not hole.is_torn { usable.push(at) }

@@ -6,14 +6,14 @@ fn many(count: Size, fiber: Fiber, length: u8) -> List<Strand> {
   List.filled(count, Strand { fiber, length })
 }
 
-fn sewn(skills: Skills, strands: [Strand], seed: Int = 1, record: Record = Record()) -> Work {
+fn work_of(skills: Skills, strands: [Strand], seed: Int = 1, record: Record = Record()) -> Work {
   sew(Beak { skills, leaf: :almond, rng: random.new(seed) }, record, strands)
 }
 
 const master = Skills(piercing: 100, threading: 100, tightening: 100)
 
 test "a master sews six rungs and five crosses, and keeps short silk for the rungs" {
-  work = sewn(master, many(12, :cotton, 35) + many(12, :silk, 32))
+  work = work_of(master, many(12, :cotton, 35) + many(12, :silk, 32))
   fibers = work.seam.stitches.map(stitch => stitch.pass.strand.fiber)
   expect fibers == List.filled(6, Fiber.silk) + List.filled(10, Fiber.cotton)
   expect work.seam.stitches.all(stitch => stitch.state == :snug)
@@ -21,13 +21,13 @@ test "a master sews six rungs and five crosses, and keeps short silk for the run
 }
 
 test "a bird who can't measure tries strands that are too short, and makes no stitch" {
-  work = sewn(Skills(piercing: 100), many(9, :silk, 31))
+  work = work_of(Skills(piercing: 100), many(9, :silk, 31))
   expect work.seam.stitches.is_empty() and work.seam.loose_ends.size == 6
   expect uses(work.moves, :tightening) == 0
 }
 
 test "with nothing to sew with, she only pierces" {
-  expect sewn(master, []).moves.all(move => move is :pierce(_))
+  expect work_of(master, []).moves.all(move => move is :pierce(_))
 }
 
 test "each strand is one that was left out, is used once, and is the best on her record" (
@@ -39,7 +39,7 @@ test "each strand is one that was left out, is used once, and is the best on her
   var record = Record(), left_out = fibers.map(fiber => Strand { fiber, length: fiber.shortest })
   for (fiber, has_held) in tries { record.note(:fiber(fiber), has_held) }
   skills = Skills(piercing: levels.0, threading: levels.1, tightening: levels.2)
-  work = sewn(skills, left_out, seed: seed, record: record)
+  work = work_of(skills, left_out, seed: seed, record: record)
   var seam = Seam()
   for move in work.moves {
     if move is :thread(pass) | :miss_hole(pass) {
