@@ -15,6 +15,18 @@ pub type Move =
 
 pub Move is Json
 
+// Whether the seam has the holes and the stitches that the move names.
+pub fn Move.fits(self, seam: Seam) -> Bool {
+  claim result == sketch_of(seam).allows(self)
+
+  match self {
+    :pierce(_) | :miss_leaf(_) => true
+    :thread(pass) | :miss_hole(pass) => seam.has_holes_for(pass)
+    :tug(stitch, :too_hard(damage)) => stitch < seam.stitches.size and seam.can_suffer(damage)
+    :tug(stitch, _) => stitch < seam.stitches.size
+  }
+}
+
 pub fn Move.apply(self, edit seam: Seam) {
   claim if sketch_of(old seam).allows(self) {
     sketch_of(seam) == sketch_of(old seam).after_move(self)

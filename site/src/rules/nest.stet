@@ -7,6 +7,7 @@ import ./moves { Move }
 import ./safety { bird_weight, crossing, dangerous_gap, egg_weight, is_safe }
 import ./seam { Damage, Seam, seam_length }
 import ./sewing { Work }
+import ./sketch { are_possible, sewn, sketch_of }
 import ./strength
 
 // These are in grams.
@@ -23,6 +24,13 @@ pub Strain is Json
 
 pub data Trial is Json { strain: Strain, damage: List<Damage> }
 
+pub fn Trial.inflict(self, edit seam: Seam) {
+  claim sketch_of(seam) == sketch_of(old seam).after_all(@damage)
+  claim never panics
+
+  for damage in @damage { seam.suffer(damage) }
+}
+
 pub type Nest {
   pub readonly leaf: Leaf,
   pub readonly moves: List<Move>,
@@ -37,8 +45,52 @@ pub type Nest {
   claim (@outcome == :abandoned) == not is_safe(@cradle, @leaf, 2 * egg_weight)
   claim if @outcome == :abandoned { @eggs == 0 } else { 2 <= @eggs <= 4 }
   claim @eggs == 0 or is_safe(@cradle, @leaf, @eggs * egg_weight)
+  // Her moves and its trials account for both seams. These two claims say the same thing, and the
+  // first is the one that can be tested when a saved nest is read.
+  claim retraces(@moves, @trials, @cradle, @remains)
+  claim is_history_of(@moves, @trials, @cradle, @remains)
 
 pub Nest is Json
+
+// The cradle is what her moves made, less what broke in the first trial. The remains are what the
+// other trials left of it. No move and no damage names a hole or a stitch that isn't there.
+pub spec fn is_history_of(moves: [Move], trials: [Trial], cradle: Seam, remains: Seam) -> Bool {
+  are_possible(moves)
+    and trials.size > 0
+    and sketch_of(cradle) == sewn(moves).after_trials(trials[..1])
+    and sketch_of(remains) == sewn(moves).after_trials(trials)
+    and every trial in trials {
+      every damage in trial.damage { cradle.can_suffer(damage) }
+    }
+}
+
+fn retraces(moves: [Move], trials: [Trial], cradle: Seam, remains: Seam) -> Bool {
+  claim result == is_history_of(moves, trials, cradle, remains)
+  claim never panics
+  claim terminates
+
+  var seam = Seam()
+  for at, move in moves {
+    invariant seam.holes.size + seam.stitches.size + seam.loose_ends.size <= at
+    invariant sketch_of(seam) == sewn(moves[..at]) and are_possible(moves[..at])
+
+    if not move.fits(seam) { return false }
+    move.apply(edit seam)
+  }
+
+  prove are_possible(moves)
+  for at, trial in trials {
+    invariant sketch_of(seam) == sewn(moves).after_trials(trials[..at])
+    invariant at == 0 or sketch_of(cradle) == sewn(moves).after_trials(trials[..1])
+
+    trial.inflict(edit seam)
+    if at == 0 and seam != cradle { return false }
+  }
+
+  not trials.is_empty()
+    and seam == remains
+    and trials.all(trial => trial.damage.all(damage => cradle.can_suffer(damage)))
+}
 
 // No egg is laid beside an open stretch of the seam, or in a cradle too weak for the whole clutch.
 pub proof fn no_egg_is_laid_in_danger(nest: Nest, top: Int) {
@@ -56,7 +108,9 @@ pub proof fn no_egg_is_laid_in_danger(nest: Nest, top: Int) {
 pub fn Nest.new(take work: Work, leaf: Leaf, season: Season, seed: Int) -> Nest {
   claim result.moves == old work.moves and result.leaf == leaf
 
-  var ordeal = Ordeal { seam: work.seam, leaf }, rng = random.new(seed)
+  spec moves = work.moves
+  var ordeal = Ordeal { start: proof_only(work.seam), seam: work.seam, leaf }
+  var rng = random.new(seed)
   ordeal.endure(:inspection, _ => inspection_tug)
   cradle = copy ordeal.seam
   eggs = safety.clutch_size(cradle, leaf)
@@ -70,6 +124,8 @@ pub fn Nest.new(take work: Work, leaf: Leaf, season: Season, seed: Int) -> Nest 
     :fledged
   }
 
+  prove sketch_of(cradle) == sewn(moves).after_trials(ordeal.trials[..1])
+  prove is_history_of(moves, ordeal.trials, cradle, ordeal.seam)
   Nest {
     leaf,
     moves: work.moves,
@@ -87,10 +143,19 @@ pub fn Nest.fledglings(self) -> Int {
 
 pub fn Nest.capacity(self) -> Int { strength.capacity(@cradle, @leaf) }
 
-type Ordeal { seam: Seam, leaf: Leaf, trials: List<Trial> = [] }
+type Ordeal { start: ProofOnly<Seam>, seam: Seam, leaf: Leaf, trials: List<Trial> = [] }
+  claim sketch_of(@seam) == sketch_of(@start).after_trials(@trials)
+  claim every trial in @trials {
+    every damage in trial.damage { sketch_of(@start).can_suffer(damage) }
+  }
+  claim every method {
+    @start == old @start and @leaf == old @leaf and (old @trials).is_prefix_of(@trials)
+  }
 
 // Pulls on each stitch in turn. `load` is given how many stitches there are to share the strain.
 fn Ordeal.endure(edit self, strain: Strain, load: fn(Int) -> Int) {
+  claim @trials.size == old @trials.size + 1 and @trials[@trials.size - 1].strain == strain
+
   var damage = List<Damage>()
   sharers = @seam.holding()
   for at in 0..@seam.stitches.size {

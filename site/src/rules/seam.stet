@@ -94,6 +94,13 @@ pub proof fn no_stitch_is_stretched(seam: Seam, at: Size) {
 
 pub fn Seam.has_holes_for(self, pass: Pass) -> Bool { has_ends(@holes, pass) }
 
+pub fn Seam.can_suffer(self, damage: Damage) -> Bool {
+  match damage {
+    :snap(stitch) => stitch < @stitches.size
+    :tear(hole) => hole < @holes.size
+  }
+}
+
 pub fn Seam.can_join(self, pass: Pass) -> Bool { spans(@holes, pass) and is_anchored(@holes, pass) }
 
 pub fn Seam.pierce(edit self, spot: Spot) {

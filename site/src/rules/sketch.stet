@@ -1,6 +1,7 @@
-// What a list of moves does to a leaf, in the plainest terms, for claims to compare a seam with.
-// None of this runs in the page, and it calls none of the code that it checks.
+// What a list of moves or trials does to a leaf, in the plainest terms, for claims to compare a
+// seam with. None of this runs in the page, and it calls none of the code that it checks.
 import ./moves { Move }
+import ./nest { Trial }
 import ./seam { Damage, Hole, Pass, Seam, State, Stitch, open_gap }
 
 pub spec data Sketch {
@@ -82,6 +83,20 @@ pub spec fn Sketch.after_move(self, move: Move) -> Sketch {
     :tug(_, :too_hard(damage)) => @after_damage(damage)
     :miss_leaf(_) | :tug(_, _) => self
   }
+}
+
+pub spec fn Sketch.after_all(self, damage: [Damage]) -> Sketch {
+  claim result.holes.size == @holes.size and result.stitches.size == @stitches.size
+
+  last = damage.last() else return self
+  @after_all(damage[..damage.size - 1]).after_damage(last)
+}
+
+pub spec fn Sketch.after_trials(self, trials: [Trial]) -> Sketch {
+  claim result.holes.size == @holes.size and result.stitches.size == @stitches.size
+
+  last = trials.last() else return self
+  @after_trials(trials[..trials.size - 1]).after_all(last.damage)
 }
 
 // What these moves make of a fresh leaf.
