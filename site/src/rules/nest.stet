@@ -31,6 +31,9 @@ pub fn Trial.inflict(self, edit seam: Seam) {
   for damage in @damage { seam.suffer(damage) }
 }
 
+// The trials that a nest has to come through, in order.
+const course: List<Strain> = [:inspection, :gust, :gust, :gust, :chicks(3), :chicks(5), :chicks(7)]
+
 pub type Nest {
   pub readonly leaf: Leaf,
   pub readonly moves: List<Move>,
@@ -49,8 +52,22 @@ pub type Nest {
   // first is the one that can be tested when a saved nest is read.
   claim retraces(@moves, @trials, @cradle, @remains)
   claim is_history_of(@moves, @trials, @cradle, @remains)
+  // It's lost only when a trial has left it unsafe. Its chicks fledge only if it came through every
+  // trial, and is still safe with them at their heaviest.
+  claim follows_the_course(@trials)
+  claim match @outcome {
+    :abandoned => @trials.size == 1
+    :blown_open => 2 <= @trials.size <= 4 and not is_safe(@remains, @leaf, @eggs * egg_weight)
+    :outgrown => @trials[@trials.size - 1].strain is :chicks(weight)
+      and not is_safe(@remains, @leaf, @eggs * weight)
+    :fledged => @trials.size == course.size and is_safe(@remains, @leaf, @eggs * 7)
+  }
 
 pub Nest is Json
+
+spec fn follows_the_course(trials: [Trial]) -> Bool {
+  trials.size <= course.size and every at, trial in trials { trial.strain == course[at] }
+}
 
 // The cradle is what her moves made, less what broke in the first trial. The remains are what the
 // other trials left of it. No move and no damage names a hole or a stitch that isn't there.
@@ -103,6 +120,22 @@ pub proof fn no_egg_is_laid_in_danger(nest: Nest, top: Int) {
 
   prove not safety.has_gap(nest.cradle)
   prove safety.is_closed_below(nest.cradle, top)
+}
+
+// No chick is counted as fledged from a cradle that it could have fallen out of.
+pub proof fn no_chick_fledges_from_a_ruin(nest: Nest, top: Int) {
+  require nest.fledglings() > 0 and 0 <= top and top + dangerous_gap <= seam_length
+  claim nest.fledglings() <= nest.eggs
+  claim any stitch in nest.remains.stitches {
+    stitch.state.is_holding and top <= crossing(nest.remains, stitch) <= top + dangerous_gap
+  }
+
+  claim every weight in chick_weights {
+    strength.capacity(nest.remains, nest.leaf) >= bird_weight + nest.fledglings() * weight
+  }
+
+  prove not safety.has_gap(nest.remains)
+  prove safety.is_closed_below(nest.remains, top)
 }
 
 pub fn Nest.new(take work: Work, leaf: Leaf, season: Season, seed: Int) -> Nest {
@@ -172,6 +205,10 @@ fn Ordeal.endure(edit self, strain: Strain, load: fn(Int) -> Int) {
 
 // A gust catches about half of the stitches, some harder than others.
 fn Ordeal.outlasts_wind(edit self, season: Season, eggs: Int, edit rng: Rng) -> Bool {
+  proved require @trials.size == 1 and follows_the_course(@trials)
+  claim follows_the_course(@trials) and 2 <= @trials.size <= 4
+  claim if result { @trials.size == 4 } else { not is_safe(@seam, @leaf, eggs * egg_weight) }
+
   for _ in 0..gust_count {
     @endure(:gust, _ => if rng.chance(0.5) { 1 + rng.below(season.wind) } else { 0 })
     if not is_safe(@seam, @leaf, eggs * egg_weight) { return false }
@@ -181,6 +218,11 @@ fn Ordeal.outlasts_wind(edit self, season: Season, eggs: Int, edit rng: Rng) -> 
 }
 
 fn Ordeal.outlasts_chicks(edit self, chicks: Int) -> Bool {
+  proved require @trials.size == 4 and follows_the_course(@trials)
+  claim follows_the_course(@trials) and (@trials.size == course.size or not result)
+  claim @trials[@trials.size - 1].strain is :chicks(weight)
+    and result == is_safe(@seam, @leaf, chicks * weight)
+
   for weight in chick_weights {
     @endure(:chicks(weight), sharers => (bird_weight + chicks * weight).ceil_div(sharers))
     if not is_safe(@seam, @leaf, chicks * weight) { return false }

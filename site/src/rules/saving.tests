@@ -1,8 +1,8 @@
 // What happens when a saved game is read, whether the page wrote it or somebody edited it.
 import json
 import ./game { Game }
-import ./nest { Nest }
-import ./samples { nest_of }
+import ./nest { Nest, Outcome }
+import ./samples { all_rows, nest_of }
 
 // The page saved this before reading was made stricter. Players have games like it, so don't
 // write it afresh.
@@ -50,4 +50,30 @@ test "a nest isn't read if its seams aren't what its moves and trials make" {
 test "a nest isn't read if she never inspected it" {
   trials = `"trials":[{"strain":"inspection","damage":[]}]`
   expect not reads_after(nest_of([0], :grass), trials, `"trials":[]`)
+}
+
+test "a nest is read with its own outcome, and with no other" {
+  nest = each(json.decode<Game>(five_seasons).sampler)
+  for outcome in Outcome.all {
+    is_read = reads_after(nest, "\"{nest.outcome.name}\"", "\"{outcome.name}\"")
+    expect is_read == (outcome == nest.outcome)
+  }
+}
+
+test "a nest isn't read as fledged if its last trial broke it, or if it was spared a trial" {
+  broken = nest_of([1, 3, 5], :silk, leaf: :turmeric)
+  expect broken.trials.size == 7 and not reads_after(broken, `"outgrown"`, `"fledged"`)
+  last_trial = `,{"strain":{"chicks":7},"damage":[]}`
+  expect not reads_after(nest_of(all_rows, :silk), last_trial, "")
+}
+
+test "a nest isn't read with any one of its numbers set to 99, unless her beak skidded there" {
+  saved = json.encode(each(json.decode<Game>(five_seasons).sampler))
+  digits = ascii_set("0123456789")
+  for at in 1..saved.size {
+    if not digits.has(saved[at]) or digits.has(saved[at - 1]) { continue }
+    (before, after) = (saved[..at], saved[saved.bytes.skip(at, digits)..])
+    is_skid = before[..before.find_last('{') else 0].ends_with(`"miss_leaf":`)
+    expect (json.try_decode<Nest>("{before}99{after}") is not none) == is_skid
+  }
 }
