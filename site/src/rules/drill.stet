@@ -3,12 +3,19 @@ import ./beak { Beak, ideal_spot }
 import ./materials { Leaf, Strand }
 import ./moves { Move }
 import ./seam { Pass, Seam, Side }
+import ./sketch { sketch_of }
 import ./skills { Skill, skill_of }
 
 pub const scrap_leaf = Leaf.turmeric
 const tries = 4
 
-pub data Drill { skill: Skill, prepared: Seam, moves: List<Move> }
+pub type Drill {
+  pub readonly skill: Skill,
+  pub readonly prepared: Seam,
+  pub readonly moves: List<Move>,
+}
+  // The scrap already has every hole and stitch that she'll need.
+  claim every move in @moves { sketch_of(@prepared).allows(move) }
 
 pub fn Drill.new(skill: Skill, edit beak: Beak) -> Drill {
   claim result.moves.size == tries and every move in result.moves { skill_of(move) == skill }
@@ -30,6 +37,12 @@ pub fn Drill.new(skill: Skill, edit beak: Beak) -> Drill {
 }
 
 fn prepare(skill: Skill) -> Seam {
+  claim if skill != :piercing {
+    every at in 0..tries { result.has_holes_for(practice_pass(at)) }
+  }
+
+  claim if skill == :tightening { result.stitches.size == tries }
+
   var seam = Seam()
   if skill == :piercing { return seam }
   for at in 0..tries {

@@ -28,9 +28,8 @@ pub fn Move.fits(self, seam: Seam) -> Bool {
 }
 
 pub fn Move.apply(self, edit seam: Seam) {
-  claim if sketch_of(old seam).allows(self) {
-    sketch_of(seam) == sketch_of(old seam).after_move(self)
-  }
+  proved require sketch_of(seam).allows(self)
+  claim sketch_of(seam) == sketch_of(old seam).after_move(self)
 
   match self {
     :pierce(spot) => seam.pierce(spot)

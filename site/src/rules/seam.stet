@@ -111,7 +111,7 @@ pub fn Seam.pierce(edit self, spot: Spot) {
 
 // Makes a slack stitch if the strand can join its holes, and otherwise leaves it hanging.
 pub fn Seam.thread(edit self, pass: Pass) {
-  require @has_holes_for(pass)
+  proved require @has_holes_for(pass)
   claim if (old self).can_join(pass) {
     @stitches == old @stitches + [Stitch { pass, state: :slack }]
   } else {
@@ -122,7 +122,7 @@ pub fn Seam.thread(edit self, pass: Pass) {
 }
 
 pub fn Seam.leave_loose(edit self, pass: Pass) {
-  require @has_holes_for(pass)
+  proved require @has_holes_for(pass)
 
   @loose_ends.push(pass)
 }

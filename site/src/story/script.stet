@@ -4,21 +4,49 @@ import ../rules/materials { Fiber }
 import ../rules/moves { Move }
 import ../rules/nest { Nest, Outcome, Trial }
 import ../rules/seam { Seam }
+import ../rules/sketch { Sketch, sewn, sketch_of }
 
 pub type Action = move(Move) | trial(Trial) | lay | ending(Outcome) | rest
 
 // `weight` is each chick's in grams, and is none while they're eggs.
 pub data Brood { count: Int = 0, weight: Int? = none }
 
-pub data Beat { action: Action, before: Seam, after: Seam, brood: Brood }
+pub type Beat {
+  pub readonly action: Action,
+  pub readonly before: Seam,
+  pub readonly after: Seam,
+  pub readonly brood: Brood,
+}
+  // A move only names holes and stitches that are in the picture, and the picture changes by just
+  // what the caption tells of.
+  claim if @action is :move(move) { sketch_of(@before).allows(move) }
+  claim sketch_of(@after) == after_action(sketch_of(@before), @action)
+
+spec fn after_action(before: Sketch, action: Action) -> Sketch {
+  match action {
+    :move(move) => before.after_move(move)
+    :trial(trial) => before.after_all(trial.damage)
+    :lay | :ending(_) | :rest => before
+  }
+}
+
+// Each beat takes up where the one before it left off.
+spec fn is_unbroken(beats: [Beat]) -> Bool {
+  every at in 1..beats.size { beats[at].before == beats[at - 1].after }
+}
 
 type Script { seam: Seam, brood: Brood = Brood {}, beats: List<Beat> = [] }
+  claim is_unbroken(@beats) and (@beats.is_empty() or @beats[@beats.size - 1].after == @seam)
 
 fn Script.add(edit self, action: Action) {
+  proved require if action is :move(move) { sketch_of(@seam).allows(move) }
+  claim @beats == old @beats + [Beat { action, before: old @seam, after: @seam, brood: @brood }]
+  claim @brood == old @brood and sketch_of(@seam) == after_action(sketch_of(old @seam), action)
+
   before = copy @seam
   match action {
     :move(move) => move.apply(edit @seam)
-    :trial(trial) => for damage in trial.damage { @seam.suffer(damage) }
+    :trial(trial) => trial.inflict(edit @seam)
     :lay | :ending(_) | :rest => {}
   }
 
@@ -27,15 +55,61 @@ fn Script.add(edit self, action: Action) {
 
 pub fn of_drill(drill: Drill) -> List<Beat> {
   var script = Script { seam: drill.prepared }
-  for move in drill.moves { script.add(:move(move)) }
+  for move in drill.moves {
+    invariant every other in drill.moves { sketch_of(script.seam).allows(other) }
+
+    script.add(:move(move))
+  }
+
   script.add(:rest)
   script.beats
 }
 
 pub fn of_nest(nest: Nest) -> List<Beat> {
+  // The show plays her moves on a fresh leaf, and arrives at the seams that are in the sampler.
+  spec inspection = nest.moves.size
+  claim result.size > inspection + 1 and is_unbroken(result)
+  claim sketch_of(result[0].before) == Sketch {}
+  claim every at, move in nest.moves { result[at].action == :move(move) }
+  claim result[inspection].after == nest.cradle
+  claim result[result.size - 1].after == nest.remains
+  claim result[result.size - 1].action == :ending(nest.outcome)
+
+  // It shows no egg until she has inspected the cradle, and after that just as many as she laid.
+  claim every at, beat in result {
+    beat.brood.count == if at > inspection { nest.eggs } else { 0 }
+  }
+
   var script = Script { seam: Seam() }
-  for move in nest.moves { script.add(:move(move)) }
-  for trial in nest.trials {
+  for done, move in nest.moves {
+    invariant sketch_of(script.seam) == sewn(nest.moves[..done])
+    invariant script.beats.size == done and script.brood.count == 0
+    invariant done == 0 or sketch_of(script.beats[0].before) == Sketch {}
+    invariant every at, beat in script.beats {
+      beat.action == :move(nest.moves[at]) and beat.brood.count == 0
+    }
+
+    script.add(:move(move))
+  }
+
+  spec sewing = script.beats
+  for done, trial in nest.trials {
+    invariant sketch_of(script.seam) == sewn(nest.moves).after_trials(nest.trials[..done])
+    invariant sewing.is_prefix_of(script.beats)
+    invariant if done == 0 {
+      script.beats.size == inspection and script.brood.count == 0
+    } else {
+      script.beats.size > inspection
+        and script.brood.count == nest.eggs
+        and script.beats[inspection].after == nest.cradle
+        and sketch_of(script.beats[0].before) == Sketch {}
+    }
+
+    invariant every at, beat in script.beats {
+      beat.brood.count == if at > inspection { nest.eggs } else { 0 }
+    }
+
+    prove (trial.strain == :inspection) == (done == 0)
     if trial.strain is :chicks(weight) { script.brood.weight = weight }
     script.add(:trial(trial))
     if trial.strain == :inspection and nest.eggs > 0 {
