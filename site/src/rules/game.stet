@@ -7,7 +7,7 @@ import ./drill { Drill, scrap_leaf }
 import ./garden { Bed, Garden, Plant }
 import ./materials { Fiber, Leaf }
 import ./nest { Nest }
-import ./record { Material, Record }
+import ./record { Material, Record, successes, tries }
 import ./sewing
 import ./skills { Skill, Skills, uses }
 import ./supplies { Supplies }
@@ -48,6 +48,12 @@ pub fn Game.season(self) -> Season { calendar.season_of(@turn()) }
 
 // Her record is worked out from the nests themselves, so it can't disagree with them.
 pub fn Game.record(self) -> Record {
+  claim every material: Material {
+    result.tally(material).tried == @sampler.sum(nest => tries(material, nest.leaf, nest.remains))
+      and result.tally(material).held
+        == @sampler.sum(nest => successes(material, nest.leaf, nest.remains))
+  }
+
   var record = Record()
   for nest in @sampler { record.remember(nest.leaf, nest.remains) }
   record

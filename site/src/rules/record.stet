@@ -1,7 +1,7 @@
 // The bird's own record of which materials have held, and the choices that she makes from it.
 // Nothing here knows how strong a material really is.
 import ./materials { Fiber, Leaf, Strand }
-import ./seam { Seam }
+import ./seam { Pass, Seam }
 
 pub type Material = fiber(Fiber) | leaf(Leaf)
 
@@ -14,6 +14,12 @@ pub fn Material.label(self) -> Text {
 
 pub data Tally { held: Int = 0, tried: Int = 0 } where 0 <= held <= tried
 
+spec fn percent_held(tally: Tally) -> Int {
+  claim 0 <= result <= 100
+
+  if tally.tried == 0 { 100 } else { tally.held * 100 / tally.tried }
+}
+
 pub type Record { tallies: Map<Material, Tally> = Map() }
 
 pub fn Record.new() -> Record { Record {} }
@@ -22,6 +28,8 @@ pub fn Record.tally(self, material: Material) -> Tally { @tallies.get(material) 
 
 // The percentage of her tries that held. She has every faith in whatever she hasn't tried.
 pub fn Record.trust(self, material: Material) -> Int {
+  claim result == percent_held(@tally(material))
+
   tally = @tally(material)
   if tally.tried == 0 { 100 } else { tally.held * 100 / tally.tried }
 }
@@ -38,9 +46,30 @@ pub fn Record.note(edit self, material: Material, has_held: Bool) {
   }
 }
 
+spec fn is_try_of(material: Material, leaf: Leaf, pass: Pass) -> Bool {
+  material == :fiber(pass.strand.fiber) or material == :leaf(leaf)
+}
+
+// How many of a nest's strands were tries of a material, and how many of those held.
+pub spec fn tries(material: Material, leaf: Leaf, remains: Seam) -> Int {
+  remains.stitches.count(stitch => is_try_of(material, leaf, stitch.pass))
+    + remains.loose_ends.count(pass => is_try_of(material, leaf, pass))
+}
+
+pub spec fn successes(material: Material, leaf: Leaf, remains: Seam) -> Int {
+  remains.stitches.count(
+    stitch => is_try_of(material, leaf, stitch.pass) and stitch.state is :slack | :snug
+  )
+}
+
 // Every strand that she carried to the leaf is a try, for its fiber and for the leaf. It's a
 // success if it was still holding when she left the nest.
 pub fn Record.remember(edit self, leaf: Leaf, remains: Seam) {
+  claim every material: Material {
+    @tally(material).tried == old @tally(material).tried + tries(material, leaf, remains)
+      and @tally(material).held == old @tally(material).held + successes(material, leaf, remains)
+  }
+
   for stitch in remains.stitches {
     @note(:fiber(stitch.pass.strand.fiber), stitch.state.is_holding)
     @note(:leaf(leaf), stitch.state.is_holding)
@@ -62,10 +91,21 @@ pub fn Record.rank(self, material: Material) -> Int {
   (100 - @trust(material)) * 100 + plainness
 }
 
+// She trusts the first more than the second, or else as much, and it's at least as gaudy.
+pub spec fn Record.prefers_leaf(self, first: Leaf, second: Leaf) -> Bool {
+  (more, less) = (percent_held(@tally(:leaf(first))), percent_held(@tally(:leaf(second))))
+  more > less or (more == less and Int(first) <= Int(second))
+}
+
+pub spec fn Record.prefers_fiber(self, first: Fiber, second: Fiber) -> Bool {
+  (more, less) = (percent_held(@tally(:fiber(first))), percent_held(@tally(:fiber(second))))
+  more > less or (more == less and Int(first) <= Int(second))
+}
+
 pub fn Record.choose_leaf(self, leaves: [Leaf]) -> Leaf? {
   claim (result is none) == leaves.is_empty()
   claim if result is some(chosen) {
-    leaves.has(chosen) and every leaf in leaves { @trust(:leaf(chosen)) >= @trust(:leaf(leaf)) }
+    leaves.has(chosen) and every leaf in leaves { @prefers_leaf(chosen, leaf) }
   }
 
   leaves.min_by(leaf => @rank(:leaf(leaf)))
@@ -74,8 +114,7 @@ pub fn Record.choose_leaf(self, leaves: [Leaf]) -> Leaf? {
 pub fn Record.choose_strand(self, strands: [Strand]) -> Strand? {
   claim (result is none) == strands.is_empty()
   claim if result is some(chosen) {
-    strands.has(chosen)
-      and every strand in strands { @trust(:fiber(chosen.fiber)) >= @trust(:fiber(strand.fiber)) }
+    strands.has(chosen) and every strand in strands { @prefers_fiber(chosen.fiber, strand.fiber) }
   }
 
   strands.min_by(strand => @rank(:fiber(strand.fiber)))
