@@ -1,5 +1,6 @@
 // The order in which the bird goes about a nest.
 import ./beak { Beak, ideal_spot, row_count }
+import ./choices { Offer, times_fetched }
 import ./materials { Strand }
 import ./moves { Move }
 import ./record { Record }
@@ -22,13 +23,33 @@ pub fn Work.make(edit self, move: Move) {
   @moves.push(move)
 }
 
-type Tailor { beak: Beak, record: Record, strands: List<Strand>, work: Work = Work {} }
+type Tailor {
+  beak: Beak,
+  record: Record,
+  strands: List<Strand>,
+  work: Work = Work {},
+  offer: ProofOnly<Offer>,
+}
+  claim identical(@offer.record, @record) and @offer.can_measure == @beak.skills.has(:measuring)
+  claim @offer.accounts_for(@work.moves)
+  // Each strand is either still on the tray or has been fetched.
+  claim every strand: Strand {
+    @strands.count_of(strand) + times_fetched(@work.moves, strand)
+      == @offer.strands.count_of(strand)
+  }
+  claim every method { identical(@offer, old @offer) }
 
 // She pierces both edges, and then joins them straight across, from the tip upward. Her knacks add
 // more passes.
 pub fn sew(take beak: Beak, record: Record, strands: [Strand]) -> Work {
+  spec offer = Offer { strands, record, can_measure: (old beak).skills.has(:measuring) }
+  claim offer.accounts_for(result.moves)
+  claim every strand: Strand {
+    times_fetched(result.moves, strand) <= strands.count_of(strand)
+  }
+
   skills = copy beak.skills
-  var tailor = Tailor { beak, record, strands }
+  var tailor = Tailor { offer: proof_only(offer), beak, record, strands }
   for side in Side.all {
     for row in 0..row_count { tailor.pierce(side, row) }
   }
@@ -65,18 +86,22 @@ fn Tailor.join(edit self, left_row: Int, right_row: Int) {
   right = nearest_hole(@work.seam, :right, right_row) else return
   if are_joined(@work.seam, left, right) { return }
 
-  strand = @fetch_strand(left, right) else return
+  strand = @choose_strand(left, right) else return
+  _ = @strands.remove(@strands.find(strand) else panic("she chose a strand that isn't there"))
   stitch = @work.seam.stitches.size
   @work.make(@beak.thread(Pass { strand, left, right }))
   if @work.seam.stitches.size > stitch { @tighten(stitch) }
 }
 
-fn Tailor.fetch_strand(edit self, left: Size, right: Size) -> Strand? {
+fn Tailor.choose_strand(self, left: Size, right: Size) -> Strand? {
+  claim if result is some(strand) {
+    @strands.has(strand) and @offer.is_first_choice(@work.moves, Pass { strand, left, right })
+  }
+
   can_measure = @beak.skills.has(:measuring)
   likely =
     @strands.filter(strand => not can_measure or @work.seam.can_join(Pass { strand, left, right }))
-  chosen = try @record.choose_strand(likely)
-  @strands.remove(try @strands.find(chosen))
+  @record.choose_strand(likely)
 }
 
 fn Tailor.tighten(edit self, stitch: Size) {
