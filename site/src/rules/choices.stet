@@ -1,10 +1,11 @@
 // What it means for a nest to be sewn by her record, from the strands that were there. None of this
 // runs in the page.
-import ./materials { Strand }
+import ./materials { Fiber, Strand }
 import ./moves { Move }
+import ./nest { Nest, Trial }
 import ./record { Record }
-import ./seam { Pass, Seam }
-import ./sketch { sewn }
+import ./seam { Damage, Pass }
+import ./sketch { Sketch, are_possible, sewn, sketch_of }
 
 // What she has to choose from as she begins a nest, and what she goes by.
 pub spec data Offer { strands: List<Strand>, record: Record, can_measure: Bool }
@@ -31,5 +32,73 @@ pub spec fn Offer.is_first_choice(self, earlier: [Move], pass: Pass) -> Bool {
 pub spec fn Offer.accounts_for(self, moves: [Move]) -> Bool {
   every at in 0..moves.size {
     if moves[at] is :thread(pass) | :miss_hole(pass) { @is_first_choice(moves[..at], pass) }
+  }
+}
+
+// Every strand that's in the leaf, whether it holds, has broken or hangs loose.
+pub spec fn strands_in(sketch: Sketch) -> [Strand] {
+  sketch.stitches.map(stitch => stitch.pass.strand) + sketch.loose_ends.map(pass => pass.strand)
+}
+
+// A nest has just the strands that she fetched. Its trials neither add one nor take one away.
+pub proof fn nest_has_what_she_fetched(nest: Nest) {
+  claim strands_in(sketch_of(nest.cradle)) == strands_in(sketch_of(nest.remains))
+  claim every strand: Strand {
+    strands_in(sketch_of(nest.remains)).count_of(strand) == times_fetched(nest.moves, strand)
+  }
+
+  trials_keep_strands(sewn(nest.moves), nest.trials[..1])
+  trials_keep_strands(sewn(nest.moves), nest.trials)
+  prove every strand: Strand {
+    strands_in(sewn(nest.moves)).count_of(strand) == times_fetched(nest.moves, strand)
+  } by {
+    moves_add_strands(nest.moves, strand)
+  }
+}
+
+proof fn moves_add_strands(moves: [Move], strand: Strand) {
+  require are_possible(moves)
+  claim strands_in(sewn(moves)).count_of(strand) == times_fetched(moves, strand)
+
+  if moves.last() is some(last) {
+    earlier = moves[..moves.size - 1]
+    moves_add_strands(earlier, strand)
+    if last is :tug(_, :too_hard(damage)) { damage_keeps_strands(sewn(earlier), damage) }
+  }
+}
+
+proof fn damage_keeps_strands(sketch: Sketch, damage: Damage) {
+  claim strands_in(sketch.after_damage(damage)) == strands_in(sketch)
+}
+
+proof fn trial_keeps_strands(sketch: Sketch, damage: [Damage]) {
+  claim strands_in(sketch.after_all(damage)) == strands_in(sketch)
+
+  if damage.last() is some(last) {
+    trial_keeps_strands(sketch, damage[..damage.size - 1])
+    damage_keeps_strands(sketch.after_all(damage[..damage.size - 1]), last)
+  }
+}
+
+proof fn trials_keep_strands(sketch: Sketch, trials: [Trial]) {
+  claim strands_in(sketch.after_trials(trials)) == strands_in(sketch)
+
+  if trials.last() is some(last) {
+    trials_keep_strands(sketch, trials[..trials.size - 1])
+    trial_keeps_strands(sketch.after_trials(trials[..trials.size - 1]), last.damage)
+  }
+}
+
+// If no strand is used more often than it was offered, then nor is any fiber.
+pub proof fn no_fiber_is_overused(used: [Strand], offered: [Strand], fiber: Fiber) {
+  require every strand: Strand { used.count_of(strand) <= offered.count_of(strand) }
+  claim used.count(strand => strand.fiber == fiber)
+    <= offered.count(strand => strand.fiber == fiber)
+
+  if used.last() is some(last) {
+    prove offered.count_of(last) > 0
+    if offered.find(last) is some(at) {
+      no_fiber_is_overused(used[..used.size - 1], offered.without(at), fiber)
+    }
   }
 }

@@ -3,12 +3,14 @@ import json { Json }
 import random
 import ./beak { Beak }
 import ./calendar { Season }
+import ./choices { Offer, strands_in }
 import ./drill { Drill, scrap_leaf }
 import ./garden { Bed, Garden, Plant }
-import ./materials { Fiber, Leaf }
+import ./materials { Fiber, Leaf, Strand }
 import ./nest { Nest }
 import ./record { Material, Record, successes, tries }
 import ./sewing
+import ./sketch { sketch_of }
 import ./skills { Skill, Skills, uses }
 import ./supplies { Supplies }
 
@@ -100,6 +102,13 @@ pub fn Game.practice(edit self, skill: Skill, seed: Int) -> Drill? {
   drill
 }
 
+// The strands on the tray and in the litter, at the lengths that this seed gives them.
+spec fn Game.offer(self, seed: Int) -> Offer {
+  var rng = random.stream(seed, 1)
+  strands = @supplies.strands(@turn(), edit rng)
+  Offer { strands, record: @record(), can_measure: @skills.has(:measuring) }
+}
+
 // She sews a nest, it's put to the test, and the next season begins.
 pub fn Game.build_nest(edit self, seed: Int) -> Nest {
   claim @sampler == old @sampler + [result]
@@ -107,11 +116,40 @@ pub fn Game.build_nest(edit self, seed: Int) -> Nest {
     uses(result.moves, skill) > 0 or @skills.level(skill) == old @skills.level(skill)
   }
 
+  // She chooses the leaf and every strand by the record of her earlier nests.
+  spec was = old self
+  claim was.garden.leaves().has(result.leaf)
+  claim every leaf in was.garden.leaves() { was.record().prefers_leaf(result.leaf, leaf) }
+  claim was.offer(seed).accounts_for(result.moves)
+
+  // No strand comes from nowhere, is used twice, or is longer than its fiber grows.
+  claim every strand: Strand {
+    strands_in(sketch_of(result.remains)).count_of(strand)
+      <= was.offer(seed).strands.count_of(strand)
+  }
+
+  claim every fiber: Fiber {
+    strands_in(sketch_of(result.remains)).count(strand => strand.fiber == fiber)
+      <= was.supplies.strands_of(fiber, was.turn())
+  }
+
+  claim every strand in strands_in(sketch_of(result.remains)) {
+    strand.length <= strand.fiber.longest
+  }
+
   var rng = random.stream(seed, 1)
   strands = @supplies.strands(@turn(), edit rng)
   leaf = @favorite_leaf()
   work = sewing.sew(Beak { skills: @skills, leaf, rng }, @record(), strands)
   nest = Nest(work, leaf, @season(), seed)
+  proof choices.nest_has_what_she_fetched(nest)
+  spec used = strands_in(sketch_of(nest.remains))
+  prove every strand in used { strands.has(strand) }
+  prove every fiber: Fiber {
+    used.count(strand => strand.fiber == fiber) <= strands.count(strand => strand.fiber == fiber)
+  } by {
+    choices.no_fiber_is_overused(used, strands, fiber)
+  }
 
   @skills.learn(nest.moves, :nest)
   @sampler.push(nest)

@@ -45,8 +45,38 @@ pub fn litter(turn: Size) -> List<Fiber> {
   List.filled(if turn == 0 { 3 } else { 1 }, kinds[turn % kinds.size])
 }
 
+pub spec fn Supplies.strands_of(self, fiber: Fiber, turn: Size) -> Int {
+  litter(turn).count_of(fiber) + @tray.count_of(fiber) * strands_in_a_bundle
+}
+
 // All that the bird has to choose from in a season.
 pub fn Supplies.strands(self, turn: Size, edit rng: Rng) -> List<Strand> {
-  fibers = litter(turn) + @tray.flat_map(fiber => List.filled(strands_in_a_bundle, fiber))
-  fibers.map(fiber => Strand { fiber, length: u8(rng.between(fiber.shortest, fiber.longest)) })
+  claim every fiber: Fiber {
+    result.count(strand => strand.fiber == fiber) == @strands_of(fiber, turn)
+  }
+
+  claim every strand in result {
+    strand.fiber.shortest <= strand.length <= strand.fiber.longest
+  }
+
+  var fibers = litter(turn)
+  for at, bundle in @tray {
+    invariant every fiber: Fiber {
+      fibers.count_of(fiber)
+        == litter(turn).count_of(fiber) + @tray[..at].count_of(fiber) * strands_in_a_bundle
+    }
+
+    fibers.grow_by(strands_in_a_bundle, bundle)
+  }
+
+  var strands = List<Strand>()
+  for at, fiber in fibers {
+    invariant every kind: Fiber {
+      strands.count(strand => strand.fiber == kind) == fibers[..at].count_of(kind)
+    }
+
+    strands.push(Strand { fiber, length: u8(rng.between(fiber.shortest, fiber.longest)) })
+  }
+
+  strands
 }
