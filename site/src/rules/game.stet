@@ -27,6 +27,12 @@ pub type Game {
 }
   // Only practice and nest building change a skill.
   claim every method except [practice, build_nest] { @skills == old @skills }
+  // Nothing lowers one.
+  claim every method {
+    every skill: Skill { @skills.level(skill) >= old @skills.level(skill) }
+  }
+  // Only nest building adds to the sampler, so nothing else changes her record.
+  claim every method except [build_nest] { @sampler == old @sampler }
   // A nest that's in the sampler stays there, just as it was.
   claim every method {
     @sampler.size >= old @sampler.size and @sampler[..old @sampler.size] == old @sampler
@@ -94,6 +100,13 @@ pub fn Game.practice(edit self, skill: Skill, seed: Int) -> Drill? {
     (other == skill and result is not none) or @skills.level(other) == old @skills.level(other)
   }
 
+  // The drill that's shown is of that skill, and raises it if there's room.
+  claim if result is some(drill) {
+    drill.moves.size > 0
+      and uses(drill.moves, skill) == drill.moves.size
+      and @skills.level(skill) >= min(old @skills.level(skill) + 1, 100)
+  }
+
   if @mornings_left == 0 { return none }
   var beak = Beak { skills: @skills, leaf: scrap_leaf, rng: random.new(seed) }
   drill = Drill(skill, edit beak)
@@ -112,8 +125,18 @@ spec fn Game.offer(self, seed: Int) -> Offer {
 // She sews a nest, it's put to the test, and the next season begins.
 pub fn Game.build_nest(edit self, seed: Int) -> Nest {
   claim @sampler == old @sampler + [result]
+
+  // A skill improves exactly when her moves used it and it has room to.
   claim every skill: Skill {
-    uses(result.moves, skill) > 0 or @skills.level(skill) == old @skills.level(skill)
+    (@skills.level(skill) > old @skills.level(skill))
+      == (uses(result.moves, skill) > 0 and old @skills.level(skill) < 100)
+  }
+
+  // She learns no threading from a nest that has no strand, or tightening from one with no stitch.
+  claim if result.remains.stitches.is_empty() {
+    @skills.level(:tightening) == old @skills.level(:tightening)
+      and (not result.remains.loose_ends.is_empty()
+        or @skills.level(:threading) == old @skills.level(:threading))
   }
 
   // She chooses the leaf and every strand by the record of her earlier nests.
@@ -142,6 +165,7 @@ pub fn Game.build_nest(edit self, seed: Int) -> Nest {
   leaf = @favorite_leaf()
   work = sewing.sew(Beak { skills: @skills, leaf, rng }, @record(), strands)
   nest = Nest(work, leaf, @season(), seed)
+  proof skills.work_leaves_a_trace(nest.moves)
   proof choices.nest_has_what_she_fetched(nest)
   spec used = strands_in(sketch_of(nest.remains))
   prove every strand in used { strands.has(strand) }

@@ -1,6 +1,7 @@
 // What the bird has learned. `Skills.learn` is the only way to raise a level.
 import json { Json }
 import ./moves { Move }
+import ./sketch { are_possible, sewn }
 
 pub table Skill | label: Str {
   piercing      | "Piercing"
@@ -57,6 +58,9 @@ pub fn Skills.next_knack(self, skill: Skill) -> Knack? {
 }
 
 pub fn skill_of(move: Move) -> Skill {
+  claim (result == :piercing) == (move is :pierce(_) | :miss_leaf(_))
+  claim (result == :tightening) == (move is :tug(_, _))
+
   match move {
     :pierce(_) | :miss_leaf(_) => :piercing
     :thread(_) | :miss_hole(_) => :threading
@@ -65,6 +69,15 @@ pub fn skill_of(move: Move) -> Skill {
 }
 
 pub fn uses(moves: [Move], skill: Skill) -> Size { moves.count(move => skill_of(move) == skill) }
+
+// She can't thread without leaving a strand in the leaf, or tighten without having made a stitch.
+pub proof fn work_leaves_a_trace(moves: [Move]) {
+  require are_possible(moves)
+  claim uses(moves, :threading) == sewn(moves).stitches.size + sewn(moves).loose_ends.size
+  claim uses(moves, :tightening) == 0 or sewn(moves).stitches.size > 0
+
+  if not moves.is_empty() { work_leaves_a_trace(moves[..moves.size - 1]) }
+}
 
 pub fn Skills.learn(edit self, moves: [Move], lesson: Lesson) {
   // A skill improves exactly when it was used and has room to, and none is ever forgotten.
