@@ -16,6 +16,15 @@ pub fn crossing(seam: Seam, stitch: Stitch) -> Int {
   (Int(seam.holes[stitch.pass.left].spot.depth) + seam.holes[stitch.pass.right].spot.depth) / 2
 }
 
+// A stitch crosses halfway between its holes, to the millimeter.
+pub proof fn crossing_is_halfway(seam: Seam, at: Size) {
+  require at < seam.stitches.size
+
+  spec pass = seam.stitches[at].pass
+  spec both_depths = Int(seam.holes[pass.left].spot.depth) + seam.holes[pass.right].spot.depth
+  claim both_depths - 1 <= 2 * crossing(seam, seam.stitches[at]) <= both_depths
+}
+
 pub fn is_closed_below(seam: Seam, top: Int) -> Bool {
   seam.stitches.any(
     stitch => stitch.state.is_holding and top <= crossing(seam, stitch) <= top + dangerous_gap
@@ -39,4 +48,17 @@ pub fn clutch_size(seam: Seam, leaf: Leaf) -> Int {
   if not is_safe(seam, leaf, 2 * egg_weight) { return 0 }
   capacity = strength.capacity(seam, leaf)
   if capacity >= 100 { 4 } else if capacity >= 45 { 3 } else { 2 }
+}
+
+// This is the rule in the README's own numbers, so that a slip in `is_safe` or `has_gap` can't make
+// her abandon a sound cradle.
+pub proof fn a_sound_cradle_is_safe(seam: Seam, leaf: Leaf) {
+  require every top in 0..=84 - 32 {
+    any stitch in seam.stitches {
+      stitch.state is :slack | :snug and top <= crossing(seam, stitch) <= top + 32
+    }
+  }
+
+  require strength.capacity(seam, leaf) >= 13
+  claim clutch_size(seam, leaf) >= 2
 }

@@ -24,6 +24,36 @@ pub fn capacity(seam: Seam, leaf: Leaf) -> Int {
   seam.stitches.sum(stitch => grip(seam, leaf, stitch))
 }
 
+// Safety is judged by `grip`, so this says what it has to be without using it or `bite`.
+pub proof fn no_stitch_is_overrated(seam: Seam, leaf: Leaf, at: Size) {
+  require at < seam.stitches.size
+
+  spec stitch = seam.stitches[at]
+  spec rated = grip(seam, leaf, stitch)
+  spec counted = if stitch.state == :slack { 2 * rated } else { rated }
+  spec inset =
+    min(seam.holes[stitch.pass.left].spot.inset, seam.holes[stitch.pass.right].spot.inset)
+  claim if stitch.state is :snapped | :torn { rated == 0 }
+  claim 0 <= counted <= min(stitch.pass.strand.fiber.strength, leaf.toughness)
+
+  // A hole that's near the edge holds only its share, to the next gram.
+  claim (counted - 1) * safe_inset < leaf.toughness * inset
+
+  // Nor is a sound stitch underrated.
+  claim if stitch.state == :snug and inset >= safe_inset {
+    rated == min(stitch.pass.strand.fiber.strength, leaf.toughness)
+  }
+}
+
+// A seam isn't trusted with more than the fibers that are still holding could bear.
+pub proof fn no_seam_is_overrated(seam: Seam, leaf: Leaf) {
+  claim capacity(seam, leaf) <= seam.stitches.sum(stitch => if stitch.state is :slack | :snug {
+    stitch.pass.strand.fiber.strength
+  } else {
+    0
+  })
+}
+
 // What breaks when a stitch is pulled too hard.
 pub fn weak_point(seam: Seam, leaf: Leaf, stitch: Size) -> Damage {
   pass = seam.stitches[stitch].pass
