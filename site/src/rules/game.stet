@@ -160,6 +160,9 @@ pub fn Game.build_nest(edit self, seed: Int) -> Nest {
     strand.length <= strand.fiber.longest
   }
 
+  // The tray's bundles are gone afterward, so none serves two nests.
+  claim is_permutation(@supplies.basket + @supplies.tray, was.supplies.basket + @garden.harvest())
+
   var rng = random.stream(seed, 1)
   strands = @supplies.strands(@turn(), edit rng)
   leaf = @favorite_leaf()

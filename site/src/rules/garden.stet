@@ -1,6 +1,7 @@
 // The beds in which the player grows leaves and fibers.
 import json { Json }
 import ./materials { Fiber, Leaf }
+import ./supplies { garden_fibers }
 
 pub type Crop = leaves(Leaf) | bundles(fiber: Fiber, count: Int)
 
@@ -53,6 +54,8 @@ pub fn Garden.leaves(self) -> List<Leaf> { @beds.filter_map(grown_leaf) }
 
 // One item for each bundle that the grown plants give in a season.
 pub fn Garden.harvest(self) -> List<Fiber> {
+  claim every fiber in result { garden_fibers.has(fiber) }
+
   var bundles = List<Fiber>()
   for bed in @beds {
     if ripe_crop(bed) is some(:bundles(fiber, count)) { bundles.grow_by(count, fiber) }

@@ -77,3 +77,10 @@ test "a nest isn't read with any one of its numbers set to 99, unless her beak s
     expect (json.try_decode<Nest>("{before}99{after}") is not none) == is_skid
   }
 }
+
+test "a game isn't read with litter in the basket or on the tray, since no button could move it" {
+  place = each("basket", "tray")
+  forged = json.encode(Game()).replace(`"` + place + `":["grass"`, `"` + place + `":["noodle"`)
+  expect json.try_decode<Game>(forged) is none
+  expect json.try_decode<Game>(forged.replace("noodle", "silk")) is not none
+}

@@ -9,6 +9,9 @@ pub const garden_fibers: List<Fiber> = [:grass, :cotton, :silk]
 
 pub type Supplies { pub readonly basket: List<Fiber>, pub readonly tray: List<Fiber> }
   claim @tray.size <= tray_size
+  // The page has buttons for these fibers alone, so litter is never a bundle.
+  claim every fiber in @basket { garden_fibers.has(fiber) }
+  claim every fiber in @tray { garden_fibers.has(fiber) }
 
 pub Supplies is Json
 
@@ -34,6 +37,9 @@ pub fn Supplies.take_back(edit self, fiber: Fiber) {
 
 // What was on the tray is used or blown away. The same is left out again, as far as it will go.
 pub fn Supplies.restock(edit self, harvest: [Fiber]) {
+  proved require every fiber in harvest { garden_fibers.has(fiber) }
+  claim is_permutation(@basket + @tray, old @basket + harvest)
+
   @basket.extend(harvest)
   usual = replace(edit @tray, [])
   for fiber in usual { @leave_out(fiber) }
