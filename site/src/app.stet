@@ -9,6 +9,9 @@ import ./ui/record_panel { RecordPanel }
 import ./ui/sampler { Sampler }
 import ./ui/stage { Stage }
 
+// No handler starts over unless the player has said yes.
+claim before play.start_over() { dialog.confirm returned true }
+
 fn confirm_start_over() {
   is_sure = await dialog.confirm(
     "Start over with a new bird?",
