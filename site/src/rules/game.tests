@@ -71,3 +71,18 @@ test "good care takes her from a disaster to four chicks in a monsoon" {
   sampler = play_well(15, each(0..8)).sampler
   expect sampler[0].outcome == :abandoned and sampler[14].fledglings() == 4
 }
+
+test "she sews the leaf that she chose, so a hard one turns more of her pecks aside" {
+  var misses = List<Int>()
+  for plant in [Plant.turmeric, :teak] {
+    var game = Game()
+    game.plant(2, plant)
+    for _ in 0..4 { game.garden.grow() }
+    misses.push(List.filled_by(30, seed => seed).sum(seed => {
+      var fresh = copy game
+      fresh.build_nest(seed).moves.count(move => move is :miss_leaf(_))
+    }))
+  }
+
+  expect misses[0] < misses[1]
+}

@@ -61,3 +61,43 @@ test "she plans more stitches as her threading improves" {
   levels: List<Level> = [49, 50, 75]
   expect levels.map(level => stitches_planned(Skills(threading: level))) == [6, 11, 16]
 }
+
+// The work of fifty birds with these skills, none of whom runs short of long strands.
+fn flock(piercing: Level = 100, threading: Level = 100, tightening: Level = 100) -> List<Work> {
+  skills = Skills(piercing: piercing, threading: threading, tightening: tightening)
+  List.filled_by(50, seed => work_of(skills, many(30, :silk, 90), seed: seed))
+}
+
+test "she pecks again after a miss from 25, and not before" {
+  (piercing, has_knack) = each((Level(24), false), (Level(25), true))
+  expect flock(piercing: piercing).any(work => uses(work.moves, :piercing) > 12) == has_knack
+}
+
+test "she tugs a slack stitch again from 25, and not before" {
+  (tightening, has_knack) = each((Level(24), false), (Level(25), true))
+  expect flock(tightening: tightening)
+      .any(work => uses(work.moves, :tightening) > work.seam.stitches.size)
+    == has_knack
+}
+
+test "she tries as many stitches as the page says, and only tries more once she can mend" {
+  (threading, planned) = each((Level(49), 6), (Level(50), 11), (Level(74), 11), (Level(75), 16))
+  (tightening, can_mend) = each((Level(54), false), (Level(55), true))
+  most = flock(threading: threading, tightening: tightening)
+      .map(work => uses(work.moves, :threading))
+      .max()
+    else 0
+  expect if can_mend { most > planned } else { most == planned }
+}
+
+test "she never threads a hole that she has torn" {
+  works = flock(threading: 29, tightening: 55) + flock(tightening: 0)
+  expect works.any(work => work.seam.holes.any(hole => hole.is_torn))
+  for work in works {
+    var seam = Seam()
+    for move in work.moves {
+      if move is :thread(pass) | :miss_hole(pass) { expect seam.can_join(pass) }
+      move.apply(edit seam)
+    }
+  }
+}
