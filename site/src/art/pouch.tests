@@ -16,3 +16,10 @@ test "her wildest peck is still drawn on the leaf" {
   hole = pouch.place(Spot { side: :right, inset: 15, depth: 83 })
   expect hole.x < pouch.fold(hole.y).x
 }
+
+test "a stitch that's torn out hangs from the hole that's still whole" {
+  (torn, start) = each((Size(0), "M16.0,7.0 "), (Size(1), "M-16.0,7.0 "))
+  var seam = rungs([0], :cotton).seam
+  seam.suffer(:tear(torn))
+  expect Pouch(seam).stitch_path(seam, seam.stitches[0]).starts_with(start)
+}

@@ -43,3 +43,25 @@ test "a cradle that's only just outgrown is seen to give way" {
   nest = nest_of([1, 3, 5], :silk, leaf: :turmeric)
   expect nest.capacity() == 21 and nest.outcome == :outgrown and nest.remains.holding() == 0
 }
+
+// How many of fifty cradles lose a stitch to a gust.
+fn wind_damaged(work: Work, leaf: Leaf, season: Season) -> Int {
+  List
+    .filled_by(50, seed => Nest(work, leaf, season, seed))
+    .count(nest => nest.trials.any(trial => trial.strain == :gust and not trial.damage.is_empty()))
+}
+
+test "a gust can pull as hard as the forecast says, and no harder" {
+  // Silk holds 7 g in turmeric, and 12 g in teak, or 6 g there while it's slack.
+  snug = samples.rungs(all_rows, :silk)
+  expect wind_damaged(snug, :turmeric, :summer) == 0 and wind_damaged(snug, :teak, :monsoon) == 0
+  var slack = copy snug
+  slack.make(:thread(snug.seam.stitches[0].pass))
+  expect wind_damaged(slack, :teak, :summer) > 0
+}
+
+test "a stitch that has snapped takes no share of the chicks' weight" {
+  var work = samples.rungs([1, 3, 5, 0, 2, 4], :silk)
+  for stitch in 3..6 { work.make(:tug(stitch, :too_hard(:snap(stitch)))) }
+  expect Nest(work, :turmeric, :spring, 1).remains.holding() == 0
+}

@@ -44,6 +44,8 @@ pub fn is_safe(seam: Seam, leaf: Leaf, brood_weight: Int) -> Bool {
 pub fn clutch_size(seam: Seam, leaf: Leaf) -> Int {
   claim (result == 0) == not is_safe(seam, leaf, 2 * egg_weight)
   claim result == 0 or (2 <= result <= 4 and is_safe(seam, leaf, result * egg_weight))
+  claim result == 0 or (result >= 3) == (strength.capacity(seam, leaf) >= 45)
+  claim result == 0 or (result == 4) == (strength.capacity(seam, leaf) >= 100)
 
   if not is_safe(seam, leaf, 2 * egg_weight) { return 0 }
   capacity = strength.capacity(seam, leaf)

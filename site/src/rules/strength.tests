@@ -1,4 +1,5 @@
 import ./materials { Fiber, Strand }
+import ./samples
 import ./seam { Pass, Spot }
 
 // The right hole is half as far in as it should be.
@@ -23,4 +24,8 @@ test "a stitch is as strong as its weakest part, and half that while it's slack"
 test "a weak fiber snaps, and a strong one tears the weaker hole" {
   expect weak_point(one_stitch(:grass), :teak, 0) == :snap(0)
   expect weak_point(one_stitch(:silk), :teak, 0) == :tear(1)
+}
+
+test "a fiber that's just as strong as the leaf snaps, and spares the hole" {
+  expect weak_point(samples.rungs([0], :silk).seam, :teak, 0) == :snap(0)
 }

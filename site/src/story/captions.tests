@@ -19,3 +19,22 @@ test "a span is rounded up, so a strand that's too short never looks long enough
   expect describe_move(:thread(pass), rungs([0, 2], :grass).seam)
     == "42 mm of cotton won’t reach across 43 mm."
 }
+
+test "a sound nest is told from her inspection to the chicks' first flight" {
+  nest = nest_of([0, 1, 2, 3, 4, 5], :silk)
+  expect script.of_nest(nest)[nest.moves.size..].map(caption) == [
+    "She tests her work. Nothing gives way.",
+    "It will do. She lays 3 speckled eggs.",
+    "A gust swings the cradle. Nothing gives way.",
+    "A gust swings the cradle. Nothing gives way.",
+    "A gust swings the cradle. Nothing gives way.",
+    "The chicks weigh 3 g each. Nothing gives way.",
+    "The chicks weigh 5 g each. Nothing gives way.",
+    "The chicks weigh 7 g each. Nothing gives way.",
+    "The cradle holds, and 3 young tailorbirds fly.",
+  ]
+}
+
+test "a cradle with no gap is abandoned for being weak" {
+  expect ending(:abandoned, 0, rungs([1, 3, 5], :noodle).seam).starts_with("It wouldn’t bear her")
+}

@@ -1,5 +1,8 @@
 import test_tabs { BrowserTab, css, open_tab, wait }
-import ../rules/samples { all_rows, nest_of }
+import ../rules/materials { Strand }
+import ../rules/nest { Nest }
+import ../rules/samples { all_rows, nest_of, rungs }
+import ../rules/seam { Pass }
 import ./saved_games { open_game }
 
 with test_tabs
@@ -41,6 +44,15 @@ test "a close-up measures each stitch, before the chicks and after them" {
   tab.click("As she left it")
   expect tab.texts(css("dialog dd")) == ["6", "0", "0 g"] and tab.count(css("dialog .snug")) == 0
   expect tab.texts(css("tbody td"))[..5] == ["grass", "snapped", "36", "32", "0"]
+}
+
+test "a close-up gives each stitch its own strand and span" {
+  var work = rungs([0, 2], :grass)
+  work.make(:thread(Pass { strand: Strand { fiber: :cotton, length: 45 }, left: 0, right: 3 }))
+  tab = open_game([Nest(work, :teak, :spring, 1)])
+  tab.click("Spring, year 1: Abandoned")
+  expect tab.texts(css("tbody td"))[5..]
+    == ["grass", "snug", "36", "32", "5", "cotton", "slack", "45", "43", "4"]
 }
 
 test "a close-up of a nest with no stitches says so" {
