@@ -47,6 +47,7 @@ pub proof fn nest_has_what_she_fetched(nest: Nest) {
     strands_in(sketch_of(nest.remains)).count_of(strand) == times_fetched(nest.moves, strand)
   }
 
+  // The cradle and the remains both have the strands that the moves put in.
   trials_keep_strands(sewn(nest.moves), nest.trials[..1])
   trials_keep_strands(sewn(nest.moves), nest.trials)
   prove every strand: Strand {
@@ -74,10 +75,7 @@ proof fn damage_keeps_strands(sketch: Sketch, damage: Damage) {
 proof fn trial_keeps_strands(sketch: Sketch, damage: [Damage]) {
   claim strands_in(sketch.after_all(damage)) == strands_in(sketch)
 
-  if damage.last() is some(last) {
-    trial_keeps_strands(sketch, damage[..damage.size - 1])
-    damage_keeps_strands(sketch.after_all(damage[..damage.size - 1]), last)
-  }
+  if damage.last() is some(last) { trial_keeps_strands(sketch, damage[..damage.size - 1]) }
 }
 
 proof fn trials_keep_strands(sketch: Sketch, trials: [Trial]) {
@@ -95,10 +93,7 @@ pub proof fn no_fiber_is_overused(used: [Strand], offered: [Strand], fiber: Fibe
   claim used.count(strand => strand.fiber == fiber)
     <= offered.count(strand => strand.fiber == fiber)
 
-  if used.last() is some(last) {
-    prove offered.count_of(last) > 0
-    if offered.find(last) is some(at) {
-      no_fiber_is_overused(used[..used.size - 1], offered.without(at), fiber)
-    }
+  if used.last() is some(last) and offered.find(last) is some(at) {
+    no_fiber_is_overused(used[..used.size - 1], offered.without(at), fiber)
   }
 }

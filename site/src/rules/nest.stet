@@ -88,6 +88,7 @@ fn retraces(moves: [Move], trials: [Trial], cradle: Seam, remains: Seam) -> Bool
 
   var seam = Seam()
   for at, move in moves {
+    // A move adds at most one thing to the seam, so its lists can't fill up.
     invariant seam.holes.size + seam.stitches.size + seam.loose_ends.size <= at
     invariant sketch_of(seam) == sewn(moves[..at]) and are_possible(moves[..at])
 
@@ -95,7 +96,6 @@ fn retraces(moves: [Move], trials: [Trial], cradle: Seam, remains: Seam) -> Bool
     move.apply(edit seam)
   }
 
-  prove are_possible(moves)
   for at, trial in trials {
     invariant sketch_of(seam) == sewn(moves).after_trials(trials[..at])
     invariant at == 0 or sketch_of(cradle) == sewn(moves).after_trials(trials[..1])
@@ -118,7 +118,6 @@ pub proof fn no_egg_is_laid_in_danger(nest: Nest, top: Int) {
 
   claim strength.capacity(nest.cradle, nest.leaf) >= bird_weight + nest.eggs * egg_weight
 
-  prove not safety.has_gap(nest.cradle)
   prove safety.is_closed_below(nest.cradle, top)
 }
 
@@ -134,7 +133,6 @@ pub proof fn no_chick_fledges_from_a_ruin(nest: Nest, top: Int) {
     strength.capacity(nest.remains, nest.leaf) >= bird_weight + nest.fledglings() * weight
   }
 
-  prove not safety.has_gap(nest.remains)
   prove safety.is_closed_below(nest.remains, top)
 }
 

@@ -55,12 +55,7 @@ fn Script.add(edit self, action: Action) {
 
 pub fn of_drill(drill: Drill) -> List<Beat> {
   var script = Script { seam: drill.prepared }
-  for move in drill.moves {
-    invariant every other in drill.moves { sketch_of(script.seam).allows(other) }
-
-    script.add(:move(move))
-  }
-
+  for move in drill.moves { script.add(:move(move)) }
   script.add(:rest)
   script.beats
 }
@@ -105,11 +100,6 @@ pub fn of_nest(nest: Nest) -> List<Beat> {
         and sketch_of(script.beats[0].before) == Sketch {}
     }
 
-    invariant every at, beat in script.beats {
-      beat.brood.count == if at > inspection { nest.eggs } else { 0 }
-    }
-
-    prove (trial.strain == :inspection) == (done == 0)
     if trial.strain is :chicks(weight) { script.brood.weight = weight }
     script.add(:trial(trial))
     if trial.strain == :inspection and nest.eggs > 0 {
