@@ -18,23 +18,28 @@ It's written in Stet, whose pages are experimental. It has been tried only in Ch
 ## The rules that it keeps
 
 **Every stitch joins two real holes with a fiber long enough to span them.**
-It's proved that every stitch has a hole in each edge, that its strand is at least as long as the distance between them on the open leaf, and that no stitch holds by a torn hole. A strand that falls short hangs loose, and isn't a stitch. It's only tested that each strand came from the tray and is used once.
+It's proved that every stitch has a hole in each edge, that its strand is at least as long as the distance between them on the open leaf, and that no stitch holds by a torn hole. A strand that falls short hangs loose, and isn't a stitch, though it too was meant for two real holes. It's also proved that every strand in a nest that she sews came from that season's tray or litter, is used once, and is no longer than its fiber grows, and that the tray's bundles are gone afterward. What blows in as litter, and what the garden yields, are only tested.
 
 **Only skills that she has used can improve.**
-It's proved that a drill changes no skill but its own, that a nest changes only the skills that its moves used, and that nothing else in a game changes any. Learning never lowers a skill, and always raises one that was used, up to 100. Which skill each kind of move belongs to is only tested.
+It's proved that a drill changes no skill but its own, that a nest changes only the skills that its moves used, and that nothing else in a game changes any. Nothing lowers a skill, and one that was used always rises, up to 100. Pecks count as piercing, tugs as tightening and the rest as threading, so a nest with no strand teaches no threading, and one with no stitch teaches no tightening. It's only tested how fast she learns, when her knacks come, and that each move's success rests on its own skill.
 
 **She chooses materials by her own record of successes.**
-It's proved that, given a record and some leaves or strands, she picks one that she trusts most, and never a fiber that has always failed over one that never has. Her trust is the percentage of tries that held, or 100% for something untried. It's only tested that the record and its percentages are worked out rightly from her nests, that a season is sewn with that record, and that ties go to the gaudier material. Once she can measure by eye, she chooses only among strands that will reach.
+It's proved that her record is what the sampler's nests add up to, and that each season is sewn by that record: she takes the grown leaf that she trusts most, and each time that she fetches a strand, it's one that she trusts most of those that are left. Her trust is the percentage of tries that held, rounded down, or 100% for something untried, and a tie goes to the gaudier material. So she never takes a fiber that has always failed over one that never has. Once she can measure by eye, she chooses only among strands that will reach. It's only tested that she fetches a strand whenever she could, which holes she sews, and that the page lists her record in order.
 
 **She abandons an unsafe nest before laying.**
-It's proved that she lays nothing in an unsafe cradle, lays two to four eggs in any other, and never lays more than it can carry. A cradle is unsafe if a 32 mm stretch of its seam has no stitch that holds, or if it can't carry her and two eggs. Working out where a stitch crosses and how much it can carry is only tested. She can't foresee the wind or the chicks, so a nest that she lays in may still be lost.
+It's proved that she lays nothing in an unsafe cradle, lays two to four eggs in any other, and never lays more than it can carry. A cradle is unsafe if a 32 mm stretch of its seam has no stitch that holds, or if it can't carry her and two eggs. A stitch is proved to cross halfway between its holes, and to count for no more than its fiber or the leaf can bear, for at most half of that if it's slack, and for nothing once it has broken. Exactly what a slack stitch or one near the edge can carry is only tested.
+
+**A nest in the sampler is what her moves and its trials made.**
+It's proved that its cradle is what her moves make of a fresh leaf, less what broke when she inspected it, and that its remains are what the wind and the chicks then left. She can't foresee those, so a nest that she lays in may still be lost, but only by becoming unsafe. Chicks fledge only from one that came through every trial and is still safe with them at their heaviest. It's also proved that a nest's show plays her moves in order, arrives at the same cradle, remains and outcome, and has no egg before her inspection, and then just those that she laid. Which stitches a trial breaks is only tested, and so are the show's words and pictures.
 
 **The advice never asks for something that you can't do, and doing as it says ends with her ready to sew.**
 It's proved that whenever the advice asks for something, the game allows a way to do it, and that you can't go on doing as it says forever, whichever pot, plant or bundle you choose. "Leave out less of it, and offer her…" counts as done once you've done both. It's also proved that the last advice says all is well only if the tray has a strand for every stitch, and says there are none to spare only if she's short and the basket is empty. It's only tested that the words and the buttons match the advice that was chosen, that it never goes back to the welcome, and which warning is given when.
 
-It's also proved that no move in a game changes a nest that's in the sampler, that the garden always has a grown leaf, and that moving a bundle between the basket and the tray neither makes nor loses one. The proofs say nothing about a call that panics.
+It's also proved that no move in a game changes a nest that's in the sampler, that the garden always has a grown leaf, that moving a bundle between the basket and the tray neither makes nor loses one, and that the page only calls `start_over` after a yes. The proofs say nothing about a call that panics.
 
-The wind, the chicks, the pace of the game, saving, and all else that the page draws or says are only tested.
+A saved game is checked at run time, whenever it's read, and each of its nests is replayed from its moves and trials. It's proved that the replay can't panic, and passes just the nests whose seams those account for. A save doesn't keep past trays, gardens or drills, so reading can't tell whether an edited game's strands, choices or skills were honestly come by.
+
+How hard the wind and the chicks pull, the pace of the game, saving, and all else that the page draws or says are only tested.
 
 ## Choices that the brief left open
 
@@ -45,10 +50,13 @@ The wind, the chicks, the pace of the game, saving, and all else that the page d
 - When the wind can snap her favorite fiber on the tray, the advice is to swap it for the strongest that's spare, if that's stronger. Failing that, it's just to leave out less, if a stronger fiber is on the tray and she can do without a bundle. Otherwise there's no warning.
 - If she has too few strands and none are spare, the last advice says so. Litter doesn't count toward her strands.
 - A season is decided and saved as soon as she starts. Skipping the show or reloading doesn't change it.
-- If a saved game can't be read, or has an impossible stitch or clutch, the page says so and starts a new one.
+- She lays two eggs, three in a cradle that holds 45 g, and four in one that holds 100 g.
+- If a saved game can't be read, the page says so and starts a new one. It does the same if the game has an impossible stitch, loose end, move or clutch, a nest whose seams or outcome don't follow from its moves and trials, or litter for a bundle.
 
 ## The code
 
-In site/src, rules/ is the game, and has its claims. story/ retells it as beats, captions and advice, and the advice's claims are in story/following.stet. art/ draws it, and ui/ has the panels. play.stet keeps the game, and theater.stet plays the show.
+In site/src, rules/ is the game, and has its claims. Those are written in terms of rules/sketch.stet, which says what each move does, and rules/choices.stet, which says what she may choose. Neither runs in the page. story/ retells it as beats, captions and advice, and the advice's claims are in story/following.stet. art/ draws it, and ui/ has the panels. play.stet keeps the game, and theater.stet plays the show.
+
+Since reading replays each nest, a change to what a move does, to the trials or to what's safe can make players' saved games unreadable. `stet check` stops such a change, and rules/saving.tests reads a game that an earlier version saved.
 
 The page uses Stet's look, icons, dialog, tabs, toasts, data_table and zoomable. It leaves out tooltips, since each explanation is written where a touch screen can show it, and shortcuts, since a season takes only a few presses. Her record is a pair of ranked lists and not a data_table, because its order is her preference and isn't the player's to sort.
