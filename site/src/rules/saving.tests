@@ -15,6 +15,15 @@ test "a game that an earlier version saved still reads, with a nest of each outc
   expect json.encode(game) == five_seasons.trim()
 }
 
+// In this game's last nest, she raised chicks over stitches that are 33 mm apart. Don't write it
+// afresh either.
+const wide_gap: Str = embed "golden/wide_gap.json"
+
+test "a game still reads if an earlier version let her lay beside a gap that's just too wide" {
+  game = json.decode<Game>(wide_gap)
+  expect game.sampler[4].outcome == :fledged and json.encode(game) == wide_gap.trim()
+}
+
 // Whether a nest reads back after the first `honest` in its text has been changed to `forged`.
 fn reads_after(nest: Nest, honest: Str, forged: Str) -> Bool {
   saved = json.encode(nest)
