@@ -12,6 +12,22 @@ test "a strong cradle is abandoned if two rows in a row are open, wherever they 
   expect nest.capacity() == 48 and nest.outcome == :abandoned
 }
 
+fn outcome_of(depths: [(u8, u8)]) -> Outcome {
+  Nest(samples.stitches_at(depths, :silk), :teak, :spring, 1).outcome
+}
+
+test "a gap between stitches may be 32 mm, and not half a millimeter more" {
+  expect outcome_of([(20, 20), (52, 52), (70, 70)]) == :fledged
+  expect outcome_of([(20, 21), (52, 53), (70, 70)]) == :fledged
+  expect outcome_of([(20, 20), each((52, 53), (53, 53), (53, 54)), (70, 70)]) == :abandoned
+}
+
+test "so may a gap at the rim or at the tip" {
+  expect outcome_of([(32, 32), (40, 40), (52, 52)]) == :fledged
+  expect outcome_of([(32, 32), (40, 40), (51, 52)]) == :abandoned
+  expect outcome_of([(32, 33), (40, 40), (52, 52)]) == :abandoned
+}
+
 test "a closed cradle is abandoned if it's too weak" {
   var work = samples.rungs([1, 3], :grass)
   work.make(:pierce(seam.Spot { side: :left, inset: 8, depth: 70 }))

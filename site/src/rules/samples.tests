@@ -3,17 +3,23 @@ import ./beak { ideal_spot }
 import ./calendar { Season }
 import ./materials { Fiber, Leaf, Strand }
 import ./nest { Nest }
-import ./seam { Pass }
+import ./seam { Pass, Spot }
 import ./sewing { Work }
 
 pub const all_rows = [0, 1, 2, 3, 4, 5]
 
 // Perfect stitches, straight across each of these rows.
 pub fn rungs(rows: [Int], fiber: Fiber) -> Work {
+  depths = rows.map(row => ideal_spot(:left, row).depth)
+  stitches_at(depths.map(depth => (depth, depth)), fiber)
+}
+
+// Snug stitches, each from a hole at the first depth to a hole at the second.
+pub fn stitches_at(depths: [(u8, u8)], fiber: Fiber) -> Work {
   var work = Work()
-  for at, row in rows {
-    work.make(:pierce(ideal_spot(:left, row)))
-    work.make(:pierce(ideal_spot(:right, row)))
+  for at, (left, right) in depths {
+    work.make(:pierce(Spot { ..ideal_spot(:left, 0), depth: left }))
+    work.make(:pierce(Spot { ..ideal_spot(:right, 0), depth: right }))
     work.make(:thread(Pass {
       strand: Strand { fiber, length: 36 },
       left: 2 * at,
