@@ -52,15 +52,30 @@ pub fn clutch_size(seam: Seam, leaf: Leaf) -> Int {
   if capacity >= 100 { 4 } else if capacity >= 45 { 3 } else { 2 }
 }
 
-// This is the rule in the README's own numbers, so that a slip in `is_safe` or `has_gap` can't make
-// her abandon a sound cradle.
-pub proof fn a_sound_cradle_is_safe(seam: Seam, leaf: Leaf) {
-  require every top in 0..=84 - 32 {
-    any stitch in seam.stitches {
-      stitch.state is :slack | :snug and top <= crossing(seam, stitch) <= top + 32
-    }
-  }
+// The rest is the rule in the README's own numbers, so that a slip in `is_safe` or `has_gap` can't
+// hide. A stretch of the seam can begin anywhere, so these depths are in microns.
+pub const last_stretch = 84_000 - 32_000
 
+// A stitch that holds crosses somewhere in the 32 mm below `top`.
+pub spec fn is_stitched_below(seam: Seam, top: Int) -> Bool {
+  any stitch in seam.stitches {
+    both_depths =
+      Int(seam.holes[stitch.pass.left].spot.depth) + seam.holes[stitch.pass.right].spot.depth
+    stitch.state is :slack | :snug and top <= both_depths * 500 <= top + 32_000
+  }
+}
+
+pub proof fn a_safe_cradle_has_no_opening(seam: Seam, leaf: Leaf, brood_weight: Int, top: Int) {
+  require is_safe(seam, leaf, brood_weight) and 0 <= top <= last_stretch
+  claim is_stitched_below(seam, top)
+}
+
+pub proof fn a_sound_cradle_is_safe(seam: Seam, leaf: Leaf) {
+  require every top in 0..=last_stretch { is_stitched_below(seam, top) }
   require strength.capacity(seam, leaf) >= 13
   claim clutch_size(seam, leaf) >= 2
+
+  prove every top in 0..=84 - 32 { is_closed_below(seam, top) } by {
+    prove is_stitched_below(seam, top * 1000)
+  }
 }
