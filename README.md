@@ -27,7 +27,7 @@ It's proved that a drill changes no skill but its own, that a nest changes only 
 It's proved that her record is what the sampler's nests add up to, and that each season is sewn by that record: she takes the grown leaf that she trusts most, and each time that she fetches a strand, it's one that she trusts most of those that are left. Her trust is the percentage of tries that held, rounded down, or 100% for something untried, and a tie goes to the gaudier material. So she never takes a fiber that has always failed over one that never has. Once she can measure by eye, she chooses only among strands that will reach. It's only tested that she fetches a strand whenever she could, which holes she sews, and that the page lists her record in order.
 
 **She abandons an unsafe nest before laying.**
-It's proved that she lays nothing in an unsafe cradle, lays two to four eggs in any other, and never lays more than it can carry. A cradle is unsafe if a 32 mm stretch of its seam has no stitch that holds, or if it can't carry her and two eggs. A stitch is proved to cross halfway between its holes, and to count for no more than its fiber or the leaf can bear, for at most half of that if it's slack, and for nothing once it has broken. Exactly what a slack stitch or one near the edge can carry is only tested.
+It's proved that she lays nothing in an unsafe cradle, lays two to four eggs in any other, and never lays more than it can carry. A cradle is unsafe if more than 32 mm of its seam has no stitch that holds, or if it can't carry her and two eggs. A stitch crosses halfway between its holes. It's proved to count for no more than its fiber or the leaf can bear, for at most half of that if it's slack, and for nothing once it has broken. Exactly what a slack stitch or one near the edge can carry is only tested. A nest that an earlier version saved stays as it was judged, which allowed a gap of up to 33.5 mm.
 
 **A nest in the sampler is what her moves and its trials made.**
 It's proved that its cradle is what her moves make of a fresh leaf, less what broke when she inspected it, and that its remains are what the wind and the chicks then left. She can't foresee those, so a nest that she lays in may still be lost, but only by becoming unsafe. Chicks fledge only from one that came through every trial and is still safe with them at their heaviest. It's also proved that a nest's show plays her moves in order, arrives at the same cradle, remains and outcome, and has no egg before her inspection, and then just those that she laid. Which stitches a trial breaks is only tested, and so are the show's words and pictures.

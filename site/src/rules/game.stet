@@ -125,6 +125,7 @@ spec fn Game.offer(self, seed: Int) -> Offer {
 // She sews a nest, it's put to the test, and the next season begins.
 pub fn Game.build_nest(edit self, seed: Int) -> Nest {
   claim @sampler == old @sampler + [result]
+  claim result.is_judged_exactly()
 
   // A skill improves exactly when her moves used it and it has room to.
   claim every skill: Skill {

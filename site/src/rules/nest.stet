@@ -4,8 +4,10 @@ import random { Rng }
 import ./calendar { Season }
 import ./materials { Leaf }
 import ./moves { Move }
-import ./safety { bird_weight, crossing, dangerous_gap, egg_weight, is_safe }
-import ./seam { Damage, Seam, seam_length }
+import ./safety {
+  bird_weight, egg_weight, is_nearly_safe, is_safe, is_stitched_below, last_stretch,
+}
+import ./seam { Damage, Seam }
 import ./sewing { Work }
 import ./sketch { are_possible, sewn, sketch_of }
 import ./strength
@@ -44,10 +46,11 @@ pub type Nest {
   pub readonly eggs: Int,
   pub readonly outcome: Outcome,
 }
-  // She abandons every unsafe nest and no other, and lays nothing in one that she abandons.
-  claim (@outcome == :abandoned) == not is_safe(@cradle, @leaf, 2 * egg_weight)
+  // She abandons only an unsafe nest, and lays nothing in it. These claims cover saved nests too,
+  // and `is_judged_exactly` has what's true only of a new one.
+  claim @outcome != :abandoned or not is_safe(@cradle, @leaf, 2 * egg_weight)
   claim if @outcome == :abandoned { @eggs == 0 } else { 2 <= @eggs <= 4 }
-  claim @eggs == 0 or is_safe(@cradle, @leaf, @eggs * egg_weight)
+  claim @eggs == 0 or is_nearly_safe(@cradle, @leaf, @eggs * egg_weight)
   // Her moves and its trials account for both seams. These two claims say the same thing, and the
   // first is the one that can be tested when a saved nest is read.
   claim retraces(@moves, @trials, @cradle, @remains)
@@ -60,10 +63,16 @@ pub type Nest {
     :blown_open => 2 <= @trials.size <= 4 and not is_safe(@remains, @leaf, @eggs * egg_weight)
     :outgrown => @trials[@trials.size - 1].strain is :chicks(weight)
       and not is_safe(@remains, @leaf, @eggs * weight)
-    :fledged => @trials.size == course.size and is_safe(@remains, @leaf, @eggs * 7)
+    :fledged => @trials.size == course.size and is_nearly_safe(@remains, @leaf, @eggs * 7)
   }
 
 pub Nest is Json
+
+// Wherever the type's claims make do with a nearly safe cradle, this nest has a safe one.
+pub spec fn Nest.is_judged_exactly(self) -> Bool {
+  (@eggs == 0 or is_safe(@cradle, @leaf, @eggs * egg_weight))
+    and (@outcome != :fledged or is_safe(@remains, @leaf, @eggs * 7))
+}
 
 spec fn follows_the_course(trials: [Trial]) -> Bool {
   trials.size <= course.size and every at, trial in trials { trial.strain == course[at] }
@@ -111,33 +120,28 @@ fn retraces(moves: [Move], trials: [Trial], cradle: Seam, remains: Seam) -> Bool
 
 // No egg is laid beside an open stretch of the seam, or in a cradle too weak for the whole clutch.
 pub proof fn no_egg_is_laid_in_danger(nest: Nest, top: Int) {
-  require nest.eggs > 0 and 0 <= top and top + dangerous_gap <= seam_length
-  claim any stitch in nest.cradle.stitches {
-    stitch.state.is_holding and top <= crossing(nest.cradle, stitch) <= top + dangerous_gap
-  }
-
+  require nest.is_judged_exactly() and nest.eggs > 0 and 0 <= top <= last_stretch
+  claim is_stitched_below(nest.cradle, top)
   claim strength.capacity(nest.cradle, nest.leaf) >= bird_weight + nest.eggs * egg_weight
 
-  prove safety.is_closed_below(nest.cradle, top)
+  safety.a_safe_cradle_has_no_opening(nest.cradle, nest.leaf, nest.eggs * egg_weight, top)
 }
 
 // No chick is counted as fledged from a cradle that it could have fallen out of.
 pub proof fn no_chick_fledges_from_a_ruin(nest: Nest, top: Int) {
-  require nest.fledglings() > 0 and 0 <= top and top + dangerous_gap <= seam_length
+  require nest.is_judged_exactly() and nest.fledglings() > 0 and 0 <= top <= last_stretch
   claim nest.fledglings() <= nest.eggs
-  claim any stitch in nest.remains.stitches {
-    stitch.state.is_holding and top <= crossing(nest.remains, stitch) <= top + dangerous_gap
-  }
-
+  claim is_stitched_below(nest.remains, top)
   claim every weight in chick_weights {
     strength.capacity(nest.remains, nest.leaf) >= bird_weight + nest.fledglings() * weight
   }
 
-  prove safety.is_closed_below(nest.remains, top)
+  safety.a_safe_cradle_has_no_opening(nest.remains, nest.leaf, nest.eggs * 7, top)
 }
 
 pub fn Nest.new(take work: Work, leaf: Leaf, season: Season, seed: Int) -> Nest {
   claim result.moves == old work.moves and result.leaf == leaf
+  claim result.is_judged_exactly()
 
   spec moves = work.moves
   var ordeal = Ordeal { start: proof_only(work.seam), seam: work.seam, leaf }
@@ -155,6 +159,8 @@ pub fn Nest.new(take work: Work, leaf: Leaf, season: Season, seed: Int) -> Nest 
     :fledged
   }
 
+  proof safety.safe_is_nearly_safe(cradle, leaf, eggs * egg_weight)
+  proof safety.safe_is_nearly_safe(ordeal.seam, leaf, eggs * 7)
   prove sketch_of(cradle) == sewn(moves).after_trials(ordeal.trials[..1])
   prove is_history_of(moves, ordeal.trials, cradle, ordeal.seam)
   Nest {
