@@ -69,6 +69,10 @@ test "a nest is read with its own outcome, and with no other" {
   }
 }
 
+test "a nest isn't read with four eggs in a cradle that holds only 72 g" {
+  expect not reads_after(nest_of(all_rows, :silk), `"eggs":3`, `"eggs":4`)
+}
+
 test "a nest isn't read as fledged if its last trial broke it, or if it was spared a trial" {
   broken = nest_of([1, 3, 5], :silk, leaf: :turmeric)
   expect broken.trials.size == 7 and not reads_after(broken, `"outgrown"`, `"fledged"`)
