@@ -1,6 +1,8 @@
 // What happens when a saved game is read, whether the page wrote it or somebody edited it.
 import json
+import ./calendar { Season }
 import ./game { Game }
+import ./materials { Fiber, Leaf }
 import ./nest { Nest, Outcome }
 import ./samples { all_rows, nest_of }
 
@@ -71,6 +73,20 @@ test "a nest is read with its own outcome, and with no other" {
 
 test "a nest isn't read with four eggs in a cradle that holds only 72 g" {
   expect not reads_after(nest_of(all_rows, :silk), `"eggs":3`, `"eggs":4`)
+}
+
+type Row = Int where 0 <= it <= 5
+
+test "a nest of any strength is read with its own clutch, and with no other" (
+  more_rows: List<Row>,
+  fiber: Fiber,
+  leaf: Leaf,
+  season: Season,
+) {
+  nest = nest_of([1, 3, 5] + more_rows.map(row => Int(row)), fiber, leaf: leaf, season: season)
+  for eggs in -1..=5 {
+    expect reads_after(nest, "\"eggs\":{nest.eggs}", "\"eggs\":{eggs}") == (eggs == nest.eggs)
+  }
 }
 
 test "a nest isn't read as fledged if its last trial broke it, or if it was spared a trial" {
