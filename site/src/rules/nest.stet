@@ -50,6 +50,7 @@ pub type Nest {
   // and `is_judged_exactly` has what's true only of a new one.
   claim @outcome != :abandoned or not is_safe(@cradle, @leaf, 2 * egg_weight)
   claim if @outcome == :abandoned { @eggs == 0 } else { 2 <= @eggs <= 4 }
+  claim @eggs == 0 or @eggs == safety.eggs_for(strength.capacity(@cradle, @leaf))
   claim @eggs == 0 or is_nearly_safe(@cradle, @leaf, @eggs * egg_weight)
   // Her moves and its trials account for both seams. These two claims say the same thing, and the
   // first is the one that can be tested when a saved nest is read.

@@ -74,7 +74,10 @@ pub fn clutch_size(seam: Seam, leaf: Leaf) -> Int {
   claim result == 0 or (result == 4) == (strength.capacity(seam, leaf) >= 100)
 
   if not is_safe(seam, leaf, 2 * egg_weight) { return 0 }
-  capacity = strength.capacity(seam, leaf)
+  eggs_for(strength.capacity(seam, leaf))
+}
+
+pub fn eggs_for(capacity: Int) -> Int {
   if capacity >= 100 { 4 } else if capacity >= 45 { 3 } else { 2 }
 }
 
