@@ -104,3 +104,10 @@ test "with no warning about fiber, the advice goes on to her leaf" {
   game.plant(0, :jasmine)
   expect advice(game) == eyeing_teak
 }
+
+test "cotton isn't warned of in turmeric, which tears before the cotton can snap" {
+  var game = monsoon(List.filled(3, Fiber.cotton), spare: [:silk], let_down_by: :teak)
+  expect advice(game).starts_with("She trusts turmeric, though teak is tougher.")
+  game.plant(0, :jasmine)
+  expect advice(game).starts_with("She’ll reach for cotton, which this wind can snap.")
+}
