@@ -1,10 +1,12 @@
 // What it means to do as the advice says, and the proofs that it's always possible and comes to an
-// end. None of this runs in the page.
+// end, and that what it says is true. None of this runs in the page.
 import ../rules/game { Game }
 import ../rules/garden { Bed, Plant, Planting, bed_count, crop_of }
 import ../rules/materials { Fiber, Leaf }
+import ../rules/seam { Seam }
 import ../rules/sewing { stitches_planned }
 import ../rules/skills { Skill }
+import ../rules/strength { grip, safe_inset, weak_point }
 import ../rules/supplies { strands_in_a_bundle }
 import ./advice { advise }
 
@@ -149,4 +151,19 @@ pub proof fn last_advice_is_true(game: Game) {
   spec has_enough = game.supplies.tray.size * strands_in_a_bundle >= stitches_planned(game.skills)
   claim if advise(game) is :sew(_) { has_enough }
   claim if advise(game) is :sew_anyway { not has_enough and game.supplies.basket.is_empty() }
+}
+
+// When the advice says that the wind can snap a fiber, a gust can break even a well-placed stitch
+// of it in the leaf that she'll choose, and it's the fiber that gives way.
+pub proof fn fiber_warning_is_true(game: Game, seam: Seam, at: Size) {
+  require at < seam.stitches.size
+
+  spec stitch = seam.stitches[at]
+
+  require seam.holes[stitch.pass.left].spot.inset >= safe_inset
+  require seam.holes[stitch.pass.right].spot.inset >= safe_inset
+  require advise(game) is :swap(weak, _) | :take_back(weak) and weak == stitch.pass.strand.fiber
+
+  claim grip(seam, game.favorite_leaf(), stitch) < game.season().wind
+  claim weak_point(seam, game.favorite_leaf(), at) == :snap(at)
 }
