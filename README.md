@@ -33,7 +33,7 @@ It's proved that she lays nothing in an unsafe cradle, lays two to four eggs in 
 It's proved that its cradle is what her moves make of a fresh leaf, less what broke when she inspected it, and that its remains are what the wind and the chicks then left. She can't foresee those, so a nest that she lays in may still be lost, but only by becoming unsafe. Chicks fledge only from one that came through every trial and is still safe with them at their heaviest. It's also proved that a nest's show plays her moves in order, arrives at the same cradle, remains and outcome, and has no egg before her inspection, and then just those that she laid. Which stitches a trial breaks is only tested, and so are the show's words and pictures.
 
 **The advice never asks for something that you can't do, and doing as it says ends with her ready to sew.**
-It's proved that whenever the advice asks for something, the game allows a way to do it, and that you can't go on doing as it says forever, whichever pot, plant or bundle you choose. "Leave out less of it, and offer her…" counts as done once you've done both. It's also proved that the last advice says all is well only if the tray has a strand for every stitch, and says there are none to spare only if she's short and the basket is empty. It's only tested that the words and the buttons match the advice that was chosen, that it never goes back to the welcome, and which warning is given when.
+It's proved that whenever the advice asks for something, the game allows a way to do it, and that you can't go on doing as it says forever, whichever pot, plant or bundle you choose. "Leave out less of it, and offer her…" counts as done once you've done both. It's also proved that the last advice says all is well only if the tray has a strand for every stitch, and says there are none to spare only if she's short and the basket is empty. A fiber that it warns of is proved to be one that the season's wind can snap, in the leaf that she'll choose. It's only tested that the words and the buttons match the advice that was chosen, that it never goes back to the welcome, and which warning is given when.
 
 It's also proved that no move in a game changes a nest that's in the sampler, that the garden always has a grown leaf, that moving a bundle between the basket and the tray neither makes nor loses one, and that the page only calls `start_over` after a yes. The proofs say nothing about a call that panics.
 
@@ -47,7 +47,7 @@ How hard the wind and the chicks pull, the pace of the game, saving, and all els
 - A strand counts as a success if it's still holding when she leaves the nest. So she blames her own clumsiness on the material, and can come to trust the wrong one.
 - Whatever is on the tray is gone by the end of the season. The same is left out again, if the basket has it.
 - Her last grown leafy plant can't be dug up, and a skill that's at 100 can't be drilled.
-- When the wind can snap her favorite fiber on the tray, the advice is to swap it for the strongest that's spare, if that's stronger. Failing that, it's just to leave out less, if a stronger fiber is on the tray and she can do without a bundle. Otherwise there's no warning.
+- When the wind can snap her favorite fiber on the tray, the advice is to swap it for the strongest that's spare, if that's stronger. Failing that, it's just to leave out less, if a stronger fiber is on the tray and she can do without a bundle. Otherwise there's no warning, and nor is there if her leaf would tear before the fiber snapped.
 - If she has too few strands and none are spare, the last advice says so. Litter doesn't count toward her strands.
 - A season is decided and saved as soon as she starts. Skipping the show or reloading doesn't change it.
 - She lays two eggs, three in a cradle that holds 45 g, and four in one that holds 100 g.

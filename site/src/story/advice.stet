@@ -64,6 +64,9 @@ fn on_fiber(game: Game) -> Advice? {
   favorite = try game.supplies.tray.min_by(fiber => record.rank(:fiber(fiber)))
   if favorite.strength >= game.season().wind { return none }
 
+  // A stronger fiber is no help in a leaf that tears first.
+  if favorite.strength > game.favorite_leaf().toughness { return none }
+
   best_spare = game.supplies.basket.max_by(fiber => fiber.strength)
   if best_spare is some(spare) and spare.strength > favorite.strength {
     return :swap(favorite, spare)
