@@ -32,6 +32,14 @@ test "she sews by what her earlier nests taught her, even when it's wrong" {
   expect fibers == List.filled(8, Fiber.grass) + [Fiber.noodle] + List.filled(4, Fiber.cotton)
 }
 
+test "cotton is long enough for crosses, so four bundles make a master's sixteen stitches" {
+  supplies =
+    json.decode<Supplies>(`{"basket": [], "tray": ["cotton", "cotton", "cotton", "cotton"]}`)
+  var game = Game { ..master_with([nest_of([0], :tinsel)]), supplies }
+  fibers = game.build_nest(each(0..8)).cradle.stitches.map(stitch => stitch.pass.strand.fiber)
+  expect fibers == List.filled(16, Fiber.cotton)
+}
+
 test "each nest meets its own season's wind" {
   (turn, is_calm) = each((2, false), (3, true))
   var game = master_with(List.filled(turn, nest_of([], :grass)))
