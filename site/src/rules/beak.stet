@@ -1,10 +1,11 @@
 // How well a single move comes off, which depends on the bird's skill and on luck.
 import random { Rng }
-import ./materials { Leaf }
+import ./materials { Fiber, Leaf }
 import ./moves { Move, Pull }
-import ./seam { Damage, Pass, Seam, Side, Spot }
+import ./seam { Damage, Pass, Seam, Side, Spot, span_squared }
 import ./skills { Skill, Skills }
 import ./strength
+import ./supplies
 
 pub const row_count = 6
 const row_spacing = 14
@@ -12,6 +13,16 @@ const row_spacing = 14
 // Where a perfect tailor would put a hole.
 pub fn ideal_spot(side: Side, row: Int) -> Spot {
   Spot { side, inset: strength.safe_inset, depth: u8(row * row_spacing + row_spacing / 2) }
+}
+
+// As the seed packets promise, any strand from the garden reaches straight across between perfect
+// holes, and any but silk reaches to the next row too.
+pub proof fn garden_fibers_are_long_enough(fiber: Fiber, left_row: Int, right_row: Int) {
+  require supplies.garden_fibers.has(fiber)
+  require 0 <= left_row < row_count and 0 <= right_row < row_count
+  require (left_row - right_row).abs() <= if fiber == :silk { 0 } else { 1 }
+  claim Int(fiber.shortest) * fiber.shortest
+    >= span_squared(ideal_spot(:left, left_row), ideal_spot(:right, right_row))
 }
 
 pub data Beak { skills: Skills, leaf: Leaf, rng: Rng }
