@@ -8,7 +8,7 @@ pub table Fiber | label: Str    | strength: Int | shortest: u8 | longest: u8 {
   rubber_band   | "rubber band" | 1             | 30           | 48
   noodle        | "noodle"      | 1             | 52           | 70
   silk          | "spider silk" | 12            | 32           | 36
-  cotton        | "cotton"      | 8             | 34           | 46
+  cotton        | "cotton"      | 8             | 35           | 46
   grass         | "grass"       | 5             | 40           | 58
 }
 
