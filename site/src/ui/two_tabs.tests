@@ -37,3 +37,46 @@ test "a close-up of the last bird's nest doesn't come back for the new bird's" {
   sew(here)
   expect here.count(css(".patch")) == 1 and here.count(css(".close-up")) == 0
 }
+
+type Deed = plan | sew | start_over
+type Deeds = List<Deed> where it.size <= 4
+
+// Returns how many nests the sampler should have afterward.
+fn play(tab: BrowserTab, deeds: [Deed]) -> Int {
+  var nests = 1
+  for deed in deeds {
+    match deed {
+      :plan => {
+        tab.click("Take back grass")
+        tab.click("Leave out grass")
+      }
+      :sew => {
+        sew(tab)
+        nests += 1
+      }
+      :start_over => {
+        start_over(tab)
+        nests = 0
+      }
+    }
+  }
+
+  nests
+}
+
+test "a yes sews a nest just if it's still the season that was asked about" (deeds: Deeds) {
+  (here, there) = open_both()
+  here.click("Let her sew a nest")
+  nests = play(there, deeds)
+  here.click("Sew anyway")
+  is_same_season = deeds.all(deed => deed == :plan)
+  expect there.count(css(".patch")) == nests + (if is_same_season { 1 } else { 0 })
+}
+
+test "a close-up stays open just as long as its own nest is in the sampler" (deeds: Deeds) {
+  (here, there) = open_both()
+  here.click("Spring, year 1: 2 fledged")
+  _ = play(there, deeds)
+  titles: List<Text> = if deeds.has(:start_over) { [] } else { ["Spring, year 1: 2 fledged"] }
+  expect here.texts(css(".close-up h2")) == titles
+}
