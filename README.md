@@ -50,6 +50,7 @@ How hard the wind and the chicks pull, the pace of the game, saving, and all els
 - When the wind can snap her favorite fiber on the tray, the advice is to swap it for the strongest that's spare, if that's stronger. Failing that, it's just to leave out less, if a stronger fiber is on the tray and she can do without a bundle. Otherwise there's no warning, and nor is there if her leaf would tear before the fiber snapped.
 - If she has too few strands and none are spare, the last advice says so. Litter doesn't count toward her strands.
 - A season is decided and saved as soon as she starts. Skipping the show or reloading doesn't change it.
+- Tabs share one game. "Sew anyway" does nothing if another tab has ended the season that it was asked about.
 - She lays two eggs, three in a cradle that holds 45 g, and four in one that holds 100 g.
 - If a saved game can't be read, the page says so and starts a new one. It does the same if the game has an impossible stitch, loose end, move or clutch, a nest whose seams or outcome don't follow from its moves and trials, or litter for a bundle.
 

@@ -1,5 +1,6 @@
 // All that the player decides in a season.
 import widgets/dialog
+import widgets/toasts
 import ../play
 import ../rules/calendar
 import ./garden_panel { GardenPanel }
@@ -10,12 +11,19 @@ import ./tray_panel { TrayPanel }
 fn is_ready() -> Bool {
   could_learn = play.game.mornings_left > 0 and play.game.skills.most_in_need() is not none
   if play.game.turn() == 0 or not could_learn { return true }
-  await dialog.confirm(
+  sampler = copy play.game.sampler
+  is_sure = await dialog.confirm(
     "She still has time to practice",
     detail: "Mornings that she doesn’t use this season are lost.",
     accept: "Sew anyway",
     decline: "Practice first",
   )
+  if is_sure and play.game.sampler != sampler {
+    toasts.show("That season has already ended, in another tab.")
+    return false
+  }
+
+  is_sure
 }
 
 pub view Plans() {

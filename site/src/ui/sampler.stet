@@ -12,6 +12,13 @@ pub view Sampler() {
   var examined: Size? = none
   live nests = play.game.sampler
 
+  // Another tab can start over while a close-up is open.
+  task forget_a_lost_nest {
+    run while @examined is some(turn) and turn >= @nests.size
+
+    @examined = none
+  }
+
   <section class="sampler">
     <Border/>
     <hgroup>

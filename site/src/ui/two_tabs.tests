@@ -28,6 +28,7 @@ test "a yes to sewing in summer doesn't use up the monsoon" {
   here.click("Sew anyway")
   expect there.texts(css(".plans h2")) == ["Monsoon, year 1"]
   expect here.texts(css(".plans h2")) == ["Monsoon, year 1"]
+  expect here.is_visible("That season has already ended, in another tab.")
 }
 
 test "a close-up of the last bird's nest doesn't come back for the new bird's" {
