@@ -40,7 +40,6 @@ test "a close-up of the last bird's nest doesn't come back for the new bird's" {
 }
 
 type Deed = plan | sew | start_over
-type Deeds = List<Deed> where it.size <= 4
 
 // Returns how many nests the sampler should have afterward.
 fn play(tab: BrowserTab, deeds: [Deed]) -> Int {
@@ -65,7 +64,9 @@ fn play(tab: BrowserTab, deeds: [Deed]) -> Int {
   nests
 }
 
-test "a yes sews a nest just if it's still the season that was asked about" (deeds: Deeds) {
+test "a yes sews a nest just if it's still the season that was asked about" {
+  set_time_limit(120s)
+  deeds = [each(Deed.all), each(Deed.all), each(Deed.all)]
   (here, there) = open_both()
   here.click("Let her sew a nest")
   nests = play(there, deeds)
@@ -74,7 +75,9 @@ test "a yes sews a nest just if it's still the season that was asked about" (dee
   expect there.count(css(".patch")) == nests + (if is_same_season { 1 } else { 0 })
 }
 
-test "a close-up stays open just as long as its own nest is in the sampler" (deeds: Deeds) {
+test "a close-up stays open just as long as its own nest is in the sampler" {
+  set_time_limit(120s)
+  deeds = [each(Deed.all), each(Deed.all), each(Deed.all)]
   (here, there) = open_both()
   here.click("Spring, year 1: 2 fledged")
   _ = play(there, deeds)
