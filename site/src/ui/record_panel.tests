@@ -18,3 +18,9 @@ test "her record adds up every nest, with her first choice at the top" {
   bar = css("[aria-label=Leaves] li:last-child .running-stitch > div")
   expect (tab.attribute(bar, "style") else "").contains("77%")
 }
+
+test "the panel's account of her fits a favorite that has never failed, which beats a new leaf" {
+  tab = open_game([nest_of(all_rows, :grass)])
+  expect tab.texts(css("[aria-label=Leaves] small")) == ["6 of 6 held", "new to her"]
+  expect tab.has_text(css(".record hgroup"), "counts anything new as never having failed")
+}
