@@ -11,8 +11,9 @@ pub view RecordPanel() {
     <hgroup>
       <h2>"What Darzi remembers"</h2>
       <p>
-        "She doesn’t know what’s strong. She tries anything new, gaudiest first, and then takes "
-        "whatever has held most reliably. To change her mind, keep her favorite off the tray."
+        "She doesn’t know what’s strong. She takes whatever has held most reliably, and counts "
+        "anything new as never having failed. In a tie, she likes the gaudiest. To change her "
+        "mind, keep her favorite off the tray."
       </p>
     </hgroup>
     <Ranking title="Fibers" record={@record} materials={@known.filter(it => it is :fiber(_))}/>
