@@ -18,7 +18,7 @@ It's written in Stet, whose pages are experimental. It has been tried only in Ch
 ## The rules that it keeps
 
 **Every stitch joins two real holes with a fiber long enough to span them.**
-It's proved that every stitch has a hole in each edge, that its strand is at least as long as the distance between them on the open leaf, and that no stitch holds by a torn hole. A strand that falls short hangs loose, and isn't a stitch, though it too was meant for two real holes. It's also proved that every strand in a nest that she sews came from that season's tray or litter, is used once, and is no longer than its fiber grows, and that the tray's bundles are gone afterward. Between perfect holes, any strand from the garden is proved to reach straight across, and any of grass or cotton to reach for a cross. What blows in as litter, and what the garden yields, are only tested.
+It's proved that every stitch has a hole in each edge, that its strand is at least as long as the distance between them on the open leaf, and that no stitch holds by a torn hole. Every hole that she pierces in a nest is proved to be on the leaf, beside the seam. A strand that falls short hangs loose, and isn't a stitch, though it too was meant for two real holes. It's also proved that every strand in a nest that she sews came from that season's tray or litter, is used once, and is no longer than its fiber grows, and that the tray's bundles are gone afterward. Between perfect holes, any strand from the garden is proved to reach straight across, and any of grass or cotton to reach for a cross. What blows in as litter, and what the garden yields, are only tested.
 
 **Only skills that she has used can improve.**
 It's proved that a drill changes no skill but its own, that a nest changes only the skills that its moves used, and that nothing else in a game changes any. Nothing lowers a skill, and one that was used always rises, up to 100. Pecks count as piercing, tugs as tightening and the rest as threading, so a nest with no strand teaches no threading, and one with no stitch teaches no tightening. It's only tested how fast she learns, when her knacks come, and that each move's success rests on its own skill.

@@ -2,7 +2,7 @@
 import random { Rng }
 import ./materials { Fiber, Leaf }
 import ./moves { Move, Pull }
-import ./seam { Damage, Pass, Seam, Side, Spot, span_squared }
+import ./seam { Damage, Pass, Seam, Side, Spot, seam_length, span_squared }
 import ./skills { Skill, Skills }
 import ./strength
 import ./supplies
@@ -44,7 +44,16 @@ fn Beak.stray(edit self, aim: u8, worst: Int) -> u8 {
   u8(Int(aim) - reach + @rng.below(2 * reach + 1))
 }
 
+// Any hole that these moves make is beside the seam, and in from the edge by less than 16 mm.
+pub spec fn stays_on_the_leaf(moves: [Move]) -> Bool {
+  every move in moves {
+    if move is :pierce(spot) { 0 < spot.inset < 16 and spot.depth <= seam_length }
+  }
+}
+
 pub fn Beak.peck(edit self, side: Side, row: Int) -> Move {
+  claim if 0 <= row < row_count { stays_on_the_leaf([result]) }
+
   aim = ideal_spot(side, row)
   drift = if @skills.has(:level_rows) { 0 } else { 6 }
   spot = Spot { side, inset: @stray(aim.inset, 7), depth: @stray(aim.depth, drift) }

@@ -1,7 +1,7 @@
 // A whole apprenticeship, and all that the player can do in it.
 import json { Json }
 import random
-import ./beak { Beak }
+import ./beak { Beak, stays_on_the_leaf }
 import ./calendar { Season }
 import ./choices { Offer, strands_in }
 import ./drill { Drill, scrap_leaf }
@@ -125,7 +125,7 @@ spec fn Game.offer(self, seed: Int) -> Offer {
 // She sews a nest, it's put to the test, and the next season begins.
 pub fn Game.build_nest(edit self, seed: Int) -> Nest {
   claim @sampler == old @sampler + [result]
-  claim result.is_judged_exactly()
+  claim result.is_judged_exactly() and stays_on_the_leaf(result.moves)
 
   // A skill improves exactly when her moves used it and it has room to.
   claim every skill: Skill {

@@ -1,5 +1,5 @@
 // The order in which the bird goes about a nest.
-import ./beak { Beak, ideal_spot, row_count }
+import ./beak { Beak, ideal_spot, row_count, stays_on_the_leaf }
 import ./choices { Offer, times_fetched }
 import ./materials { Strand }
 import ./moves { Move }
@@ -32,6 +32,7 @@ type Tailor {
 }
   claim identical(@offer.record, @record) and @offer.can_measure == @beak.skills.has(:measuring)
   claim @offer.accounts_for(@work.moves)
+  claim stays_on_the_leaf(@work.moves)
   // Each strand is either still on the tray or has been fetched.
   claim every strand: Strand {
     @strands.count_of(strand) + times_fetched(@work.moves, strand)
@@ -44,6 +45,7 @@ type Tailor {
 pub fn sew(take beak: Beak, record: Record, strands: [Strand]) -> Work {
   spec offer = Offer { strands, record, can_measure: (old beak).skills.has(:measuring) }
   claim offer.accounts_for(result.moves)
+  claim stays_on_the_leaf(result.moves)
   claim every strand: Strand {
     times_fetched(result.moves, strand) <= strands.count_of(strand)
   }
@@ -71,6 +73,8 @@ pub fn stitches_planned(skills: Skills) -> Int {
 }
 
 fn Tailor.pierce(edit self, side: Side, row: Int) {
+  proved require 0 <= row < row_count
+
   peck = @beak.peck(side, row)
   @work.make(peck)
   if peck is :miss_leaf(_) and @beak.skills.has(:second_peck) { @work.make(@beak.peck(side, row)) }
