@@ -1,4 +1,6 @@
 import ./samples { all_rows, nest_of }
+import ./seam { Seam }
+import ./strength { grip, weak_point }
 import ./supplies { garden_fibers }
 
 fn levels(game: Game) -> List<Int> { Skill.all.map(skill => Int(game.skills.level(skill))) }
@@ -78,6 +80,37 @@ test "a game reads back from its saved text" {
 test "good care takes her from a disaster to four chicks in a monsoon" {
   sampler = play_well(15, each(0..8)).sampler
   expect sampler[0].outcome == :abandoned and sampler[14].fledglings() == 4
+}
+
+test "a trial breaks only stitches that can't bear it, and only a gust spares any" (seed: u16) {
+  for turn, nest in play_well(6, seed).sampler {
+    var seam = Seam()
+    for move in nest.moves { move.apply(edit seam) }
+    for trial in nest.trials {
+      pull = match trial.strain {
+        :inspection => 2
+        :gust => calendar.season_of(turn).wind
+        :chicks(weight) => (9 + nest.eggs * weight).ceil_div(seam.holding())
+      }
+
+      for damage in trial.damage {
+        expect too_weak(seam, nest.leaf, pull).any(at => weak_point(seam, nest.leaf, at) == damage)
+        seam.suffer(damage)
+      }
+
+      expect trial.strain == :gust or too_weak(seam, nest.leaf, pull).is_empty()
+    }
+  }
+}
+
+// The positions of the stitches that are holding, and can't bear this many grams.
+fn too_weak(seam: Seam, leaf: Leaf, pull: Int) -> List<Size> {
+  var found = List<Size>()
+  for at, stitch in seam.stitches {
+    if stitch.state.is_holding and grip(seam, leaf, stitch) < pull { found.push(at) }
+  }
+
+  found
 }
 
 test "she sews the leaf that she chose, so a hard one turns more of her pecks aside" {

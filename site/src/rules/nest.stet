@@ -212,7 +212,7 @@ fn Ordeal.endure(edit self, strain: Strain, load: fn(Int) -> Int) {
 fn Ordeal.outlasts_wind(edit self, season: Season, eggs: Int, edit rng: Rng) -> Bool {
   proved require @trials.size == 1 and follows_the_course(@trials)
   claim follows_the_course(@trials) and 2 <= @trials.size <= 4
-  claim if result { @trials.size == 4 } else { not is_safe(@seam, @leaf, eggs * egg_weight) }
+  claim result == is_safe(@seam, @leaf, eggs * egg_weight) and (@trials.size == 4 or not result)
 
   for _ in 0..gust_count {
     @endure(:gust, _ => if rng.chance(0.5) { 1 + rng.below(season.wind) } else { 0 })
