@@ -15,6 +15,12 @@ Then watch her sew, and see the cradle through the wind and her growing chicks. 
 
 It's written in Stet, whose pages are experimental. It has been tried only in Chromium.
 
+## Open questions
+
+- **Should she lay in a cradle that her chicks are sure to outgrow?** She lays in one that holds 13 g, though she and two grown chicks weigh 23 g. In simulated games, about one clutch in eight was doomed like that. She could abandon anything under 23 g, but then the chicks would test fewer nests.
+- **Should the tray and the advice allow for short silk?** They count strands, whatever their length. With four bundles of silk, the page says "16 strands for the 16 stitches she’ll try" and that she's ready, but a master makes about ten, since most silk can't reach for a cross. They could count only what will reach, or she could save the longest strands for crosses.
+- **Should the sampler be kept more safely?** The game is one text in the browser's local storage. That fills at about 750 nests, after which the page says that it can't save, and a browser that's killed can lose the last minute. If one nest can't be read, the whole game is set aside under `tailorbird.unread`, and the page can't bring it back. A record for each nest would mend these, but saved games would have to be moved.
+
 ## The rules that it keeps
 
 **Every stitch joins two real holes with a fiber long enough to span them.**
@@ -24,7 +30,7 @@ It's proved that every stitch has a hole in each edge, that its strand is at lea
 It's proved that a drill changes no skill but its own, that a nest changes only the skills that its moves used, and that nothing else in a game changes any. Nothing lowers a skill, and one that was used always rises, up to 100. Pecks count as piercing, tugs as tightening and the rest as threading, so a nest with no strand teaches no threading, and one with no stitch teaches no tightening. It's only tested how fast she learns, when her knacks come, and that each move's success rests on its own skill.
 
 **She chooses materials by her own record of successes.**
-It's proved that her record is what the sampler's nests add up to, and that each season is sewn by that record: she takes the grown leaf that she trusts most, and each time that she fetches a strand, it's one that she trusts most of those that are left. Her trust is the percentage of tries that held, rounded down, or 100% for something untried, and a tie goes to the gaudier material. So she never takes a fiber that has always failed over one that never has. Once she can measure by eye, she chooses only among strands that will reach. It's only tested that she fetches a strand whenever she could, which holes she sews, and that the page lists her record in order.
+It's proved that her record is what the sampler's nests add up to, and that each season is sewn by that record: she takes the grown leaf that she trusts most, and each time that she fetches a strand, it's one that she trusts most of those that are left. Her trust is the percentage of tries that held, rounded down, or 100% for something untried, and a tie goes to the gaudier material. Once she can measure by eye, she chooses only among strands that will reach. Of those that she chooses among, she never takes a fiber that has always failed over one that never has. It's only tested that she fetches a strand whenever she could, which holes she sews, and that the page lists her record in order.
 
 **She abandons an unsafe nest before laying.**
 It's proved that she lays nothing in an unsafe cradle, lays two to four eggs in any other, and never lays more than it can carry. A cradle is unsafe if more than 32 mm of its seam has no stitch that holds, or if it can't carry her and two eggs. A stitch crosses halfway between its holes. It's proved to count for no more than its fiber or the leaf can bear, for at most half of that if it's slack, and for nothing once it has broken. Exactly what a slack stitch or one near the edge can carry is only tested. A nest that an earlier version saved stays as it was judged, which allowed a gap of up to 33.5 mm.
@@ -33,11 +39,11 @@ It's proved that she lays nothing in an unsafe cradle, lays two to four eggs in 
 It's proved that its cradle is what her moves make of a fresh leaf, less what broke when she inspected it, and that its remains are what the wind and the chicks then left. She can't foresee those, so a nest that she lays in may still be lost, but only by becoming unsafe. Chicks fledge only from one that came through every trial and is still safe with them at their heaviest. It's also proved that a nest's show plays her moves in order, arrives at the same cradle, remains and outcome, and has no egg before her inspection, and then just those that she laid. Which stitches a trial breaks is only tested, and so are the show's words and pictures.
 
 **The advice never asks for something that you can't do, and doing as it says ends with her ready to sew.**
-It's proved that whenever the advice asks for something, the game allows a way to do it, and that you can't go on doing as it says forever, whichever pot, plant or bundle you choose. "Leave out less of it, and offer her…" counts as done once you've done both. It's also proved that the last advice says all is well only if the tray has a strand for every stitch, and says there are none to spare only if she's short and the basket is empty. A fiber that it warns of is proved to be one that the season's wind can snap, in the leaf that she'll choose. It's only tested that the words and the buttons match the advice that was chosen, that it never goes back to the welcome, and which warning is given when.
+It's proved that whenever the advice asks for something, the game allows a way to do it, and that you can't go on doing as it says forever, whichever pot, plant or bundle you choose. "Leave out less of it, and offer her…" counts as done once you've done both. It's also proved that the last advice says all is well only if the tray has as many strands as she plans stitches, though some may be too short, and says there are none to spare only if she's short and the basket is empty. A fiber that it warns of is proved to be one that the season's wind can snap, in the leaf that she'll choose. It's only tested that the words and the buttons match the advice that was chosen, that it never goes back to the welcome, and which warning is given when. Doing as it says needn't make her a master.
 
-It's also proved that no move in a game changes a nest that's in the sampler, that the garden always has a grown leaf, that moving a bundle between the basket and the tray neither makes nor loses one, and that the page only calls `start_over` after a yes. The proofs say nothing about a call that panics.
+It's also proved that no move in a game changes a nest that's in the sampler, that the garden always has a grown leaf, that moving a bundle between the basket and the tray neither makes nor loses one, and that the page only calls `start_over` after a yes, though it's only tested that the question was about starting over. The proofs say nothing about a call that panics.
 
-A saved game is checked at run time, whenever it's read, and each of its nests is replayed from its moves and trials. It's proved that the replay can't panic, and passes just the nests whose seams those account for. A save doesn't keep past trays, gardens or drills, so reading can't tell whether an edited game's strands, choices or skills were honestly come by.
+A saved game is checked at run time, whenever it's read, and each of its nests is replayed from its moves and trials. It's proved that the replay can't panic, and passes just the nests whose seams those account for. A save doesn't keep past trays, gardens, drills or gusts, so reading can't tell whether an edited game's strands, choices, skills or damage were honestly come by. Nor does it check that the holes are on the leaf, or that a nest's trials stopped at the first that left it unsafe.
 
 How hard the wind and the chicks pull, the pace of the game, saving, and all else that the page draws or says are only tested.
 
@@ -46,7 +52,7 @@ How hard the wind and the chicks pull, the pace of the game, saving, and all els
 - Mistakes teach her as much as successes do. Drills use scrap, and don't affect her record.
 - A strand counts as a success if it's still holding when she leaves the nest. So she blames her own clumsiness on the material, and can come to trust the wrong one.
 - Whatever is on the tray is gone by the end of the season. The same is left out again, if the basket has it.
-- Her last grown leafy plant can't be dug up, and a skill that's at 100 can't be drilled.
+- Her last grown leafy plant can't be dug up, and the button to drill a skill is disabled at 100.
 - When the wind can snap her favorite fiber on the tray, the advice is to swap it for the strongest that's spare, if that's stronger. Failing that, it's just to leave out less, if a stronger fiber is on the tray and she can do without a bundle. Otherwise there's no warning, and nor is there if her leaf would tear before the fiber snapped.
 - If she has too few strands and none are spare, the last advice says so. Litter doesn't count toward her strands.
 - A season is decided and saved as soon as she starts. Skipping the show or reloading doesn't change it.
@@ -58,6 +64,6 @@ How hard the wind and the chicks pull, the pace of the game, saving, and all els
 
 In site/src, rules/ is the game, and has its claims. Those are written in terms of rules/sketch.stet, which says what each move does, and rules/choices.stet, which says what she may choose. Neither runs in the page. story/ retells it as beats, captions and advice, and the advice's claims are in story/following.stet. art/ draws it, and ui/ has the panels. play.stet keeps the game, and theater.stet plays the show.
 
-Since reading replays each nest, a change to what a move does, to the trials or to what's safe can make players' saved games unreadable. `stet check` stops such a change, and rules/saving.tests reads a game that an earlier version saved.
+Since reading replays each nest, a change to what a move does, to the trials, to the size of a clutch or to what's safe can make players' saved games unreadable. `stet check` stops such a change, and rules/saving.tests reads games that earlier versions saved.
 
 The page uses Stet's look, icons, dialog, tabs, toasts, data_table and zoomable. It leaves out tooltips, since each explanation is written where a touch screen can show it, and shortcuts, since a season takes only a few presses. Her record is a pair of ranked lists and not a data_table, because its order is her preference and isn't the player's to sort.
