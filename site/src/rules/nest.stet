@@ -160,6 +160,7 @@ pub fn Nest.new(take work: Work, leaf: Leaf, season: Season, seed: Int) -> Nest 
     :fledged
   }
 
+  // She judges both seams exactly, and the type asks for less.
   proof safety.safe_is_nearly_safe(cradle, leaf, eggs * egg_weight)
   proof safety.safe_is_nearly_safe(ordeal.seam, leaf, eggs * 7)
   prove sketch_of(cradle) == sewn(moves).after_trials(ordeal.trials[..1])
