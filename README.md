@@ -15,11 +15,29 @@ Then watch her sew, and see the cradle through the wind and her growing chicks. 
 
 It's written in Stet, whose pages are experimental. It has been tried only in Chromium.
 
-## Open questions
+## What it tells you
 
-- **Should she lay in a cradle that her chicks are sure to outgrow?** She lays in one that holds 13 g, though she and two grown chicks weigh 23 g. In simulated games, about one clutch in eight was doomed like that. She could abandon anything under 23 g, but then the chicks would test fewer nests.
-- **Should the tray and the advice allow for short silk?** They count strands, whatever their length. With four bundles of silk, the page says "16 strands for the 16 stitches she’ll try" and that she's ready, but a master makes about ten, since most silk can't reach for a cross. They could count only what will reach, or she could save the longest strands for crosses.
-- **Should the sampler be kept more safely?** The game is one text in the browser's local storage. That fills at about 750 nests, after which the page says that it can't save, and a browser that's killed can lose the last minute. If one nest can't be read, the whole game is set aside under `tailorbird.unread`, and the page can't bring it back. A record for each nest would mend these, but saved games would have to be moved.
+The advice under the picture gives the first of these that applies. Almond and teak are the tough plants, and a seedling counts as a plant. The spare plant is the first of turmeric, lemongrass, jasmine, cotton, almond and teak that's in a pot that can be dug up.
+
+1. In an untouched game, a welcome.
+2. With an empty pot, plant almond, or cotton if there's a tough plant already.
+3. With no fiber plant, plant cotton in place of the spare plant.
+4. If she'll run out of strands, leave out a bundle of the strongest fiber that's spare.
+5. If the wind can snap her favorite fiber, leave out less of it.
+6. If the wind can tear her favorite leaf and a tougher one is grown, dig up her favorite.
+7. While there's time, practice her weakest skill.
+8. Until she's a master: with no tough plant, plant almond in place of the spare plant, and once a tough plant is grown, plant cotton in place of any turmeric.
+9. Let her sew.
+
+She lays in a cradle that holds 13 g, since she judges by her eggs, but she and two grown chicks weigh 23 g. The field notes give both figures. If a nest is outgrown and held less than 23 g when she laid, the report says so. Any other nest that's lost is blamed on its leaf or its fiber, whichever gave way.
+
+The tray and the advice count strands, whatever their length. So when silk is on the tray and she knows the zigzag, the tray adds that she may make fewer stitches.
+
+## Limits
+
+- The game is one text in the browser's local storage, which has room for about 750 nests. After that, the page says that it can't save. A browser that's killed can lose the last minute.
+- If one nest can't be read, the whole game is set aside under `tailorbird.unread`, and the page can't bring it back.
+- A player can edit a save, to raise her skills for instance, and it's read so long as it passes the checks below. That cheats nobody else.
 
 ## The rules that it keeps
 
@@ -39,7 +57,7 @@ It's proved that she lays nothing in an unsafe cradle, lays two to four eggs in 
 It's proved that its cradle is what her moves make of a fresh leaf, less what broke when she inspected it, and that its remains are what the wind and the chicks then left. She can't foresee those, so a nest that she lays in may still be lost, but only by becoming unsafe. Chicks fledge only from one that came through every trial and is still safe with them at their heaviest. It's also proved that a nest's show plays her moves in order, arrives at the same cradle, remains and outcome, and has no egg before her inspection, and then just those that she laid. Which stitches a trial breaks is only tested, and so are the show's words and pictures.
 
 **The advice never asks for something that you can't do, and doing as it says ends with her ready to sew.**
-It's proved that whenever the advice asks for something, the game allows a way to do it, and that you can't go on doing as it says forever, whichever pot, plant or bundle you choose. "Leave out less of it, and offer her…" counts as done once you've done both. It's also proved that the last advice says all is well only if the tray has as many strands as she plans stitches, though some may be too short, and says there are none to spare only if she's short and the basket is empty. A fiber that it warns of is proved to be one that the season's wind can snap, in the leaf that she'll choose. It's only tested that the words and the buttons match the advice that was chosen, that it never goes back to the welcome, and which warning is given when. Doing as it says needn't make her a master.
+It's proved that whenever the advice asks for something, the game allows a way to do it, and that you can't go on doing as it says forever, whichever pot, plant or bundle you choose. "Leave out less of it, and offer her…" counts as done once you've done both. It's also proved that the last advice says all is well only if the tray has as many strands as she plans stitches, though some may be too short, and says there are none to spare only if she's short and the basket is empty. A fiber that it warns of is proved to be one that the season's wind can snap, in the leaf that she'll choose. It's only tested that the words and the buttons match the advice that was chosen, that it never goes back to the welcome, and which warning is given when. From a new game, filling the pots and then doing as it says has to make her a master within 18 seasons, in at least 95 games of 100.
 
 It's also proved that no move in a game changes a nest that's in the sampler, that the garden always has a grown leaf, that moving a bundle between the basket and the tray neither makes nor loses one, and that the page only calls `start_over` after a yes, though it's only tested that the question was about starting over. The proofs say nothing about a call that panics.
 
