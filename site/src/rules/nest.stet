@@ -16,6 +16,9 @@ import ./strength
 const inspection_tug = 2
 pub const chick_weights: List<Int> = [3, 5, 7]
 
+// She and the smallest brood weigh this much once it's grown, which is more than she needs to lay.
+pub const least_capacity_to_fledge = bird_weight + 2 * chick_weights[chick_weights.size - 1]
+
 const gust_count = 3
 
 pub type Outcome = abandoned | blown_open | outgrown | fledged

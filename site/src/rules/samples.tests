@@ -3,7 +3,7 @@ import ./beak { ideal_spot }
 import ./calendar { Season }
 import ./materials { Fiber, Leaf, Strand }
 import ./nest { Nest }
-import ./seam { Pass, Spot }
+import ./seam { Pass, Side, Spot }
 import ./sewing { Work }
 
 pub const all_rows = [0, 1, 2, 3, 4, 5]
@@ -30,6 +30,19 @@ pub fn stitches_at(depths: [(u8, u8)], fiber: Fiber) -> Work {
   }
 
   work
+}
+
+// Turmeric in spring, with four snug stitches of grass, which hold 20 g. Each of one or two more
+// fibers adds a slack stitch, at 21 mm and then at 63.
+pub fn frail_nest(slack: [Fiber]) -> Nest {
+  var work = rungs([0, 2, 3, 5], :grass)
+  for at, fiber in slack {
+    left = work.seam.holes.size
+    for side in Side.all { work.make(:pierce(ideal_spot(side, [1, 4][at]))) }
+    work.make(:thread(Pass { strand: Strand { fiber, length: 36 }, left, right: left + 1 }))
+  }
+
+  Nest(work, :turmeric, :spring, 1)
 }
 
 pub fn nest_of(rows: [Int], fiber: Fiber, leaf: Leaf = :teak, season: Season = :spring) -> Nest {

@@ -1,6 +1,6 @@
 // Sums up a season for the player.
 import ../rules/materials { Fiber }
-import ../rules/nest { Nest }
+import ../rules/nest { Nest, least_capacity_to_fledge }
 import ../rules/record { Record }
 import ../rules/seam { State }
 import ../rules/skills { Knack, Skill, Skills, skill_of, uses }
@@ -43,7 +43,9 @@ pub fn memories(nest: Nest) -> Text {
 // Why a cradle that she laid in didn't last.
 pub fn diagnosis(nest: Nest) -> Text? {
   if nest.outcome is :abandoned | :fledged { return none }
-  if lost(nest, :torn) > lost(nest, :snapped) {
+  if nest.outcome == :outgrown and nest.capacity() < least_capacity_to_fledge {
+    "The cradle held only {nest.capacity()} g when she laid, and she and two grown chicks weigh {least_capacity_to_fledge} g. She needs more snug stitches, or stronger ones."
+  } else if lost(nest, :torn) > lost(nest, :snapped) {
     "The leaf tore before the fiber broke. She needs a tougher leaf, or neater piercing."
   } else {
     "The fiber broke before the leaf tore. She needs a stronger one, or more snug stitches."

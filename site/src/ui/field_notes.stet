@@ -1,7 +1,7 @@
 // What stands beside the picture while a nest is shown: a running log, and then a report.
 import ../play
 import ../rules/calendar
-import ../rules/nest { Nest }
+import ../rules/nest { Nest, least_capacity_to_fledge }
 import ../rules/safety { least_capacity }
 import ../rules/skills { Skill }
 import ../story/captions
@@ -19,7 +19,8 @@ pub view FieldNotes(show: Show) {
     <hgroup>
       <h2>{calendar.date_of(show.turn)}</h2>
       <p>
-        "Her cradle of {show.leaf.label} has to hold {least_capacity} g, with no wide gap, before she’ll lay."
+        "Her cradle of {show.leaf.label} has to hold {least_capacity} g, with no wide gap, before she’ll lay,"
+        " and at least {least_capacity_to_fledge} g once her chicks are grown."
       </p>
     </hgroup>
     <Figures seam={seam} leaf={show.leaf}/>

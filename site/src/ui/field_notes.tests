@@ -1,5 +1,5 @@
 import test_tabs { css, open_tab, wait }
-import ../rules/samples { nest_of }
+import ../rules/samples { frail_nest, nest_of }
 import ../rules/skills { Skills }
 import ./saved_games { master, open_game }
 
@@ -38,6 +38,18 @@ test "the report gives each skill's gain, and any new knack" {
   tab.click("Skip")
   expect tab.texts(css(".gain")) == ["+4", "", ""]
   expect tab.is_visible("A new knack: she pecks again after a miss.")
+}
+
+test "the notes say what a cradle must hold, and the report says when it held too little" {
+  tab = open_game([frail_nest([])])
+  tab.click("Spring, year 1: Outgrown")
+  tab.click("Watch it again")
+  expect tab.texts(css(".notes hgroup p")) == [
+    "Her cradle of turmeric has to hold 13 g, with no wide gap, before she’ll lay, and at least 23 g once her chicks are grown.",
+  ]
+  tab.click("Skip")
+  expect tab.texts(css(".remark"))[0]
+    == "The cradle held only 20 g when she laid, and she and two grown chicks weigh 23 g. She needs more snug stitches, or stronger ones."
 }
 
 test "a reload in the middle of a show neither loses the season nor repeats it" {
