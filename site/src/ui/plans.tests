@@ -1,6 +1,8 @@
+import json
 import test_tabs { css, open_tab }
 import ../rules/samples { nest_of }
-import ./saved_games { open_game }
+import ../story/situations { monsoon }
+import ./saved_games { open_game, open_saved }
 
 with test_tabs
 
@@ -36,6 +38,22 @@ test "bundles move between the basket and the tray" {
   expect tab.is_visible("3 of 5 bundles out: 12 strands for the 6 stitches she’ll try.")
   expect tab.count(css(".tray .fiber-cotton")) == 2
   expect tab.is_visible("A bit of noodle has blown in, too.")
+}
+
+const short_silk = "Spider silk is often too short for a slanting stitch, so she may make fewer."
+
+test "the tray owns up to short silk, under its count, until the silk is taken back" {
+  tab = open_saved(json.encode(monsoon([:silk], threading: 50)))
+  expect tab.texts(css(".tray-total, .tray-total + p"))
+    == ["1 of 5 bundles out: 4 strands for the 11 stitches she’ll try.", short_silk]
+  tab.click("Take back spider silk")
+  expect not tab.is_visible(short_silk)
+}
+
+test "short silk only matters once she knows the zigzag, whatever else is on the tray" {
+  (threading, is_said) = each((49, false), (50, true), (100, true))
+  tab = open_saved(json.encode(monsoon([:cotton, :silk], threading: threading)))
+  expect tab.is_visible("Monsoon, year 2") and tab.is_visible(short_silk) == is_said
 }
 
 test "practice raises only its own skill, and uses up the mornings" {

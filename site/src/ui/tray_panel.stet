@@ -16,6 +16,9 @@ pub view TrayPanel() {
     "{@bundles} of {tray_size} bundles out: {@bundles * strands_in_a_bundle} strands"
     " for the {sewing.stitches_planned(play.game.skills)} stitches she’ll try."
   </p>
+  if play.game.supplies.tray.has(:silk) and play.game.skills.has(:zigzag) {
+    <p>"Spider silk is often too short for a slanting stitch, so she may make fewer."</p>
+  }
   if supplies.litter(play.game.turn()).first() is some(litter) {
     <p>"A bit of {litter.label} has blown in, too."</p>
   }
