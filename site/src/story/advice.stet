@@ -10,7 +10,7 @@ pub type Advice =
   | welcome
   | fill_pot
   | grow_fiber
-  | leave_out_more
+  | leave_out_more(Fiber)
   | swap(weak: Fiber, strong: Fiber)
   | take_back(weak: Fiber)
   | dig_up(weak: Leaf, tough: Leaf)
@@ -23,7 +23,8 @@ pub fn advice(game: Game) -> Text {
     :welcome => "Darzi is a young tailorbird, who has to sew this leaf into a nest. You grow the plants and leave out the fibers. She’ll do the rest, badly at first."
     :fill_pot => "There’s an empty pot. The strongest plants take seasons to grow, so start early."
     :grow_fiber => "Nothing in the garden gives fiber. Plant lemongrass, cotton or jasmine."
-    :leave_out_more => "She’ll run out of strands before she’s done. Leave out another bundle."
+    :leave_out_more(fiber) =>
+      "She’ll run out of strands before she’s done. Leave out a bundle of {fiber.label}."
     :swap(weak, strong) => "She’ll reach for {weak.label}, which this wind can snap. Leave out less of it, and offer her {strong.label}."
     :take_back(weak) =>
       "She’ll reach for {weak.label}, which this wind can snap. Leave out less of it."
@@ -54,9 +55,11 @@ fn strands_left_over(game: Game) -> Int {
   game.supplies.tray.size * strands_in_a_bundle - sewing.stitches_planned(game.skills)
 }
 
+fn strongest_spare(game: Game) -> Fiber? { game.supplies.basket.max_by(fiber => fiber.strength) }
+
 fn on_quantity(game: Game) -> Advice? {
-  if strands_left_over(game) >= 0 or game.supplies.basket.is_empty() { return none }
-  :leave_out_more
+  if strands_left_over(game) >= 0 { return none }
+  :leave_out_more(try strongest_spare(game))
 }
 
 fn on_fiber(game: Game) -> Advice? {
@@ -67,8 +70,7 @@ fn on_fiber(game: Game) -> Advice? {
   // A stronger fiber is no help in a leaf that tears first.
   if favorite.strength > game.favorite_leaf().toughness { return none }
 
-  best_spare = game.supplies.basket.max_by(fiber => fiber.strength)
-  if best_spare is some(spare) and spare.strength > favorite.strength {
+  if strongest_spare(game) is some(spare) and spare.strength > favorite.strength {
     return :swap(favorite, spare)
   }
 

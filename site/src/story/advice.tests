@@ -38,7 +38,17 @@ test "a weak fiber isn't warned of when she can't do without it" {
 
 test "another bundle is asked for, even if only a weak one is spare" {
   expect advice(monsoon([:cotton, :cotton], spare: [:grass]))
-    == "She’ll run out of strands before she’s done. Leave out another bundle."
+    == "She’ll run out of strands before she’s done. Leave out a bundle of grass."
+}
+
+test "the bundle to leave out is the strongest that's spare, and not the one just taken back" {
+  var game = Game()
+  for bed in 2..4 { game.plant(bed, :cotton) }
+  game.take_back(:grass)
+  expect advice(game)
+    == "She’ll run out of strands before she’s done. Leave out a bundle of cotton."
+  expect advice(monsoon([:cotton], spare: [:grass, :silk, :cotton]))
+    .ends_with("Leave out a bundle of spider silk.")
 }
 
 test "a weak bundle that she doesn't need is taken back, with nothing in its place" {

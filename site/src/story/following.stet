@@ -39,7 +39,7 @@ spec fn is_asked_for(game: Game, step: Step) -> Bool {
   match (advise(game), step) {
     (:fill_pot, :plant(bed, _)) => game.garden.beds[bed] is none
     (:grow_fiber, :plant(_, plant)) => crop_of(plant) is :bundles(_, _)
-    (:leave_out_more, :leave_out(_)) => true
+    (:leave_out_more(strongest), :leave_out(fiber)) => fiber == strongest
     (:swap(weak, strong), :swap(back, out)) => back == weak and out == strong
     (:take_back(weak), :take_back(fiber)) => fiber == weak
     (:dig_up(weak, _), :plant(bed, _)) => has_grown(game, bed, weak)
@@ -86,7 +86,7 @@ pub proof fn advice_can_be_followed(game: Game) {
     }
   }
 
-  prove if given is :leave_out_more { is_possible(game, :leave_out(game.supplies.basket[0])) }
+  prove if given is :leave_out_more(fiber) { is_possible(game, :leave_out(fiber)) }
   prove if given is :swap(weak, strong) { is_possible(game, :swap(weak, strong)) }
   prove if given is :take_back(weak) { is_possible(game, :take_back(weak)) }
   prove if given is :practice(skill) { is_possible(game, :practice(skill)) }

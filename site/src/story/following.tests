@@ -22,8 +22,8 @@ fn understand(words: Str, game: Game, edit rng: Rng) -> Step? {
     return :plant(one_of(free, edit rng), one_of([Plant.lemongrass, :cotton, :jasmine], edit rng))
   }
 
-  if words.contains("Leave out another bundle") {
-    return :leave_out(one_of(game.supplies.basket, edit rng))
+  for fiber in garden_fibers {
+    if words.ends_with("Leave out a bundle of {fiber.label}.") { return :leave_out(fiber) }
   }
 
   if garden_fibers.first_where(fiber => words.contains("reach for {fiber.label}")) is some(weak) {

@@ -63,7 +63,7 @@ test "with only grass to spare in a monsoon, the advice settles on one tray" {
   ready = "She’s eyeing that teak leaf. Let her sew when you’re ready."
   tab = open_saved(json.encode(monsoon([:cotton, :cotton], spare: [:grass, :grass, :grass])))
   expect tab.is_visible("Monsoon, year 2")
-  expect tab.is_visible("She’ll run out of strands before she’s done. Leave out another bundle.")
+  expect tab.is_visible("She’ll run out of strands before she’s done. Leave out a bundle of grass.")
   tab.click("Leave out grass")
   expect tab.is_visible(ready)
   tab.click("Leave out grass")
