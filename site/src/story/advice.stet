@@ -1,6 +1,6 @@
 // The one most useful thing to tell the player while they plan a season.
 import ../rules/game { Game }
-import ../rules/garden { crop_of }
+import ../rules/garden { Garden, Plant, bed_count, crop_of }
 import ../rules/materials { Fiber, Leaf }
 import ../rules/sewing
 import ../rules/skills { Skill }
@@ -8,8 +8,9 @@ import ../rules/supplies { strands_in_a_bundle }
 
 pub type Advice =
   | welcome
-  | fill_pot
-  | grow_fiber
+  | pot_almond
+  | pot_cotton
+  | grow_fiber(spare: Plant)
   | leave_out_more(Fiber)
   | swap(weak: Fiber, strong: Fiber)
   | take_back(weak: Fiber)
@@ -21,8 +22,10 @@ pub type Advice =
 pub fn advice(game: Game) -> Text {
   match advise(game) {
     :welcome => "Darzi is a young tailorbird, who has to sew this leaf into a nest. You grow the plants and leave out the fibers. She’ll do the rest, badly at first."
-    :fill_pot => "There’s an empty pot. The strongest plants take seasons to grow, so start early."
-    :grow_fiber => "Nothing in the garden gives fiber. Plant lemongrass, cotton or jasmine."
+    :pot_almond => "There’s an empty pot. Plant almond, for a tougher leaf."
+    :pot_cotton => "There’s an empty pot. Plant cotton, for a sound thread."
+    :grow_fiber(spare) =>
+      "Nothing in the garden gives fiber. Plant cotton in place of the {spare.name}."
     :leave_out_more(fiber) =>
       "She’ll run out of strands before she’s done. Leave out a bundle of {fiber.label}."
     :swap(weak, strong) => "She’ll reach for {weak.label}, which this wind can snap. Leave out less of it, and offer her {strong.label}."
@@ -40,14 +43,33 @@ pub fn advise(game: Game) -> Advice {
   on_pots(game) else on_quantity(game) else on_fiber(game) else on_leaf(game) else on_practice(game)
 }
 
+// A seedling counts.
+fn has_plant(garden: Garden, plant: Plant) -> Bool { garden.beds.any(bed => bed?.plant == plant) }
+
+fn has_tough_plant(garden: Garden) -> Bool {
+  has_plant(garden, :almond) or has_plant(garden, :teak)
+}
+
+const least_needed_first: List<Plant> = [:turmeric, :lemongrass, :jasmine, :cotton, :almond, :teak]
+
+// This is only for a garden with no empty pot.
+fn spare_plant(garden: Garden) -> Plant {
+  least_needed_first.first_where(plant => any bed in 0..bed_count {
+    garden.beds[bed]?.plant == plant and garden.can_replant(bed)
+  }) else panic("only one pot can have her last grown leaf")
+}
+
 fn on_pots(game: Game) -> Advice? {
   beds = game.garden.beds
-  if beds.has(none) { return :fill_pot }
+  if beds.has(none) {
+    return if has_tough_plant(game.garden) { :pot_cotton } else { :pot_almond }
+  }
+
   if beds.any(bed => bed is some(planting) and crop_of(planting.plant) is :bundles(_, _)) {
     return none
   }
 
-  :grow_fiber
+  :grow_fiber(spare_plant(game.garden))
 }
 
 // This is negative if she'll run out. Litter doesn't count.

@@ -24,10 +24,23 @@ test "a fiber is only warned of when the wind can snap it" {
     == "She’ll reach for grass, which this wind can snap. Leave out less of it, and offer her cotton."
 }
 
-test "a garden of nothing but leaves is warned of" {
+test "an empty pot is for almond, and then for cotton once there's a tough seedling" {
   var game = Game()
-  for bed in 1..4 { game.plant(bed, :almond) }
-  expect advice(game).starts_with("Nothing in the garden gives fiber.")
+  game.leave_out(:cotton)
+  expect advice(game) == "There’s an empty pot. Plant almond, for a tougher leaf."
+  game.plant(each(2, 3), each(Plant.almond, :teak))
+  expect advice(game) == "There’s an empty pot. Plant cotton, for a sound thread."
+}
+
+test "a garden of nothing but leaves is warned of, and keeps her only grown leaf" {
+  var game = Game()
+  for bed in 2..4 { game.plant(bed, :almond) }
+  game.plant(1, :teak)
+  expect advice(game) == "Nothing in the garden gives fiber. Plant cotton in place of the almond."
+  for bed in 2..4 { game.plant(bed, :teak) }
+  expect advice(game) == "Nothing in the garden gives fiber. Plant cotton in place of the teak."
+  game.plant(3, :turmeric)
+  expect advice(game) == "Nothing in the garden gives fiber. Plant cotton in place of the turmeric."
 }
 
 test "a weak fiber isn't warned of when she can't do without it" {

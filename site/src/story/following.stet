@@ -34,17 +34,24 @@ fn has_grown(game: Game, bed: Bed, leaf: Leaf) -> Bool {
   planting.seasons_left == 0 and crop_of(planting.plant) == :leaves(leaf)
 }
 
-// Where the advice leaves a choice of pot, plant or bundle, it asks for any of them.
+// Where the advice leaves a choice of pot or plant, it asks for any of them.
 spec fn is_asked_for(game: Game, step: Step) -> Bool {
   match (advise(game), step) {
-    (:fill_pot, :plant(bed, _)) => game.garden.beds[bed] is none
-    (:grow_fiber, :plant(_, plant)) => crop_of(plant) is :bundles(_, _)
+    (:pot_almond, :plant(bed, :almond)) => game.garden.beds[bed] is none
+    (:pot_cotton, :plant(bed, :cotton)) => game.garden.beds[bed] is none
+    (:grow_fiber(spare), :plant(bed, :cotton)) => game.garden.beds[bed]?.plant == spare
     (:leave_out_more(strongest), :leave_out(fiber)) => fiber == strongest
     (:swap(weak, strong), :swap(back, out)) => back == weak and out == strong
     (:take_back(weak), :take_back(fiber)) => fiber == weak
     (:dig_up(weak, _), :plant(bed, _)) => has_grown(game, bed, weak)
     (:practice(weakest), :practice(skill)) => skill == weakest
     else => false
+  }
+}
+
+spec fn can_plant_as_asked(game: Game, plant: Plant) -> Bool {
+  any bed in 0..bed_count {
+    is_asked_for(game, :plant(bed, plant)) and is_possible(game, :plant(bed, plant))
   }
 }
 
@@ -70,21 +77,10 @@ pub proof fn advice_can_be_followed(game: Game) {
   claim any step: Step { is_asked_for(game, step) and is_possible(game, step) }
 
   spec given = advise(game)
-  prove if given is :fill_pot {
-    any bed in 0..bed_count {
-      game.garden.beds[bed] is none and is_possible(game, :plant(bed, :cotton))
-    }
-  }
-
-  prove if given is :grow_fiber {
-    any bed in 0..bed_count { is_possible(game, :plant(bed, :cotton)) }
-  }
-
-  prove if given is :dig_up(weak, _) {
-    any bed in 0..bed_count {
-      has_grown(game, bed, weak) and is_possible(game, :plant(bed, :cotton))
-    }
-  }
+  prove if given is :pot_almond { can_plant_as_asked(game, :almond) }
+  prove if given is :pot_cotton { can_plant_as_asked(game, :cotton) }
+  prove if given is :grow_fiber(_) { can_plant_as_asked(game, :cotton) }
+  prove if given is :dig_up(_, _) { can_plant_as_asked(game, :cotton) }
 
   prove if given is :leave_out_more(fiber) { is_possible(game, :leave_out(fiber)) }
   prove if given is :swap(weak, strong) { is_possible(game, :swap(weak, strong)) }

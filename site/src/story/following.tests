@@ -13,13 +13,13 @@ fn understand(words: Str, game: Game, edit rng: Rng) -> Step? {
 
   beds: List<Bed> = [0, 1, 2, 3]
   free = beds.filter(bed => game.garden.can_replant(bed))
-  if words.contains("empty pot") {
-    empty = free.filter(bed => game.garden.beds[bed] is none)
-    return :plant(one_of(empty, edit rng), one_of(Plant.all, edit rng))
-  }
+  if Plant.all.first_where(plant => words.contains("Plant {plant.name}")) is some(plant) {
+    named = free.filter(bed => match game.garden.beds[bed] {
+      some(planting) => words.ends_with("in place of the {planting.plant.name}.")
+      none => words.contains("empty pot")
+    })
 
-  if words.contains("Plant lemongrass, cotton or jasmine") {
-    return :plant(one_of(free, edit rng), one_of([Plant.lemongrass, :cotton, :jasmine], edit rng))
+    return :plant(one_of(named, edit rng), plant)
   }
 
   for fiber in garden_fibers {
