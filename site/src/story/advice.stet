@@ -5,6 +5,7 @@ import ../rules/materials { Fiber, Leaf }
 import ../rules/sewing
 import ../rules/skills { Skill }
 import ../rules/supplies { strands_in_a_bundle }
+import ./milestones
 
 pub type Advice =
   | welcome
@@ -16,6 +17,8 @@ pub type Advice =
   | take_back(weak: Fiber)
   | dig_up(weak: Leaf, tough: Leaf)
   | practice(Skill)
+  | grow_tough_leaf(spare: Plant)
+  | retire_turmeric
   | sew(Leaf)
   | sew_anyway
 
@@ -33,6 +36,9 @@ pub fn advice(game: Game) -> Text {
       "She’ll reach for {weak.label}, which this wind can snap. Leave out less of it."
     :dig_up(weak, tough) => "She trusts {weak.label}, though {tough.label} is tougher. She’ll only switch if you dig it up, or it lets her down."
     :practice(skill) => "There’s still time to practice, and her {skill.name} could use it."
+    :grow_tough_leaf(spare) =>
+      "Turmeric often tears in a gale. Plant almond in place of the {spare.name}."
+    :retire_turmeric => "She has a tougher leaf now. Plant cotton in place of the turmeric."
     :sew(leaf) => "She’s eyeing that {leaf.label} leaf. Let her sew when you’re ready."
     :sew_anyway => "She’ll run out of strands, and there are none to spare this season. She can still learn by trying."
   }
@@ -40,7 +46,13 @@ pub fn advice(game: Game) -> Text {
 
 pub fn advise(game: Game) -> Advice {
   if game == Game() { return :welcome }
-  on_pots(game) else on_quantity(game) else on_fiber(game) else on_leaf(game) else on_practice(game)
+  on_pots(game)
+    else on_quantity(game)
+    else on_fiber(game)
+    else on_leaf(game)
+    else on_practice(game)
+    else on_mastery(game)
+    else last_advice(game)
 }
 
 // A seedling counts.
@@ -108,10 +120,20 @@ fn on_leaf(game: Game) -> Advice? {
   :dig_up(favorite, toughest)
 }
 
-fn on_practice(game: Game) -> Advice {
-  if game.mornings_left > 0 and game.skills.most_in_need() is some(skill) {
-    return :practice(skill)
-  }
+fn on_practice(game: Game) -> Advice? {
+  if game.mornings_left == 0 { return none }
+  :practice(try game.skills.most_in_need())
+}
 
+// A masterpiece has to come through a gale, so she needs a tough leaf, and no turmeric to prefer.
+fn on_mastery(game: Game) -> Advice? {
+  if milestones.is_master(game.sampler) { return none }
+  if not has_tough_plant(game.garden) { return :grow_tough_leaf(spare_plant(game.garden)) }
+
+  has_tough_leaf = game.garden.leaves().any(leaf => leaf is :almond | :teak)
+  if has_tough_leaf and has_plant(game.garden, :turmeric) { :retire_turmeric } else { none }
+}
+
+fn last_advice(game: Game) -> Advice {
   if strands_left_over(game) < 0 { :sew_anyway } else { :sew(game.favorite_leaf()) }
 }

@@ -1,6 +1,8 @@
-import ./situations { monsoon }
+import ../rules/garden { Planting }
+import ./situations { grown, monsoon, spring }
 
 const eyeing_teak = "She’s eyeing that teak leaf. Let her sew when you’re ready."
+const tougher_leaf_now = "She has a tougher leaf now. Plant cotton in place of the turmeric."
 const none_to_spare = "She’ll run out of strands, and there are none to spare this season. She can still learn by trying."
 
 test "advice follows what the player has left undone" {
@@ -122,15 +124,65 @@ test "an empty basket only matters when the tray falls short" {
 }
 
 test "with no warning about fiber, the advice goes on to her leaf" {
-  var game = monsoon([:cotton, :cotton, :grass], spare: [:grass], let_down_by: :teak)
+  var game =
+    monsoon([:cotton, :cotton, :grass], spare: [:grass], let_down_by: :teak, first_pot: :turmeric)
   expect advice(game).starts_with("She trusts turmeric, though teak is tougher.")
   game.plant(0, :jasmine)
   expect advice(game) == eyeing_teak
 }
 
 test "cotton isn't warned of in turmeric, which tears before the cotton can snap" {
-  var game = monsoon(List.filled(3, Fiber.cotton), spare: [:silk], let_down_by: :teak)
+  var game =
+    monsoon(List.filled(3, Fiber.cotton), spare: [:silk], let_down_by: :teak, first_pot: :turmeric)
   expect advice(game).starts_with("She trusts turmeric, though teak is tougher.")
   game.plant(0, :jasmine)
   expect advice(game).starts_with("She’ll reach for cotton, which this wind can snap.")
+}
+
+test "once she has practiced, a garden with no tough plant is told to grow almond" {
+  var game = Game()
+  for bed in 2..4 { game.plant(bed, :cotton) }
+  for seed in 0..3 {
+    expect advice(game).starts_with("There’s still time to practice")
+    _ = game.practice(:piercing, seed)
+  }
+
+  expect advice(game) == "Turmeric often tears in a gale. Plant almond in place of the lemongrass."
+  game.plant(1, :almond)
+  expect advice(game) == "She’s eyeing that turmeric leaf. Let her sew when you’re ready."
+}
+
+test "almond takes the place of spare turmeric, or else of lemongrass, jasmine or cotton" {
+  (second, third, spare) = each(
+    (Plant.lemongrass, Plant.turmeric, "turmeric"),
+    (Plant.jasmine, Plant.lemongrass, "lemongrass"),
+    (Plant.cotton, Plant.jasmine, "jasmine"),
+    (Plant.cotton, Plant.cotton, "cotton"),
+  )
+  expect advice(spring(grown([:cotton, second, third, :turmeric])))
+    == "Turmeric often tears in a gale. Plant almond in place of the {spare}."
+}
+
+test "turmeric makes way for cotton once a tough plant is grown, until she's a master" {
+  beds = grown([:turmeric, :lemongrass, :almond, :cotton])
+  expect advice(spring(beds)) == tougher_leaf_now
+  expect advice(spring(beds, mornings_left: 1)).starts_with("There’s still time to practice")
+  expect advice(spring(beds, is_master: true))
+    == "She’s eyeing that almond leaf. Let her sew when you’re ready."
+}
+
+test "so does a seedling of turmeric, though grown turmeric stays beside a tough seedling" {
+  others = grown([:lemongrass, :cotton, :teak])
+  expect advice(spring(others + [Planting { plant: :turmeric, seasons_left: 1 }]))
+    == tougher_leaf_now
+  young_teak = Planting { plant: :teak, seasons_left: 1 }
+  expect advice(spring(grown([:turmeric, :turmeric, :cotton]) + [young_teak]))
+    == "She’s eyeing that turmeric leaf. Let her sew when you’re ready."
+}
+
+test "the way to mastery comes before the news that she'll run out, and a master hears only that" {
+  (third, start) = each((Plant.cotton, "Turmeric often tears"), (Plant.teak, "She has a tougher"))
+  beds = grown([:turmeric, :lemongrass, third, :cotton])
+  expect advice(spring(beds, tray: [])).starts_with(start)
+  expect advice(spring(beds, tray: [], is_master: true)) == none_to_spare
 }

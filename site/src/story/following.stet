@@ -45,6 +45,8 @@ spec fn is_asked_for(game: Game, step: Step) -> Bool {
     (:take_back(weak), :take_back(fiber)) => fiber == weak
     (:dig_up(weak, _), :plant(bed, _)) => has_grown(game, bed, weak)
     (:practice(weakest), :practice(skill)) => skill == weakest
+    (:grow_tough_leaf(spare), :plant(bed, :almond)) => game.garden.beds[bed]?.plant == spare
+    (:retire_turmeric, :plant(bed, :cotton)) => game.garden.beds[bed]?.plant == Plant.turmeric
     else => false
   }
 }

@@ -72,6 +72,18 @@ test "with only grass to spare in a monsoon, the advice settles on one tray" {
   expect tab.is_visible(ready)
 }
 
+test "the advice names each plant, and the pots' buttons can do as it says" {
+  tab = open_tab("/")
+  for label in ["Pot 3: empty", "Plant Cotton"] { tab.click(label) }
+  expect tab.is_visible("There’s an empty pot. Plant almond, for a tougher leaf.")
+  for label in ["Pot 4: empty", "Plant Cotton"] { tab.click(label) }
+  for _ in 0..3 { tab.click("Practice piercing") }
+  tab.click("Skip")
+  expect tab.is_visible("Turmeric often tears in a gale. Plant almond in place of the lemongrass.")
+  for label in ["Pot 2: Lemongrass", "Plant Almond"] { tab.click(label) }
+  expect tab.is_visible("She’s eyeing that turmeric leaf. Let her sew when you’re ready.")
+}
+
 test "a player with no bundles is told so, and can still let her sew" {
   tab = open_tab("/")
   for label in [
