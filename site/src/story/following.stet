@@ -19,7 +19,7 @@ pub type Step =
   | practice(Skill)
 
 // The game lets the player take this step now.
-spec fn is_possible(game: Game, step: Step) -> Bool {
+fn is_possible(game: Game, step: Step) -> Bool {
   match step {
     :plant(bed, plant) => game.garden.can_replant(bed) and game.garden.beds[bed]?.plant != plant
     :leave_out(fiber) => game.supplies.can_leave_out(fiber)

@@ -56,3 +56,37 @@ test "a player who does as the words say is ready to sew in each of nine seasons
     _ = game.build_nest(rng.below(1_000_000))
   }
 }
+
+// The player fills the two empty pots, and from then on does just as the words say.
+fn is_master_in_18_seasons(third: Plant, fourth: Plant, seed: Int) -> Bool {
+  var game = Game(), rng = random.new(seed)
+  game.plant(2, third)
+  game.plant(3, fourth)
+  for _ in 0..18 {
+    while understand(advice.advice(game), game, edit rng) is some(step) {
+      expect is_possible(game, step)
+      game = after(game, step, rng.below(1_000_000_000))
+    }
+
+    is_monsoon = game.season() == :monsoon
+    if game.build_nest(rng.below(1_000_000_000)).fledglings() == 4 and is_monsoon { return true }
+  }
+
+  false
+}
+
+test "a player who fills the pots as advised makes her a master in 95 games of 100" {
+  games = List.filled_by(100, seed => is_master_in_18_seasons(:almond, :cotton, seed))
+  expect games.count(is_master => is_master) >= 95
+}
+
+// This tries each of the 36 ways to fill the pots equally often. The rate is only about 95.5%, so
+// it takes many games to tell. If a change to her luck tips it under, measure more before judging.
+test "so does a player who fills them by guessing" {
+  set_time_limit(120s)
+  games = List.filled_by(
+    3600,
+    seed => is_master_in_18_seasons(Plant.all[seed % 6], Plant.all[seed / 6 % 6], seed),
+  )
+  expect games.count(is_master => is_master) * 100 >= 95 * games.size
+}
