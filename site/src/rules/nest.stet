@@ -143,6 +143,14 @@ pub proof fn no_chick_fledges_from_a_ruin(nest: Nest, top: Int) {
   safety.a_safe_cradle_has_no_opening(nest.remains, nest.leaf, nest.eggs * 7, top)
 }
 
+// The page says that she and two grown chicks need 23 g. No brood fledges from less, and a cradle
+// that held less never had more than two.
+pub proof fn grown_chicks_need_23_grams(nest: Nest) {
+  claim least_capacity_to_fledge == 23
+  claim if nest.fledglings() > 0 { strength.capacity(nest.remains, nest.leaf) >= 23 }
+  claim if nest.outcome == :outgrown and nest.capacity() < 23 { nest.eggs == 2 }
+}
+
 pub fn Nest.new(take work: Work, leaf: Leaf, season: Season, seed: Int) -> Nest {
   claim result.moves == old work.moves and result.leaf == leaf
   claim result.is_judged_exactly()

@@ -64,11 +64,18 @@ fn has_tough_plant(garden: Garden) -> Bool {
 
 const least_needed_first: List<Plant> = [:turmeric, :lemongrass, :jasmine, :cotton, :almond, :teak]
 
-// This is only for a garden with no empty pot.
+fn can_dig_up(garden: Garden, plant: Plant) -> Bool {
+  any bed in 0..bed_count { garden.beds[bed]?.plant == plant and garden.can_replant(bed) }
+}
+
 fn spare_plant(garden: Garden) -> Plant {
-  least_needed_first.first_where(plant => any bed in 0..bed_count {
-    garden.beds[bed]?.plant == plant and garden.can_replant(bed)
-  }) else panic("only one pot can have her last grown leaf")
+  proved require not garden.beds.has(none)
+  claim can_dig_up(garden, result)
+  claim if can_dig_up(garden, :turmeric) { result == :turmeric }
+  claim never panics
+
+  least_needed_first.first_where(plant => can_dig_up(garden, plant))
+    else panic("only one pot can have her last grown leaf")
 }
 
 fn on_pots(game: Game) -> Advice? {
@@ -127,6 +134,8 @@ fn on_practice(game: Game) -> Advice? {
 
 // A masterpiece has to come through a gale, so she needs a tough leaf, and no turmeric to prefer.
 fn on_mastery(game: Game) -> Advice? {
+  proved require not game.garden.beds.has(none)
+
   if milestones.is_master(game.sampler) { return none }
   if not has_tough_plant(game.garden) { return :grow_tough_leaf(spare_plant(game.garden)) }
 

@@ -82,12 +82,48 @@ pub proof fn advice_can_be_followed(game: Game) {
   prove if given is :pot_almond { can_plant_as_asked(game, :almond) }
   prove if given is :pot_cotton { can_plant_as_asked(game, :cotton) }
   prove if given is :grow_fiber(_) { can_plant_as_asked(game, :cotton) }
+  prove if given is :grow_tough_leaf(_) { can_plant_as_asked(game, :almond) }
+  prove if given is :retire_turmeric { can_plant_as_asked(game, :cotton) }
   prove if given is :dig_up(_, _) { can_plant_as_asked(game, :cotton) }
 
   prove if given is :leave_out_more(fiber) { is_possible(game, :leave_out(fiber)) }
   prove if given is :swap(weak, strong) { is_possible(game, :swap(weak, strong)) }
   prove if given is :take_back(weak) { is_possible(game, :take_back(weak)) }
   prove if given is :practice(skill) { is_possible(game, :practice(skill)) }
+}
+
+// Seedlings count in these three.
+spec fn grows(game: Game, plant: Plant) -> Bool {
+  any bed in 0..bed_count { game.garden.beds[bed]?.plant == plant }
+}
+
+spec fn grows_tough(game: Game) -> Bool { grows(game, :almond) or grows(game, :teak) }
+
+spec fn grows_fiber(game: Game) -> Bool {
+  grows(game, :lemongrass) or grows(game, :cotton) or grows(game, :jasmine)
+}
+
+// Two pieces of advice can't undo each other by digging up what the other asked for.
+pub proof fn following_keeps_what_she_needs(game: Game, step: Step, seed: Int) {
+  require is_asked_for(game, step) and is_possible(game, step)
+  claim if grows_tough(game) and after(game, step, seed) returns next { grows_tough(next) }
+  claim if grows_fiber(game) and after(game, step, seed) returns next { grows_fiber(next) }
+
+  if step is :plant(bed, plant) {
+    prove if grows_tough(game) {
+      plant is :almond | :teak or any other in 0..bed_count {
+        other != bed and game.garden.beds[other]?.plant is some(:almond | :teak)
+      }
+    }
+
+    prove if grows_fiber(game) {
+      plant == :cotton or any other in 0..bed_count {
+        other != bed and game.garden.beds[other]?.plant is some(:lemongrass | :cotton | :jasmine)
+      }
+    }
+  } else {
+    prove if after(game, step, seed) returns next { next.garden == game.garden }
+  }
 }
 
 // An empty pot or a grown leaf may become a leafy seedling, and that may make way for a fiber.
@@ -108,7 +144,9 @@ spec fn work_left(game: Game) -> (Int, Int, Int, Int) {
   claim result.0 >= 0 and result.1 >= 0 and result.2 >= 0 and result.3 >= 0
 
   tray = game.supplies.tray
-  replantings = game.garden.beds.sum(replantings_left)
+
+  // Her first tough plant may take the place of a fiber, which is one step back and two forward.
+  replantings = game.garden.beds.sum(replantings_left) + (if grows_tough(game) { 0 } else { 2 })
   bundles_off = (tray.size - stitches_planned(game.skills).ceil_div(strands_in_a_bundle)).abs()
   weakness = tray.sum(fiber => Fiber.silk.strength - fiber.strength)
   (game.mornings_left, replantings, bundles_off, weakness)
@@ -119,6 +157,7 @@ pub proof fn following_comes_to_an_end(game: Game, step: Step, seed: Int) {
   require is_asked_for(game, step) and is_possible(game, step)
   claim if after(game, step, seed) returns next { work_left(next) < work_left(game) }
 
+  following_keeps_what_she_needs(game, step, seed)
   prove if step is :practice(_) and after(game, step, seed) returns next {
     next.mornings_left < game.mornings_left
   }
@@ -149,6 +188,29 @@ pub proof fn last_advice_is_true(game: Game) {
   spec has_enough = game.supplies.tray.size * strands_in_a_bundle >= stitches_planned(game.skills)
   claim if advise(game) is :sew(_) { has_enough }
   claim if advise(game) is :sew_anyway { not has_enough and game.supplies.basket.is_empty() }
+}
+
+// Until she's a master, the player isn't told that all is well in a garden that holds her back.
+// Once she is, the player isn't asked to change it for that.
+pub proof fn garden_is_fit_for_mastery(game: Game) {
+  spec is_master = any turn, nest in game.sampler { turn % 3 == 2 and nest.fledglings() == 4 }
+  spec has_tough_leaf = any bed in 0..bed_count {
+    has_grown(game, bed, :almond) or has_grown(game, bed, :teak)
+  }
+
+  claim if advise(game) is :sew(_) | :sew_anyway and not is_master {
+    grows_fiber(game) and grows_tough(game) and not (has_tough_leaf and grows(game, :turmeric))
+  }
+
+  claim if advise(game) is :grow_tough_leaf(_) { not is_master and not grows_tough(game) }
+  claim if advise(game) is :retire_turmeric { not is_master and has_tough_leaf }
+}
+
+// The bundle that it asks for is never weaker than another that's spare.
+pub proof fn strongest_bundle_is_named(game: Game) {
+  claim if advise(game) is :leave_out_more(named) {
+    every fiber in game.supplies.basket { fiber.strength <= named.strength }
+  }
 }
 
 // When the advice says that the wind can snap a fiber, a gust can break even a well-placed stitch

@@ -37,4 +37,6 @@ pub fn next(sampler: [Nest]) -> Milestone? {
   Milestone.all.first_where(milestone => milestone.turn_reached(sampler) is none)
 }
 
-pub fn is_master(sampler: [Nest]) -> Bool { Milestone.masterpiece.turn_reached(sampler) is not none }
+pub fn is_master(sampler: [Nest]) -> Bool {
+  Milestone.masterpiece.turn_reached(sampler) is not none
+}
