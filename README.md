@@ -35,6 +35,7 @@ The tray and the advice count strands, whatever their length. So when silk is on
 
 ## Limits
 
+- The advice doesn't undo every poor start. If you fill both pots without it and plant no cotton, she may be a master within 18 seasons in fewer than 95 games of 100. The worst is about 87, for jasmine beside anything but teak or cotton.
 - The game is one text in the browser's local storage, which has room for about 750 nests. After that, the page says that it can't save. A browser that's killed can lose the last minute.
 - If one nest can't be read, the whole game is set aside under `tailorbird.unread`, and the page can't bring it back.
 - A player can edit a save, to raise her skills for instance, and it's read so long as it passes the checks below. That cheats nobody else.
@@ -54,10 +55,13 @@ It's proved that her record is what the sampler's nests add up to, and that each
 It's proved that she lays nothing in an unsafe cradle, lays two to four eggs in any other, and never lays more than it can carry. A cradle is unsafe if more than 32 mm of its seam has no stitch that holds, or if it can't carry her and two eggs. A stitch crosses halfway between its holes. It's proved to count for no more than its fiber or the leaf can bear, for at most half of that if it's slack, and for nothing once it has broken. Exactly what a slack stitch or one near the edge can carry is only tested. A nest that an earlier version saved stays as it was judged, which allowed a gap of up to 33.5 mm.
 
 **A nest in the sampler is what her moves and its trials made.**
-It's proved that its cradle is what her moves make of a fresh leaf, less what broke when she inspected it, and that its remains are what the wind and the chicks then left. She can't foresee those, so a nest that she lays in may still be lost, but only by becoming unsafe. Chicks fledge only from one that came through every trial and is still safe with them at their heaviest. It's also proved that a nest's show plays her moves in order, arrives at the same cradle, remains and outcome, and has no egg before her inspection, and then just those that she laid. Which stitches a trial breaks is only tested, and so are the show's words and pictures.
+It's proved that its cradle is what her moves make of a fresh leaf, less what broke when she inspected it, and that its remains are what the wind and the chicks then left. She can't foresee those, so a nest that she lays in may still be lost, but only by becoming unsafe. Chicks fledge only from one that came through every trial and is still safe with them at their heaviest, which takes at least 23 g. It's also proved that a nest's show plays her moves in order, arrives at the same cradle, remains and outcome, and has no egg before her inspection, and then just those that she laid. Which stitches a trial breaks is only tested, and so are the show's words and pictures.
 
 **The advice never asks for something that you can't do, and doing as it says ends with her ready to sew.**
-It's proved that whenever the advice asks for something, the game allows a way to do it, and that you can't go on doing as it says forever, whichever pot, plant or bundle you choose. "Leave out less of it, and offer her…" counts as done once you've done both. It's also proved that the last advice says all is well only if the tray has as many strands as she plans stitches, though some may be too short, and says there are none to spare only if she's short and the basket is empty. A fiber that it warns of is proved to be one that the season's wind can snap, in the leaf that she'll choose. It's only tested that the words and the buttons match the advice that was chosen, that it never goes back to the welcome, and which warning is given when. From a new game, filling the pots and then doing as it says has to make her a master within 18 seasons, in at least 95 games of 100.
+It's proved that whenever the advice asks for something, the game allows a way to do it, and that you can't go on doing as it says forever, whichever pot or plant you choose where it leaves a choice, and that doing as it says never digs up your last tough plant or your last fiber plant. "Leave out less of it, and offer her…" counts as done once you've done both. It's also proved that the last advice says all is well only if the tray has as many strands as she plans stitches, though some may be too short, and says there are none to spare only if she's short and the basket is empty. The bundle that it asks for when she's short is proved to be the strongest that's spare. A fiber that it warns of is proved to be one that the season's wind can snap, in the leaf that she'll choose. It's only tested that the words and the buttons match the advice that was chosen, that it never goes back to the welcome, which warning is given when, and which plant is the spare one if it isn't turmeric.
+
+**From a new game, filling the pots and then doing as the advice says makes her a master within 18 seasons, in at least 95 games of 100.**
+That's only tested, in simulated games. With the pots filled as advised, she's a master in more than 99 of 100, and with them filled at random, in 95.5. It's proved that until she's a master, the last advice comes only in a garden that has a fiber plant and a tough plant, and no turmeric beside a grown tough plant. It's also proved that a master is never given the advice in step 8 above.
 
 It's also proved that no move in a game changes a nest that's in the sampler, that the garden always has a grown leaf, that moving a bundle between the basket and the tray neither makes nor loses one, and that the page only calls `start_over` after a yes, though it's only tested that the question was about starting over. The proofs say nothing about a call that panics.
 
