@@ -6,7 +6,7 @@ Darzi is a young tailorbird, who sews her nest from a leaf. She's bad at it. You
 - **Leave out** grass, cotton or spider silk. Noodles and tinsel blow in by themselves.
 - **Spend three mornings** on drills in piercing, threading or tightening.
 
-Then watch her sew, and see the cradle through the wind and her growing chicks. Every nest goes into the sampler, where you can zoom in on it, measure its stitches or watch it again. She's a master once she has raised four chicks in a monsoon, which takes about nine seasons of good care. The game is saved in your browser.
+Then watch her sew, and see the cradle through the wind and her growing chicks. Every nest goes into the sampler, where you can zoom in on it, measure its stitches or watch it again. She's a master once she has raised four chicks in a monsoon, which takes about nine seasons of good care. Then she can hand the needle down to a daughter. The game is saved in your browser.
 
     stet run --watch    # serves the page
     stet test           # runs the tests, a few of which need Chromium
@@ -15,11 +15,23 @@ Then watch her sew, and see the cradle through the wind and her growing chicks. 
 
 It's written in Stet, whose pages are experimental. It has been tried only in Chromium.
 
+## The family
+
+There are four birds, in order, and each has a leg ring of her own color. A bird is a master once she has made a masterpiece, which is four chicks fledged in a monsoon, from a cradle that held at least this much when she laid:
+
+| Darzi | Sui | Dhaga | Tanka |
+|-|-|-|-|
+| 100 g | 120 g | 140 g | 160 g |
+
+Any master but Tanka can take on an apprentice, who is gifted in the skill that you choose. That retires the mother for good, and takes no time, so the date, pots, basket, tray and mornings left all stay. The apprentice begins with every skill at 5, an empty record and no milestones, and each gain in her gifted skill is doubled, up to 100. Three bits of litter blow in for every bird's first nest.
+
+The sampler has a cloth for each bird, from the present one back to Darzi. Once Tanka is a master, the page shows the four first masterpieces side by side, and she can sew on.
+
 ## What it tells you
 
-The advice under the picture gives the first of these that applies. Almond and teak are the tough plants, and a seedling counts as a plant. The spare plant is the first of turmeric, lemongrass, jasmine, cotton, almond and teak that's in a pot that can be dug up.
+The advice under the picture gives the first of these that applies to the present bird. Almond and teak are the tough plants, and a seedling counts as a plant. The spare plant is the first of turmeric, lemongrass, jasmine, cotton, almond and teak that's in a pot that can be dug up.
 
-1. In an untouched game, a welcome.
+1. In an untouched game, a welcome, which suggests almond and cotton for the empty pots.
 2. With an empty pot, plant almond, or cotton if there's a tough plant already.
 3. With no fiber plant, plant cotton in place of the spare plant.
 4. If she'll run out of strands, leave out a bundle of the strongest fiber that's spare.
@@ -27,15 +39,17 @@ The advice under the picture gives the first of these that applies. Almond and t
 6. If the wind can tear her favorite leaf and a tougher one is grown, dig up her favorite.
 7. While there's time, practice her weakest skill.
 8. Until she's a master: with no tough plant, plant almond in place of the spare plant, and once a tough plant is grown, plant cotton in place of any turmeric.
-9. Let her sew.
+9. Let her sew. While Dhaga or Tanka isn't a master, and the garden lacks teak or jasmine, it adds that her masterpiece calls for both.
 
-She lays in a cradle that holds 13 g, since she judges by her eggs, but she and two grown chicks weigh 23 g. The field notes give both figures. If a nest is outgrown and held less than 23 g when she laid, the report says so. Any other nest that's lost is blamed on its leaf or its fiber, whichever gave way.
+She lays in a cradle that holds 13 g, since she judges by her eggs, but she and two grown chicks weigh 23 g. The field notes give both figures. If a nest is outgrown and held less than 23 g when she laid, the report says so. Any other nest that's lost is blamed on its leaf or its fiber, whichever gave way. If a bird who isn't yet a master misses her masterpiece only by what the cradle held, the report gives both figures.
 
-The tray and the advice count strands, whatever their length. So when silk is on the tray and she knows the zigzag, the tray adds that she may make fewer stitches.
+The tray and the advice count strands, whatever their length. So when silk is on the tray and she knows the zigzag, the tray adds that she may make fewer stitches. It also says what her cradle will hold at best. That takes as many strands as she'll try stitches, strongest first, from the tray and the litter, and counts each for its fiber's strength or her leaf's toughness, whichever is less.
+
+A close-up numbers the stitches in the order that she made them, in both its picture and its table. It marks each stretch of more than 32 mm with no stitch that holds, and gives its length.
 
 ## Limits
 
-- The advice doesn't undo every poor start. If you fill both pots without it and plant no cotton, she may be a master within 18 seasons in fewer than 95 games of 100. The worst is about 87, for jasmine beside anything but teak or cotton.
+- The advice doesn't undo every poor start. If you fill both pots without it and plant no cotton, Darzi may be a master within 18 seasons in fewer than 95 games of 100. The worst is about 87, for jasmine beside anything but teak or cotton.
 - The game is one text in the browser's local storage, which has room for about 750 nests. After that, the page says that it can't save. A browser that's killed can lose the last minute.
 - If one nest can't be read, the whole game is set aside under `tailorbird.unread`, and the page can't bring it back.
 - A player can edit a save, to raise her skills for instance, and it's read so long as it passes the checks below. That cheats nobody else.
@@ -57,10 +71,16 @@ It's proved that she lays nothing in an unsafe cradle, lays two to four eggs in 
 **A nest in the sampler is what her moves and its trials made.**
 It's proved that its cradle is what her moves make of a fresh leaf, less what broke when she inspected it, and that its remains are what the wind and the chicks then left. She can't foresee those, so a nest that she lays in may still be lost, but only by becoming unsafe. Chicks fledge only from one that came through every trial and is still safe with them at their heaviest, which takes at least 23 g. It's also proved that a nest's show plays her moves in order, arrives at the same cradle, remains and outcome, and has no egg before her inspection, and then just those that she laid. Which stitches a trial breaks is only tested, and so are the show's words and pictures.
 
+**No cradle holds more than the tray said it could as she began to sew.**
+
+**Every nest belongs to one bird. Her skills, record and milestones come from her own drills and nests alone. Only a master retires, and nothing of hers changes afterward.**
+
+**A game that was saved before there were daughters opens as Darzi's, with the same nests and ribbons.**
+
 **The advice never asks for something that you can't do, and doing as it says ends with her ready to sew.**
 It's proved that whenever the advice asks for something, the game allows a way to do it, and that you can't go on doing as it says forever, whichever pot or plant you choose where it leaves a choice, and that doing as it says never digs up your last tough plant or your last fiber plant. "Leave out less of it, and offer her…" counts as done once you've done both. It's also proved that the last advice says all is well only if the tray has as many strands as she plans stitches, though some may be too short, and says there are none to spare only if she's short and the basket is empty. The bundle that it asks for when she's short is proved to be the strongest that's spare. A fiber that it warns of is proved to be one that the season's wind can snap, in the leaf that she'll choose. It's only tested that the words and the buttons match the advice that was chosen, that it never goes back to the welcome, which warning is given when, and which plant is the spare one if it isn't turmeric.
 
-**From a new game, filling the pots and then doing as the advice says makes her a master within 18 seasons, in at least 95 games of 100.**
+**From a new game, filling the pots and then doing as the advice says makes Darzi a master within 18 seasons, in at least 95 games of 100.**
 That's only tested, in simulated games. With the pots filled as advised, she's a master in more than 99 of 100, and with them filled at random, in 95.5. It's proved that until she's a master, the last advice comes only in a garden that has a fiber plant and a tough plant, and no turmeric beside a grown tough plant. It's also proved that a master is never given the advice in step 8 above.
 
 It's also proved that no move in a game changes a nest that's in the sampler, that the garden always has a grown leaf, that moving a bundle between the basket and the tray neither makes nor loses one, and that the page only calls `start_over` after a yes, though it's only tested that the question was about starting over. The proofs say nothing about a call that panics.
