@@ -5,6 +5,10 @@ const eyeing_teak = "She’s eyeing that teak leaf. Let her sew when you’re re
 const tougher_leaf_now = "She has a tougher leaf now. Plant cotton in place of the turmeric."
 const none_to_spare = "She’ll run out of strands, and there are none to spare this season. She can still learn by trying."
 
+test "the welcome ends with what to plant" {
+  expect advice(Game()).ends_with("badly at first. Almond and cotton would suit the empty pots.")
+}
+
 test "advice follows what the player has left undone" {
   var game = Game()
   game.plant(2, :teak)
