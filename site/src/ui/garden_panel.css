@@ -7,6 +7,15 @@
 small { display: block; color: var(--muted-foreground) }
 .invitation { color: var(--madder); text-decoration: underline }
 
+/* A quarter of a phone's width is too little for "Lemongrass". */
+@media (max-width: 26rem) {
+  .beds { grid-template-columns: repeat(2, minmax(0, 1fr)) }
+  .bed { grid-template-columns: auto 1fr; place-items: center start; column-gap: .2rem }
+  .bed svg { grid-row: span 2 }
+  .bed b { align-self: end }
+  .bed small { align-self: start }
+}
+
 .seeds { width: min(44rem, 94vw); max-width: none }
 .packets { display: grid; grid-template-columns: repeat(auto-fit, minmax(min(11rem, 40%), 1fr)); gap: .6rem }
 .packet { gap: .3rem; padding: .7rem; font-size: .85rem }

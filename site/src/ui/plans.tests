@@ -69,3 +69,15 @@ test "the forecast is for the season at hand" {
   tab = open_game(List.filled(2, nest_of([], :grass)))
   expect tab.is_visible("Expect a gale, pulling up to 12 g on a stitch.")
 }
+
+test "each plant's name fits its pot's button, on a narrow screen too" {
+  tab = open_tab("/")
+  for width in [320, 360, 390, 420, 1280] {
+    tab.resize(width, 740)
+    for pot in 1..=4 {
+      button = tab.bounding_box(css(".bed:nth-child({pot})"))
+      name = tab.bounding_box(css(".bed:nth-child({pot}) b"))
+      expect button.x < name.x and name.x + name.width < button.x + button.width
+    }
+  }
+}
