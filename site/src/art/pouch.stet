@@ -1,13 +1,15 @@
 // The shape of a leaf that's curled into a pouch. It's measured in millimeters, from the top of the
 // seam, and only its right half is described, since the left is a mirror image.
 import ../rules/safety { crossing }
-import ../rules/seam { Pass, Seam, Spot, Stitch, open_gap, seam_length }
+import ../rules/seam { Pass, Seam, Side, Spot, Stitch, open_gap, seam_length }
 import ./point { Point, ease, mix, polygon }
 
 const stalk_depth = -68.0
 const shoulder_depth = -20.0
 const tip_depth = 112.0
 const outline_steps = 56
+const snug_sag = -1.0
+const slack_sag = 13.0
 
 // How far each edge is from the middle, at each millimeter down the seam.
 pub type Pouch { half_gaps: List<F64> }
@@ -107,10 +109,23 @@ pub fn Pouch.veins_path(self, slope: F64) -> Text {
 pub fn Pouch.stitch_path(self, seam: Seam, stitch: Stitch) -> Text {
   (left, right) = @ends(seam, stitch.pass)
   match stitch.state {
-    :snug => sagging(left, right, -1.0)
-    :slack => sagging(left, right, 13.0)
+    :snug => sagging(left, right, snug_sag)
+    :slack => sagging(left, right, slack_sag)
     :snapped => dangling(left, 9.0) + dangling(right, 6.0)
     :torn => dangling(if seam.holes[stitch.pass.left].is_torn { right } else { left }, 20.0)
+  }
+}
+
+// A point on a stitch's thread, toward this side if it can be. It's clear of the holes and of the
+// middle, since other stitches may share those.
+pub fn Pouch.stitch_point(self, seam: Seam, stitch: Stitch, side: Side) -> Point {
+  (left, right) = @ends(seam, stitch.pass)
+  (near, far) = if side == :left { (left, right) } else { (right, left) }
+  match stitch.state {
+    :snug => near.toward(far, 0.25).plus(0.0, snug_sag * 0.375)
+    :slack => near.toward(far, 0.25).plus(0.0, slack_sag * 0.375)
+    :snapped => near.plus(0.0, 5.0)
+    :torn => (if seam.holes[stitch.pass.left].is_torn { right } else { left }).plus(0.0, 10.0)
   }
 }
 

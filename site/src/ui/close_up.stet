@@ -5,6 +5,7 @@ import extra/zoomable { Zoomable }
 import widgets/dialog
 import widgets/tabs
 import ../art/cradle { Cradle }
+import ../art/markings { StitchNumbers }
 import ../art/pouch { Pouch }
 import ../play
 import ../rules/calendar { date_of }
@@ -27,6 +28,7 @@ pub StitchRow is fields.Fields
 pub view CloseUp(nest: Nest, turn: Size, on.close) {
   var occasion = Occasion.finished
   live seam = if @occasion == :finished { nest.cradle } else { nest.remains }
+  live pouch = Pouch(@seam)
 
   fn watch_again() {
     play.replay(nest, turn)
@@ -50,7 +52,8 @@ pub view CloseUp(nest: Nest, turn: Size, on.close) {
     <tabs.Panel id="occasions" class="specimen">
       <Zoomable class="mount" label="The nest">
         <svg viewBox="-70 -76 140 196" role="img" aria-label="The stitched leaf">
-          <Cradle seam={@seam} leaf={nest.leaf} pouch={Pouch(@seam)}/>
+          <Cradle seam={@seam} leaf={nest.leaf} pouch={@pouch}/>
+          <StitchNumbers seam={@seam} pouch={@pouch}/>
         </svg>
       </Zoomable>
       <div>
@@ -68,6 +71,7 @@ pub view CloseUp(nest: Nest, turn: Size, on.close) {
 view StitchTable(seam: Seam, leaf: Leaf) {
   live rows = List.filled_by(seam.stitches.size, at => measure(seam, leaf, at))
   live columns = [
+    data_table.column("number", "No.", numeric: true),
     data_table.column("fiber", "Stitch"),
     data_table.column("state", "State"),
     data_table.column("length", "Strand, mm", numeric: true),

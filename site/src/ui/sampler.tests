@@ -2,7 +2,7 @@ import test_tabs { BrowserTab, css, open_tab, wait }
 import ../rules/materials { Strand }
 import ../rules/nest { Nest }
 import ../rules/samples { all_rows, nest_of, rungs }
-import ../rules/seam { Pass }
+import ../rules/seam { Pass, Side, Spot }
 import ./saved_games { open_game }
 
 with test_tabs
@@ -40,10 +40,10 @@ test "a close-up measures each stitch, before the chicks and after them" {
   tab.click("Summer, year 1: Outgrown")
   expect tab.texts(css("dialog dd")) == ["6", "3", "15 g"] and tab.count(css("dialog .snug")) == 3
   expect tab.count(css("tbody tr")) == 3
-  expect tab.texts(css("tbody td"))[..5] == ["grass", "snug", "36", "32", "5"]
+  expect tab.texts(css("tbody td"))[..6] == ["1", "grass", "snug", "36", "32", "5"]
   tab.click("As she left it")
   expect tab.texts(css("dialog dd")) == ["6", "0", "0 g"] and tab.count(css("dialog .snug")) == 0
-  expect tab.texts(css("tbody td"))[..5] == ["grass", "snapped", "36", "32", "0"]
+  expect tab.texts(css("tbody td"))[..6] == ["1", "grass", "snapped", "36", "32", "0"]
 }
 
 test "a close-up gives each stitch its own strand and span" {
@@ -51,8 +51,21 @@ test "a close-up gives each stitch its own strand and span" {
   work.make(:thread(Pass { strand: Strand { fiber: :cotton, length: 45 }, left: 0, right: 3 }))
   tab = open_game([Nest(work, :teak, :spring, 1)])
   tab.click("Spring, year 1: Abandoned")
-  expect tab.texts(css("tbody td"))[5..]
-    == ["grass", "snug", "36", "32", "5", "cotton", "slack", "45", "43", "4"]
+  expect tab.texts(css("tbody td"))[6..]
+    == ["2", "grass", "snug", "36", "32", "5", "3", "cotton", "slack", "45", "43", "4"]
+}
+
+test "a close-up numbers the stitches as she made them, and they keep their numbers when sorted" {
+  var work = rungs([0, 1], :grass)
+  for side in Side.all { work.make(:pierce(Spot { side, inset: 8, depth: 63 })) }
+  work.make(:thread(Pass { strand: Strand { fiber: :cotton, length: 40 }, left: 4, right: 5 }))
+  tab = open_game([Nest(work, :teak, :spring, 1)])
+  tab.click("Spring, year 1: Abandoned")
+  expect tab.texts(css(".stitch-number")) == ["1", "2", "3"]
+  expect tab.texts(css("tbody td:nth-child(-n+2)")) == ["1", "grass", "2", "grass", "3", "cotton"]
+  tab.click(css("th:nth-child(2) button"))
+  expect tab.texts(css("tbody td:nth-child(-n+2)")) == ["3", "cotton", "1", "grass", "2", "grass"]
+  expect tab.texts(css(".stitch-number")) == ["1", "2", "3"]
 }
 
 test "a close-up of a nest with no stitches says so" {
