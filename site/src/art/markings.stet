@@ -1,4 +1,5 @@
 // What a close-up draws over a cradle, to explain it.
+import ../rules/gaps { Gap }
 import ../rules/seam { Seam, Side }
 import ./point { Point }
 import ./pouch { Pouch }
@@ -54,4 +55,16 @@ pub view StitchNumbers(seam: Seam, pouch: Pouch) {
       </g>
     </g>
   }
+}
+
+// A band over the open stretch, with its length on a rule beside the leaf.
+pub view GapMark(gap: Gap) {
+  (top, bottom) = (F64(gap.top) / 2.0, F64(gap.bottom) / 2.0)
+
+  <g class="gap">
+    <rect x="-11" y={top} width="22" height={bottom - top} rx="2"/>
+    <path class="guides" d="M11,{top}H49M11,{bottom}H49"/>
+    <path d="M49,{top}h6m-3,0V{bottom}m-3,0h6"/>
+    <text transform="translate(57 {(top + bottom) / 2.0}) rotate(90)">{gap.label()}</text>
+  </g>
 }

@@ -5,10 +5,11 @@ import extra/zoomable { Zoomable }
 import widgets/dialog
 import widgets/tabs
 import ../art/cradle { Cradle }
-import ../art/markings { StitchNumbers }
+import ../art/markings { GapMark, StitchNumbers }
 import ../art/pouch { Pouch }
 import ../play
 import ../rules/calendar { date_of }
+import ../rules/gaps { Gap, gaps_in }
 import ../rules/materials { Leaf }
 import ../rules/nest { Nest }
 import ../rules/seam { Seam }
@@ -29,6 +30,7 @@ pub view CloseUp(nest: Nest, turn: Size, on.close) {
   var occasion = Occasion.finished
   live seam = if @occasion == :finished { nest.cradle } else { nest.remains }
   live pouch = Pouch(@seam)
+  live open_gaps = gaps_in(@seam)
 
   fn watch_again() {
     play.replay(nest, turn)
@@ -51,8 +53,9 @@ pub view CloseUp(nest: Nest, turn: Size, on.close) {
     </tabs.Tabs>
     <tabs.Panel id="occasions" class="specimen">
       <Zoomable class="mount" label="The nest">
-        <svg viewBox="-70 -76 140 196" role="img" aria-label="The stitched leaf">
+        <svg viewBox="-70 -76 140 196" role="img" aria-label={describe(@open_gaps)}>
           <Cradle seam={@seam} leaf={nest.leaf} pouch={@pouch}/>
+          for gap in @open_gaps { <GapMark gap={gap}/> }
           <StitchNumbers seam={@seam} pouch={@pouch}/>
         </svg>
       </Zoomable>
@@ -66,6 +69,11 @@ pub view CloseUp(nest: Nest, turn: Size, on.close) {
       <button class="primary" on.click={on.close()}>"Close"</button>
     </footer>
   </dialog.Dialog>
+}
+
+fn describe(open_gaps: [Gap]) -> Text {
+  if open_gaps.is_empty() { return "The stitched leaf" }
+  "The stitched leaf, with {open_gaps.map(gap => "a gap of {gap.label()}").join(" and ")}"
 }
 
 view StitchTable(seam: Seam, leaf: Leaf) {

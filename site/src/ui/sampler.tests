@@ -1,7 +1,7 @@
 import test_tabs { BrowserTab, css, open_tab, wait }
 import ../rules/materials { Strand }
 import ../rules/nest { Nest }
-import ../rules/samples { all_rows, nest_of, rungs }
+import ../rules/samples { all_rows, nest_of, rungs, stitches_at }
 import ../rules/seam { Pass, Side, Spot }
 import ./saved_games { open_game }
 
@@ -66,6 +66,31 @@ test "a close-up numbers the stitches as she made them, and they keep their numb
   tab.click(css("th:nth-child(2) button"))
   expect tab.texts(css("tbody td:nth-child(-n+2)")) == ["3", "cotton", "1", "grass", "2", "grass"]
   expect tab.texts(css(".stitch-number")) == ["1", "2", "3"]
+}
+
+test "a close-up marks the gap between stitches at 21 and 63 mm, and none between 21 and 53" {
+  tab = open_game(
+    [u8(63), 53].map(
+      last => Nest(stitches_at([(7, 7), (21, 21), (last, last)], :silk), :teak, :spring, 1)
+    )
+  )
+  tab.click("Spring, year 1: Abandoned")
+  expect tab.texts(css(".gap")) == ["42 mm"] and tab.texts(css(".stitch-number")) == ["1", "2", "3"]
+  expect tab.attribute(css(".gap rect"), "y") == "21"
+  expect tab.attribute(css(".gap rect"), "height") == "42"
+  expect tab.attribute(css(".mount [role=img]"), "aria-label")
+    == "The stitched leaf, with a gap of 42 mm"
+  tab.click("Close")
+  tab.click("Summer, year 1: 2 fledged")
+  expect tab.count(css(".gap")) == 0 and tab.count(css(".stitch-number")) == 3
+}
+
+test "a gap that a trial opened is marked on the nest as she left it" {
+  tab = open_first_year()
+  tab.click("Summer, year 1: Outgrown")
+  expect tab.count(css(".gap")) == 0
+  tab.click("As she left it")
+  expect tab.texts(css(".gap")) == ["84 mm"]
 }
 
 test "a close-up of a nest with no stitches says so" {
