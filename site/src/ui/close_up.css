@@ -9,5 +9,10 @@ svg { display: block; width: 100%; background: var(--linen) }
   .specimen { grid-template-columns: minmax(0, 1fr) }
   .stitches { max-height: none; font-size: .8rem }
   .stitches :global(:is(th, td, th button)) { min-width: 0; padding-inline: .15rem; white-space: normal }
+  .stitches :global(:is(th, td):nth-child(2)) { padding-inline-start: .7rem }
   .mount { width: min(15rem, 100%); margin: auto }
+}
+
+@media (max-width: 26rem) {
+  .close-up { padding-inline: .6rem }
 }

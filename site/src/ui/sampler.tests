@@ -130,3 +130,10 @@ test "watching a nest again brings the garden into view" {
   wait(500ms)
   expect tab.bounding_box(css(".scene")).y >= 0.0
 }
+
+test "a close-up's six columns fit a phone" {
+  tab = open_game([nest_of(all_rows[..] + all_rows, :rubber_band)])
+  tab.resize(360, 740)
+  tab.click("Spring, year 1: Abandoned")
+  expect tab.count(css("th")) == 6 and not tab.overflows_horizontally(css(".stitches"))
+}
