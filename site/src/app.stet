@@ -28,10 +28,10 @@ view Page() {
     <header id="masthead">
       <h1>"The Tailorbird’s Apprenticeship"</h1>
       <p class="goal">
-        if milestones.next(play.game.sampler) is some(milestone) {
-          "Next, help her {milestone.goal}."
+        if milestones.next(play.game) is some(milestone) {
+          "Next, help her {milestone.goal(play.game.bird())}."
         } else {
-          "Darzi is a master tailor, and sews on for the love of it."
+          "{play.game.bird().label} is a master tailor, and sews on for the love of it."
         }
       </p>
     </header>

@@ -1,10 +1,11 @@
-// A whole apprenticeship, and all that the player can do in it.
+// A whole family's apprenticeships, and all that the player can do in it.
 import json { Json }
 import random
 import ./beak { Beak, stays_on_the_leaf }
 import ./calendar { Season }
 import ./choices { Offer, strands_in }
 import ./drill { Drill, scrap_leaf }
+import ./family { Bird, Handover, is_line_of_masters }
 import ./garden { Bed, Garden, Plant }
 import ./materials { Fiber, Leaf, Strand }
 import ./nest { Nest }
@@ -18,20 +19,31 @@ pub const mornings_in_a_season = 3
 type Mornings = Int where 0 <= it <= mornings_in_a_season
 
 pub type Game {
+  // These are the present bird's.
   pub readonly skills: Skills,
   pub readonly garden: Garden,
   pub readonly supplies: Supplies,
   pub readonly mornings_left: Mornings,
-  // There's one nest for each season that has passed.
+  // There's one nest for each season that has passed, whoever sewed it.
   pub readonly sampler: List<Nest>,
+  // There's one for each bird who has retired, with Darzi's first.
+  pub readonly handovers: List<Handover> = [],
 }
-  // Only practice and nest building change a skill.
-  claim every method except [practice, build_nest] { @skills == old @skills }
+  // Only a master retires. A saved game that breaks this isn't read.
+  claim is_line_of_masters(@handovers, @sampler)
+  // Only practice and nest building change a bird's skills.
+  claim every method except [practice, build_nest] {
+    every bird: Bird { @skills_of(bird) == old @skills_of(bird) }
+  }
   // Nothing lowers one.
   claim every method {
-    every skill: Skill { @skills.level(skill) >= old @skills.level(skill) }
+    every bird: Bird {
+      every skill: Skill {
+        @skills_of(bird).level(skill) >= old @skills_of(bird).level(skill)
+      }
+    }
   }
-  // Only nest building adds to the sampler, so nothing else changes her record.
+  // Only nest building adds to the sampler, so nothing else changes a bird's record.
   claim every method except [build_nest] { @sampler == old @sampler }
   // A nest that's in the sampler stays there, just as it was.
   claim every method {
@@ -54,16 +66,68 @@ pub fn Game.turn(self) -> Size { @sampler.size }
 
 pub fn Game.season(self) -> Season { calendar.season_of(@turn()) }
 
-// Her record is worked out from the nests themselves, so it can't disagree with them.
+// The bird who's sewing now.
+pub fn Game.bird(self) -> Bird { Bird.all[@handovers.size] }
+
+pub fn Game.is_retired(self, bird: Bird) -> Bool { Int(bird) < @handovers.size }
+
+// A bird's turns run from her first up to her end, and one who's still to come has none.
+pub fn Game.first_turn(self, bird: Bird) -> Size {
+  if bird == :darzi { 0 } else { @end_turn(Bird.all[Int(bird) - 1]) }
+}
+
+pub fn Game.end_turn(self, bird: Bird) -> Size {
+  if @is_retired(bird) { @handovers[Int(bird)].turn } else { @turn() }
+}
+
+pub fn Game.nests_of(self, bird: Bird) -> [Nest] { @sampler[@first_turn(bird)..@end_turn(bird)] }
+
+// The bird who sewed this turn's nest, or who's about to.
+pub fn Game.bird_at(self, turn: Size) -> Bird {
+  Bird.all.first_where(bird => turn < @end_turn(bird)) else @bird()
+}
+
+// One who's still to come has a beginner's.
+pub fn Game.skills_of(self, bird: Bird) -> Skills {
+  if @is_retired(bird) { return @handovers[Int(bird)].final_skills }
+  if bird == @bird() { @skills } else { Skills() }
+}
+
+// Darzi has none.
+pub fn Game.gift_of(self, bird: Bird) -> Skill? { @handovers.get(Int(bird) - 1)?.gift }
+
+// The turn of her first masterpiece.
+pub fn Game.masterpiece_of(self, bird: Bird) -> Size? {
+  for turn in @first_turn(bird)..@end_turn(bird) {
+    if bird.is_masterpiece(@sampler[turn], turn) { return turn }
+  }
+
+  none
+}
+
+pub fn Game.is_master(self) -> Bool { @masterpiece_of(@bird()) is not none }
+
+pub fn Game.can_hand_on(self) -> Bool { @bird().daughter() is not none and @is_master() }
+
+// The mother retires, and a daughter with this gift takes over. Returns false if it's refused.
+pub fn Game.hand_on(edit self, mother: Bird, gift: Skill) -> Bool {
+  if mother != @bird() or not @can_hand_on() { return false }
+  @handovers.push(Handover { turn: @turn(), final_skills: @skills, gift })
+  @skills = Skills()
+  true
+}
+
+// Her record is worked out from her own nests, so it can't disagree with them.
 pub fn Game.record(self) -> Record {
+  spec hers = @nests_of(@bird())
   claim every material: Material {
-    result.tally(material).tried == @sampler.sum(nest => tries(material, nest.leaf, nest.remains))
+    result.tally(material).tried == hers.sum(nest => tries(material, nest.leaf, nest.remains))
       and result.tally(material).held
-        == @sampler.sum(nest => successes(material, nest.leaf, nest.remains))
+        == hers.sum(nest => successes(material, nest.leaf, nest.remains))
   }
 
   var record = Record()
-  for nest in @sampler { record.remember(nest.leaf, nest.remains) }
+  for nest in @nests_of(@bird()) { record.remember(nest.leaf, nest.remains) }
   record
 }
 
@@ -71,8 +135,12 @@ pub fn Game.favorite_leaf(self) -> Leaf {
   @record().choose_leaf(@garden.leaves()) else panic("a garden always has a grown leaf")
 }
 
+pub fn Game.litter(self) -> List<Fiber> {
+  supplies.litter(@turn(), @turn() == @first_turn(@bird()))
+}
+
 // What's lying on the tray, with an item for each piece of litter and each bundle.
-pub fn Game.on_offer(self) -> List<Fiber> { supplies.litter(@turn()) + @supplies.tray }
+pub fn Game.on_offer(self) -> List<Fiber> { @litter() + @supplies.tray }
 
 // All that she has tried or can get at now, with her first choice first.
 pub fn Game.known_materials(self) -> List<Material> {
@@ -110,7 +178,7 @@ pub fn Game.practice(edit self, skill: Skill, seed: Int) -> Drill? {
   if @mornings_left == 0 { return none }
   var beak = Beak { skills: @skills, leaf: scrap_leaf, rng: random.new(seed) }
   drill = Drill(skill, edit beak)
-  @skills.learn(drill.moves, :drill)
+  @skills.learn(drill.moves, :drill, gift: @gift_of(@bird()))
   @mornings_left -= 1
   drill
 }
@@ -118,7 +186,7 @@ pub fn Game.practice(edit self, skill: Skill, seed: Int) -> Drill? {
 // The strands on the tray and in the litter, at the lengths that this seed gives them.
 spec fn Game.offer(self, seed: Int) -> Offer {
   var rng = random.stream(seed, 1)
-  strands = @supplies.strands(@turn(), edit rng)
+  strands = @supplies.strands(@litter(), edit rng)
   Offer { strands, record: @record(), can_measure: @skills.has(:measuring) }
 }
 
@@ -154,7 +222,7 @@ pub fn Game.build_nest(edit self, seed: Int) -> Nest {
 
   claim every fiber: Fiber {
     strands_in(sketch_of(result.remains)).count(strand => strand.fiber == fiber)
-      <= was.supplies.strands_of(fiber, was.turn())
+      <= was.supplies.strands_of(fiber, was.litter())
   }
 
   claim every strand in strands_in(sketch_of(result.remains)) {
@@ -165,7 +233,7 @@ pub fn Game.build_nest(edit self, seed: Int) -> Nest {
   claim is_permutation(@supplies.basket + @supplies.tray, was.supplies.basket + @garden.harvest())
 
   var rng = random.stream(seed, 1)
-  strands = @supplies.strands(@turn(), edit rng)
+  strands = @supplies.strands(@litter(), edit rng)
   leaf = @favorite_leaf()
   work = sewing.sew(Beak { skills: @skills, leaf, rng }, @record(), strands)
   nest = Nest(work, leaf, @season(), seed)
@@ -179,7 +247,7 @@ pub fn Game.build_nest(edit self, seed: Int) -> Nest {
     choices.no_fiber_is_overused(used, strands, fiber)
   }
 
-  @skills.learn(nest.moves, :nest)
+  @skills.learn(nest.moves, :nest, gift: @gift_of(@bird()))
   @sampler.push(nest)
   @garden.grow()
   @supplies.restock(@garden.harvest())

@@ -48,3 +48,27 @@ pub fn frail_nest(slack: [Fiber]) -> Nest {
 pub fn nest_of(rows: [Int], fiber: Fiber, leaf: Leaf = :teak, season: Season = :spring) -> Nest {
   Nest(rungs(rows, fiber), leaf, season, 1)
 }
+
+// Four chicks fledge from this nest of teak, which holds exactly this much, from 100 g up. Seven
+// stitches of silk close its seam, and the rest is made up of silk, cotton and grass.
+pub fn nest_holding(grams: Int) -> Nest {
+  var work = rungs(all_rows + [2], :silk), short = grams - 84
+  while short > 0 {
+    fiber: Fiber = if short >= 40 or short % 12 == 0 {
+      :silk
+    } else if short % 4 == 0 and short >= 8 {
+      :cotton
+    } else {
+      :grass
+    }
+
+    stitch = work.seam.stitches.size
+    work.make(:thread(Pass { strand: Strand { fiber, length: 36 }, left: 0, right: 1 }))
+    work.make(:tug(stitch, :just_right))
+    short -= fiber.strength
+  }
+
+  nest = Nest(work, :teak, :spring, 1)
+  if nest.capacity() != grams or nest.fledglings() != 4 { panic("no sample holds {grams} g") }
+  nest
+}

@@ -10,11 +10,16 @@ import ./samples { all_rows, nest_of }
 // write it afresh.
 const five_seasons: Str = embed "golden/five_seasons.json"
 
+// A game from before there were daughters is written back with only this added.
+fn with_no_handovers(saved: Str) -> Text {
+  (saved.trim().strip_suffix("}") else panic("that isn't a game")) + `,"handovers":[]}`
+}
+
 test "a game that an earlier version saved still reads, with a nest of each outcome" {
   game = json.decode<Game>(five_seasons)
   outcomes = game.sampler.map(nest => nest.outcome)
   expect outcomes == [:abandoned, :abandoned, :blown_open, :outgrown, :fledged]
-  expect json.encode(game) == five_seasons.trim()
+  expect json.encode(game) == with_no_handovers(five_seasons)
 }
 
 // In this game's last nest, she raised chicks over stitches that are 33 mm apart. Don't write it
@@ -23,7 +28,7 @@ const wide_gap: Str = embed "golden/wide_gap.json"
 
 test "a game still reads if an earlier version let her lay beside a gap that's just too wide" {
   game = json.decode<Game>(wide_gap)
-  expect game.sampler[4].outcome == :fledged and json.encode(game) == wide_gap.trim()
+  expect game.sampler[4].outcome == :fledged and json.encode(game) == with_no_handovers(wide_gap)
 }
 
 // Whether a nest reads back after the first `honest` in its text has been changed to `forged`.

@@ -9,6 +9,8 @@ pub table Skill | label: Str {
   tightening    | "Tightening"
 }
 
+pub Skill is Json
+
 // A new habit, which comes when a skill reaches a level.
 pub table Knack | skill: Skill | level: Int | label: Str {
   second_peck   | :piercing    | 25         | "pecks again after a miss"
@@ -79,7 +81,7 @@ pub proof fn work_leaves_a_trace(moves: [Move]) {
   if not moves.is_empty() { work_leaves_a_trace(moves[..moves.size - 1]) }
 }
 
-pub fn Skills.learn(edit self, moves: [Move], lesson: Lesson) {
+pub fn Skills.learn(edit self, moves: [Move], lesson: Lesson, gift: Skill? = none) {
   // A skill improves exactly when it was used and has room to, and none is ever forgotten.
   claim every skill: Skill {
     (@level(skill) > old @level(skill)) == (uses(moves, skill) > 0 and old @level(skill) < 100)
@@ -87,13 +89,14 @@ pub fn Skills.learn(edit self, moves: [Move], lesson: Lesson) {
 
   claim every skill: Skill { @level(skill) >= old @level(skill) }
 
-  @piercing = raised(@piercing, uses(moves, :piercing), lesson)
-  @threading = raised(@threading, uses(moves, :threading), lesson)
-  @tightening = raised(@tightening, uses(moves, :tightening), lesson)
+  @piercing = raised(@piercing, uses(moves, :piercing), lesson, gift == Skill.piercing)
+  @threading = raised(@threading, uses(moves, :threading), lesson, gift == Skill.threading)
+  @tightening = raised(@tightening, uses(moves, :tightening), lesson, gift == Skill.tightening)
 }
 
-// A beginner gains the most, which is 8 levels from a full drill.
-fn raised(level: Level, times_used: Size, lesson: Lesson) -> Level {
+// A beginner gains the most, which is 8 levels from a full drill, or 16 if it's her gift.
+fn raised(level: Level, times_used: Size, lesson: Lesson, is_gifted: Bool) -> Level {
   effort = min(times_used, attention_span) * lesson.pace
-  min(level + (effort * (140 - level)).ceil_div(140), 100)
+  gain = (effort * (140 - level)).ceil_div(140)
+  min(level + (if is_gifted { 2 * gain } else { gain }), 100)
 }

@@ -15,6 +15,12 @@ test "a nest teaches half as much as a drill, however long it takes" {
   expect skills == Skills(piercing: 9)
 }
 
+test "a gift doubles the gain in its own skill, after that's been rounded up" {
+  var skills = Skills(piercing: 50, tightening: 50)
+  skills.learn([peck, tug], :nest, gift: :tightening)
+  expect skills == Skills(piercing: 51, tightening: 52)
+}
+
 test "a level stops at 100" {
   var skills = Skills(tightening: 99)
   skills.learn([tug, tug, tug, tug], :drill)

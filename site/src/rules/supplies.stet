@@ -46,30 +46,30 @@ pub fn Supplies.restock(edit self, harvest: [Fiber]) {
 }
 
 // The silly things that blow into the garden in a season, with one item for each strand.
-pub fn litter(turn: Size) -> List<Fiber> {
+pub fn litter(turn: Size, is_first_nest: Bool) -> List<Fiber> {
   kinds: List<Fiber> = [:noodle, :tinsel, :rubber_band, :licorice]
-  List.filled(if turn == 0 { 3 } else { 1 }, kinds[turn % kinds.size])
+  List.filled(if is_first_nest { 3 } else { 1 }, kinds[turn % kinds.size])
 }
 
-pub spec fn Supplies.strands_of(self, fiber: Fiber, turn: Size) -> Int {
-  litter(turn).count_of(fiber) + @tray.count_of(fiber) * strands_in_a_bundle
+pub spec fn Supplies.strands_of(self, fiber: Fiber, blown_in: [Fiber]) -> Int {
+  blown_in.count_of(fiber) + @tray.count_of(fiber) * strands_in_a_bundle
 }
 
 // All that the bird has to choose from in a season.
-pub fn Supplies.strands(self, turn: Size, edit rng: Rng) -> List<Strand> {
+pub fn Supplies.strands(self, blown_in: [Fiber], edit rng: Rng) -> List<Strand> {
   claim every fiber: Fiber {
-    result.count(strand => strand.fiber == fiber) == @strands_of(fiber, turn)
+    result.count(strand => strand.fiber == fiber) == @strands_of(fiber, blown_in)
   }
 
   claim every strand in result {
     strand.fiber.shortest <= strand.length <= strand.fiber.longest
   }
 
-  var fibers = litter(turn)
+  var fibers: List<Fiber> = blown_in
   for at, bundle in @tray {
     invariant every fiber: Fiber {
       fibers.count_of(fiber)
-        == litter(turn).count_of(fiber) + @tray[..at].count_of(fiber) * strands_in_a_bundle
+        == blown_in.count_of(fiber) + @tray[..at].count_of(fiber) * strands_in_a_bundle
     }
 
     fibers.grow_by(strands_in_a_bundle, bundle)

@@ -15,7 +15,7 @@ test "a new season uses up the tray, and refills it from the basket and the harv
 
 test "she finds the litter and the tray, but not the basket" (seed: u16) {
   var rng = random.new(seed)
-  strands = Supplies { basket: [:grass], tray: [:silk] }.strands(1, edit rng)
+  strands = Supplies { basket: [:grass], tray: [:silk] }.strands(litter(1, false), edit rng)
   expect strands.map(strand => strand.fiber) == [:tinsel, :silk, :silk, :silk, :silk]
   expect strands[1..].all(strand => 32 <= strand.length <= 36)
 }

@@ -5,7 +5,6 @@ import ../rules/materials { Fiber, Leaf }
 import ../rules/sewing
 import ../rules/skills { Skill }
 import ../rules/supplies { strands_in_a_bundle }
-import ./milestones
 
 pub type Advice =
   | welcome
@@ -136,7 +135,7 @@ fn on_practice(game: Game) -> Advice? {
 fn on_mastery(game: Game) -> Advice? {
   proved require not game.garden.beds.has(none)
 
-  if milestones.is_master(game.sampler) { return none }
+  if game.is_master() { return none }
   if not has_tough_plant(game.garden) { return :grow_tough_leaf(spare_plant(game.garden)) }
 
   has_tough_leaf = game.garden.leaves().any(leaf => leaf is :almond | :teak)

@@ -190,10 +190,19 @@ pub proof fn last_advice_is_true(game: Game) {
   claim if advise(game) is :sew_anyway { not has_enough and game.supplies.basket.is_empty() }
 }
 
+spec fn has_her_masterpiece(game: Game) -> Bool {
+  any turn, nest in game.sampler {
+    turn >= (game.handovers.last()?.turn else 0)
+      and turn % 3 == 2
+      and nest.fledglings() == 4
+      and nest.capacity() >= 100 + 20 * game.handovers.size
+  }
+}
+
 // Until she's a master, the player isn't told that all is well in a garden that holds her back.
 // Once she is, the player isn't asked to change it for that.
 pub proof fn garden_is_fit_for_mastery(game: Game) {
-  spec is_master = any turn, nest in game.sampler { turn % 3 == 2 and nest.fledglings() == 4 }
+  spec is_master = has_her_masterpiece(game)
   spec has_tough_leaf = any bed in 0..bed_count {
     has_grown(game, bed, :almond) or has_grown(game, bed, :teak)
   }

@@ -1,42 +1,56 @@
-// The goals of the apprenticeship, each of which is met by a nest.
+// The goals of an apprenticeship, which each bird meets with nests of her own.
 import ../rules/calendar { season_of }
+import ../rules/family { Bird }
+import ../rules/game { Game }
 import ../rules/nest { Nest }
 
-pub table Milestone | label: Str     | goal: Str {
-  first_try         | "First try"    | "sew her first nest"
-  first_eggs        | "First eggs"   | "sew a nest that’s safe to lay in"
-  first_flight      | "First flight" | "raise a brood until it flies"
-  stormproof        | "Stormproof"   | "raise a brood through a monsoon"
-  masterpiece       | "Masterpiece"  | "raise four chicks in a monsoon, in a cradle that holds 100 g"
+pub table Milestone | label: Str {
+  first_try         | "First try"
+  first_eggs        | "First eggs"
+  first_flight      | "First flight"
+  stormproof        | "Stormproof"
+  masterpiece       | "Masterpiece"
 }
 
-fn Milestone.is_met_by(self, nest: Nest, turn: Size) -> Bool {
+pub fn Milestone.goal(self, bird: Bird) -> Text {
+  match self {
+    :first_try => "sew her first nest"
+    :first_eggs => "sew a nest that’s safe to lay in"
+    :first_flight => "raise a brood until it flies"
+    :stormproof => "raise a brood through a monsoon"
+    :masterpiece => "raise four chicks in a monsoon, in a cradle that holds {bird.standard} g"
+  }
+}
+
+fn Milestone.is_met_by(self, bird: Bird, nest: Nest, turn: Size) -> Bool {
   match self {
     :first_try => true
     :first_eggs => nest.eggs > 0
     :first_flight => nest.fledglings() > 0
     :stormproof => nest.fledglings() > 0 and season_of(turn) == :monsoon
-    :masterpiece => nest.fledglings() == 4 and season_of(turn) == :monsoon
+    :masterpiece => bird.is_masterpiece(nest, turn)
   }
 }
 
-fn Milestone.turn_reached(self, sampler: [Nest]) -> Size? {
-  for turn, nest in sampler {
-    if @is_met_by(nest, turn) { return turn }
+fn Milestone.turn_reached(self, game: Game, bird: Bird) -> Size? {
+  for turn in game.first_turn(bird)..game.end_turn(bird) {
+    if @is_met_by(bird, game.sampler[turn], turn) { return turn }
   }
 
   none
 }
 
-// The greatest milestone that this turn's nest was the first to reach.
-pub fn earned(sampler: [Nest], turn: Size) -> Milestone? {
-  Milestone.all.last_where(milestone => milestone.turn_reached(sampler) == turn)
+// The greatest milestone that this turn's nest was the first of its bird's to reach.
+pub fn earned(game: Game, turn: Size) -> Milestone? {
+  (bird, nest) = (game.bird_at(turn), try game.sampler.get(turn))
+
+  // Asking about this nest first spares each patch a search for a milestone that she never reached.
+  Milestone.all.last_where(
+    milestone => milestone.is_met_by(bird, nest, turn)
+      and milestone.turn_reached(game, bird) == turn
+  )
 }
 
-pub fn next(sampler: [Nest]) -> Milestone? {
-  Milestone.all.first_where(milestone => milestone.turn_reached(sampler) is none)
-}
-
-pub fn is_master(sampler: [Nest]) -> Bool {
-  Milestone.masterpiece.turn_reached(sampler) is not none
+pub fn next(game: Game) -> Milestone? {
+  Milestone.all.first_where(milestone => milestone.turn_reached(game, game.bird()) is none)
 }

@@ -1,4 +1,6 @@
 // Sums up a season for the player.
+import ../rules/family { is_full_monsoon_brood }
+import ../rules/game { Game }
 import ../rules/materials { Fiber }
 import ../rules/nest { Nest, least_capacity_to_fledge }
 import ../rules/record { Record }
@@ -50,6 +52,14 @@ pub fn diagnosis(nest: Nest) -> Text? {
   } else {
     "The fiber broke before the leaf tore. She needs a stronger one, or more snug stitches."
   }
+}
+
+// For a nest that only a stronger cradle would have made her first masterpiece.
+pub fn near_miss(game: Game, turn: Size) -> Text? {
+  (bird, nest) = (game.bird_at(turn), try game.sampler.get(turn))
+  is_master_by_then = game.masterpiece_of(bird) is some(first) and first <= turn
+  if is_master_by_then or not is_full_monsoon_brood(nest, turn) { return none }
+  "Her cradle held {nest.capacity()} g, and her masterpiece needs {bird.standard} g."
 }
 
 fn lost(nest: Nest, state: State) -> Int {

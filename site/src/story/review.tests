@@ -1,4 +1,5 @@
-import ../rules/samples { all_rows, frail_nest, nest_of, rungs }
+import ../rules/families { forebears_of, read_game, saved_family, year_ending_in }
+import ../rules/samples { all_rows, frail_nest, nest_holding, nest_of, rungs }
 import ../rules/seam { Spot }
 
 const fiber_broke =
@@ -46,4 +47,15 @@ test "the chicks aren't mentioned if a weak cradle was blown open or abandoned" 
   blown = nest_of([1, 3, 5], :grass, season: :monsoon)
   expect blown.capacity() == 15 and blown.outcome == :blown_open
   expect diagnosis(blown) == fiber_broke and diagnosis(nest_of([0], :grass)) is none
+}
+
+test "only four chicks in a monsoon are a near miss, and only until she's a master" {
+  (earlier, handovers) = forebears_of(:dhaga)
+  light = nest_holding(139)
+  years = [light, light, nest_of(all_rows, :silk), light, light, light]
+  game =
+    read_game(saved_family(earlier + years + year_ending_in(140) + year_ending_in(139), handovers))
+  expect List.filled_by(game.turn(), turn => turn).filter(turn => near_miss(game, turn) is not none)
+    == [11]
+  expect near_miss(game, 11) == "Her cradle held 139 g, and her masterpiece needs 140 g."
 }

@@ -41,6 +41,7 @@ view Report(nest: Nest, turn: Size) {
 
   <h3 class="verdict {nest.outcome.name}" role="status">{review.verdict(nest)}</h3>
   if review.diagnosis(nest) is some(diagnosis) { <p class="remark">{diagnosis}</p> }
+  if review.near_miss(play.latest, turn) is some(remark) { <p class="remark">{remark}</p> }
   <ul class="scores">
     for skill in Skill.all {
       gain = after.level(skill) - before.level(skill)
@@ -54,8 +55,10 @@ view Report(nest: Nest, turn: Size) {
     }
   </ul>
   <p class="remark">{review.memories(nest)}</p>
-  if milestones.earned(play.latest.sampler, turn) is some(milestone) {
-    <p class="news"><b>"{milestone.label}! "</b> "You’ve helped her {milestone.goal}."</p>
+  if milestones.earned(play.latest, turn) is some(milestone) {
+    <p class="news">
+      <b>"{milestone.label}! "</b> "You’ve helped her {milestone.goal(play.latest.bird_at(turn))}."
+    </p>
   }
   for news in review.news_of_knacks(before, after) { <p class="news">{news}</p> }
   <button class="primary" on.click={play.carry_on()}>

@@ -1,7 +1,8 @@
 import test_tabs { css, open_tab, wait }
+import ../rules/families { suis_eighth_nest }
 import ../rules/samples { frail_nest, nest_of }
 import ../rules/skills { Skills }
-import ./saved_games { master, open_game }
+import ./saved_games { master, open_game, open_saved }
 
 with test_tabs
 
@@ -50,6 +51,34 @@ test "the notes say what a cradle must hold, and the report says when it held to
   tab.click("Skip")
   expect tab.texts(css(".remark"))[0]
     == "The cradle held only 20 g when she laid, and she and two grown chicks weigh 23 g. She needs more snug stitches, or stronger ones."
+}
+
+test "Sui's cradle of 119 g is a near miss, and one of 120 g is her masterpiece" {
+  goal = "raise four chicks in a monsoon, in a cradle that holds 120 g."
+  (grams, is_enough) = each((119, false), (120, true))
+  tab = open_saved(suis_eighth_nest(grams))
+  expect tab.texts(css(".goal"))[0]
+    == if is_enough {
+      "Sui is a master tailor, and sews on for the love of it."
+    } else {
+      "Next, help her {goal}"
+    }
+
+  tab.click("Monsoon, year 6: 4 fledged")
+  tab.click("Watch it again")
+  tab.click("Skip")
+  expect tab.is_visible("Masterpiece! You’ve helped her {goal}") == is_enough
+  expect tab.is_visible("Her cradle held {grams} g, and her masterpiece needs 120 g.") != is_enough
+}
+
+test "the report on Darzi's masterpiece gives her own figure, after she has retired" {
+  tab = open_saved(suis_eighth_nest(119))
+  tab.click("Monsoon, year 3: 4 fledged")
+  tab.click("Watch it again")
+  tab.click("Skip")
+  expect tab.texts(css(".news")) == [
+    "Masterpiece! You’ve helped her raise four chicks in a monsoon, in a cradle that holds 100 g.",
+  ]
 }
 
 test "a reload in the middle of a show neither loses the season nor repeats it" {

@@ -57,7 +57,7 @@ view Patch(nest: Nest, turn: Size, ...button) {
       {review.verdict(nest)}
     </b>
     <small>{date_of(turn)}</small>
-    if milestones.earned(play.game.sampler, turn) is some(milestone) {
+    if milestones.earned(play.game, turn) is some(milestone) {
       <span class="ribbon">{milestone.label}</span>
     }
   </button>

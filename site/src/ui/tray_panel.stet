@@ -19,7 +19,7 @@ pub view TrayPanel() {
   if play.game.supplies.tray.has(:silk) and play.game.skills.has(:zigzag) {
     <p>"Spider silk is often too short for a slanting stitch, so she may make fewer."</p>
   }
-  if supplies.litter(play.game.turn()).first() is some(litter) {
+  if play.game.litter().first() is some(litter) {
     <p>"A bit of {litter.label} has blown in, too."</p>
   }
 }
