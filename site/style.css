@@ -36,3 +36,9 @@ h1, h2, h3 { font-family: var(--font-heading); letter-spacing: 0; color: #33401f
 .fiber-tinsel { --fiber: #d8319b; --twist: #ff9ddb; --thickness: 1px }
 .fiber-rubber_band { --fiber: #3f7fe8; --twist: none; --thickness: 1.9px }
 .fiber-licorice { --fiber: #d92b35; --twist: #8e1420; --thickness: 2.4px }
+
+/* So does each bird's leg ring. */
+.ring-darzi { --ring-color: #d92b35 }
+.ring-sui { --ring-color: #2563eb }
+.ring-dhaga { --ring-color: #f2b705 }
+.ring-tanka { --ring-color: #9333ea }

@@ -1,6 +1,7 @@
 import widgets/dialog
 import widgets/toasts
 import ./play
+import ./rules/family { Bird }
 import ./story/milestones
 import ./theater
 import ./ui/field_notes { FieldNotes }
@@ -23,15 +24,24 @@ fn confirm_start_over() {
   if is_sure { play.start_over() }
 }
 
+table meaning_of(bird: Bird) -> Str {
+  :darzi => "tailor"
+  :sui   => "needle"
+  :dhaga => "thread"
+  :tanka => "stitch"
+}
+
 view Page() {
+  live bird = play.game.bird()
+
   <main class="light">
     <header id="masthead">
       <h1>"The Tailorbird’s Apprenticeship"</h1>
       <p class="goal">
         if milestones.next(play.game) is some(milestone) {
-          "Next, help her {milestone.goal(play.game.bird())}."
+          "Next, help her {milestone.goal(@bird)}."
         } else {
-          "{play.game.bird().label} is a master tailor, and sews on for the love of it."
+          "{@bird.label} is a master tailor, and sews on for the love of it."
         }
       </p>
     </header>
@@ -52,7 +62,8 @@ view Page() {
     <Sampler/>
     <footer>
       <p>
-        "Real tailorbirds do sew their nests, in gardens from India to Java. Darzi is Hindi for tailor."
+        "Real tailorbirds do sew their nests, in gardens from India to Java. "
+        "{@bird.label} is Hindi for {meaning_of(@bird)}."
       </p>
       <button class="ghost" on.click={await confirm_start_over()}>"Start over"</button>
     </footer>

@@ -46,7 +46,7 @@ pub fn replay(nest: Nest, turn: Size) {
 }
 
 fn show_nest(nest: Nest, turn: Size) {
-  theater.start(Show { lesson: :nest, turn, leaf: nest.leaf, beats: script.of_nest(nest) })
+  theater.start(Show { lesson: :nest, turn, bird: @latest.bird_at(turn), leaf: nest.leaf, beats: script.of_nest(nest) })
 }
 
 pub fn plant(bed: Bed, seedling: Plant) { @saved.change(it => it.plant(bed, seedling)) }
@@ -63,6 +63,7 @@ pub fn practice(skill: Skill) {
   theater.start(Show {
     lesson: :drill,
     turn: @game.turn(),
+    bird: @game.bird(),
     leaf: scrap_leaf,
     beats: script.of_drill(drill),
   })

@@ -1,5 +1,6 @@
 // Plays a show in the garden. A show only retells what the game has already decided and saved, so
 // it can be paused, skipped or interrupted without changing anything.
+import ./rules/family { Bird }
 import ./rules/materials { Leaf }
 import ./rules/skills { Lesson }
 import ./story/choreography { Shot }
@@ -7,7 +8,7 @@ import ./story/script { Beat }
 
 const fast_forward = 3.0
 
-pub data Show { lesson: Lesson, turn: Size, leaf: Leaf, beats: List<Beat> }
+pub data Show { lesson: Lesson, turn: Size, bird: Bird, leaf: Leaf, beats: List<Beat> }
 
 pub var show: Show? = none
 pub var beat: Size = 0

@@ -1,6 +1,10 @@
-.legs { fill: none; stroke: #c58a68; stroke-width: 1.1; stroke-linecap: round; stroke-linejoin: round }
+.legs, .tucked-legs { fill: none; stroke: #c58a68; stroke-width: 1.1; stroke-linecap: round; stroke-linejoin: round }
 .quills { fill: none; stroke: #4f6124; stroke-width: .6; stroke-linecap: round }
-.flying .legs { display: none }
+.ring { fill: var(--ring-color); stroke: white; stroke-width: .6; translate: 33.3px 33px; rotate: 30deg }
+
+/* She spends most of a show in the air, so her ring has to be seen there too. */
+.flying .legs, .bird:not(.flying) .tucked-legs { display: none }
+.flying .ring { translate: 40.5px 31.5px; rotate: -72deg }
 
 @media (prefers-reduced-motion: no-preference) {
   .tail { transform-origin: 50px 12px; animation: flick 2.6s infinite }

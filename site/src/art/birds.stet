@@ -1,4 +1,5 @@
 // A tailorbird, which is drawn from the tip of its beak.
+import ../rules/family { Bird }
 import ./point { Point, mix }
 
 // `beak` is where the tip of her beak is. She faces left at 1 and right at -1, and turns through
@@ -14,13 +15,18 @@ pub fn Pose.toward(self, other: Pose, share: F64) -> Pose {
   }
 }
 
-pub view Bird(pose: Pose) {
+// A fledgling is no `bird` of the four, and has no ring.
+pub view Tailorbird(pose: Pose, bird: Bird? = none) {
   <g
     class="bird"
     class.flying={pose.is_flying}
     transform="translate({pose.beak.svg()}) scale({pose.facing.to_fixed(2)} 1) rotate({pose.tilt.to_fixed(1)})"
   >
     <path class="legs" d="M33,24l2,6l-4,7m-3,1l3,-1l3,1 M40,24l3,6l-3,7m-3,1l3,-1l3,1"/>
+    <path class="tucked-legs" d="M33,24l3,6l9,3l3,2 M40,23l3,4l8,2l3,2"/>
+    if bird is some(wearer) {
+      <rect class="ring ring-{wearer.name}" x="-2.3" y="-2" width="4.6" height="4" rx="1"/>
+    }
     <g class="tail">
       <path fill="#5d6f2c" d="M47,10Q58,-6 71,-25q4,-1 3,3Q66,-1 54,16Z"/>
       <path fill="#7f9339" d="M45,9Q54,-10 64,-31q4,-2 4,2Q63,-5 53,14Z"/>

@@ -1,7 +1,7 @@
 // The eggs and chicks in a cradle, and how they leave it.
 import ../rules/nest { Outcome }
 import ../story/script { Brood }
-import ./birds { Bird, Pose }
+import ./birds { Pose, Tailorbird }
 import ./point { Point, ease }
 
 // If there's an `outcome`, they go from the cradle to their fate as `time` goes from 0 to 1.
@@ -17,7 +17,7 @@ pub view Nestlings(brood: Brood, outcome: Outcome? = none, time: F64 = 0.0) {
     <g transform="translate({place.svg()})">
       if outcome == Outcome.fledged {
         <g class="fledgling" transform="scale(0.42)">
-          <Bird pose={Pose { beak: Point(-30.0, -20.0) }}/>
+          <Tailorbird pose={Pose { beak: Point(-30.0, -20.0) }}/>
         </g>
       } else if brood.weight is some(weight) {
         <Chick weight={weight} delay={at * 170}/>

@@ -2,3 +2,5 @@
 .level { font-weight: 600; text-align: right; font-variant-numeric: tabular-nums }
 button { grid-row: span 2 }
 small { grid-column: span 3; color: var(--muted-foreground); font-size: .78rem }
+.gifted { --stitch: #d9a62e }
+strong { color: var(--madder) }

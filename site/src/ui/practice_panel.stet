@@ -5,7 +5,8 @@ import ../rules/skills { Skill }
 pub view PracticePanel() {
   for skill in Skill.all {
     level = play.game.skills.level(skill)
-    <div class="skill">
+    is_gift = play.game.gift_of(play.game.bird()) == skill
+    <div class="skill" class.gifted={is_gift}>
       <b>{skill.label}</b>
       <div class="running-stitch"><div style.width="{level}%"></div></div>
       <span class="level">"{level}"</span>
@@ -18,6 +19,7 @@ pub view PracticePanel() {
         "Practice"
       </button>
       <small>
+        if is_gift { <strong>"Her gift. "</strong> }
         if play.game.skills.next_knack(skill) is some(knack) {
           "At {knack.level}, she {knack.label}."
         } else if level < 100 {

@@ -9,7 +9,7 @@ pub view RecordPanel() {
 
   <section class="record sheet">
     <hgroup>
-      <h2>"What Darzi remembers"</h2>
+      <h2>"What {play.game.bird().label} remembers"</h2>
       <p>
         "She doesn’t know what’s strong. She takes whatever has held most reliably, and counts "
         "anything new as never having failed. In a tie, she likes the gaudiest. To change her "
