@@ -1,6 +1,8 @@
 // What the page shows once the needle has been handed down.
 import test_tabs { css, open_tab }
-import ../rules/families { forebears_of, saved_family, suis_eighth_nest }
+import ../rules/families {
+  darzis_ten_nests, forebears_of, handover_at, saved_family, suis_eighth_nest,
+}
 import ../rules/family { Bird }
 import ./saved_games { open_saved }
 
@@ -42,4 +44,34 @@ test "a replay shows the bird who sewed that nest, and her fledglings have no ri
   expect tab.count(css(".scene .ring-{ring}")) == 1
   tab.click("On to Spring, year 7")
   expect tab.count(css(".scene .ring-sui")) == 1
+}
+
+test "each bird has a cloth with her own totals and ribbons, and the present one's is first" {
+  tab = open_saved(suis_eighth_nest(120))
+  expect tab.texts(css(".sampler h2")) == ["Sui, Her Work", "Darzi, Her Work"]
+  expect tab.texts(css(".totals")) == [
+    "A sampler of 8 nests, with 25 chicks fledged",
+    "A sampler of 10 nests, with 28 chicks fledged",
+  ]
+  expect tab.texts(css(".ring-sui .merit")) == ["Gifted in threading", "A master in 8 seasons"]
+  expect tab.texts(css(".ring-darzi .merit"))
+    == ["A master in 9 seasons", "Retired with piercing 91, threading 88, tightening 94"]
+  expect tab.texts(css(".ring-sui .ribbon")) == ["First flight", "Stormproof", "Masterpiece"]
+  expect tab.texts(css(".ring-darzi .ribbon"))
+    == ["First try", "First flight", "Stormproof", "Masterpiece"]
+  expect tab.texts(css(".ring-sui .patch small"))[0] == "Summer, year 4"
+  expect tab.texts(css(".blank")) == ["Room for Spring, year 7"]
+}
+
+test "a cloth says nothing of mastery until she's a master" {
+  expect open_saved(suis_eighth_nest(119)).texts(css(".ring-sui .merit")) == ["Gifted in threading"]
+}
+
+test "a save in which a retired bird has no masterpiece is set aside" {
+  saved = saved_family(darzis_ten_nests(), [handover_at(8)])
+  tab = open_saved(saved)
+  expect tab.is_visible("Your saved game couldn’t be read, so this is a new one.")
+  expect tab.texts(css(".sampler h2")) == ["Darzi, Her Work"] and tab.count(css(".patch")) == 0
+  tab.click("Practice piercing")
+  expect tab.stored(:local, "tailorbird.unread") == saved
 }

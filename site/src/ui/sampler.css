@@ -1,7 +1,7 @@
 .sampler { display: grid; grid-template-columns: minmax(0, 1fr); gap: 1rem; padding: 1rem; border: .6rem solid #84593a; border-radius: .5rem; background: var(--linen); box-shadow: inset 0 1px 8px #4a2f1455, 0 3px 12px #5a431633 }
 hgroup { text-align: center }
 h2 { color: var(--madder); font-size: 1.7rem; font-variant: small-caps; letter-spacing: .12em }
-.totals { max-width: none; color: #5c5138; font: italic 1.05rem var(--font-heading) }
+.totals, .merit { max-width: none; color: #5c5138; font: italic 1.05rem var(--font-heading) }
 .border { width: 100%; height: 24px; stroke-width: 1.4; stroke-linecap: round }
 
 .patches { display: flex; flex-wrap: wrap; justify-content: center; gap: 1rem .5rem }

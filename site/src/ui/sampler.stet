@@ -1,9 +1,11 @@
-// The cloth on which every nest is kept, from the first disaster onward.
+// The cloths on which every nest is kept, from the first disaster onward. Each bird has her own.
 import ../art/cradle { Cradle }
 import ../art/pouch { Pouch }
 import ../play
 import ../rules/calendar { date_of }
+import ../rules/family { Bird }
 import ../rules/nest { Nest }
+import ../rules/skills { Skill }
 import ../story/milestones
 import ../story/review
 import ./close_up { CloseUp }
@@ -19,31 +21,57 @@ pub view Sampler() {
     @examined = none
   }
 
-  <section class="sampler">
+  for bird in Bird.all[..=Int(play.game.bird())].reversed() {
+    <Cloth bird={bird} on.examine={@examined = value}/>
+  }
+  if @examined is some(turn) and @nests.get(turn) is some(nest) {
+    <CloseUp nest={nest} turn={turn} on.close={@examined = none}/>
+  }
+}
+
+view Cloth(bird: Bird, on.examine: Size) {
+  live nests = play.game.nests_of(bird)
+  live first_turn = play.game.first_turn(bird)
+
+  <section class="sampler ring-{bird.name}" aria-label="{bird.label}’s cloth">
     <Border/>
     <hgroup>
-      <h2>"Darzi, Her Work"</h2>
+      <h2>"{bird.label}, Her Work"</h2>
       <p class="totals">
         "A sampler of {@nests.size.with_noun("nest", "nests")}, "
         "with {@nests.sum(nest => nest.fledglings()).with_noun("chick", "chicks")} fledged"
       </p>
+      <Merits bird={bird}/>
     </hgroup>
     <div class="patches">
-      for turn, nest in @nests key turn {
-        <Patch nest={nest} turn={turn} on.click={@examined = turn}/>
+      for at, nest in @nests key at {
+        <Patch nest={nest} turn={@first_turn + at} on.click={on.examine(@first_turn + at)}/>
       }
-      <p class="blank">
-        if @nests.is_empty() {
-          "Her first nest will be kept here, however it turns out."
-        } else {
-          "Room for {date_of(@nests.size)}"
-        }
-      </p>
+      if not play.game.is_retired(bird) {
+        <p class="blank">
+          if @nests.is_empty() {
+            "Her first nest will be kept here, however it turns out."
+          } else {
+            "Room for {date_of(play.game.turn())}"
+          }
+        </p>
+      }
     </div>
     <Border/>
   </section>
-  if @examined is some(turn) and @nests.get(turn) is some(nest) {
-    <CloseUp nest={nest} turn={turn} on.close={@examined = none}/>
+}
+
+view Merits(bird: Bird) {
+  if play.game.gift_of(bird) is some(gift) { <p class="merit">"Gifted in {gift.name}"</p> }
+  if play.game.masterpiece_of(bird) is some(turn) {
+    seasons = turn + 1 - play.game.first_turn(bird)
+    <p class="merit">"A master in {seasons.with_noun("season", "seasons")}"</p>
+  }
+  if play.game.is_retired(bird) {
+    skills = play.game.skills_of(bird)
+    <p class="merit">
+      "Retired with {Skill.all.map(skill => "{skill.name} {skills.level(skill)}").join(", ")}"
+    </p>
   }
 }
 
@@ -63,11 +91,11 @@ view Patch(nest: Nest, turn: Size, ...button) {
   </button>
 }
 
-// A band of cross-stitch, in a zigzag with a bud in each bend.
+// A band of cross-stitch, in a zigzag with a bud in each bend. The buds match her ring.
 view Border() {
   <svg class="border" viewBox="0 0 1440 24" preserveAspectRatio="xMidYMid slice" aria-hidden="true">
     <path stroke="var(--moss)" d={crosses([0, 1, 2, 3, 2, 1])}/>
-    <path stroke="var(--madder)" d={crosses([3, none, none, 0, none, none])}/>
+    <path stroke="var(--ring-color)" d={crosses([3, none, none, 0, none, none])}/>
   </svg>
 }
 
