@@ -55,6 +55,12 @@ pub fn leave_out(fiber: Fiber) { @saved.change(it => it.leave_out(fiber)) }
 
 pub fn take_back(fiber: Fiber) { @saved.change(it => it.take_back(fiber)) }
 
+// Returns false if the master who was `offered` has retired since, or her game was started over.
+pub fn hand_on(offered: Game, gift: Skill) -> Bool {
+  carry_on()
+  @saved.change(it => it.sampler.starts_with(offered.sampler) and it.hand_on(offered.bird(), gift))
+}
+
 pub fn practice(skill: Skill) {
   seed = new_seed()
   before = copy @latest.skills

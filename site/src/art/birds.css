@@ -1,4 +1,5 @@
 .legs, .tucked-legs { fill: none; stroke: #c58a68; stroke-width: 1.1; stroke-linecap: round; stroke-linejoin: round }
+.portrait { width: min(6rem, 100%); height: auto }
 .quills { fill: none; stroke: #4f6124; stroke-width: .6; stroke-linecap: round }
 .ring { fill: var(--ring-color); stroke: white; stroke-width: .6; translate: 33.3px 33px; rotate: 30deg }
 

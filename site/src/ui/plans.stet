@@ -5,6 +5,7 @@ import ../play
 import ../rules/calendar
 import ./garden_panel { GardenPanel }
 import ./practice_panel { PracticePanel }
+import ./succession { Succession }
 import ./tray_panel { TrayPanel }
 
 // A newcomer gets to watch her first nest at once. After that, lost practice is worth a question.
@@ -12,6 +13,7 @@ fn is_ready() -> Bool {
   could_learn = play.game.mornings_left > 0 and play.game.skills.most_in_need() is not none
   if play.game.turn() == 0 or not could_learn { return true }
   sampler = copy play.game.sampler
+  bird = play.game.bird()
   is_sure = await dialog.confirm(
     "She still has time to practice",
     detail: "Mornings that she doesn’t use this season are lost.",
@@ -20,6 +22,11 @@ fn is_ready() -> Bool {
   )
   if is_sure and play.game.sampler != sampler {
     toasts.show("That season has already ended, in another tab.")
+    return false
+  }
+
+  if is_sure and play.game.bird() != bird {
+    toasts.show("{bird.label} has already left, in another tab.")
     return false
   }
 
@@ -36,6 +43,7 @@ pub view Plans() {
         "Expect {@season.weather}, pulling up to {@season.wind} g on a stitch."
       </p>
     </header>
+    <Succession/>
     <section>
       <h3>"Grow" <small>"she’ll choose a leaf of {play.game.favorite_leaf().label}"</small></h3>
       <GardenPanel/>
