@@ -9,6 +9,7 @@ import ./family { Bird, Handover, is_line_of_masters }
 import ./garden { Bed, Garden, Plant }
 import ./materials { Fiber, Leaf, Strand }
 import ./nest { Nest }
+import ./prospects
 import ./record { Material, Record, successes, tries }
 import ./sewing
 import ./sketch { sketch_of }
@@ -141,6 +142,12 @@ pub fn Game.litter(self) -> List<Fiber> {
 
 // What's lying on the tray, with an item for each piece of litter and each bundle.
 pub fn Game.on_offer(self) -> List<Fiber> { @litter() + @supplies.tray }
+
+// The most that this season's cradle can hold, in grams.
+pub fn Game.best_capacity(self) -> Int {
+  stitches = sewing.stitches_planned(@skills)
+  prospects.best_capacity(@supplies.fibers(@litter()), @favorite_leaf(), stitches)
+}
 
 // All that she has tried or can get at now, with her first choice first.
 pub fn Game.known_materials(self) -> List<Material> {

@@ -1,5 +1,6 @@
 import ./samples { all_rows, nest_of }
 import ./seam { Seam }
+import ./skills { Level }
 import ./strength { grip, weak_point }
 import ./supplies { garden_fibers }
 
@@ -40,6 +41,31 @@ test "cotton is long enough for crosses, so four bundles make a master's sixteen
   var game = Game { ..master_with([nest_of([0], :tinsel)]), supplies }
   fibers = game.build_nest(each(0..8)).cradle.stitches.map(stitch => stitch.pass.strand.fiber)
   expect fibers == List.filled(16, Fiber.cotton)
+}
+
+// Mending is the risk here, since it makes her try more stitches than the tray counts.
+test "no cradle holds more than the tray said it could" (
+  levels: (Level, Level, Level),
+  silk: Bool,
+  seed: u16,
+) {
+  tray = List.filled(5, if silk { Fiber.silk } else { Fiber.cotton })
+  var game = Game {
+    ..Game(),
+    skills: Skills(piercing: levels.0, threading: levels.1, tightening: levels.2),
+    supplies: json.decode<Supplies>(json.fill(`{"basket": [], "tray": ?}`, tray)),
+  }
+
+  promised = game.best_capacity()
+  nest = game.build_nest(seed)
+  expect nest.capacity() <= promised
+  expect nest.cradle.holding() <= [6, 11, 16][[50, 75].count(level => levels.1 >= level)]
+}
+
+test "a master who has strands to fit sews just what the tray said" {
+  var game = master_with([nest_of([0], :tinsel)])
+  for _ in 0..2 { game.leave_out(:cotton) }
+  expect game.best_capacity() == 8 * 7 + 8 * 5 and game.build_nest(each(0..4)).capacity() == 96
 }
 
 test "each nest meets its own season's wind" {

@@ -55,15 +55,9 @@ pub spec fn Supplies.strands_of(self, fiber: Fiber, blown_in: [Fiber]) -> Int {
   blown_in.count_of(fiber) + @tray.count_of(fiber) * strands_in_a_bundle
 }
 
-// All that the bird has to choose from in a season.
-pub fn Supplies.strands(self, blown_in: [Fiber], edit rng: Rng) -> List<Strand> {
-  claim every fiber: Fiber {
-    result.count(strand => strand.fiber == fiber) == @strands_of(fiber, blown_in)
-  }
-
-  claim every strand in result {
-    strand.fiber.shortest <= strand.length <= strand.fiber.longest
-  }
+// The fiber of each strand that the bird has to choose from in a season.
+pub fn Supplies.fibers(self, blown_in: [Fiber]) -> List<Fiber> {
+  claim every fiber: Fiber { result.count_of(fiber) == @strands_of(fiber, blown_in) }
 
   var fibers: List<Fiber> = blown_in
   for at, bundle in @tray {
@@ -75,6 +69,20 @@ pub fn Supplies.strands(self, blown_in: [Fiber], edit rng: Rng) -> List<Strand> 
     fibers.grow_by(strands_in_a_bundle, bundle)
   }
 
+  fibers
+}
+
+// Those strands, each at the length that it happens to have.
+pub fn Supplies.strands(self, blown_in: [Fiber], edit rng: Rng) -> List<Strand> {
+  claim every fiber: Fiber {
+    result.count(strand => strand.fiber == fiber) == @strands_of(fiber, blown_in)
+  }
+
+  claim every strand in result {
+    strand.fiber.shortest <= strand.length <= strand.fiber.longest
+  }
+
+  fibers = @fibers(blown_in)
   var strands = List<Strand>()
   for at, fiber in fibers {
     invariant every kind: Fiber {

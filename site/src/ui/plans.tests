@@ -1,6 +1,9 @@
 import json
 import test_tabs { css, open_tab }
+import ../rules/families { saved_family }
+import ../rules/garden { Plant }
 import ../rules/samples { nest_of }
+import ../rules/skills { Skills }
 import ../story/situations { monsoon }
 import ./saved_games { open_game, open_saved }
 
@@ -38,6 +41,28 @@ test "bundles move between the basket and the tray" {
   expect tab.is_visible("3 of 5 bundles out: 12 strands for the 6 stitches she’ll try.")
   expect tab.count(css(".tray .fiber-cotton")) == 2
   expect tab.is_visible("A bit of noodle has blown in, too.")
+}
+
+test "the tray says what her cradle will hold at best, counting litter if she's short" {
+  tab = open_tab("/")
+  expect tab.is_visible("At best, her cradle will hold 30 g.")
+  tab.click("Take back grass")
+  expect tab.is_visible("At best, her cradle will hold 22 g.")
+  tab.click("Take back grass")
+  expect tab.is_visible("At best, her cradle will hold 3 g.")
+}
+
+test "it takes the strongest strands first, and none for more than her leaf can grip" {
+  (leafy, grams) = each((Plant.teak, 176), (Plant.almond, 140))
+  tab = open_saved(
+    saved_family(
+      [],
+      skills: Skills(threading: 75),
+      plants: [leafy, :cotton, :jasmine, :jasmine],
+      tray: [:cotton, :silk, :cotton, :silk, :silk],
+    )
+  )
+  expect tab.is_visible("At best, her cradle will hold {grams} g.")
 }
 
 const short_silk = "Spider silk is often too short for a slanting stitch, so she may make fewer."

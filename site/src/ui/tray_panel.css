@@ -4,3 +4,4 @@ output { font-weight: 600; text-align: center }
 small, p { color: var(--muted-foreground); font-size: .78rem }
 p { margin: 0; line-height: 1.1 }
 .spare { white-space: nowrap }
+.prospect { color: inherit; font-weight: 600 }

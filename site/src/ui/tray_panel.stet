@@ -22,6 +22,7 @@ pub view TrayPanel() {
   if play.game.litter().first() is some(litter) {
     <p>"A bit of {litter.label} has blown in, too."</p>
   }
+  <p class="prospect">"At best, her cradle will hold {play.game.best_capacity()} g."</p>
 }
 
 view FiberRow(fiber: Fiber) {
