@@ -46,7 +46,13 @@ pub fn replay(nest: Nest, turn: Size) {
 }
 
 fn show_nest(nest: Nest, turn: Size) {
-  theater.start(Show { lesson: :nest, turn, bird: @latest.bird_at(turn), leaf: nest.leaf, beats: script.of_nest(nest) })
+  theater.start(Show {
+    lesson: :nest,
+    turn,
+    bird: @latest.bird_at(turn),
+    leaf: nest.leaf,
+    beats: script.of_nest(nest),
+  })
 }
 
 pub fn plant(bed: Bed, seedling: Plant) { @saved.change(it => it.plant(bed, seedling)) }

@@ -38,9 +38,19 @@ pub fn advice(game: Game) -> Text {
     :grow_tough_leaf(spare) =>
       "Turmeric often tears in a gale. Plant almond in place of the {spare.name}."
     :retire_turmeric => "She has a tougher leaf now. Plant cotton in place of the turmeric."
-    :sew(leaf) => "She’s eyeing that {leaf.label} leaf. Let her sew when you’re ready."
-    :sew_anyway => "She’ll run out of strands, and there are none to spare this season. She can still learn by trying."
+    :sew(leaf) => "She’s eyeing that {leaf.label} leaf. Let her sew when you’re ready.{hint(game)}"
+    :sew_anyway => "She’ll run out of strands, and there are none to spare this season. She can still learn by trying.{hint(game)}"
   }
+}
+
+fn hint(game: Game) -> Text {
+  if needs_teak_and_jasmine(game) { " Her masterpiece calls for teak and jasmine." } else { "" }
+}
+
+// Sixteen stitches of cotton hold 128 g, which is too little for the last two birds.
+pub fn needs_teak_and_jasmine(game: Game) -> Bool {
+  has_both = has_plant(game.garden, :teak) and has_plant(game.garden, :jasmine)
+  game.bird() is :dhaga | :tanka and not has_both and not game.is_master()
 }
 
 pub fn advise(game: Game) -> Advice {

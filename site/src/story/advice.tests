@@ -1,4 +1,7 @@
+import ../rules/families { forebears_of, read_game, saved_family, year_ending_in }
+import ../rules/family { Bird }
 import ../rules/garden { Planting }
+import ../rules/nest { Nest }
 import ./situations { grown, monsoon, spring }
 
 const eyeing_teak = "She’s eyeing that teak leaf. Let her sew when you’re ready."
@@ -189,4 +192,47 @@ test "the way to mastery comes before the news that she'll run out, and a master
   beds = grown([:turmeric, :lemongrass, third, :cotton])
   expect advice(spring(beds, tray: [])).starts_with(start)
   expect advice(spring(beds, tray: [], is_master: true)) == none_to_spare
+}
+
+const eyeing_almond = "She’s eyeing that almond leaf. Let her sew when you’re ready."
+const teak_and_jasmine = "Her masterpiece calls for teak and jasmine."
+
+// It's spring, and no mornings are left.
+fn spring_of(
+  bird: Bird,
+  her_nests: List<Nest> = [],
+  plants: [Plant] = [:almond, :lemongrass, :cotton, :cotton],
+) -> Game {
+  (earlier, handovers) = forebears_of(bird)
+  read_game(saved_family(earlier + her_nests, handovers, plants: plants, mornings_left: 0))
+}
+
+test "Dhaga and Tanka are said to need teak and jasmine until both are planted" {
+  var game = spring_of(each(Bird.dhaga, :tanka))
+  (first, second) = each((Plant.teak, Plant.jasmine), (Plant.jasmine, Plant.teak))
+  expect advice(game) == "{eyeing_almond} {teak_and_jasmine}"
+  game.plant(1, first)
+  expect advice(game) == "{eyeing_almond} {teak_and_jasmine}"
+  game.plant(2, second)
+  expect advice(game) == eyeing_almond
+}
+
+test "that's never said of Sui, or of a master" {
+  expect advice(spring_of(:sui)) == eyeing_almond
+  expect advice(spring_of(:dhaga, her_nests: year_ending_in(139))).ends_with(teak_and_jasmine)
+  expect advice(spring_of(:dhaga, her_nests: year_ending_in(140))) == eyeing_almond
+}
+
+test "it's added to the news that she'll run out, but to no earlier advice" {
+  (earlier, handovers) = forebears_of(:dhaga)
+  saved = saved_family(earlier, handovers, tray: [], mornings_left: 0)
+  var game = read_game(saved)
+  expect advice(game).ends_with("Leave out a bundle of spider silk.")
+  game.leave_out(:silk)
+  expect advice(game) == "{none_to_spare} {teak_and_jasmine}"
+}
+
+test "a daughter is advised as no master, though her mother was one" {
+  expect advice(spring_of(:sui, plants: [:turmeric, :lemongrass, :almond, :cotton]))
+    == tougher_leaf_now
 }

@@ -1,5 +1,6 @@
 // The proofs are about which advice is chosen. The player here has only its words to go by.
 import random { Rng }
+import ../rules/family { Bird }
 import ../rules/supplies { garden_fibers }
 
 fn one_of<T: Copy>(choices: [T], edit rng: Rng) -> T {
@@ -9,7 +10,7 @@ fn one_of<T: Copy>(choices: [T], edit rng: Rng) -> T {
 
 // This is none if the words say to let her sew.
 fn understand(words: Str, game: Game, edit rng: Rng) -> Step? {
-  if words.starts_with("She’s eyeing") or words.ends_with("learn by trying.") { return none }
+  if words.starts_with("She’s eyeing") or words.contains("learn by trying.") { return none }
 
   beds: List<Bed> = [0, 1, 2, 3]
   free = beds.filter(bed => game.garden.can_replant(bed))
@@ -89,4 +90,39 @@ test "so does a player who fills them by guessing" {
     seed => is_master_in_18_seasons(Plant.all[seed % 6], Plant.all[seed / 6 % 6], seed),
   )
   expect games.count(is_master => is_master) * 100 >= 95 * games.size
+}
+
+// This player has solved the puzzle. The garden is teak, cotton and two of jasmine, and silk is
+// saved for the monsoon, once she can sew crosses.
+fn plan_for_a_masterpiece(edit game: Game, edit rng: Rng) {
+  wanted: List<(Bed, Plant)> = [(2, :teak), (3, :cotton), (1, :jasmine), (0, :jasmine)]
+  for (bed, plant) in wanted {
+    if game.garden.beds[bed]?.plant != plant { game.plant(bed, plant) }
+  }
+
+  while game.mornings_left > 0 and game.skills.most_in_need() is some(skill) {
+    _ = game.practice(skill, rng.below(1_000_000_000))
+  }
+
+  for fiber in copy game.supplies.tray { game.take_back(fiber) }
+  if game.season() == :monsoon and game.skills.has(:cross_stitch) {
+    for _ in 0..3 { game.leave_out(:silk) }
+    for _ in 0..2 { game.leave_out(:cotton) }
+  } else {
+    game.leave_out(:cotton)
+  }
+}
+
+test "with the right tray, all four birds become masters" {
+  var game = Game(), rng = random.new(each(0..10))
+  for bird in Bird.all {
+    while not game.is_master() {
+      expect game.nests_of(bird).size < 36
+      plan_for_a_masterpiece(edit game, edit rng)
+      promised = game.best_capacity()
+      expect game.build_nest(rng.below(1_000_000_000)).capacity() <= promised
+    }
+
+    expect game.hand_on(bird, one_of(Skill.all, edit rng)) == (bird != :tanka)
+  }
 }
