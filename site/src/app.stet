@@ -4,6 +4,7 @@ import ./play
 import ./rules/family { Bird }
 import ./story/milestones
 import ./theater
+import ./ui/celebration { Celebration }
 import ./ui/field_notes { FieldNotes }
 import ./ui/plans { Plans }
 import ./ui/record_panel { RecordPanel }
@@ -50,6 +51,7 @@ view Page() {
         "Your saved game couldn’t be read, so this is a new one."
       </p>
     }
+    if play.game.masterpiece_of(:tanka) is not none { <Celebration/> }
     <div class="workshop" tabindex="-1">
       <Stage/>
       if theater.show is some(show) and show.lesson == :nest {
