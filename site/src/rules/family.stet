@@ -34,3 +34,11 @@ pub fn is_line_of_masters(handovers: [Handover], sampler: [Nest]) -> Bool {
       and any turn in start..handover.turn { Bird.all[at].is_masterpiece(sampler[turn], turn) }
   }
 }
+
+// Before there were daughters, a game had no handovers, and a masterpiece had no weight to reach.
+pub proof fn old_games_are_as_they_were(sampler: [Nest], turn: Size) {
+  require turn < sampler.size
+  claim is_line_of_masters([], sampler)
+  claim Bird.darzi.is_masterpiece(sampler[turn], turn)
+    == (sampler[turn].fledglings() == 4 and turn % 3 == 2)
+}

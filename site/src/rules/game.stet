@@ -50,6 +50,26 @@ pub type Game {
   claim every method {
     @sampler.size >= old @sampler.size and @sampler[..old @sampler.size] == old @sampler
   }
+  // Only handing on changes who's sewing, or anyone's gift.
+  claim every method except [hand_on] { @handovers == old @handovers }
+  // Whatever is done, it's done to the present bird. Nothing of another's changes, so a mother
+  // stays as she retired, and a daughter inherits nothing.
+  claim every method {
+    every bird: Bird {
+      bird == old @bird()
+        or (@skills_of(bird) == old @skills_of(bird) and @nests_of(bird) == old @nests_of(bird))
+    }
+  }
+  // A bird retires for good, and keeps her gift and her dates.
+  claim every method {
+    every bird: Bird {
+      if old @is_retired(bird) {
+        @is_retired(bird)
+          and @gift_of(bird) == old @gift_of(bird)
+          and @first_turn(bird) == old @first_turn(bird)
+      }
+    }
+  }
 
 pub Game is Json
 
@@ -88,6 +108,17 @@ pub fn Game.bird_at(self, turn: Size) -> Bird {
   Bird.all.first_where(bird => turn < @end_turn(bird)) else @bird()
 }
 
+// The birds' nests, one after another, are the sampler, so none is shared or left out.
+pub proof fn every_nest_has_one_bird(game: Game, turn: Size) {
+  require turn < game.turn()
+  claim every bird: Bird {
+    (game.first_turn(bird) <= turn < game.end_turn(bird)) == (bird == game.bird_at(turn))
+  }
+
+  claim Bird.all.sum(bird => game.nests_of(bird).size) == game.sampler.size
+  claim Int(game.bird_at(turn)) <= Int(game.bird())
+}
+
 // One who's still to come has a beginner's.
 pub fn Game.skills_of(self, bird: Bird) -> Skills {
   if @is_retired(bird) { return @handovers[Int(bird)].final_skills }
@@ -97,8 +128,20 @@ pub fn Game.skills_of(self, bird: Bird) -> Skills {
 // Darzi has none.
 pub fn Game.gift_of(self, bird: Bird) -> Skill? { @handovers.get(Int(bird) - 1)?.gift }
 
+// This is the rule in the README's own numbers, so that a slip in family.stet can't hide.
+pub spec fn Game.is_masterpiece_of(self, bird: Bird, turn: Size) -> Bool {
+  @first_turn(bird) <= turn < @end_turn(bird)
+    and turn % 3 == 2
+    and @sampler[turn].fledglings() == 4
+    and @sampler[turn].capacity() >= 100 + 20 * Int(bird)
+}
+
 // The turn of her first masterpiece.
 pub fn Game.masterpiece_of(self, bird: Bird) -> Size? {
+  claim if result is some(first) { @is_masterpiece_of(bird, first) }
+  claim every turn in 0..(result else @turn()) { not @is_masterpiece_of(bird, turn) }
+  claim result is not none or not @is_retired(bird)
+
   for turn in @first_turn(bird)..@end_turn(bird) {
     if bird.is_masterpiece(@sampler[turn], turn) { return turn }
   }
@@ -112,6 +155,21 @@ pub fn Game.can_hand_on(self) -> Bool { @bird().daughter() is not none and @is_m
 
 // The mother retires, and a daughter with this gift takes over. Returns false if it's refused.
 pub fn Game.hand_on(edit self, mother: Bird, gift: Skill) -> Bool {
+  spec was = old self
+  spec has_masterpiece = any turn in 0..was.turn() { was.is_masterpiece_of(mother, turn) }
+  claim result == (mother == was.bird() and mother != :tanka and has_masterpiece)
+  claim result or identical(self, was)
+
+  // It takes no time, and the mother keeps all her nests.
+  claim @garden == was.garden and @supplies == was.supplies and @mornings_left == was.mornings_left
+  claim @nests_of(mother) == was.nests_of(mother)
+  claim if result {
+    Int(@bird()) == Int(mother) + 1
+      and @gift_of(@bird()) == gift
+      and @nests_of(@bird()).is_empty()
+      and every skill: Skill { @skills.level(skill) == 5 }
+  }
+
   if mother != @bird() or not @can_hand_on() { return false }
   @handovers.push(Handover { turn: @turn(), final_skills: @skills, gift })
   @skills = Skills()
@@ -200,6 +258,7 @@ spec fn Game.offer(self, seed: Int) -> Offer {
 // She sews a nest, it's put to the test, and the next season begins.
 pub fn Game.build_nest(edit self, seed: Int) -> Nest {
   claim @sampler == old @sampler + [result]
+  claim @nests_of(@bird()) == old @nests_of(@bird()) + [result]
   claim result.is_judged_exactly() and stays_on_the_leaf(result.moves)
 
   // A skill improves exactly when her moves used it and it has room to.

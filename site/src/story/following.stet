@@ -8,7 +8,7 @@ import ../rules/sewing { stitches_planned }
 import ../rules/skills { Skill }
 import ../rules/strength { grip, safe_inset, weak_point }
 import ../rules/supplies { strands_in_a_bundle }
-import ./advice { advise }
+import ./advice { advise, needs_teak_and_jasmine }
 
 // One thing that the player can do. A swap takes two presses, and is done once both are made.
 pub type Step =
@@ -213,6 +213,13 @@ pub proof fn garden_is_fit_for_mastery(game: Game) {
 
   claim if advise(game) is :grow_tough_leaf(_) { not is_master and not grows_tough(game) }
   claim if advise(game) is :retire_turmeric { not is_master and has_tough_leaf }
+}
+
+// Only Dhaga and Tanka are said to need teak and jasmine, and only until they have them.
+pub proof fn teak_and_jasmine_are_named_when_needed(game: Game) {
+  spec has_both = grows(game, :teak) and grows(game, :jasmine)
+  claim needs_teak_and_jasmine(game)
+    == (game.handovers.size >= 2 and not has_her_masterpiece(game) and not has_both)
 }
 
 // The bundle that it asks for is never weaker than another that's spare.

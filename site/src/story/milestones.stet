@@ -40,8 +40,28 @@ fn Milestone.turn_reached(self, game: Game, bird: Bird) -> Size? {
   none
 }
 
+spec fn Milestone.is_met_before(self, game: Game, bird: Bird, end: Size) -> Bool {
+  require end <= game.turn()
+
+  any turn in game.first_turn(bird)..end { @is_met_by(bird, game.sampler[turn], turn) }
+}
+
+spec fn Milestone.is_first_met_at(self, game: Game, turn: Size) -> Bool {
+  bird = game.bird_at(turn)
+  turn < game.turn()
+    and @is_met_by(bird, game.sampler[turn], turn)
+    and not @is_met_before(game, bird, turn)
+}
+
 // The greatest milestone that this turn's nest was the first of its bird's to reach.
 pub fn earned(game: Game, turn: Size) -> Milestone? {
+  claim if result is some(greatest) { greatest.is_first_met_at(game, turn) }
+  claim every milestone: Milestone {
+    if milestone.is_first_met_at(game, turn) {
+      result is some(greatest) and Int(greatest) >= Int(milestone)
+    }
+  }
+
   (bird, nest) = (game.bird_at(turn), try game.sampler.get(turn))
 
   // Asking about this nest first spares each patch a search for a milestone that she never reached.
@@ -52,5 +72,14 @@ pub fn earned(game: Game, turn: Size) -> Milestone? {
 }
 
 pub fn next(game: Game) -> Milestone? {
+  claim every milestone: Milestone {
+    spec is_met = milestone.is_met_before(game, game.bird(), game.turn())
+    if result == milestone {
+      not is_met
+    } else {
+      is_met or Int(milestone) > Int(result else :masterpiece)
+    }
+  }
+
   Milestone.all.first_where(milestone => milestone.turn_reached(game, game.bird()) is none)
 }
