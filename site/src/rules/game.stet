@@ -295,6 +295,9 @@ pub fn Game.build_nest(edit self, seed: Int) -> Nest {
     strand.length <= strand.fiber.longest
   }
 
+  // No cradle holds more than the tray said it could.
+  claim result.capacity() <= was.best_capacity()
+
   // The tray's bundles are gone afterward, so none serves two nests.
   claim is_permutation(@supplies.basket + @supplies.tray, was.supplies.basket + @garden.harvest())
 
@@ -312,6 +315,13 @@ pub fn Game.build_nest(edit self, seed: Int) -> Nest {
   } by {
     choices.no_fiber_is_overused(used, strands, fiber)
   }
+
+  proof prospects.no_seam_is_better(
+    nest.cradle,
+    @supplies.fibers(@litter()),
+    leaf,
+    sewing.stitches_planned(@skills),
+  )
 
   @skills.learn(nest.moves, :nest, gift: @gift_of(@bird()))
   @sampler.push(nest)

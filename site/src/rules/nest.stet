@@ -154,6 +154,7 @@ pub proof fn grown_chicks_need_23_grams(nest: Nest) {
 pub fn Nest.new(take work: Work, leaf: Leaf, season: Season, seed: Int) -> Nest {
   claim result.moves == old work.moves and result.leaf == leaf
   claim result.is_judged_exactly()
+  claim result.cradle.holding() <= old work.seam.holding()
 
   spec moves = work.moves
   var ordeal = Ordeal { start: proof_only(work.seam), seam: work.seam, leaf }
@@ -205,6 +206,7 @@ type Ordeal { start: ProofOnly<Seam>, seam: Seam, leaf: Leaf, trials: List<Trial
 // Pulls on each stitch in turn. `load` is given how many stitches there are to share the strain.
 fn Ordeal.endure(edit self, strain: Strain, load: fn(Int) -> Int) {
   claim @trials.size == old @trials.size + 1 and @trials[@trials.size - 1].strain == strain
+  claim @seam.holding() <= old @seam.holding()
 
   var damage = List<Damage>()
   sharers = @seam.holding()

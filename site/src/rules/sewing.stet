@@ -2,6 +2,7 @@
 import ./beak { Beak, ideal_spot, row_count, stays_on_the_leaf }
 import ./choices { Offer, times_fetched }
 import ./materials { Strand }
+import ./mending { has_only_rungs, is_nearest, is_worn_from }
 import ./moves { Move }
 import ./record { Record }
 import ./seam { Pass, Seam, Side }
@@ -46,6 +47,7 @@ pub fn sew(take beak: Beak, record: Record, strands: [Strand]) -> Work {
   spec offer = Offer { strands, record, can_measure: (old beak).skills.has(:measuring) }
   claim offer.accounts_for(result.moves)
   claim stays_on_the_leaf(result.moves)
+  claim result.seam.holding() <= stitches_planned((old beak).skills)
   claim every strand: Strand {
     times_fetched(result.moves, strand) <= strands.count_of(strand)
   }
@@ -58,7 +60,11 @@ pub fn sew(take beak: Beak, record: Record, strands: [Strand]) -> Work {
 
   tailor.sew_rungs()
   if skills.has(:mending) { tailor.sew_rungs() }
+  proof mending.rungs_are_no_more_than_rows(tailor.work.seam)
+  spec diagonals = if skills.has(:cross_stitch) { 2 } else if skills.has(:zigzag) { 1 } else { 0 }
   for row in 1..row_count {
+    invariant tailor.work.seam.holding() <= row_count + diagonals * (row - 1)
+
     if skills.has(:zigzag) { tailor.join(row - 1, row) }
     if skills.has(:cross_stitch) { tailor.join(row, row - 1) }
   }
@@ -74,6 +80,7 @@ pub fn stitches_planned(skills: Skills) -> Int {
 
 fn Tailor.pierce(edit self, side: Side, row: Int) {
   proved require 0 <= row < row_count
+  claim @work.seam.stitches == old @work.seam.stitches
 
   peck = @beak.peck(side, row)
   @work.make(peck)
@@ -81,11 +88,18 @@ fn Tailor.pierce(edit self, side: Side, row: Int) {
 }
 
 fn Tailor.sew_rungs(edit self) {
+  proved require has_only_rungs(@work.seam)
+  claim has_only_rungs(@work.seam)
+
   for row in reverse 0..row_count { @join(row, row) }
 }
 
 // Where a hole is missing she makes do with the nearest, which is why early stitches are crooked.
 fn Tailor.join(edit self, left_row: Int, right_row: Int) {
+  proved require 0 <= left_row < row_count and 0 <= right_row < row_count
+  claim @work.seam.holding() <= old @work.seam.holding() + 1
+  claim if left_row == right_row and has_only_rungs(old @work.seam) { has_only_rungs(@work.seam) }
+
   left = nearest_hole(@work.seam, :left, left_row) else return
   right = nearest_hole(@work.seam, :right, right_row) else return
   if are_joined(@work.seam, left, right) { return }
@@ -94,7 +108,13 @@ fn Tailor.join(edit self, left_row: Int, right_row: Int) {
   _ = @strands.remove(@strands.find(strand) else panic("she chose a strand that isn't there"))
   stitch = @work.seam.stitches.size
   @work.make(@beak.thread(Pass { strand, left, right }))
+  spec threaded = @work.seam
+  prove if left_row == right_row and has_only_rungs(old @work.seam) { has_only_rungs(threaded) }
   if @work.seam.stitches.size > stitch { @tighten(stitch) }
+  proof mending.wear_adds_no_stitch(threaded, @work.seam)
+  prove if has_only_rungs(threaded) { has_only_rungs(@work.seam) } by {
+    mending.wear_keeps_rungs(threaded, @work.seam)
+  }
 }
 
 fn Tailor.choose_strand(self, left: Size, right: Size) -> Strand? {
@@ -110,6 +130,7 @@ fn Tailor.choose_strand(self, left: Size, right: Size) -> Strand? {
 
 fn Tailor.tighten(edit self, stitch: Size) {
   proved require stitch < @work.seam.stitches.size
+  claim is_worn_from(old @work.seam, @work.seam)
 
   tug = @beak.tug(@work.seam, stitch)
   @work.make(tug)
@@ -120,10 +141,23 @@ fn Tailor.tighten(edit self, stitch: Size) {
 }
 
 fn nearest_hole(seam: Seam, side: Side, row: Int) -> Size? {
-  claim if result is some(at) { at < seam.holes.size and seam.holes[at].spot.side == side }
+  proved require 0 <= row < row_count
+  claim if result is some(at) { is_nearest(seam.holes, side, row, at) }
 
   var usable = List<Size>()
   for at, hole in seam.holes {
+    invariant every earlier in 0..at {
+      usable.has(earlier) or seam.holes[earlier].spot.side != side or seam.holes[earlier].is_torn
+    }
+
+    invariant every it in usable {
+      it < at and seam.holes[it].spot.side == side and not seam.holes[it].is_torn
+    }
+
+    invariant every later in 0..usable.size {
+      every earlier in 0..later { usable[earlier] < usable[later] }
+    }
+
     if hole.spot.side == side and not hole.is_torn { usable.push(at) }
   }
 
