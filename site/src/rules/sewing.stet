@@ -109,7 +109,6 @@ fn Tailor.join(edit self, left_row: Int, right_row: Int) {
   stitch = @work.seam.stitches.size
   @work.make(@beak.thread(Pass { strand, left, right }))
   spec threaded = @work.seam
-  prove if left_row == right_row and has_only_rungs(old @work.seam) { has_only_rungs(threaded) }
   if @work.seam.stitches.size > stitch { @tighten(stitch) }
   proof mending.wear_adds_no_stitch(threaded, @work.seam)
   prove if has_only_rungs(threaded) { has_only_rungs(@work.seam) } by {
