@@ -52,6 +52,7 @@ A close-up numbers the stitches in the order that she made them, in both its pic
 - The advice doesn't undo every poor start. If you fill both pots without it and plant no cotton, Darzi may be a master within 18 seasons in fewer than 95 games of 100. The worst is about 87, for jasmine beside anything but teak or cotton.
 - The game is one text in the browser's local storage, which has room for about 750 nests. After that, the page says that it can't save. A browser that's killed can lose the last minute.
 - If one nest can't be read, the whole game is set aside under `tailorbird.unread`, and the page can't bring it back.
+- A version of the page from before there were daughters reads a family's nests as all Darzi's, and drops the daughters when it next saves.
 - A player can edit a save, to raise her skills for instance, and it's read so long as it passes the checks below. That cheats nobody else.
 
 ## The rules that it keeps
@@ -60,10 +61,10 @@ A close-up numbers the stitches in the order that she made them, in both its pic
 It's proved that every stitch has a hole in each edge, that its strand is at least as long as the distance between them on the open leaf, and that no stitch holds by a torn hole. Every hole that she pierces in a nest is proved to be on the leaf, beside the seam. A strand that falls short hangs loose, and isn't a stitch, though it too was meant for two real holes. It's also proved that every strand in a nest that she sews came from that season's tray or litter, is used once, and is no longer than its fiber grows, and that the tray's bundles are gone afterward. Between perfect holes, any strand from the garden is proved to reach straight across, and any of grass or cotton to reach for a cross. What blows in as litter, and what the garden yields, are only tested.
 
 **Only skills that she has used can improve.**
-It's proved that a drill changes no skill but its own, that a nest changes only the skills that its moves used, and that nothing else in a game changes any. Nothing lowers a skill, and one that was used always rises, up to 100. Pecks count as piercing, tugs as tightening and the rest as threading, so a nest with no strand teaches no threading, and one with no stitch teaches no tightening. It's only tested how fast she learns, when her knacks come, and that each move's success rests on its own skill.
+It's proved that a drill changes no skill but its own, that a nest changes only the skills that its moves used, and that nothing else in a game changes any bird's. Nothing lowers a bird's skill, and one that was used always rises, up to 100. Pecks count as piercing, tugs as tightening and the rest as threading, so a nest with no strand teaches no threading, and one with no stitch teaches no tightening. It's only tested how fast she learns, when her knacks come, and that each move's success rests on its own skill.
 
 **She chooses materials by her own record of successes.**
-It's proved that her record is what the sampler's nests add up to, and that each season is sewn by that record: she takes the grown leaf that she trusts most, and each time that she fetches a strand, it's one that she trusts most of those that are left. Her trust is the percentage of tries that held, rounded down, or 100% for something untried, and a tie goes to the gaudier material. Once she can measure by eye, she chooses only among strands that will reach. Of those that she chooses among, she never takes a fiber that has always failed over one that never has. It's only tested that she fetches a strand whenever she could, which holes she sews, and that the page lists her record in order.
+It's proved that her record is what her own nests add up to, and that each season is sewn by that record: she takes the grown leaf that she trusts most, and each time that she fetches a strand, it's one that she trusts most of those that are left. Her trust is the percentage of tries that held, rounded down, or 100% for something untried, and a tie goes to the gaudier material. Once she can measure by eye, she chooses only among strands that will reach. Of those that she chooses among, she never takes a fiber that has always failed over one that never has. It's only tested that she fetches a strand whenever she could, which holes she sews, and that the page lists her record in order.
 
 **She abandons an unsafe nest before laying.**
 It's proved that she lays nothing in an unsafe cradle, lays two to four eggs in any other, and never lays more than it can carry. A cradle is unsafe if more than 32 mm of its seam has no stitch that holds, or if it can't carry her and two eggs. A stitch crosses halfway between its holes. It's proved to count for no more than its fiber or the leaf can bear, for at most half of that if it's slack, and for nothing once it has broken. Exactly what a slack stitch or one near the edge can carry is only tested. A nest that an earlier version saved stays as it was judged, which allowed a gap of up to 33.5 mm.
@@ -72,16 +73,22 @@ It's proved that she lays nothing in an unsafe cradle, lays two to four eggs in 
 It's proved that its cradle is what her moves make of a fresh leaf, less what broke when she inspected it, and that its remains are what the wind and the chicks then left. She can't foresee those, so a nest that she lays in may still be lost, but only by becoming unsafe. Chicks fledge only from one that came through every trial and is still safe with them at their heaviest, which takes at least 23 g. It's also proved that a nest's show plays her moves in order, arrives at the same cradle, remains and outcome, and has no egg before her inspection, and then just those that she laid. Which stitches a trial breaks is only tested, and so are the show's words and pictures.
 
 **No cradle holds more than the tray said it could as she began to sew.**
+That's proved of the cradle in which she decides whether to lay, however much she mends. It's only tested that the figure is no higher than the rule above makes it, and that the page shows it.
 
 **Every nest belongs to one bird. Her skills, record and milestones come from her own drills and nests alone. Only a master retires, and nothing of hers changes afterward.**
+It's proved that each nest in the sampler is just one bird's, that a new nest is the present bird's, and that no move changes another bird's skills or nests, or a retired bird's gift or dates. A bird's ribbons and her next goal are proved to go by her own nests, and her masterpiece by the figures above. Handing on is proved to be allowed for just the present bird, once she's a master and unless she's Tanka. It leaves the date, pots, basket, tray and mornings as they were, and gives the daughter the chosen gift, no nests and every skill at 5. A saved game in which a retired bird has no masterpiece isn't read. It's only tested that a gift doubles her gains, what earns the four lesser ribbons, and when the report gives a near miss.
 
 **A game that was saved before there were daughters opens as Darzi's, with the same nests and ribbons.**
+It's proved that such a game passes the new check on reading, and that Darzi's masterpiece is the same nest as it was. Opening one, and its other ribbons, are only tested.
+
+**A close-up marks each stretch of more than 32 mm with no stitch that holds.**
+It's proved that just those stretches are found, each at its full length, and that there's one just when she would judge the seam to have a gap. The marks, their labels and the stitches' numbers are only tested.
 
 **The advice never asks for something that you can't do, and doing as it says ends with her ready to sew.**
 It's proved that whenever the advice asks for something, the game allows a way to do it, and that you can't go on doing as it says forever, whichever pot or plant you choose where it leaves a choice, and that doing as it says never digs up your last tough plant or your last fiber plant. "Leave out less of it, and offer her…" counts as done once you've done both. It's also proved that the last advice says all is well only if the tray has as many strands as she plans stitches, though some may be too short, and says there are none to spare only if she's short and the basket is empty. The bundle that it asks for when she's short is proved to be the strongest that's spare. A fiber that it warns of is proved to be one that the season's wind can snap, in the leaf that she'll choose. It's only tested that the words and the buttons match the advice that was chosen, that it never goes back to the welcome, which warning is given when, and which plant is the spare one if it isn't turmeric.
 
 **From a new game, filling the pots and then doing as the advice says makes Darzi a master within 18 seasons, in at least 95 games of 100.**
-That's only tested, in simulated games. With the pots filled as advised, she's a master in more than 99 of 100, and with them filled at random, in 95.5. It's proved that until she's a master, the last advice comes only in a garden that has a fiber plant and a tough plant, and no turmeric beside a grown tough plant. It's also proved that a master is never given the advice in step 8 above.
+That's only tested, in simulated games. With the pots filled as advised, Darzi is a master in more than 99 of 100, and with them filled at random, in 95.5. It's proved that until the present bird is a master, the last advice comes only in a garden that has a fiber plant and a tough plant, and no turmeric beside a grown tough plant. It's also proved that a master is never given the advice in step 8 above, and that teak and jasmine are called for just when step 9 says, though adding the sentence is only tested. The advice doesn't promise to make a daughter a master. It's tested that a garden of teak, cotton and jasmine can do that for all four.
 
 It's also proved that no move in a game changes a nest that's in the sampler, that the garden always has a grown leaf, that moving a bundle between the basket and the tray neither makes nor loses one, and that the page only calls `start_over` after a yes, though it's only tested that the question was about starting over. The proofs say nothing about a call that panics.
 
@@ -98,14 +105,16 @@ How hard the wind and the chicks pull, the pace of the game, saving, and all els
 - When the wind can snap her favorite fiber on the tray, the advice is to swap it for the strongest that's spare, if that's stronger. Failing that, it's just to leave out less, if a stronger fiber is on the tray and she can do without a bundle. Otherwise there's no warning, and nor is there if her leaf would tear before the fiber snapped.
 - If she has too few strands and none are spare, the last advice says so. Litter doesn't count toward her strands.
 - A season is decided and saved as soon as she starts. Skipping the show or reloading doesn't change it.
-- Tabs share one game. "Sew anyway" does nothing if another tab has ended the season that it was asked about.
+- Tabs share one game. "Sew anyway" does nothing if another tab has ended the season that it was asked about, or retired the bird. Choosing a daughter does nothing if another tab has retired her mother or started over. The page says so in each case.
+- A near miss goes by whether she was a master when she sewed that nest, so a replay still gives it after she has become one.
+- The rim and the tip bound a gap, as they do when she judges a nest. A close-up marks the gaps in whichever of its two seams is showing, so one that the wind or the chicks opened is under "As she left it".
 - She lays two eggs, three in a cradle that holds 45 g, and four in one that holds 100 g.
-- If a saved game can't be read, the page says so and starts a new one. It does the same if the game has an impossible stitch, loose end, move or clutch, a nest whose seams or outcome don't follow from its moves and trials, or litter for a bundle.
+- If a saved game can't be read, the page says so and starts a new one. It does the same if the game has an impossible stitch, loose end, move or clutch, a nest whose seams or outcome don't follow from its moves and trials, litter for a bundle, or a retired bird with no masterpiece.
 
 ## The code
 
-In site/src, rules/ is the game, and has its claims. Those are written in terms of rules/sketch.stet, which says what each move does, and rules/choices.stet, which says what she may choose. Neither runs in the page. story/ retells it as beats, captions and advice, and the advice's claims are in story/following.stet. art/ draws it, and ui/ has the panels. play.stet keeps the game, and theater.stet plays the show.
+In site/src, rules/ is the game, and has its claims. Those are written in terms of rules/sketch.stet, which says what each move does, rules/choices.stet, which says what she may choose, and rules/mending.stet, which says why mending adds no stitch to her plan. None of those runs in the page. The sampler is one list for the whole family, and a handover for each retired bird says where her nests end. story/ retells it as beats, captions and advice, and the advice's claims are in story/following.stet. art/ draws it, and ui/ has the panels. play.stet keeps the game, and theater.stet plays the show.
 
-Since reading replays each nest, a change to what a move does, to the trials, to the size of a clutch or to what's safe can make players' saved games unreadable. `stet check` stops such a change, and rules/saving.tests reads games that earlier versions saved.
+Since reading replays each nest, a change to what a move does, to the trials, to the size of a clutch, to what's safe or to what makes a masterpiece can make players' saved games unreadable. `stet check` stops such a change, and rules/saving.tests reads games that earlier versions saved.
 
 The page uses Stet's look, icons, dialog, tabs, toasts, data_table and zoomable. It leaves out tooltips, since each explanation is written where a touch screen can show it, and shortcuts, since a season takes only a few presses. Her record is a pair of ranked lists and not a data_table, because its order is her preference and isn't the player's to sort.

@@ -8,7 +8,7 @@ import ./samples { all_rows, nest_of }
 
 // The page saved this before reading was made stricter. Players have games like it, so don't
 // write it afresh.
-const five_seasons: Str = embed "golden/five_seasons.json"
+pub const five_seasons: Str = embed "golden/five_seasons.json"
 
 // A game from before there were daughters is written back with only this added.
 fn with_no_handovers(saved: Str) -> Text {
@@ -24,7 +24,7 @@ test "a game that an earlier version saved still reads, with a nest of each outc
 
 // In this game's last nest, she raised chicks over stitches that are 33 mm apart. Don't write it
 // afresh either.
-const wide_gap: Str = embed "golden/wide_gap.json"
+pub const wide_gap: Str = embed "golden/wide_gap.json"
 
 test "a game still reads if an earlier version let her lay beside a gap that's just too wide" {
   game = json.decode<Game>(wide_gap)

@@ -4,6 +4,7 @@ import ../rules/families {
   darzis_ten_nests, forebears_of, handover_at, saved_family, suis_eighth_nest,
 }
 import ../rules/family { Bird }
+import ../rules/saving { five_seasons, wide_gap }
 import ./saved_games { open_saved }
 
 with test_tabs
@@ -65,6 +66,16 @@ test "each bird has a cloth with her own totals and ribbons, and the present one
 
 test "a cloth says nothing of mastery until she's a master" {
   expect open_saved(suis_eighth_nest(119)).texts(css(".ring-sui .merit")) == ["Gifted in threading"]
+}
+
+test "a game that an earlier version saved opens as Darzi's, with the same nests and ribbons" {
+  (saved, ribbons) = each(
+    (five_seasons, "First try, First eggs, First flight"),
+    (wide_gap, "First try, First flight"),
+  )
+  tab = open_saved(saved)
+  expect tab.texts(css(".sampler h2")) == ["Darzi, Her Work"] and tab.count(css(".patch")) == 5
+  expect tab.texts(css(".ribbon")).join(", ") == ribbons
 }
 
 test "a save in which a retired bird has no masterpiece is set aside" {
