@@ -25,6 +25,8 @@ There are four birds, in order, and each has a leg ring of her own color. A bird
 
 Any master but Tanka can take on an apprentice, who is gifted in the skill that you choose. That retires the mother for good, and takes no time, so the date, pots, basket, tray and mornings left all stay. The apprentice begins with every skill at 5, an empty record and no milestones, and each gain in her gifted skill is doubled, up to 100. Three bits of litter blow in for every bird's first nest.
 
+In each of an apprentice's first three nests, once she has pierced the leaf, her mother flies in and sews the first stitch in her place. That's the one at the tip, between the two holes that the apprentice would have used. The mother takes a strand from the tray's bundles, never the litter, and goes by the record that she retired with. She doesn't slip, pulls it snug with one tug, and leaves. If there's no such pair of holes, or no strand of the bundles will reach, she stays away. The stitch counts toward what the cradle holds, and faces the trials like any other, but it isn't the apprentice's work, so it adds nothing to her skills or her record. A replay has the mother too, and the close-up names her.
+
 The sampler has a cloth for each bird, from the present one back to Darzi. Once Tanka is a master, the page shows the four first masterpieces side by side, and she can sew on.
 
 ## What it tells you
@@ -41,7 +43,7 @@ The advice under the picture gives the first of these that applies to the presen
 8. Until she's a master: with no tough plant, plant almond in place of the spare plant, and once a tough plant is grown, plant cotton in place of any turmeric.
 9. Let her sew. While Dhaga or Tanka isn't a master, and the garden lacks teak or jasmine, it adds that her masterpiece calls for both.
 
-She lays in a cradle that holds 13 g, since she judges by her eggs, but she and two grown chicks weigh 23 g. The field notes give both figures. If a nest is outgrown and held less than 23 g when she laid, the report says so. Any other nest that's lost is blamed on its leaf or its fiber, whichever gave way. If a bird who isn't yet a master misses her masterpiece only by what the cradle held, the report gives both figures.
+She lays in a cradle that holds 13 g, since she judges by her eggs, but she and two grown chicks weigh 23 g. The field notes give both figures. If a nest is outgrown and held less than 23 g when she laid, the report says so. Any other nest that's lost is blamed on its leaf or its fiber, whichever gave way. If a bird who isn't yet a master misses her masterpiece only by what the cradle held, the report gives what it held when she laid, and what she needs.
 
 The tray and the advice count strands, whatever their length. So when silk is on the tray and she knows the zigzag, the tray adds that she may make fewer stitches. It also says what her cradle will hold at best. That takes as many strands as she'll try stitches, strongest first, from the tray and the litter, and counts each for its fiber's strength or her leaf's toughness, whichever is less.
 
@@ -108,6 +110,8 @@ How hard the wind and the chicks pull, the pace of the game, saving, and all els
 - Tabs share one game. "Sew anyway" does nothing if another tab has ended the season that it was asked about, or retired the bird. Choosing a daughter does nothing if another tab has retired her mother or started over. The page says so in each case.
 - A near miss goes by whether she was a master when she sewed that nest, so a replay still gives it after she has become one.
 - The rim and the tip bound a gap, as they do when she judges a nest. A close-up marks the gaps in whichever of its two seams is showing, so one that the wind or the chicks opened is under "As she left it".
+- The mother's stitch is in neither bird's record, and the report's scores and memories leave it out. The tray and the advice still count it among the stitches that she'll try, since it takes one of the same strands.
+- The mother always measures by eye, as every master can. A nest that she stays away from is still one of the three.
 - She lays two eggs, three in a cradle that holds 45 g, and four in one that holds 100 g.
 - If a saved game can't be read, the page says so and starts a new one. It does the same if the game has an impossible stitch, loose end, move or clutch, a nest whose seams or outcome don't follow from its moves and trials, litter for a bundle, or a retired bird with no masterpiece.
 
