@@ -59,7 +59,7 @@ pub fn near_miss(game: Game, turn: Size) -> Text? {
   (bird, nest) = (game.bird_at(turn), try game.sampler.get(turn))
   is_master_by_then = game.masterpiece_of(bird) is some(first) and first <= turn
   if is_master_by_then or not is_full_monsoon_brood(nest, turn) { return none }
-  "Her cradle held {nest.capacity()} g, and her masterpiece needs {bird.standard} g."
+  "Her cradle held {nest.capacity()} g when she laid, and her masterpiece needs {bird.standard} g."
 }
 
 fn lost(nest: Nest, state: State) -> Int {

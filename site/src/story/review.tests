@@ -57,5 +57,6 @@ test "only four chicks in a monsoon are a near miss, and only until she's a mast
     read_game(saved_family(earlier + years + year_ending_in(140) + year_ending_in(139), handovers))
   expect List.filled_by(game.turn(), turn => turn).filter(turn => near_miss(game, turn) is not none)
     == [11]
-  expect near_miss(game, 11) == "Her cradle held 139 g, and her masterpiece needs 140 g."
+  expect near_miss(game, 11)
+    == "Her cradle held 139 g when she laid, and her masterpiece needs 140 g."
 }

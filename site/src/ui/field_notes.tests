@@ -1,6 +1,9 @@
 import test_tabs { css, open_tab, wait }
-import ../rules/families { suis_eighth_nest }
-import ../rules/samples { frail_nest, nest_of }
+import ../rules/families { forebears_of, saved_family, suis_eighth_nest }
+import ../rules/materials { Strand }
+import ../rules/nest { Nest }
+import ../rules/samples { all_rows, frail_nest, nest_of, rungs }
+import ../rules/seam { Pass }
 import ../rules/skills { Skills }
 import ./saved_games { master, open_game, open_saved }
 
@@ -68,7 +71,25 @@ test "Sui's cradle of 119 g is a near miss, and one of 120 g is her masterpiece"
   tab.click("Watch it again")
   tab.click("Skip")
   expect tab.is_visible("Masterpiece! You’ve helped her {goal}") == is_enough
-  expect tab.is_visible("Her cradle held {grams} g, and her masterpiece needs 120 g.") != is_enough
+  expect tab.is_visible("Her cradle held {grams} g when she laid, and her masterpiece needs 120 g.")
+    != is_enough
+}
+
+test "a near miss gives what the cradle held when she laid, and not what the wind left" {
+  var work = rungs(all_rows, :silk)
+  for row in all_rows {
+    pass = Pass { ..work.seam.stitches[row].pass, strand: Strand { fiber: :cotton, length: 36 } }
+    work.make(:thread(pass))
+    work.make(:tug(6 + row, :just_right))
+  }
+
+  // This gale snaps four of the six stitches of cotton.
+  hers = [nest_of([], :grass), nest_of([], :grass), Nest(work, :teak, :monsoon, 11)]
+  (earlier, handovers) = forebears_of(:dhaga)
+  tab = open_saved(saved_family(earlier + hers, handovers))
+  for label in ["Monsoon, year 3: 4 fledged", "Watch it again", "Skip"] { tab.click(label) }
+  expect tab.texts(css(".figures dd"))[2] == "88 g"
+  expect tab.is_visible("Her cradle held 120 g when she laid, and her masterpiece needs 140 g.")
 }
 
 test "the report on Darzi's masterpiece gives her own figure, after she has retired" {
