@@ -1,7 +1,7 @@
 // The offer of an apprentice, and the dialog in which the player chooses her.
 import widgets/dialog
 import widgets/toasts
-import ../art/birds { Portrait }
+import ../art/gifts { AtHerGift }
 import ../play
 import ../rules/family { Bird }
 import ../rules/game { Game }
@@ -46,7 +46,7 @@ view Daughters(mother: Bird, daughter: Bird, on.choose: Skill, on.close) {
     <div class="daughters">
       for gift in Skill.all {
         <button class="plain daughter" on.click={on.choose(gift)}>
-          <Portrait bird={daughter}/>
+          <AtHerGift bird={daughter} gift={gift}/>
           <b>"Gifted in {gift.name}"</b>
         </button>
       }

@@ -27,6 +27,15 @@ test "the dialog offers three daughters, and Not yet changes nothing" {
   expect tab.is_visible(offer) and tab.stored(:local, "tailorbird") == saved
 }
 
+test "each daughter is shown at her gift, with Sui's ring" {
+  tab = open_master()
+  tab.click(offer)
+  counts = [".ring-sui", ".hole", ".fiber-grass", ".fiber-cotton"].map(
+    part => [1, 2, 3].map(place => tab.count(css(".daughter:nth-child({place}) {part}")))
+  )
+  expect counts == [[1, 1, 1], [3, 1, 6], [0, 1, 0], [0, 0, 4]]
+}
+
 test "Sui takes over in the middle of a season, practices, and sews her first nest" {
   tab = open_saved(saved_family(darzis_ten_nests(), mornings_left: 3))
   tab.click("Practice piercing")
