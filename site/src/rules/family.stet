@@ -12,7 +12,12 @@ pub table Bird | label: Str | standard: Int {
   tanka        | "Tanka"    | 160
 }
 
+pub Bird is Json
+
 pub fn Bird.daughter(self) -> Bird? { Bird.all.get(Int(self) + 1) }
+
+// Her mother comes to this many of an apprentice's nests.
+pub const visited_nests = 3
 
 // All that a masterpiece takes, apart from its strength.
 pub fn is_full_monsoon_brood(nest: Nest, turn: Size) -> Bool {
@@ -33,6 +38,19 @@ pub fn is_line_of_masters(handovers: [Handover], sampler: [Nest]) -> Bool {
     handover.turn <= sampler.size
       and any turn in start..handover.turn { Bird.all[at].is_masterpiece(sampler[turn], turn) }
   }
+}
+
+// A mother came only to her own daughter's first nests, which follow her handover.
+pub fn are_visits_due(handovers: [Handover], sampler: [Nest]) -> Bool {
+  every turn, nest in sampler {
+    nest.visit is not some(visit) or is_due(visit.mother, turn, handovers)
+  }
+}
+
+fn is_due(mother: Bird, turn: Size, handovers: [Handover]) -> Bool {
+  handover = handovers.get(Int(mother)) else return false
+  if handovers.get(Int(mother) + 1) is some(next) and next.turn <= turn { return false }
+  0 <= turn - handover.turn < visited_nests
 }
 
 // Before there were daughters, a game had no handovers, and a masterpiece had no weight to reach.

@@ -63,7 +63,7 @@ test "she chooses by her own record, which counts only her own nest" (seed: u16)
   expect nest.leaf == :teak and (fetched.is_empty() or fetched[0] == :rubber_band)
 
   var record = Record()
-  record.remember(:teak, nest.remains)
+  record.remember(nest)
   expect game.record() == record and game.litter() == [:licorice]
   expect game.nests_of(:sui) == [nest] and game.nests_of(:darzi) == darzis_ten_nests()
   expect game.bird_at(9) == :darzi and game.bird_at(10) == :sui

@@ -5,7 +5,7 @@ import ./beak { Beak, stays_on_the_leaf }
 import ./calendar { Season }
 import ./choices { Offer, strands_in }
 import ./drill { Drill, scrap_leaf }
-import ./family { Bird, Handover, is_line_of_masters }
+import ./family { Bird, Handover, are_visits_due, is_line_of_masters }
 import ./garden { Bed, Garden, Plant }
 import ./materials { Fiber, Leaf, Strand }
 import ./nest { Nest }
@@ -32,6 +32,8 @@ pub type Game {
 }
   // Only a master retires. A saved game that breaks this isn't read.
   claim is_line_of_masters(@handovers, @sampler)
+  // Nor is one in which a mother sewed in any nest but her own daughter's first three.
+  claim are_visits_due(@handovers, @sampler)
   // Only practice and nest building change a bird's skills.
   claim every method except [practice, build_nest] {
     every bird: Bird { @skills_of(bird) == old @skills_of(bird) }
@@ -180,13 +182,12 @@ pub fn Game.hand_on(edit self, mother: Bird, gift: Skill) -> Bool {
 pub fn Game.record(self) -> Record {
   spec hers = @nests_of(@bird())
   claim every material: Material {
-    result.tally(material).tried == hers.sum(nest => tries(material, nest.leaf, nest.remains))
-      and result.tally(material).held
-        == hers.sum(nest => successes(material, nest.leaf, nest.remains))
+    result.tally(material).tried == hers.sum(nest => tries(material, nest))
+      and result.tally(material).held == hers.sum(nest => successes(material, nest))
   }
 
   var record = Record()
-  for nest in @nests_of(@bird()) { record.remember(nest.leaf, nest.remains) }
+  for nest in @nests_of(@bird()) { record.remember(nest) }
   record
 }
 
@@ -261,14 +262,15 @@ pub fn Game.build_nest(edit self, seed: Int) -> Nest {
   claim @nests_of(@bird()) == old @nests_of(@bird()) + [result]
   claim result.is_judged_exactly() and stays_on_the_leaf(result.moves)
 
-  // A skill improves exactly when her moves used it and it has room to.
+  // A skill improves exactly when her own moves used it and it has room to.
   claim every skill: Skill {
     (@skills.level(skill) > old @skills.level(skill))
-      == (uses(result.moves, skill) > 0 and old @skills.level(skill) < 100)
+      == (uses(result.own_moves(), skill) > 0 and old @skills.level(skill) < 100)
   }
 
-  // She learns no threading from a nest that has no strand, or tightening from one with no stitch.
-  claim if result.remains.stitches.is_empty() {
+  // She learns no threading from a nest that has no strand of hers, or tightening from one with no
+  // stitch of hers.
+  claim if result.remains.stitches.size == (if result.visit is none { 0 } else { 1 }) {
     @skills.level(:tightening) == old @skills.level(:tightening)
       and (not result.remains.loose_ends.is_empty()
         or @skills.level(:threading) == old @skills.level(:threading))
@@ -323,7 +325,7 @@ pub fn Game.build_nest(edit self, seed: Int) -> Nest {
     sewing.stitches_planned(@skills),
   )
 
-  @skills.learn(nest.moves, :nest, gift: @gift_of(@bird()))
+  @skills.learn(nest.own_moves(), :nest, gift: @gift_of(@bird()))
   @sampler.push(nest)
   @garden.grow()
   @supplies.restock(@garden.harvest())

@@ -7,10 +7,11 @@ import ./moves { Move }
 import ./safety {
   bird_weight, egg_weight, is_nearly_safe, is_safe, is_stitched_below, last_stretch,
 }
-import ./seam { Damage, Seam }
+import ./seam { Damage, Seam, Stitch }
 import ./sewing { Work }
 import ./sketch { are_possible, sewn, sketch_of }
 import ./strength
+import ./visit { Visit }
 
 // These are in grams.
 const inspection_tug = 2
@@ -48,7 +49,10 @@ pub type Nest {
   pub readonly remains: Seam,
   pub readonly eggs: Int,
   pub readonly outcome: Outcome,
+  // Two of the moves are her mother's, if she came.
+  pub readonly visit: Visit? = none,
 }
+  claim if @visit is some(visit) { visit.fits(@moves) }
   // She abandons only an unsafe nest, and lays nothing in it. These claims cover saved nests too,
   // and `is_judged_exactly` has what's true only of a new one.
   claim @outcome != :abandoned or not is_safe(@cradle, @leaf, 2 * egg_weight)
@@ -152,7 +156,7 @@ pub proof fn grown_chicks_need_23_grams(nest: Nest) {
 }
 
 pub fn Nest.new(take work: Work, leaf: Leaf, season: Season, seed: Int) -> Nest {
-  claim result.moves == old work.moves and result.leaf == leaf
+  claim result.moves == old work.moves and result.leaf == leaf and result.visit == old work.visit
   claim result.is_judged_exactly()
   claim result.cradle.holding() <= old work.seam.holding()
 
@@ -185,7 +189,18 @@ pub fn Nest.new(take work: Work, leaf: Leaf, season: Season, seed: Int) -> Nest 
     remains: ordeal.seam,
     eggs,
     outcome,
+    visit: work.visit,
   }
+}
+
+// These two leave out her mother's work.
+pub fn Nest.own_moves(self) -> List<Move> {
+  visit = @visit else return @moves
+  @moves[..visit.at] + @moves[visit.at + 2..]
+}
+
+pub fn Nest.own_stitches(self) -> [Stitch] {
+  if @visit is none { @remains.stitches } else { @remains.stitches[1..] }
 }
 
 pub fn Nest.fledglings(self) -> Int {

@@ -1,7 +1,8 @@
 // The bird's own record of which materials have held, and the choices that she makes from it.
 // Nothing here knows how strong a material really is.
 import ./materials { Fiber, Leaf, Strand }
-import ./seam { Pass, Seam }
+import ./nest { Nest }
+import ./seam { Pass, Stitch }
 
 pub type Material = fiber(Fiber) | leaf(Leaf)
 
@@ -50,34 +51,39 @@ spec fn is_try_of(material: Material, leaf: Leaf, pass: Pass) -> Bool {
   material == :fiber(pass.strand.fiber) or material == :leaf(leaf)
 }
 
-// How many of a nest's strands were tries of a material, and how many of those held.
-pub spec fn tries(material: Material, leaf: Leaf, remains: Seam) -> Int {
-  remains.stitches.count(stitch => is_try_of(material, leaf, stitch.pass))
-    + remains.loose_ends.count(pass => is_try_of(material, leaf, pass))
+// If her mother came, the first stitch isn't hers.
+spec fn her_stitches(nest: Nest) -> [Stitch] {
+  stitches = nest.remains.stitches
+  if nest.visit is none or stitches.is_empty() { stitches } else { stitches[1..] }
 }
 
-pub spec fn successes(material: Material, leaf: Leaf, remains: Seam) -> Int {
-  remains.stitches.count(
-    stitch => is_try_of(material, leaf, stitch.pass) and stitch.state is :slack | :snug
-  )
+// How many of her strands in a nest were tries of a material, and how many of those held.
+pub spec fn tries(material: Material, nest: Nest) -> Int {
+  her_stitches(nest).count(stitch => is_try_of(material, nest.leaf, stitch.pass))
+    + nest.remains.loose_ends.count(pass => is_try_of(material, nest.leaf, pass))
+}
+
+pub spec fn successes(material: Material, nest: Nest) -> Int {
+  her_stitches(nest)
+    .count(stitch => is_try_of(material, nest.leaf, stitch.pass) and stitch.state is :slack | :snug)
 }
 
 // Every strand that she carried to the leaf is a try, for its fiber and for the leaf. It's a
 // success if it was still holding when she left the nest.
-pub fn Record.remember(edit self, leaf: Leaf, remains: Seam) {
+pub fn Record.remember(edit self, nest: Nest) {
   claim every material: Material {
-    @tally(material).tried == old @tally(material).tried + tries(material, leaf, remains)
-      and @tally(material).held == old @tally(material).held + successes(material, leaf, remains)
+    @tally(material).tried == old @tally(material).tried + tries(material, nest)
+      and @tally(material).held == old @tally(material).held + successes(material, nest)
   }
 
-  for stitch in remains.stitches {
+  for stitch in nest.own_stitches() {
     @note(:fiber(stitch.pass.strand.fiber), stitch.state.is_holding)
-    @note(:leaf(leaf), stitch.state.is_holding)
+    @note(:leaf(nest.leaf), stitch.state.is_holding)
   }
 
-  for pass in remains.loose_ends {
+  for pass in nest.remains.loose_ends {
     @note(:fiber(pass.strand.fiber), false)
-    @note(:leaf(leaf), false)
+    @note(:leaf(nest.leaf), false)
   }
 }
 

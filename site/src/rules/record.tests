@@ -1,4 +1,6 @@
+import ./samples { visited_nest }
 import ./seam { Pass, Spot }
+import ./sewing { Work }
 
 fn with_tries(fibers: [(Fiber, Int, Int)]) -> Record {
   var record = Record()
@@ -27,18 +29,26 @@ test "she goes by the share that held, and not by the count or the real strength
 }
 
 test "snapped stitches and loose ends count against their fiber and the leaf" {
-  var seam = Seam(), record = Record()
-  seam.pierce(Spot { side: :left, inset: 8, depth: 7 })
-  seam.pierce(Spot { side: :right, inset: 8, depth: 7 })
+  var work = Work(), record = Record()
+  work.make(:pierce(Spot { side: :left, inset: 8, depth: 7 }))
+  work.make(:pierce(Spot { side: :right, inset: 8, depth: 7 }))
   strands: List<(Fiber, u8)> = [(:grass, 40), (:grass, 40), (:silk, 20)]
   for (fiber, length) in strands {
-    seam.thread(Pass { strand: Strand { fiber, length }, left: 0, right: 1 })
+    work.make(:thread(Pass { strand: Strand { fiber, length }, left: 0, right: 1 }))
   }
 
-  seam.suffer(:snap(0))
-  record.remember(:almond, seam)
+  work.make(:tug(0, :too_hard(:snap(0))))
+  record.remember(Nest(work, :almond, :spring, 1))
   expect record.tally(:fiber(:grass)) == Tally { held: 1, tried: 2 }
   expect record.tally(:fiber(:silk)) == Tally { held: 0, tried: 1 }
   expect record.tally(:leaf(:almond)) == Tally { held: 1, tried: 3 }
   expect record.choose_leaf([:almond, :turmeric]) == Leaf.turmeric
+}
+
+test "her mother's stitch counts for neither its fiber nor the leaf, whether or not it held" {
+  var record = Record()
+  record.remember(visited_nest(:darzi, each(Fiber.silk, Fiber.noodle)))
+  expect record.tally(:fiber(:silk)) == Tally {} and record.tally(:fiber(:noodle)) == Tally {}
+  expect record.tally(:fiber(:grass)) == Tally { held: 1, tried: 1 }
+  expect record.tally(:leaf(:teak)) == Tally { held: 1, tried: 1 }
 }

@@ -1,6 +1,7 @@
 // Nests that are sewn by hand, so that tests can work out what should become of them.
 import ./beak { ideal_spot }
 import ./calendar { Season }
+import ./family { Bird }
 import ./materials { Fiber, Leaf, Strand }
 import ./nest { Nest }
 import ./seam { Pass, Side, Spot }
@@ -71,4 +72,17 @@ pub fn nest_holding(grams: Int) -> Nest {
   nest = Nest(work, :teak, :spring, 1)
   if nest.capacity() != grams or nest.fledglings() != 4 { panic("no sample holds {grams} g") }
   nest
+}
+
+// After four pecks, the mother sews this fiber at the tip, and her daughter sews grass at the rim.
+pub fn visited_nest(mother: Bird, fiber: Fiber = :cotton) -> Nest {
+  var work = Work()
+  for row in [5, 0] {
+    for side in Side.all { work.make(:pierce(ideal_spot(side, row))) }
+  }
+
+  work.demonstrate(mother, Pass { strand: Strand { fiber, length: 36 }, left: 0, right: 1 })
+  work.make(:thread(Pass { strand: Strand { fiber: :grass, length: 40 }, left: 2, right: 3 }))
+  work.make(:tug(1, :just_right))
+  Nest(work, :teak, :spring, 1)
 }

@@ -1,10 +1,12 @@
 // What happens when a saved game is read, whether the page wrote it or somebody edited it.
 import json
 import ./calendar { Season }
+import ./families { handover_at, saved_family, year_ending_in }
+import ./family { Bird }
 import ./game { Game }
 import ./materials { Fiber, Leaf }
 import ./nest { Nest, Outcome }
-import ./samples { all_rows, nest_of }
+import ./samples { all_rows, nest_of, visited_nest }
 
 // The page saved this before reading was made stricter. Players have games like it, so don't
 // write it afresh.
@@ -29,6 +31,16 @@ pub const wide_gap: Str = embed "golden/wide_gap.json"
 test "a game still reads if an earlier version let her lay beside a gap that's just too wide" {
   game = json.decode<Game>(wide_gap)
   expect game.sampler[4].outcome == :fledged and json.encode(game) == with_no_handovers(wide_gap)
+}
+
+// The page saved this before mothers came to visit, when Sui had sewn two nests. Don't write it
+// afresh either.
+pub const suis_two_nests: Str = embed "golden/suis_two_nests.json"
+
+test "a family that was saved before there were visits reads with none, and is written as it was" {
+  game = json.decode<Game>(suis_two_nests)
+  expect game.nests_of(:sui).size == 2 and game.sampler.all(nest => nest.visit is none)
+  expect json.encode(game) == suis_two_nests.trim()
 }
 
 // Whether a nest reads back after the first `honest` in its text has been changed to `forged`.
@@ -117,4 +129,31 @@ test "a game isn't read with litter in the basket or on the tray, since no butto
   forged = json.encode(Game()).replace(`"` + place + `":["grass"`, `"` + place + `":["noodle"`)
   expect json.try_decode<Game>(forged) is none
   expect json.try_decode<Game>(forged.replace("noodle", "silk")) is not none
+}
+
+test "a visit is read only at the moves that made the first stitch" {
+  at = each(0, 3, 4, 5, 6, 7, 8, 99)
+  expect reads_after(visited_nest(:darzi), `"at":4`, "\"at\":{at}") == (at == 4)
+}
+
+test "nor is it read if the mother slipped, or her stitch was tugged twice" {
+  tug = `{"tug":[0,"just_right"]}`
+  forged = each(`{"tug":[0,"too_weak"]},` + tug, tug + "," + tug)
+  expect not reads_after(visited_nest(:darzi), tug, forged)
+}
+
+test "a game is read only if a mother came to one of her own daughter's first three nests" {
+  (mother, turn) = (each(Bird.all), each(0, 3, 4, 6, 7, 9, 10))
+  var sampler = [100, 100, 120, 100].flat_map(year_ending_in)
+  sampler[turn] = visited_nest(mother)
+  saved = saved_family(sampler, [handover_at(3), handover_at(9)])
+  expect (json.try_decode<Game>(saved) is not none)
+    == ((mother, turn) is (:darzi, 3 | 4) | (:sui, 9 | 10))
+}
+
+test "nor if she came to her granddaughter, after a daughter who retired within three nests" {
+  mother = each(Bird.darzi, Bird.sui)
+  sampler = year_ending_in(100) + year_ending_in(120) + [visited_nest(mother)]
+  saved = saved_family(sampler, [handover_at(5), handover_at(6)])
+  expect (json.try_decode<Game>(saved) is not none) == (mother == :sui)
 }

@@ -1,6 +1,7 @@
 // The order in which the bird goes about a nest.
 import ./beak { Beak, ideal_spot, row_count, stays_on_the_leaf }
 import ./choices { Offer, times_fetched }
+import ./family { Bird }
 import ./materials { Strand }
 import ./mending { has_only_rungs, is_nearest, is_worn_from }
 import ./moves { Move }
@@ -8,20 +9,37 @@ import ./record { Record }
 import ./seam { Pass, Seam, Side }
 import ./sketch { are_possible, sewn, sketch_of }
 import ./skills { Skills }
+import ./visit { Visit }
 
 // The moves that have been made on a fresh leaf, and the seam that they've made of it.
-pub type Work { pub readonly seam: Seam = Seam(), pub readonly moves: List<Move> = [] }
+pub type Work {
+  pub readonly seam: Seam = Seam(),
+  pub readonly moves: List<Move> = [],
+  pub readonly visit: Visit? = none,
+}
   claim are_possible(@moves) and sketch_of(@seam) == sewn(@moves)
+  claim if @visit is some(visit) { visit.fits(@moves) }
 
 pub fn Work.new() -> Work { Work {} }
 
 pub fn Work.make(edit self, move: Move) {
   proved require sketch_of(@seam).allows(move)
-  claim @moves == old @moves + [move]
+  proved require @visit is none or move is not :tug(0, _)
+  claim @moves == old @moves + [move] and @visit == old @visit
   claim sketch_of(@seam) == sketch_of(old @seam).after_move(move)
 
   move.apply(edit @seam)
   @moves.push(move)
+}
+
+// The mother sews the first stitch. She doesn't slip, and pulls it snug with one tug.
+pub fn Work.demonstrate(edit self, mother: Bird, pass: Pass) {
+  proved require @moves.all(move => move is :pierce(_) | :miss_leaf(_)) and @seam.can_join(pass)
+
+  at = @moves.size
+  @make(:thread(pass))
+  @make(:tug(0, :just_right))
+  @visit = Visit { mother, at }
 }
 
 type Tailor {

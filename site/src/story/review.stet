@@ -29,7 +29,7 @@ pub fn score(nest: Nest, skill: Skill) -> Text {
 // What this nest alone adds to her record.
 pub fn memories(nest: Nest) -> Text {
   var record = Record()
-  record.remember(nest.leaf, nest.remains)
+  record.remember(nest)
   tallies = Fiber.all.filter_map(fiber => {
     tally = record.tally(:fiber(fiber))
     if tally.tried > 0 { "{fiber.label}, {tally.held} of {tally.tried}" } else { none }
