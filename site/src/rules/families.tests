@@ -47,7 +47,16 @@ pub fn darzis_ten_nests() -> List<Nest> {
 // It's Summer, year 4, with two mornings left.
 pub fn darzi_the_master() -> Game { read_game(saved_family(darzis_ten_nests())) }
 
-// Sui took over then. Her eighth nest, in Monsoon, year 6, fledged four and held this much.
+// It's Spring, year 4, and Sui has just taken over. Darzi trusted cotton most, then silk, then
+// grass.
+pub fn suis_first_spring(tray: [Fiber] = [:cotton, :cotton, :cotton, :cotton]) -> Text {
+  failed = [Fiber.silk, :grass].map(fiber => nest_of([1, 3, 5], fiber, leaf: :turmeric))
+  sampler = failed + List.filled(6, nest_of(all_rows, :cotton)) + [nest_holding(100)]
+  saved_family(sampler, [handover_at(9)], skills: Skills(), tray: tray, mornings_left: 0)
+}
+
+// Sui took over in Summer, year 4. Her eighth nest, in Monsoon, year 6, fledged four and held
+// this much.
 pub fn suis_eighth_nest(grams: Int) -> Text {
   hers = List.filled(7, nest_of(all_rows, :silk)) + [nest_holding(grams)]
   saved_family(darzis_ten_nests() + hers, [handover_at(10)])

@@ -16,6 +16,8 @@ pub Bird is Json
 
 pub fn Bird.daughter(self) -> Bird? { Bird.all.get(Int(self) + 1) }
 
+pub fn Bird.mother(self) -> Bird? { Bird.all.get(Int(self) - 1) }
+
 // Her mother comes to this many of an apprentice's nests.
 pub const visited_nests = 3
 

@@ -54,7 +54,7 @@ test "she chooses by her own record, which counts only her own nest" (seed: u16)
   var game = sui_the_beginner()
   expect darzi_the_master().favorite_leaf() == :almond
   nest = game.build_nest(seed)
-  fetched = nest.moves.filter_map(move => if move is :thread(pass) | :miss_hole(pass) {
+  fetched = nest.own_moves().filter_map(move => if move is :thread(pass) | :miss_hole(pass) {
     pass.strand.fiber
   } else {
     none

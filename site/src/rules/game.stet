@@ -5,13 +5,13 @@ import ./beak { Beak, stays_on_the_leaf }
 import ./calendar { Season }
 import ./choices { Offer, strands_in }
 import ./drill { Drill, scrap_leaf }
-import ./family { Bird, Handover, are_visits_due, is_line_of_masters }
+import ./family { Bird, Handover, are_visits_due, is_line_of_masters, visited_nests }
 import ./garden { Bed, Garden, Plant }
 import ./materials { Fiber, Leaf, Strand }
 import ./nest { Nest }
 import ./prospects
 import ./record { Material, Record, successes, tries }
-import ./sewing
+import ./sewing { Mother }
 import ./sketch { sketch_of }
 import ./skills { Skill, Skills, uses }
 import ./supplies { Supplies }
@@ -178,16 +178,18 @@ pub fn Game.hand_on(edit self, mother: Bird, gift: Skill) -> Bool {
   true
 }
 
+pub fn Game.record(self) -> Record { @record_of(@bird()) }
+
 // Her record is worked out from her own nests, so it can't disagree with them.
-pub fn Game.record(self) -> Record {
-  spec hers = @nests_of(@bird())
+pub fn Game.record_of(self, bird: Bird) -> Record {
+  spec hers = @nests_of(bird)
   claim every material: Material {
     result.tally(material).tried == hers.sum(nest => tries(material, nest))
       and result.tally(material).held == hers.sum(nest => successes(material, nest))
   }
 
   var record = Record()
-  for nest in @nests_of(@bird()) { record.remember(nest) }
+  for nest in @nests_of(bird) { record.remember(nest) }
   record
 }
 
@@ -256,6 +258,13 @@ spec fn Game.offer(self, seed: Int) -> Offer {
   Offer { strands, record: @record(), can_measure: @skills.has(:measuring) }
 }
 
+// This is none unless the next nest is one of an apprentice's first three.
+fn Game.mother_on_call(self) -> Mother? {
+  bird = try @bird().mother()
+  if @nests_of(@bird()).size >= visited_nests { return none }
+  Mother { bird, record: @record_of(bird), bundles: @supplies.tray }
+}
+
 // She sews a nest, it's put to the test, and the next season begins.
 pub fn Game.build_nest(edit self, seed: Int) -> Nest {
   claim @sampler == old @sampler + [result]
@@ -306,7 +315,7 @@ pub fn Game.build_nest(edit self, seed: Int) -> Nest {
   var rng = random.stream(seed, 1)
   strands = @supplies.strands(@litter(), edit rng)
   leaf = @favorite_leaf()
-  work = sewing.sew(Beak { skills: @skills, leaf, rng }, @record(), strands)
+  work = sewing.sew(Beak { skills: @skills, leaf, rng }, @record(), strands, @mother_on_call())
   nest = Nest(work, leaf, @season(), seed)
   proof skills.work_leaves_a_trace(nest.moves)
   proof choices.nest_has_what_she_fetched(nest)

@@ -2,7 +2,7 @@
 import ./beak { Beak, ideal_spot, row_count, stays_on_the_leaf }
 import ./choices { Offer, times_fetched }
 import ./family { Bird }
-import ./materials { Strand }
+import ./materials { Fiber, Strand }
 import ./mending { has_only_rungs, is_nearest, is_worn_from }
 import ./moves { Move }
 import ./record { Record }
@@ -42,6 +42,19 @@ pub fn Work.demonstrate(edit self, mother: Bird, pass: Pass) {
   @visit = Visit { mother, at }
 }
 
+// A mother who's ready to visit, with the record that she retired with and the tray's bundles.
+pub data Mother { bird: Bird, record: Record, bundles: List<Fiber> }
+
+// The stitch that she'd sew at the tip. She measures by eye, as every master can.
+fn Mother.choose_pass(self, seam: Seam, strands: [Strand]) -> Pass? {
+  left = try nearest_hole(seam, :left, row_count - 1)
+  right = try nearest_hole(seam, :right, row_count - 1)
+  likely = strands.filter(
+    strand => @bundles.has(strand.fiber) and seam.can_join(Pass { strand, left, right })
+  )
+  Pass { strand: try @record.choose_strand(likely), left, right }
+}
+
 type Tailor {
   beak: Beak,
   record: Record,
@@ -60,8 +73,8 @@ type Tailor {
   claim every method { identical(@offer, old @offer) }
 
 // She pierces both edges, and then joins them straight across, from the tip upward. Her knacks add
-// more passes.
-pub fn sew(take beak: Beak, record: Record, strands: [Strand]) -> Work {
+// more passes. If her mother sews the rung at the tip, she finds it done and goes on to the next.
+pub fn sew(take beak: Beak, record: Record, strands: [Strand], mother: Mother?) -> Work {
   spec offer = Offer { strands, record, can_measure: (old beak).skills.has(:measuring) }
   claim offer.accounts_for(result.moves)
   claim stays_on_the_leaf(result.moves)
@@ -76,6 +89,7 @@ pub fn sew(take beak: Beak, record: Record, strands: [Strand]) -> Work {
     for row in 0..row_count { tailor.pierce(side, row) }
   }
 
+  if mother is some(visitor) { tailor.watch(visitor) }
   tailor.sew_rungs()
   if skills.has(:mending) { tailor.sew_rungs() }
   proof mending.rungs_are_no_more_than_rows(tailor.work.seam)
@@ -103,6 +117,12 @@ fn Tailor.pierce(edit self, side: Side, row: Int) {
   peck = @beak.peck(side, row)
   @work.make(peck)
   if peck is :miss_leaf(_) and @beak.skills.has(:second_peck) { @work.make(@beak.peck(side, row)) }
+}
+
+fn Tailor.watch(edit self, mother: Mother) {
+  pass = mother.choose_pass(@work.seam, @strands) else return
+  _ = @strands.remove(@strands.find(pass.strand) else panic("she chose a strand that isn't there"))
+  @work.demonstrate(mother.bird, pass)
 }
 
 fn Tailor.sew_rungs(edit self) {

@@ -1,13 +1,19 @@
 import random
-import ./materials { Fiber }
+import ./seam { Spot }
 import ./skills { Level, Skills, uses }
 
 fn many(count: Size, fiber: Fiber, length: u8) -> List<Strand> {
   List.filled(count, Strand { fiber, length })
 }
 
-fn work_of(skills: Skills, strands: [Strand], seed: Int = 1, record: Record = Record()) -> Work {
-  sew(Beak { skills, leaf: :almond, rng: random.new(seed) }, record, strands)
+fn work_of(
+  skills: Skills,
+  strands: [Strand],
+  seed: Int = 1,
+  record: Record = Record(),
+  mother: Mother? = none,
+) -> Work {
+  sew(Beak { skills, leaf: :almond, rng: random.new(seed) }, record, strands, mother)
 }
 
 const master = Skills(piercing: 100, threading: 100, tightening: 100)
@@ -100,4 +106,65 @@ test "she never threads a hole that she has torn" {
       move.apply(edit seam)
     }
   }
+}
+
+// She trusts silk most, and then cotton, apart from litter that she never tried.
+fn darzi_with(bundles: List<Fiber>) -> Mother {
+  var record = Record()
+  for has_held in [true, true, false] { record.note(:fiber(:silk), has_held) }
+  for has_held in [true, false] { record.note(:fiber(:cotton), has_held) }
+  Mother { bird: :darzi, record, bundles }
+}
+
+test "a mother takes the strand that she trusts most of those that will reach, and never litter" {
+  strands = many(1, :noodle, 60) + many(3, :cotton, 36) + many(1, :cotton, 44) + many(4, :silk, 34)
+  chosen = [u8(8), 12, 17].map(inset => {
+    var seam = Seam()
+    for side in Side.all { seam.pierce(Spot { side, inset, depth: 77 }) }
+    darzi_with([:silk, :cotton]).choose_pass(seam, strands)?.strand
+  })
+
+  // Those holes are 32, 40 and 50 mm apart.
+  expect chosen
+    == [Strand { fiber: :silk, length: 34 }, Strand { fiber: :cotton, length: 44 }, none]
+}
+
+test "she stays away if an edge has no hole" {
+  side = each(Side.all)
+  var seam = Seam()
+  for row in 0..row_count { seam.pierce(ideal_spot(side, row)) }
+  expect darzi_with([:cotton]).choose_pass(seam, many(4, :cotton, 90)) is none
+}
+
+test "if she stays away, her daughter sews just as she would have" (
+  levels: (Level, Level, Level),
+  seed: u16,
+) {
+  skills = Skills(piercing: levels.0, threading: levels.1, tightening: levels.2)
+  strands = many(3, :noodle, 60) + many(4, :cotton, 10)
+  work = work_of(skills, strands, seed: seed, mother: darzi_with([:cotton]))
+  expect work.visit is none and work == work_of(skills, strands, seed: seed)
+}
+
+test "she joins the holes that her daughter would have, after the same pecks" (
+  levels: (Level, Level, Level),
+  seed: u16,
+) {
+  skills = Skills(piercing: levels.0, threading: levels.1, tightening: levels.2)
+  strands = many(30, :cotton, 90)
+  alone = work_of(skills, strands, seed: seed)
+  work = work_of(skills, strands, seed: seed, mother: darzi_with([:cotton]))
+  at = uses(alone.moves, :piercing)
+  if alone.moves.get(at) is some(:thread(pass) | :miss_hole(pass)) {
+    expect work.visit == Visit { mother: :darzi, at }
+    expect work.moves[..at + 2] == alone.moves[..at] + [:thread(pass), :tug(0, :just_right)]
+  } else {
+    expect work == alone
+  }
+}
+
+test "her stitch takes the place of one of her daughter's, and one of the tray's strands" {
+  (strands, stitches) = each((4, 4), (20, 16))
+  work = work_of(master, many(strands, :cotton, 40), mother: darzi_with([:cotton]))
+  expect work.visit is not none and work.seam.holding() == stitches
 }
