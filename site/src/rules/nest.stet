@@ -2,6 +2,7 @@
 import json { Json }
 import random { Rng }
 import ./calendar { Season }
+import ./family { Bird }
 import ./materials { Leaf }
 import ./moves { Move }
 import ./safety {
@@ -201,6 +202,12 @@ pub fn Nest.own_moves(self) -> List<Move> {
 
 pub fn Nest.own_stitches(self) -> [Stitch] {
   if @visit is none { @remains.stitches } else { @remains.stitches[1..] }
+}
+
+// The mother, if it was she who made the move at this position.
+pub fn Nest.visitor_at(self, at: Size) -> Bird? {
+  visit = try @visit
+  if 0 <= at - visit.at <= 1 { visit.mother } else { none }
 }
 
 pub fn Nest.fledglings(self) -> Int {

@@ -146,11 +146,9 @@ test "if she stays away, her daughter sews just as she would have" (
   expect work.visit is none and work == work_of(skills, strands, seed: seed)
 }
 
-test "she joins the holes that her daughter would have, after the same pecks" (
-  levels: (Level, Level, Level),
-  seed: u16,
-) {
-  skills = Skills(piercing: levels.0, threading: levels.1, tightening: levels.2)
+// It takes this many games for the clumsiest bird to leave an edge with no hole.
+test "she joins the holes that her daughter would have, after the same pecks" {
+  (skills, seed) = (each(Skills(piercing: 0), Skills(40, 60, 60), master), each(0..400))
   strands = many(30, :cotton, 90)
   alone = work_of(skills, strands, seed: seed)
   work = work_of(skills, strands, seed: seed, mother: darzi_with([:cotton]))

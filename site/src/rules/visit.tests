@@ -14,7 +14,7 @@ fn fetched(moves: [Move]) -> List<Fiber> {
 }
 
 // With this luck, the holes nearest the tip are 32 mm apart, and Sui threads and tugs five strands.
-const lucky_seed = 640
+pub const lucky_seed = 640
 
 test "Darzi sews the tip of Sui's first nest with cotton, and Sui sews the rest" {
   var game = read_game(suis_first_spring())
@@ -53,7 +53,7 @@ test "Sui learns and remembers only what she did herself, and nothing of Darzi's
   expect untugged > 0
 }
 
-const steady_beak = Skills(piercing: 100)
+pub const steady_beak = Skills(piercing: 100)
 
 // A bird with no nests, whose holes are always 32 mm apart. The garden keeps cotton on the tray.
 fn newcomer(bird: Bird) -> Game {
@@ -83,8 +83,7 @@ test "she stays away from an empty tray, and that nest is still one of the three
 
 // Silk is the gaudier, so a bird with no record takes that first.
 test "she goes by the record that she retired with, and her daughter by her own" {
-  saved = suis_first_spring(tray: [:silk, :cotton, :grass])
-  var game = read_game(saved.replace(json.encode(Skills()), json.encode(steady_beak)))
+  var game = read_game(suis_first_spring(tray: [:silk, :cotton, :grass], skills: steady_beak))
   nest = game.build_nest(each(0..4))
   expect fetched(nest.moves) == [:cotton, :tinsel, :tinsel, :tinsel, :silk, :silk]
 }

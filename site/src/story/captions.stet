@@ -6,6 +6,11 @@ import ../rules/seam { Damage, Seam }
 import ./script { Beat }
 
 pub fn caption(beat: Beat) -> Text {
+  if beat.visitor is some(mother) {
+    deed = if beat.is_tug() { "draws it snug, and flies off" } else { "shows her how" }
+    return "{mother.label} {deed}."
+  }
+
   match beat.action {
     :move(move) => describe_move(move, beat.before)
     :trial(trial) => describe_trial(trial, beat.before.holding() - beat.after.holding())

@@ -1,5 +1,5 @@
 import ../rules/materials { Strand }
-import ../rules/samples { nest_of, rungs }
+import ../rules/samples { nest_of, rungs, visited_nest }
 import ../rules/seam { Pass }
 import ./script
 
@@ -37,4 +37,14 @@ test "a sound nest is told from her inspection to the chicks' first flight" {
 
 test "a cradle with no gap is abandoned for being weak" {
   expect ending(:abandoned, 0, rungs([1, 3, 5], :noodle).seam).starts_with("It wouldn’t bear her")
+}
+
+test "her mother's two moves are told by name, and then she carries on" {
+  expect script.of_nest(visited_nest(:sui))[3..8].map(caption) == [
+    "She pierces the right edge.",
+    "Sui shows her how.",
+    "Sui draws it snug, and flies off.",
+    "She threads 40 mm of grass across 32 mm.",
+    "She draws it snug.",
+  ]
 }

@@ -12,24 +12,44 @@ import ./script { Beat }
 pub const perched = Pose { beak: Point(62.0, -23.0), is_flying: false }
 const on_the_rim = Pose { beak: Point(-5.0, -46.0), tilt: -8.0, is_flying: false }
 const at_the_tray = Pose { beak: tray_place.plus(-8.0, -7.0), tilt: -40.0 }
+const watching = Pose { beak: Point(54.0, -12.5), tilt: -15.0, is_flying: false }
+
+// Her mother comes and goes beyond the picture's right edge.
+const arriving = Pose { beak: Point(152.0, 30.0) }
+const gone = Pose { beak: Point(232.0, 36.0), facing: -1.0, tilt: 10.0 }
 
 // A pose, and the time by which she reaches it.
 type Cue = (F64, Pose)
 
 // A beat, with all that can be worked out before it plays.
-pub type Shot { pub readonly beat: Beat, before: Pouch, after: Pouch, start: Pose }
+pub type Shot {
+  pub readonly beat: Beat,
+  before: Pouch,
+  after: Pouch,
+  start: Pose = perched,
+  visitors_start: Pose = arriving,
+}
 
 pub fn Shot.new(beats: [Beat], at: Size) -> Shot {
-  start = if at == 0 { perched } else { shot_of(beats[at - 1], perched).pose(1.0) }
-  shot_of(beats[at], start)
+  if at == 0 { return shot_of(beats[at]) }
+  last = shot_of(beats[at - 1])
+  Shot {
+    ..shot_of(beats[at]),
+    start: last.pose(1.0),
+    visitors_start: last.visitors_pose(1.0) else arriving,
+  }
 }
 
-fn shot_of(beat: Beat, start: Pose) -> Shot {
-  Shot { beat, before: Pouch(beat.before), after: Pouch(beat.after), start }
+fn shot_of(beat: Beat) -> Shot {
+  Shot { beat, before: Pouch(beat.before), after: Pouch(beat.after) }
 }
 
-// A blunder takes longer, so that there's time to see it.
+// A blunder takes longer, so that there's time to see it, and so does her mother's stitch.
 pub fn Shot.seconds(self) -> F64 {
+  if @beat.visitor is not none {
+    return if @beat.is_tug() { 2.0 } else { 3.0 }
+  }
+
   usual = match @beat.action {
     :move(:pierce(_) | :miss_leaf(_)) => 0.5
     :move(:thread(_) | :miss_hole(_)) => 1.2
@@ -62,9 +82,21 @@ pub fn Shot.swing(self, time: F64, wind: Int) -> F64 {
   force * (time * tau * 1.5).sin() * (1.0 - time)
 }
 
+// While her mother sews, she watches from the bough.
 pub fn Shot.pose(self, time: F64) -> Pose {
-  var last: Cue = (0.0, @start)
-  for (due, pose) in @cues() {
+  follow(@start, if @beat.visitor is none { @cues() } else { [(0.2, watching)] }, time)
+}
+
+pub fn Shot.visitors_pose(self, time: F64) -> Pose? {
+  if @beat.visitor is none { return none }
+  var cues = @cues()
+  if @beat.is_tug() { cues.push((1.0, gone)) }
+  follow(@visitors_start, cues, time)
+}
+
+fn follow(start: Pose, cues: [Cue], time: F64) -> Pose {
+  var last: Cue = (0.0, start)
+  for (due, pose) in cues {
     if time < due { return last.1.toward(pose, ease(time, last.0, due)) }
     last = (due, pose)
   }
@@ -128,10 +160,10 @@ fn Shot.tugging(self, pass: Pass, pull: Pull) -> List<Cue> {
   ]
 }
 
-// The strand that's in her beak, and its path.
+// The strand that's in the beak of whoever is sewing, and its path.
 pub fn Shot.carried(self, time: F64) -> (Fiber, Text)? {
   if time >= @impact() { return none }
-  (beak, seam) = (@pose(time).beak, @beat.before)
+  (beak, seam) = ((@visitors_pose(time) else @pose(time)).beak, @beat.before)
   match @beat.action {
     :move(:thread(pass) | :miss_hole(pass)) if time > 0.6 =>
       (pass.strand.fiber, sagging(@pouch(time).ends(seam, pass).0, beak, 6.0))

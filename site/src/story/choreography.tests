@@ -1,6 +1,6 @@
 import ../rules/moves { Move }
 import ../rules/nest { Nest }
-import ../rules/samples { all_rows, nest_of, rungs }
+import ../rules/samples { all_rows, nest_of, rungs, visited_nest }
 import ./captions
 import ./script
 
@@ -11,9 +11,22 @@ test "a hole appears at the tip of her beak, at the moment that she strikes" {
 }
 
 test "she never jumps between one beat and the next" {
-  beats = script.of_nest(nest_of(all_rows, :cotton))
+  beats = script.of_nest(each(nest_of(all_rows, :cotton), visited_nest(:darzi)))
   for at in 1..beats.size {
     expect Shot(beats, at).pose(0.0).beak == Shot(beats, at - 1).pose(1.0).beak
+  }
+}
+
+test "her mother flies in from outside the picture, sews while she watches, and flies out again" {
+  beats = script.of_nest(visited_nest(:darzi))
+  (threading, tugging) = (Shot(beats, 4), Shot(beats, 5))
+  expect threading.visitors_pose(0.0) == arriving and tugging.visitors_pose(1.0) == gone
+  expect threading.visitors_pose(0.6)?.beak == Point(-16.0, 77.0)
+  expect threading.visitors_pose(1.0)?.beak == tugging.visitors_pose(0.0)?.beak
+  expect threading.pose(0.6) == watching and tugging.pose(0.5) == watching
+  expect threading.carried(0.3) == (Fiber.cotton, dangling(at_the_tray.beak, 36.0 * 0.7))
+  for at in 0..beats.size {
+    expect (Shot(beats, at).visitors_pose(0.5) is not none) == (at is 4 | 5)
   }
 }
 

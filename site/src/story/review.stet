@@ -17,9 +17,9 @@ pub fn verdict(nest: Nest) -> Text {
   }
 }
 
-// How one skill served her in a nest.
+// How one skill served her in a nest. Any blunder is hers, since her mother makes none.
 pub fn score(nest: Nest, skill: Skill) -> Text {
-  tries = uses(nest.moves, skill)
+  tries = uses(nest.own_moves(), skill)
   if tries == 0 { return "not used" }
   blunders = script.of_nest(nest)
     .count(beat => beat.is_blunder() and beat.action is :move(move) and skill_of(move) == skill)

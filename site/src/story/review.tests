@@ -1,5 +1,5 @@
 import ../rules/families { forebears_of, read_game, saved_family, year_ending_in }
-import ../rules/samples { all_rows, frail_nest, nest_holding, nest_of, rungs }
+import ../rules/samples { all_rows, frail_nest, nest_holding, nest_of, rungs, visited_nest }
 import ../rules/seam { Spot }
 
 const fiber_broke =
@@ -13,6 +13,13 @@ test "a score leaves out the blunders, and says when a skill wasn't used" {
   work.make(:pierce(spot))
   nest = Nest(work, :teak, :spring, 1)
   expect score(nest, :piercing) == "1 of 3 went right" and score(nest, :threading) == "not used"
+}
+
+test "her scores and her memories leave out her mother's stitch" {
+  nest = visited_nest(:darzi)
+  expect Skill.all.map(skill => score(nest, skill))
+    == ["4 of 4 went right", "1 of 1 went right", "1 of 1 went right"]
+  expect memories(nest) == "She’ll remember what held: grass, 1 of 1."
 }
 
 test "a lost cradle is blamed on whichever of its leaf and its fiber gave way" {

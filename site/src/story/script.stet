@@ -1,5 +1,6 @@
 // Retells a drill or a nest as a list of beats, for the page to play one after another.
 import ../rules/drill { Drill }
+import ../rules/family { Bird }
 import ../rules/materials { Fiber }
 import ../rules/moves { Move }
 import ../rules/nest { Nest, Outcome, Trial }
@@ -16,6 +17,8 @@ pub type Beat {
   pub readonly before: Seam,
   pub readonly after: Seam,
   pub readonly brood: Brood,
+  // Her mother, if it's she who makes the move.
+  pub readonly visitor: Bird?,
 }
   // A move only names holes and stitches that are in the picture, and the picture changes by just
   // what the caption tells of.
@@ -38,9 +41,10 @@ spec fn is_unbroken(beats: [Beat]) -> Bool {
 type Script { seam: Seam, brood: Brood = Brood {}, beats: List<Beat> = [] }
   claim is_unbroken(@beats) and (@beats.is_empty() or @beats[@beats.size - 1].after == @seam)
 
-fn Script.add(edit self, action: Action) {
+fn Script.add(edit self, action: Action, visitor: Bird? = none) {
   proved require if action is :move(move) { sketch_of(@seam).allows(move) }
-  claim @beats == old @beats + [Beat { action, before: old @seam, after: @seam, brood: @brood }]
+  claim @beats
+    == old @beats + [Beat { action, before: old @seam, after: @seam, brood: @brood, visitor }]
   claim @brood == old @brood and sketch_of(@seam) == after_action(sketch_of(old @seam), action)
 
   before = copy @seam
@@ -50,7 +54,7 @@ fn Script.add(edit self, action: Action) {
     :lay | :ending(_) | :rest => {}
   }
 
-  @beats.push(Beat { action, before, after: @seam, brood: @brood })
+  @beats.push(Beat { action, before, after: @seam, brood: @brood, visitor })
 }
 
 pub fn of_drill(drill: Drill) -> List<Beat> {
@@ -84,7 +88,7 @@ pub fn of_nest(nest: Nest) -> List<Beat> {
       beat.action == :move(nest.moves[at]) and beat.brood.count == 0
     }
 
-    script.add(:move(move))
+    script.add(:move(move), visitor: nest.visitor_at(done))
   }
 
   spec sewing = script.beats
@@ -121,6 +125,8 @@ pub fn Beat.is_blunder(self) -> Bool {
     else => true
   }
 }
+
+pub fn Beat.is_tug(self) -> Bool { @action is :move(:tug(_, _)) }
 
 pub fn Beat.is_gust(self) -> Bool { @action is :trial(trial) and trial.strain == :gust }
 

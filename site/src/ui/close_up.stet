@@ -41,6 +41,7 @@ pub view CloseUp(nest: Nest, turn: Size, on.close) {
     <hgroup>
       <h2>"{date_of(turn)}: {review.verdict(nest)}"</h2>
       <p>"Sewn in {nest.leaf.label}. {captions.ending(nest.outcome, nest.eggs, nest.remains)}"</p>
+      if nest.visit is some(visit) { <p>"{visit.mother.label} sewed stitch 1."</p> }
     </hgroup>
     <tabs.Tabs
       id="occasions"

@@ -52,6 +52,7 @@ view Performance(shot: Shot, time: F64, bird: Bird, leaf: Leaf, season: Season) 
     </Cradle>
     if shot.carried(time) is some((fiber, path)) { <Thread fiber={fiber} path={path}/> }
     <Tailorbird pose={shot.pose(time)} bird={bird}/>
+    if shot.visitors_pose(time) is some(pose) { <Tailorbird pose={pose} bird={shot.beat.visitor}/> }
   </g>
   if shot.beat.is_gust() { <Gust wind={season.wind} time={time}/> }
   if time >= shot.impact() and captions.cry(shot.beat) is some(cry) {
