@@ -1,11 +1,14 @@
 // What it means for a nest to be sewn by her record, from the strands that were there. None of this
 // runs in the page.
 import ./materials { Fiber, Strand }
+import ./mending { is_rung }
 import ./moves { Move }
 import ./nest { Nest, Trial }
 import ./record { Record }
 import ./seam { Damage, Pass }
+import ./sewing { Mother }
 import ./sketch { Sketch, are_possible, sewn, sketch_of }
+import ./visit { Visit }
 
 // What she has to choose from as she begins a nest, and what she goes by.
 pub spec data Offer { strands: List<Strand>, record: Record, can_measure: Bool }
@@ -28,11 +31,53 @@ pub spec fn Offer.is_first_choice(self, earlier: [Move], pass: Pass) -> Bool {
   }
 }
 
-// Each time that she fetched a strand, it was her first choice of those that were open to her.
-pub spec fn Offer.accounts_for(self, moves: [Move]) -> Bool {
+// Each time that she fetched a strand, it was her first choice of those that were open to her. The
+// one that her mother fetched is left to `is_visited_by`.
+pub spec fn Offer.accounts_for(self, moves: [Move], visit: Visit?) -> Bool {
   every at in 0..moves.size {
-    if moves[at] is :thread(pass) | :miss_hole(pass) { @is_first_choice(moves[..at], pass) }
+    if moves[at] is :thread(pass) | :miss_hole(pass) and visit?.at != at {
+      @is_first_choice(moves[..at], pass)
+    }
   }
+}
+
+pub spec fn pecks_in(moves: [Move]) -> [Move] {
+  moves.filter(move => move is :pierce(_) | :miss_leaf(_))
+}
+
+// The pass is between the holes that are nearest to the last of the six rows, with a strand from
+// the bundles that will reach.
+pub spec fn could_sew(mother: Mother, strands: [Strand], leaf: Sketch, pass: Pass) -> Bool {
+  is_rung(leaf.holes, pass, 5)
+    and strands.has(pass.strand)
+    and mother.bundles.has(pass.strand.fiber)
+    and leaf.can_join(pass)
+}
+
+// It's her first choice of the passes that she could sew, and is none only if there are none.
+pub spec fn would_sew(mother: Mother, strands: [Strand], leaf: Sketch, chosen: Pass?) -> Bool {
+  (chosen is not some(pass) or could_sew(mother, strands, leaf, pass)) and every other: Pass {
+    if could_sew(mother, strands, leaf, other) {
+      chosen is some(best) and mother.record.prefers_fiber(best.strand.fiber, other.strand.fiber)
+    }
+  }
+}
+
+// If there was a mother to come, she came after the last peck and sewed as she would, or else had
+// nothing that she could sew. Nobody else came.
+pub spec fn is_visited_by(
+  mother: Mother?,
+  strands: [Strand],
+  moves: [Move],
+  visit: Visit?,
+) -> Bool {
+  visitor = mother else return visit is none
+  pecks = pecks_in(moves)
+  if visit is none { return would_sew(visitor, strands, sewn(pecks), none) }
+  visit?.mother == visitor.bird
+    and visit?.at == pecks.size
+    and moves.get(pecks.size) is some(:thread(pass))
+    and would_sew(visitor, strands, sewn(pecks), pass)
 }
 
 // Every strand that's in the leaf, whether it holds, has broken or hangs loose.

@@ -49,7 +49,10 @@ pub fn darzi_the_master() -> Game { read_game(saved_family(darzis_ten_nests())) 
 
 // It's Spring, year 4, and Sui has just taken over. Darzi trusted cotton most, then silk, then
 // grass.
-pub fn suis_first_spring(tray: [Fiber] = [:cotton, :cotton, :cotton, :cotton], skills: Skills = Skills()) -> Text {
+pub fn suis_first_spring(
+  tray: [Fiber] = [:cotton, :cotton, :cotton, :cotton],
+  skills: Skills = Skills(),
+) -> Text {
   failed = [Fiber.silk, :grass].map(fiber => nest_of([1, 3, 5], fiber, leaf: :turmeric))
   sampler = failed + List.filled(6, nest_of(all_rows, :cotton)) + [nest_holding(100)]
   saved_family(sampler, [handover_at(9)], skills: skills, tray: tray, mornings_left: 0)

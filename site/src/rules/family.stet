@@ -62,3 +62,10 @@ pub proof fn old_games_are_as_they_were(sampler: [Nest], turn: Size) {
   claim Bird.darzi.is_masterpiece(sampler[turn], turn)
     == (sampler[turn].fledglings() == 4 and turn % 3 == 2)
 }
+
+// Before there were visits, no nest had one.
+pub proof fn old_families_are_as_they_were(handovers: [Handover], sampler: [Nest]) {
+  require every nest in sampler { nest.visit is none }
+  claim are_visits_due(handovers, sampler)
+  claim every nest in sampler { nest.own_stitches() == nest.remains.stitches }
+}

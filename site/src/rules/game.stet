@@ -3,7 +3,7 @@ import json { Json }
 import random
 import ./beak { Beak, stays_on_the_leaf }
 import ./calendar { Season }
-import ./choices { Offer, strands_in }
+import ./choices { Offer, is_visited_by, strands_in }
 import ./drill { Drill, scrap_leaf }
 import ./family { Bird, Handover, are_visits_due, is_line_of_masters, visited_nests }
 import ./garden { Bed, Garden, Plant }
@@ -15,6 +15,7 @@ import ./sewing { Mother }
 import ./sketch { sketch_of }
 import ./skills { Skill, Skills, uses }
 import ./supplies { Supplies }
+import ./visit
 
 pub const mornings_in_a_season = 3
 type Mornings = Int where 0 <= it <= mornings_in_a_season
@@ -121,6 +122,16 @@ pub proof fn every_nest_has_one_bird(game: Game, turn: Size) {
   claim Int(game.bird_at(turn)) <= Int(game.bird())
 }
 
+// This is the rule in the README's own numbers, so that a slip in family.stet can't hide.
+pub proof fn a_mother_sews_only_in_her_daughters_first_three(game: Game, turn: Size) {
+  require turn < game.turn()
+
+  spec bird = game.bird_at(turn)
+  claim if game.sampler[turn].visit is some(visit) {
+    Int(visit.mother) + 1 == Int(bird) and turn < game.first_turn(bird) + 3
+  }
+}
+
 // One who's still to come has a beginner's.
 pub fn Game.skills_of(self, bird: Bird) -> Skills {
   if @is_retired(bird) { return @handovers[Int(bird)].final_skills }
@@ -210,6 +221,11 @@ pub fn Game.best_capacity(self) -> Int {
   prospects.best_capacity(@supplies.fibers(@litter()), @favorite_leaf(), stitches)
 }
 
+// No cradle holds enough for a masterpiece until she can measure, so every mother can.
+pub proof fn a_master_can_measure(game: Game) {
+  claim game.skills.has(:measuring) or game.best_capacity() < 100
+}
+
 // All that she has tried or can get at now, with her first choice first.
 pub fn Game.known_materials(self) -> List<Material> {
   record = @record()
@@ -260,6 +276,13 @@ spec fn Game.offer(self, seed: Int) -> Offer {
 
 // This is none unless the next nest is one of an apprentice's first three.
 fn Game.mother_on_call(self) -> Mother? {
+  claim (result is none) == (@bird() == :darzi or @nests_of(@bird()).size >= 3)
+  claim if result is some(mother) {
+    Int(mother.bird) + 1 == Int(@bird())
+      and mother.record == @record_of(mother.bird)
+      and mother.bundles == @supplies.tray
+  }
+
   bird = try @bird().mother()
   if @nests_of(@bird()).size >= visited_nests { return none }
   Mother { bird, record: @record_of(bird), bundles: @supplies.tray }
@@ -289,7 +312,14 @@ pub fn Game.build_nest(edit self, seed: Int) -> Nest {
   spec was = old self
   claim was.garden.leaves().has(result.leaf)
   claim every leaf in was.garden.leaves() { was.record().prefers_leaf(result.leaf, leaf) }
-  claim was.offer(seed).accounts_for(result.moves)
+  claim was.offer(seed).accounts_for(result.moves, result.visit)
+
+  // Her mother comes whenever she's due and can, and sews with a bundle's strand and never litter.
+  claim is_visited_by(was.mother_on_call(), was.offer(seed).strands, result.moves, result.visit)
+  claim if result.visit is not none {
+    spec fiber = result.remains.stitches[0].pass.strand.fiber
+    was.supplies.tray.has(fiber) and not was.litter().has(fiber)
+  }
 
   // No strand comes from nowhere, is used twice, or is longer than its fiber grows.
   claim every strand: Strand {
@@ -318,6 +348,7 @@ pub fn Game.build_nest(edit self, seed: Int) -> Nest {
   work = sewing.sew(Beak { skills: @skills, leaf, rng }, @record(), strands, @mother_on_call())
   nest = Nest(work, leaf, @season(), seed)
   proof skills.work_leaves_a_trace(nest.moves)
+  proof visit.a_mother_sews_just_the_first_stitch(nest)
   proof choices.nest_has_what_she_fetched(nest)
   spec used = strands_in(sketch_of(nest.remains))
   prove every strand in used { strands.has(strand) }
@@ -334,6 +365,7 @@ pub fn Game.build_nest(edit self, seed: Int) -> Nest {
     sewing.stitches_planned(@skills),
   )
 
+  prove nest.capacity() <= @best_capacity()
   @skills.learn(nest.own_moves(), :nest, gift: @gift_of(@bird()))
   @sampler.push(nest)
   @garden.grow()

@@ -10,6 +10,8 @@ fn best_grip(fiber: Fiber, leaf: Leaf) -> Int { min(fiber.strength, leaf.toughne
 
 // `fibers` has an item for each strand. She's taken to use the strongest, whatever their length.
 pub fn best_capacity(fibers: [Fiber], leaf: Leaf, stitches: Size) -> Int {
+  claim result <= 12 * stitches
+
   strongest_first = fibers.sorted_by(fiber => -fiber.strength)
   strongest_first[..min(stitches, fibers.size)].sum(fiber => best_grip(fiber, leaf))
 }

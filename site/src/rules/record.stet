@@ -76,7 +76,9 @@ pub fn Record.remember(edit self, nest: Nest) {
       and @tally(material).held == old @tally(material).held + successes(material, nest)
   }
 
-  for stitch in nest.own_stitches() {
+  stitches = nest.own_stitches()
+  prove stitches == her_stitches(nest)
+  for stitch in stitches {
     @note(:fiber(stitch.pass.strand.fiber), stitch.state.is_holding)
     @note(:leaf(nest.leaf), stitch.state.is_holding)
   }

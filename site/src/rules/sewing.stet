@@ -1,12 +1,12 @@
 // The order in which the bird goes about a nest.
 import ./beak { Beak, ideal_spot, row_count, stays_on_the_leaf }
-import ./choices { Offer, times_fetched }
+import ./choices { Offer, is_visited_by, pecks_in, times_fetched, would_sew }
 import ./family { Bird }
 import ./materials { Fiber, Strand }
 import ./mending { has_only_rungs, is_nearest, is_worn_from }
 import ./moves { Move }
 import ./record { Record }
-import ./seam { Pass, Seam, Side }
+import ./seam { Pass, Seam, Side, Stitch }
 import ./sketch { are_possible, sewn, sketch_of }
 import ./skills { Skills }
 import ./visit { Visit }
@@ -18,7 +18,7 @@ pub type Work {
   pub readonly visit: Visit? = none,
 }
   claim are_possible(@moves) and sketch_of(@seam) == sewn(@moves)
-  claim if @visit is some(visit) { visit.fits(@moves) }
+  claim if @visit is some(visit) { visit.fits(@moves) and not @seam.stitches.is_empty() }
 
 pub fn Work.new() -> Work { Work {} }
 
@@ -35,6 +35,10 @@ pub fn Work.make(edit self, move: Move) {
 // The mother sews the first stitch. She doesn't slip, and pulls it snug with one tug.
 pub fn Work.demonstrate(edit self, mother: Bird, pass: Pass) {
   proved require @moves.all(move => move is :pierce(_) | :miss_leaf(_)) and @seam.can_join(pass)
+  proved require @visit is none and @seam.stitches.is_empty()
+  claim @moves == old @moves + [:thread(pass), :tug(0, :just_right)]
+  claim @visit == Visit { mother, at: old @moves.size }
+  claim @seam.holes == old @seam.holes and @seam.stitches == [Stitch { pass, state: :snug }]
 
   at = @moves.size
   @make(:thread(pass))
@@ -47,6 +51,8 @@ pub data Mother { bird: Bird, record: Record, bundles: List<Fiber> }
 
 // The stitch that she'd sew at the tip. She measures by eye, as every master can.
 fn Mother.choose_pass(self, seam: Seam, strands: [Strand]) -> Pass? {
+  claim would_sew(self, strands, sketch_of(seam), result)
+
   left = try nearest_hole(seam, :left, row_count - 1)
   right = try nearest_hole(seam, :right, row_count - 1)
   likely = strands.filter(
@@ -63,7 +69,7 @@ type Tailor {
   offer: ProofOnly<Offer>,
 }
   claim identical(@offer.record, @record) and @offer.can_measure == @beak.skills.has(:measuring)
-  claim @offer.accounts_for(@work.moves)
+  claim @offer.accounts_for(@work.moves, @work.visit)
   claim stays_on_the_leaf(@work.moves)
   // Each strand is either still on the tray or has been fetched.
   claim every strand: Strand {
@@ -71,12 +77,16 @@ type Tailor {
       == @offer.strands.count_of(strand)
   }
   claim every method { identical(@offer, old @offer) }
+  claim every method except [watch] { @work.visit == old @work.visit }
+  claim every method except [pierce] { pecks_in(@work.moves) == pecks_in(old @work.moves) }
+  claim every method { (old @work.moves).is_prefix_of(@work.moves) }
 
 // She pierces both edges, and then joins them straight across, from the tip upward. Her knacks add
 // more passes. If her mother sews the rung at the tip, she finds it done and goes on to the next.
 pub fn sew(take beak: Beak, record: Record, strands: [Strand], mother: Mother?) -> Work {
   spec offer = Offer { strands, record, can_measure: (old beak).skills.has(:measuring) }
-  claim offer.accounts_for(result.moves)
+  claim offer.accounts_for(result.moves, result.visit)
+  claim is_visited_by(mother, strands, result.moves, result.visit)
   claim stays_on_the_leaf(result.moves)
   claim result.seam.holding() <= stitches_planned((old beak).skills)
   claim every strand: Strand {
@@ -112,7 +122,9 @@ pub fn stitches_planned(skills: Skills) -> Int {
 
 fn Tailor.pierce(edit self, side: Side, row: Int) {
   proved require 0 <= row < row_count
+  proved require @work.visit is none
   claim @work.seam.stitches == old @work.seam.stitches
+  claim every move in @work.moves[old @work.moves.size..] { move is :pierce(_) | :miss_leaf(_) }
 
   peck = @beak.peck(side, row)
   @work.make(peck)
@@ -120,6 +132,11 @@ fn Tailor.pierce(edit self, side: Side, row: Int) {
 }
 
 fn Tailor.watch(edit self, mother: Mother) {
+  proved require @work.moves.all(move => move is :pierce(_) | :miss_leaf(_))
+  proved require @work.visit is none and @work.seam.stitches.is_empty()
+  claim is_visited_by(mother, old @strands, @work.moves, @work.visit)
+  claim has_only_rungs(@work.seam)
+
   pass = mother.choose_pass(@work.seam, @strands) else return
   _ = @strands.remove(@strands.find(pass.strand) else panic("she chose a strand that isn't there"))
   @work.demonstrate(mother.bird, pass)
@@ -166,7 +183,7 @@ fn Tailor.choose_strand(self, left: Size, right: Size) -> Strand? {
 }
 
 fn Tailor.tighten(edit self, stitch: Size) {
-  proved require stitch < @work.seam.stitches.size
+  proved require stitch < @work.seam.stitches.size and (@work.visit is none or stitch > 0)
   claim is_worn_from(old @work.seam, @work.seam)
 
   tug = @beak.tug(@work.seam, stitch)
@@ -180,6 +197,9 @@ fn Tailor.tighten(edit self, stitch: Size) {
 fn nearest_hole(seam: Seam, side: Side, row: Int) -> Size? {
   proved require 0 <= row < row_count
   claim if result is some(at) { is_nearest(seam.holes, side, row, at) }
+  claim if result is none {
+    every hole in seam.holes { hole.spot.side != side or hole.is_torn }
+  }
 
   var usable = List<Size>()
   for at, hole in seam.holes {

@@ -74,6 +74,16 @@ pub fn of_nest(nest: Nest) -> List<Beat> {
   claim result[result.size - 1].after == nest.remains
   claim result[result.size - 1].action == :ending(nest.outcome)
 
+  // Her mother makes the two moves of her stitch, and is in no other beat.
+  claim every at, beat in result {
+    beat.visitor
+      == if nest.visit is some(visit) and visit.at <= at < visit.at + 2 {
+        visit.mother
+      } else {
+        none
+      }
+  }
+
   // It shows no egg until she has inspected the cradle, and after that just as many as she laid.
   claim every at, beat in result {
     beat.brood.count == if at > inspection { nest.eggs } else { 0 }
@@ -85,7 +95,9 @@ pub fn of_nest(nest: Nest) -> List<Beat> {
     invariant script.beats.size == done and script.brood.count == 0
     invariant done == 0 or sketch_of(script.beats[0].before) == Sketch {}
     invariant every at, beat in script.beats {
-      beat.action == :move(nest.moves[at]) and beat.brood.count == 0
+      beat.action == :move(nest.moves[at])
+        and beat.brood.count == 0
+        and beat.visitor == nest.visitor_at(at)
     }
 
     script.add(:move(move), visitor: nest.visitor_at(done))
