@@ -189,7 +189,11 @@ pub fn Game.hand_on(edit self, mother: Bird, gift: Skill) -> Bool {
   true
 }
 
-pub fn Game.record(self) -> Record { @record_of(@bird()) }
+pub fn Game.record(self) -> Record {
+  claim result == @record_of(@bird())
+
+  @record_of(@bird())
+}
 
 // Her record is worked out from her own nests, so it can't disagree with them.
 pub fn Game.record_of(self, bird: Bird) -> Record {

@@ -74,6 +74,7 @@ pub proof fn no_seam_is_better(seam: Seam, fibers: [Fiber], leaf: Leaf, stitches
 
   claim capacity(seam, leaf) <= best_capacity(fibers, leaf, stitches)
 
+  // The stitches that hold are one choice of strands, and no choice is better.
   each_stitch_is_one_strand(seam, leaf, seam.stitches.size)
   no_choice_is_better(holding_fibers(seam.stitches), fibers, leaf, stitches)
 }
