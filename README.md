@@ -54,7 +54,7 @@ A close-up numbers the stitches in the order that she made them, in both its pic
 - The advice doesn't undo every poor start. If you fill both pots without it and plant no cotton, Darzi may be a master within 18 seasons in fewer than 95 games of 100. The worst is about 87, for jasmine beside anything but teak or cotton.
 - The game is one text in the browser's local storage, which has room for about 750 nests. After that, the page says that it can't save. A browser that's killed can lose the last minute.
 - If one nest can't be read, the whole game is set aside under `tailorbird.unread`, and the page can't bring it back.
-- A version of the page from before there were daughters reads a family's nests as all Darzi's, and drops the daughters when it next saves.
+- A version of the page from before there were daughters reads a family's nests as all Darzi's, and drops the daughters when it next saves. One from before there were visits takes a mother's stitch for her daughter's, and forgets the visit when it next saves.
 - A player can edit a save, to raise her skills for instance, and it's read so long as it passes the checks below. That cheats nobody else.
 
 ## The rules that it keeps
@@ -63,10 +63,10 @@ A close-up numbers the stitches in the order that she made them, in both its pic
 It's proved that every stitch has a hole in each edge, that its strand is at least as long as the distance between them on the open leaf, and that no stitch holds by a torn hole. Every hole that she pierces in a nest is proved to be on the leaf, beside the seam. A strand that falls short hangs loose, and isn't a stitch, though it too was meant for two real holes. It's also proved that every strand in a nest that she sews came from that season's tray or litter, is used once, and is no longer than its fiber grows, and that the tray's bundles are gone afterward. Between perfect holes, any strand from the garden is proved to reach straight across, and any of grass or cotton to reach for a cross. What blows in as litter, and what the garden yields, are only tested.
 
 **Only skills that she has used can improve.**
-It's proved that a drill changes no skill but its own, that a nest changes only the skills that its moves used, and that nothing else in a game changes any bird's. Nothing lowers a bird's skill, and one that was used always rises, up to 100. Pecks count as piercing, tugs as tightening and the rest as threading, so a nest with no strand teaches no threading, and one with no stitch teaches no tightening. It's only tested how fast she learns, when her knacks come, and that each move's success rests on its own skill.
+It's proved that a drill changes no skill but its own, that a nest changes only the skills that her own moves used, and not her mother's, and that nothing else in a game changes any bird's. Nothing lowers a bird's skill, and one that was used always rises, up to 100. Pecks count as piercing, tugs as tightening and the rest as threading, so a nest with no strand of hers teaches no threading, and one with no stitch of hers teaches no tightening. It's only tested how fast she learns, when her knacks come, and that each move's success rests on its own skill.
 
 **She chooses materials by her own record of successes.**
-It's proved that her record is what her own nests add up to, and that each season is sewn by that record: she takes the grown leaf that she trusts most, and each time that she fetches a strand, it's one that she trusts most of those that are left. Her trust is the percentage of tries that held, rounded down, or 100% for something untried, and a tie goes to the gaudier material. Once she can measure by eye, she chooses only among strands that will reach. Of those that she chooses among, she never takes a fiber that has always failed over one that never has. It's only tested that she fetches a strand whenever she could, which holes she sews, and that the page lists her record in order.
+It's proved that her record is what her own nests add up to, less any stitch of her mother's, and that each season is sewn by that record: she takes the grown leaf that she trusts most, and each time that she fetches a strand, it's one that she trusts most of those that are left. Her trust is the percentage of tries that held, rounded down, or 100% for something untried, and a tie goes to the gaudier material. Once she can measure by eye, she chooses only among strands that will reach. Of those that she chooses among, she never takes a fiber that has always failed over one that never has. It's only tested that she fetches a strand whenever she could, which holes she sews, and that the page lists her record in order.
 
 **She abandons an unsafe nest before laying.**
 It's proved that she lays nothing in an unsafe cradle, lays two to four eggs in any other, and never lays more than it can carry. A cradle is unsafe if more than 32 mm of its seam has no stitch that holds, or if it can't carry her and two eggs. A stitch crosses halfway between its holes. It's proved to count for no more than its fiber or the leaf can bear, for at most half of that if it's slack, and for nothing once it has broken. Exactly what a slack stitch or one near the edge can carry is only tested. A nest that an earlier version saved stays as it was judged, which allowed a gap of up to 33.5 mm.
@@ -79,6 +79,12 @@ That's proved of the cradle in which she decides whether to lay, however much sh
 
 **Every nest belongs to one bird. Her skills, record and milestones come from her own drills and nests alone. Only a master retires, and nothing of hers changes afterward.**
 It's proved that each nest in the sampler is just one bird's, that a new nest is the present bird's, and that no move changes another bird's skills or nests, or a retired bird's gift or dates. A bird's ribbons and her next goal are proved to go by her own nests, and her masterpiece by the figures above. Handing on is proved to be allowed for just the present bird, once she's a master and unless she's Tanka. It leaves the date, pots, basket, tray and mornings as they were, and gives the daughter the chosen gift, no nests and every skill at 5. A saved game in which a retired bird has no masterpiece isn't read. It's only tested that a gift doubles her gains, what earns the four lesser ribbons, and when the report gives a near miss.
+
+**A mother sews at most one stitch of a nest, and only in her own daughter's first three.**
+That's proved of every game, and a save that breaks it isn't read. It's also proved that her stitch is the nest's first, comes after the last peck, is snug after one tug, and joins the two holes that are nearest to the row at the tip. Its strand is from a bundle and never the litter, and is one that she trusts most, by her own record, of those that will reach. In those three nests, it's proved that she stays away only if there's no such pair of holes or no such strand. She always measures, and it's proved that no bird can sew a masterpiece before she has that knack. In a show, it's proved that just those two moves are given to her. It's only tested that her daughter sews as she would have if she stays away, that the report leaves her stitch out, and what the picture, the captions and the close-up show of her.
+
+**A game that was saved before there were visits opens with the same nests and ribbons.**
+It's proved that a game with no visits passes the check of whose nests were visited, and that each bird's record still counts every stitch in her nests. Opening one, and its ribbons, are only tested.
 
 **A game that was saved before there were daughters opens as Darzi's, with the same nests and ribbons.**
 It's proved that such a game passes the new check on reading, and that Darzi's masterpiece is the same nest as it was. Opening one, and its other ribbons, are only tested.
@@ -113,12 +119,12 @@ How hard the wind and the chicks pull, the pace of the game, saving, and all els
 - The mother's stitch is in neither bird's record, and the report's scores and memories leave it out. The tray and the advice still count it among the stitches that she'll try, since it takes one of the same strands.
 - The mother always measures by eye, as every master can. A nest that she stays away from is still one of the three.
 - She lays two eggs, three in a cradle that holds 45 g, and four in one that holds 100 g.
-- If a saved game can't be read, the page says so and starts a new one. It does the same if the game has an impossible stitch, loose end, move or clutch, a nest whose seams or outcome don't follow from its moves and trials, litter for a bundle, or a retired bird with no masterpiece.
+- If a saved game can't be read, the page says so and starts a new one. It does the same if the game has an impossible stitch, loose end, move or clutch, a nest whose seams or outcome don't follow from its moves and trials, litter for a bundle, a retired bird with no masterpiece, or a visit that no mother could have made.
 
 ## The code
 
-In site/src, rules/ is the game, and has its claims. Those are written in terms of rules/sketch.stet, which says what each move does, rules/choices.stet, which says what she may choose, and rules/mending.stet, which says why mending adds no stitch to her plan. None of those runs in the page. The sampler is one list for the whole family, and a handover for each retired bird says where her nests end. story/ retells it as beats, captions and advice, and the advice's claims are in story/following.stet. art/ draws it, and ui/ has the panels. play.stet keeps the game, and theater.stet plays the show.
+In site/src, rules/ is the game, and has its claims. Those are written in terms of rules/sketch.stet, which says what each move does, rules/choices.stet, which says what she may choose, and rules/mending.stet, which says why mending adds no stitch to her plan. None of those runs in the page. The sampler is one list for the whole family, and a handover for each retired bird says where her nests end. A nest's moves include any of her mother's, and its visit says which two those are. story/ retells it as beats, captions and advice, and the advice's claims are in story/following.stet. art/ draws it, and ui/ has the panels. play.stet keeps the game, and theater.stet plays the show.
 
-Since reading replays each nest, a change to what a move does, to the trials, to the size of a clutch, to what's safe or to what makes a masterpiece can make players' saved games unreadable. `stet check` stops such a change, and rules/saving.tests reads games that earlier versions saved.
+Since reading replays each nest, a change to what a move does, to the trials, to the size of a clutch, to what's safe, to what makes a masterpiece or to when a mother comes can make players' saved games unreadable. `stet check` stops such a change, and rules/saving.tests reads games that earlier versions saved.
 
 The page uses Stet's look, icons, dialog, tabs, toasts, data_table and zoomable. It leaves out tooltips, since each explanation is written where a touch screen can show it, and shortcuts, since a season takes only a few presses. Her record is a pair of ranked lists and not a data_table, because its order is her preference and isn't the player's to sort.
