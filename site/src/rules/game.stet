@@ -190,7 +190,11 @@ pub fn Game.hand_on(edit self, mother: Bird, gift: Skill) -> Bool {
 }
 
 pub fn Game.record(self) -> Record {
-  claim result == @record_of(@bird())
+  spec hers = @nests_of(@bird())
+  claim every material: Material {
+    result.tally(material).tried == hers.sum(nest => tries(material, nest))
+      and result.tally(material).held == hers.sum(nest => successes(material, nest))
+  }
 
   @record_of(@bird())
 }
