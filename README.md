@@ -59,50 +59,98 @@ A close-up numbers the stitches in the order that she made them, in both its pic
 
 ## The rules that it keeps
 
+"Proved" means true of every game, and "tested" means tried on examples. Three limits apply to all of these rules:
+
+- The proofs are about the game's rules. What the page draws and says, what its buttons do, and saving are only tested, except where a rule says otherwise.
+- They're about nests that this version sews. A saved game is held to less, as [Saved games](#saved-games) explains.
+- They say nothing about a step that stops with an error (a panic).
+
+### Her nests
+
 **Every stitch joins two real holes with a fiber long enough to span them.**
-It's proved that every stitch has a hole in each edge, that its strand is at least as long as the distance between them on the open leaf, and that no stitch holds by a torn hole. Every hole that she pierces in a nest is proved to be on the leaf, beside the seam. A strand that falls short hangs loose, and isn't a stitch, though it too was meant for two real holes. It's also proved that every strand in a nest that she sews came from that season's tray or litter, is used once, and is no longer than its fiber grows, and that the tray's bundles are gone afterward. Between perfect holes, any strand from the garden is proved to reach straight across, and any of grass or cotton to reach for a cross. What blows in as litter, and what the garden yields, are only tested.
+
+- Proved: a stitch has a hole in each edge, its strand reaches between them on the open leaf, and it stops holding if either hole tears. A strand that falls short hangs loose, and isn't a stitch. Every hole is on the leaf, beside the seam.
+- Proved: each strand comes from that season's tray or litter, is used once, and is no longer than its fiber grows. The tray's bundles are gone afterward.
+- Proved: between perfect holes, any garden fiber reaches straight across, and grass and cotton also reach for a slanting stitch.
+- Only tested: what blows in as litter, and how the garden grows and what it yields.
 
 **Only skills that she has used can improve.**
-It's proved that a drill changes no skill but its own, that a nest changes only the skills that her own moves used, and not her mother's, and that nothing else in a game changes any bird's. Nothing lowers a bird's skill, and one that was used always rises, up to 100. Pecks count as piercing, tugs as tightening and the rest as threading, so a nest with no strand of hers teaches no threading, and one with no stitch of hers teaches no tightening. It's only tested how fast she learns, when her knacks come, and that each move's success rests on its own skill.
 
-**She chooses materials by her own record of successes.**
-It's proved that her record is what her own nests add up to, less any stitch of her mother's, and that each season is sewn by that record: she takes the grown leaf that she trusts most, and each time that she fetches a strand, it's one that she trusts most of those that are left. Her trust is the percentage of tries that held, rounded down, or 100% for something untried, and a tie goes to the gaudier material. Once she can measure by eye, she chooses only among strands that will reach. Of those that she chooses among, she never takes a fiber that has always failed over one that never has. It's only tested that she fetches a strand whenever she could, which holes she sews, and that the page lists her record in order.
+- Proved: a drill raises only its own skill, and a nest only the skills that she used in it herself. Pecks use piercing, strands use threading, and tugs use tightening. A skill that she used always rises, up to 100. Nothing else changes a skill, and nothing lowers one.
+- Only tested: the pace at which she learns, that a gift doubles it, when her knacks come, and that each move's success rests on its own skill.
 
-**She abandons an unsafe nest before laying.**
-It's proved that she lays nothing in an unsafe cradle, lays two to four eggs in any other, and never lays more than it can carry. A cradle is unsafe if more than 32 mm of its seam has no stitch that holds, or if it can't carry her and two eggs. A stitch crosses halfway between its holes. It's proved to count for no more than its fiber or the leaf can bear, for at most half of that if it's slack, and for nothing once it has broken. Exactly what a slack stitch or one near the edge can carry is only tested. A nest that an earlier version saved stays as it was judged, which allowed a gap of up to 33.5 mm.
+**She chooses materials by her own record of successes.** Her trust in a material is the percentage of her tries that held, rounded down, or 100% if she hasn't tried it. A tie goes to the gaudier one.
 
-**A nest in the sampler is what her moves and its trials made.**
-It's proved that its cradle is what her moves make of a fresh leaf, less what broke when she inspected it, and that its remains are what the wind and the chicks then left. She can't foresee those, so a nest that she lays in may still be lost, but only by becoming unsafe. Chicks fledge only from one that came through every trial and is still safe with them at their heaviest, which takes at least 23 g. It's also proved that a nest's show plays her moves in order, arrives at the same cradle, remains and outcome, and has no egg before her inspection, and then just those that she laid. Which stitches a trial breaks is only tested, and so are the show's words and pictures.
+- Proved: her record counts just her own nests, less any stitch of her mother's. She takes the grown leaf that she trusts most, and each strand that she fetches is one that she trusts most of those left. Once she can measure by eye, she considers only strands that will reach. So she never chooses a fiber that has always failed over one that never has.
+- Only tested: that she fetches a strand whenever she could, and which holes she sews.
+
+**She abandons an unsafe nest before laying.** A cradle is unsafe if more than 32 mm of its seam has no stitch that holds, or if it can't carry her and two eggs. A slanting stitch closes the seam at the point halfway between its holes.
+
+- Proved: she lays nothing in an unsafe cradle. In any other she lays two to four eggs, and it can carry her and those eggs. The wind or the growing chicks may still wreck it.
+- Proved: a stitch counts for no more than its fiber or the leaf can bear, for at most half of that if it's slack, and for nothing once it has broken.
+- Only tested: exactly what a stitch can carry if it's slack or near the edge.
 
 **No cradle holds more than the tray said it could as she began to sew.**
-That's proved of the cradle in which she decides whether to lay, however much she mends. It's only tested that the figure is no higher than the rule above makes it, and that the page shows it.
 
-**Every nest belongs to one bird. Her skills, record and milestones come from her own drills and nests alone. Only a master retires, and nothing of hers changes afterward.**
-It's proved that each nest in the sampler is just one bird's, that a new nest is the present bird's, and that no move changes another bird's skills or nests, or a retired bird's gift or dates. A bird's ribbons and her next goal are proved to go by her own nests, and her masterpiece by the figures above. Handing on is proved to be allowed for just the present bird, once she's a master and unless she's Tanka. It leaves the date, pots, basket, tray and mornings as they were, and gives the daughter the chosen gift, no nests and every skill at 5. A saved game in which a retired bird has no masterpiece isn't read. It's only tested that a gift doubles her gains, what earns the four lesser ribbons, and when the report gives a near miss.
+- Proved: when she decides whether to lay, the cradle holds no more than that figure, however much she has mended.
+- Only tested: that the tray's figure is no higher than [What it tells you](#what-it-tells-you) describes.
 
-**A mother sews at most one stitch of a nest, and only in her own daughter's first three.**
-That's proved of every game, and a save that breaks it isn't read. It's also proved that her stitch is the nest's first, comes after the last peck, is snug after one tug, and joins the two holes that are nearest to the row at the tip. Its strand is from a bundle and never the litter, and is one that she trusts most, by her own record, of those that will reach. In those three nests, it's proved that she stays away only if there's no such pair of holes or no such strand. She always measures, and it's proved that no bird can sew a masterpiece before she has that knack. In a show, it's proved that just those two moves are given to her. It's only tested that her daughter sews as she would have if she stays away, that the report leaves her stitch out, and what the picture, the captions and the close-up show of her.
+**A nest in the sampler is what her moves and its trials made.** The trials are her own inspection, three gusts, and the chicks at three weights.
 
-**A game that was saved before there were visits opens with the same nests and ribbons.**
-It's proved that a game with no visits passes the check of whose nests were visited, and that each bird's record still counts every stitch in her nests. Opening one, and its ribbons, are only tested.
-
-**A game that was saved before there were daughters opens as Darzi's, with the same nests and ribbons.**
-It's proved that such a game passes the new check on reading, and that Darzi's masterpiece is the same nest as it was. Opening one, and its other ribbons, are only tested.
+- Proved: its stitching is just what was sewn, less what the trials broke, and nothing in a game changes it later.
+- Proved: a nest with eggs is lost only by becoming unsafe. Chicks fledge only if it came through every trial and is still safe with them at their heaviest, which takes at least 23 g.
+- Proved: watching a nest plays its moves in order, and arrives at the same stitching and outcome. No egg appears before her inspection, and then just those that she laid.
+- Only tested: how hard the wind and the chicks pull, and which stitches they break.
 
 **A close-up marks each stretch of more than 32 mm with no stitch that holds.**
-It's proved that just those stretches are found, each at its full length, and that there's one just when she would judge the seam to have a gap. The marks, their labels and the stitches' numbers are only tested.
 
-**The advice never asks for something that you can't do, and doing as it says ends with her ready to sew.**
-It's proved that whenever the advice asks for something, the game allows a way to do it, and that you can't go on doing as it says forever, whichever pot or plant you choose where it leaves a choice, and that doing as it says never digs up your last tough plant or your last fiber plant. "Leave out less of it, and offer her…" counts as done once you've done both. It's also proved that the last advice says all is well only if the tray has as many strands as she plans stitches, though some may be too short, and says there are none to spare only if she's short and the basket is empty. The bundle that it asks for when she's short is proved to be the strongest that's spare. A fiber that it warns of is proved to be one that the season's wind can snap, in the leaf that she'll choose. It's only tested that the words and the buttons match the advice that was chosen, that it never goes back to the welcome, which warning is given when, and which plant is the spare one if it isn't turmeric.
+- Proved: just those stretches are found, each at its full length, and one is found just when she would judge the seam to have a gap.
+
+### Her family
+
+**Every nest belongs to one bird. Her skills, record and milestones come from her own drills and nests alone. Only a master retires, and nothing of hers changes afterward.**
+
+- Proved: each nest is just one bird's, and a new one is the present bird's. Nothing changes another bird's skills or nests, or a retired bird's gift or dates. A bird's ribbons and her next goal go by her own nests.
+- Proved: she's a master just when she has made a masterpiece, by the figures in [The family](#the-family). The present bird can then retire, unless she's Tanka, and no other bird can.
+- Proved: retiring leaves the date, pots, basket, tray and mornings as they were. The daughter has the chosen gift, no nests and every skill at 5.
+- Only tested: what a nest needs to earn each ribbon or meet each goal, "Masterpiece" included, and when the report gives a near miss.
+
+**A mother sews at most one stitch of a nest, and only in her own daughter's first three.**
+
+- Proved: she sews no other stitch. In those three nests, she stays away only if there's no pair of holes, or no strand in the tray's bundles will reach between them.
+- Proved: her stitch is the nest's first, and comes after the last peck. It joins the two holes nearest to the row at the tip, and is snug after one tug. When you watch the nest, only that stitch is played as hers.
+- Proved: she takes a strand from the bundles, never the litter. Of those that will reach, it's one that she trusts most, by her own record. She always measures by eye, and no bird can make a masterpiece without that knack.
+- Only tested: that her daughter sews as usual if she stays away, and that the report's scores leave her stitch out.
+
+### The advice and the garden
+
+**The advice never asks for something that you can't do, and doing as it says ends with her ready to sew.** "Leave out less of it, and offer her…" counts as done once you've done both.
+
+- Proved: there's always a way to do what it asks, and the asking comes to an end, whichever pot or plant you pick where it leaves a choice. Following it never digs up your last tough plant or your last fiber plant.
+- Proved: it says that all is well only if the tray has a strand for each stitch that she plans, though some may be too short. It says that there are none to spare only if she has too few and the basket is empty.
+- Proved: when she has too few strands, it asks for the strongest spare bundle. It warns of a fiber only if the season's wind can snap it, in the leaf that she'll choose.
+- Only tested: that following it never leads back to the welcome, which warning is given when, and which plant is the spare one if it isn't turmeric.
 
 **From a new game, filling the pots and then doing as the advice says makes Darzi a master within 18 seasons, in at least 95 games of 100.**
-That's only tested, in simulated games. With the pots filled as advised, Darzi is a master in more than 99 of 100, and with them filled at random, in 95.5. It's proved that until the present bird is a master, the last advice comes only in a garden that has a fiber plant and a tough plant, and no turmeric beside a grown tough plant. It's also proved that a master is never given the advice in step 8 above, and that teak and jasmine are called for just when step 9 says, though adding the sentence is only tested. The advice doesn't promise to make a daughter a master. It's tested that a garden of teak, cotton and jasmine can do that for all four.
 
-It's also proved that no move in a game changes a nest that's in the sampler, that the garden always has a grown leaf, that moving a bundle between the basket and the tray neither makes nor loses one, and that the page only calls `start_over` after a yes, though it's only tested that the question was about starting over. The proofs say nothing about a call that panics.
+- Only tested, in simulated games: the rate is over 99 in 100 with the pots filled as advised, and 95.5 with them filled at random. Some starts do worse, as [Limits](#limits) says.
+- Proved: until the present bird is a master, the advice reaches "let her sew" only in a garden with a fiber plant and a tough plant, and no turmeric beside a grown tough plant. A master is never given the advice's step 8, and teak and jasmine are called for just when its step 9 says.
+- The advice doesn't promise to make a daughter a master. It's tested that teak, cotton and jasmine can do that for all four birds, with the right tray.
 
-A saved game is checked at run time, whenever it's read, and each of its nests is replayed from its moves and trials. It's proved that the replay can't panic, and passes just the nests whose seams those account for. A save doesn't keep past trays, gardens, drills or gusts, so reading can't tell whether an edited game's strands, choices, skills or damage were honestly come by. Nor does it check that the holes are on the leaf, or that a nest's trials stopped at the first that left it unsafe.
+**Three smaller rules are proved too.** The garden always has a grown leaf. Moving a bundle between the basket and the tray neither makes nor loses one. The page starts over only after you've answered yes, though it's only tested that the question was about starting over.
 
-How hard the wind and the chicks pull, the pace of the game, saving, and all else that the page draws or says are only tested.
+### Saved games
+
+**A game that was saved before there were daughters, or before there were visits, opens with the same nests and ribbons.** One from before there were daughters is Darzi's.
+
+- Proved: the checks that were added for daughters and visits refuse no such game. Darzi became a master with the same nest as before, and a bird's record still counts every stitch in her nests.
+- Only tested: that the game then opens, and has the same ribbons.
+
+**A saved game is checked whenever it's read.** Each nest is sewn again from its moves and trials. The game isn't read if a nest comes out differently, a retired bird has no masterpiece, or a mother sewed where she couldn't have.
+
+- Proved: sewing a nest again can't stop with an error, and passes just the nests whose stitching follows from their moves and trials.
+- Not checked: whether an edited game's strands, choices, skills or damage were honestly come by, since a save doesn't keep past trays, gardens, drills or gusts. Nor that its holes are on the leaf, or that its trials stopped at the first that left a nest unsafe.
+- A saved nest may have eggs beside a gap of up to 33.5 mm, since an earlier version allowed that.
 
 ## Choices that the brief left open
 
