@@ -1,6 +1,9 @@
 // The show has to fit the window.
-import test_tabs { BrowserTab, css, open_tab, wait }
-import ./windows { Screen }
+import test_tabs { BrowserTab, becomes_true, css, open_tab, wait }
+import ../rules/families { forebears_of, saved_family, year_ending_in }
+import ../rules/samples { all_rows, frail_nest, nest_of }
+import ./saved_games { master, open_game, open_saved }
+import ./windows { Screen, assorted_screens }
 
 with test_tabs
 
@@ -24,4 +27,62 @@ test "in a short window, a nest and its replay start with the leaf, caption and 
     expect parts_out_of_view(tab, screen) == []
     expect not tab.overflows_horizontally(css("html"))
   }
+}
+
+// The picture may shrink to fit, but not so far that her stitches can't be seen.
+fn expect_the_show_to_fit(tab: BrowserTab, screen: Screen) {
+  expect (screen, parts_out_of_view(tab, screen)) == (screen, [])
+  leaf = tab.bounding_box(css(".scene .cradle"))
+  expect leaf.height > 160.0 and not leaf.overlaps(tab.bounding_box(css(".caption")))
+  expect not tab.overflows_horizontally(css("html"))
+}
+
+test "a nest and a replay fit any window from 320 by 360" {
+  set_time_limit(120s)
+  screen = each(assorted_screens())
+  tab = open_game([frail_nest([])])
+  tab.resize(screen.width, screen.height)
+  for labels in [
+    ["Let her sew a nest", "Sew anyway"],
+    ["Spring, year 1: Outgrown", "Watch it again"],
+  ] {
+    for label in labels { tab.click(label) }
+    wait(100ms)
+    expect_the_show_to_fit(tab, screen)
+  }
+}
+
+test "the longest caption fits the smallest windows too" {
+  set_time_limit(120s)
+  screen = Screen(each(320, 640, 929), 360)
+  tab = open_game([frail_nest([])])
+  tab.resize(screen.width, screen.height)
+  tab.set_frame_rate(4)
+  for label in ["Spring, year 1: Outgrown", "Watch it again", "Faster"] { tab.click(label) }
+  expect becomes_true(30s, () => tab.has_text(css(".caption"), "You rear them in a shoebox."))
+  expect_the_show_to_fit(tab, screen)
+}
+
+test "a replay fits though the family's celebration appears above it as it starts" {
+  screen = Screen(844, 390)
+  (earlier, handovers) = forebears_of(:tanka)
+  hers = [nest_of(all_rows, :silk), nest_of(all_rows, :silk)]
+  tab = open_saved(
+    saved_family(
+      earlier + hers,
+      handovers,
+      skills: master,
+      plants: [:teak, :cotton, :jasmine, :jasmine],
+      tray: [:cotton, :cotton, :silk, :silk, :silk],
+      mornings_left: 0,
+    )
+  )
+  tab.resize(screen.width, screen.height)
+  for label in ["Let her sew a nest", "Skip", "Spring, year 1: Abandoned", "Watch it again"] {
+    tab.click(label)
+  }
+
+  wait(100ms)
+  expect tab.count(css(".celebration")) == 1
+  expect_the_show_to_fit(tab, screen)
 }
