@@ -139,6 +139,12 @@ A close-up numbers the stitches in the order that she made them, in both its pic
 
 **Three smaller rules are proved too.** The garden always has a grown leaf. Moving a bundle between the basket and the tray neither makes nor loses one. The page starts over only after you've answered yes, though it's only tested that the question was about starting over.
 
+### The page
+
+**When a nest or a replay starts, the whole leaf, the caption and the show's three buttons are in view,** in any window from 320 px wide and 360 px high. The picture shrinks to make room.
+
+- Only tested, in Chromium, in about two dozen windows.
+
 ### Saved games
 
 **A game that was saved before there were daughters, or before there were visits, opens with the same nests and ribbons.** One from before there were daughters is Darzi's.

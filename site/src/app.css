@@ -4,7 +4,9 @@ header, footer { display: flex; flex-wrap: wrap; align-items: baseline; justify-
 h1 { font-size: clamp(1.4rem, 3vw, 2rem); font-style: italic }
 h1, .goal { margin: 0 }
 .goal { color: var(--madder); font: italic 1.1rem var(--font-heading) }
-.workshop { display: grid; grid-template-columns: minmax(0, 1fr) 25rem; gap: 1.25rem; align-items: start; outline: none }
+
+/* In a short window, the stage is only as wide as the picture that will fit above its caption. */
+.workshop { display: grid; grid-template-columns: minmax(0, max(18rem, (100svh - 6rem) * 300 / 215)) minmax(25rem, 1fr); gap: 1.25rem; align-items: start; outline: none }
 
 @media (max-width: 58rem) {
   main { padding-inline: .75rem }

@@ -5,12 +5,13 @@ import ../art/pouch { Pouch }
 import ../play
 import ../rules/calendar { date_of }
 import ../rules/family { Bird }
+import ../theater
 
 pub view Celebration() {
-  // On a phone, the player is far below this when it appears.
+  // On a phone, the player is far below this when it appears. A replay that's starting comes first.
   task come_into_view {
     await next_draw()
-    Window.scroll_into_view("celebration")
+    if not theater.is_playing { Window.scroll_into_view("celebration") }
   }
 
   <section id="celebration" class="celebration sheet">

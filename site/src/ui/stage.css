@@ -1,10 +1,11 @@
-section { display: grid; grid-template-rows: auto 1fr; align-self: stretch; overflow: hidden; outline: none }
-footer { display: flex; align-items: center; gap: .75rem; min-height: 5rem; padding: .6rem 1.1rem }
+/* The stage is never taller than the window. It's the picture that shrinks, and not the caption. */
+section { display: flex; flex-direction: column; align-self: stretch; max-height: 100svh; overflow: hidden; outline: none; container-type: inline-size }
+footer { display: flex; flex: 1 0 auto; align-items: center; gap: .75rem; min-height: 5rem; padding: .6rem 1.1rem }
 .caption { flex: 1; margin: 0; font: 1.15rem/1.35 var(--font-heading) }
 .controls { display: flex; gap: .3rem }
 [aria-pressed=true] { background: var(--moss); color: white }
 
-@media (max-width: 36rem) {
+@container (max-width: 34.4rem) {
   footer { min-height: 5.4rem; padding: .3rem .75rem }
   .caption { font-size: .95rem; line-height: 1.2 }
 }
