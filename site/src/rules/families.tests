@@ -52,10 +52,11 @@ pub fn darzi_the_master() -> Game { read_game(saved_family(darzis_ten_nests())) 
 pub fn suis_first_spring(
   tray: [Fiber] = [:cotton, :cotton, :cotton, :cotton],
   skills: Skills = Skills(),
+  mornings_left: Int = 0,
 ) -> Text {
   failed = [Fiber.silk, :grass].map(fiber => nest_of([1, 3, 5], fiber, leaf: :turmeric))
   sampler = failed + List.filled(6, nest_of(all_rows, :cotton)) + [nest_holding(100)]
-  saved_family(sampler, [handover_at(9)], skills: skills, tray: tray, mornings_left: 0)
+  saved_family(sampler, [handover_at(9)], skills: skills, tray: tray, mornings_left: mornings_left)
 }
 
 // Sui took over in Summer, year 4. Her eighth nest, in Monsoon, year 6, fledged four and held

@@ -1,6 +1,9 @@
 // A morning can't be taken back, so "Practice" has to stay under the pointer.
-import test_tabs { BrowserTab, css, open_tab, wait }
-import ./windows { Screen }
+import test_tabs { BoundingBox, BrowserTab, css, open_tab, wait }
+import ../rules/families { suis_first_spring }
+import ../rules/skills { Skill, Skills }
+import ./saved_games { open_saved }
+import ./windows { Screen, assorted_screens }
 
 with test_tabs
 
@@ -37,4 +40,79 @@ test "three presses in one place are three drills in piercing" {
 
   expect tab.texts(css(".level")) == ["28", "5", "5"]
   expect tab.texts(css("output")) == ["2", "0", "0"]
+}
+
+// Her next drills each change the words under a skill, and the one in threading teaches her the
+// zigzag, which adds to what the tray says.
+fn about_to_learn() -> Text {
+  suis_first_spring([:silk], Skills(piercing: 99, threading: 49, tightening: 54), mornings_left: 3)
+}
+
+fn practice_buttons(tab: BrowserTab) -> List<BoundingBox> {
+  tab.bounding_boxes(css(".skill button"))
+}
+
+// Spends a morning on each skill, and watches the last drill to its end.
+fn expect_drills_to_move_no_button(tab: BrowserTab, screen: Screen) {
+  places = practice_buttons(tab)
+  for skill in Skill.all {
+    tab.click("Practice {skill.name}")
+    wait(1s)
+    expect practice_buttons(tab) == places
+    if screen.width >= 640 or screen.height >= 544 {
+      leaf = tab.bounding_box(css(".scene .cradle"))
+      expect screen.shows(tab, css(".scene .cradle")) and screen.shows(tab, "Skip")
+      expect not places.any(place => place.overlaps(leaf))
+    }
+  }
+
+  while tab.is_visible("Skip") {
+    wait(1s)
+    expect practice_buttons(tab) == places
+  }
+
+  expect tab.is_visible("0 mornings left")
+}
+
+test "in any window, no drill moves the buttons, and it's in view if there's room" {
+  set_time_limit(120s)
+  screen = each(assorted_screens())
+  tab = if each(true, false) { open_tab("/") } else { open_saved(about_to_learn()) }
+  tab.resize(screen.width, screen.height)
+  tab.set_frame_rate(4)
+  scroll_until(tab, "Let her sew a nest", screen.height)
+  expect_drills_to_move_no_button(tab, screen)
+}
+
+test "a drill beside the buttons is in view even if they're at the top of the window" {
+  set_time_limit(120s)
+  screen = each(Screen(1366, 650), Screen(844, 390), Screen(1440, 780))
+  tab = open_tab("/")
+  tab.resize(screen.width, screen.height)
+  tab.set_frame_rate(4)
+  scroll_until(tab, "Practice piercing", 40)
+  expect_drills_to_move_no_button(tab, screen)
+}
+
+test "nor do the buttons move when a drill clears the warning about an unreadable game" {
+  set_time_limit(120s)
+  screen = Screen(1280, 900)
+  tab = open_saved("\{")
+  tab.resize(screen.width, screen.height)
+  tab.set_frame_rate(4)
+  expect tab.is_visible(css(".alert"))
+  expect_drills_to_move_no_button(tab, screen)
+  expect not tab.is_visible(css(".alert"))
+}
+
+test "the keyboard's focus isn't hidden behind the picture" {
+  screen = each(Screen(768, 1024), Screen(320, 568))
+  tab = open_tab("/")
+  tab.resize(screen.width, screen.height)
+  scroll_until(tab, "Let her sew a nest", screen.height)
+  tab.focus("Practice piercing")
+  while not tab.is_focused("Pot 1: Turmeric") {
+    tab.press("shift+tab")
+    expect not tab.bounding_box(css(":focus")).overlaps(tab.bounding_box(css(".scene")))
+  }
 }
