@@ -141,9 +141,11 @@ A close-up numbers the stitches in the order that she made them, in both its pic
 
 ### The page
 
+**Pressing "Practice" again in the same place drills the same skill, or does nothing.** A drill never scrolls the page, and whatever it can reword keeps room for its longest wording. The drill stays in view, beside the buttons in a wide window and above them in a narrow one. A window that's under 640 px wide and under 544 px high hasn't room for both, and shows the buttons.
+
 **When a nest or a replay starts, the whole leaf, the caption and the show's three buttons are in view,** in any window from 320 px wide and 360 px high. The picture shrinks to make room.
 
-- Only tested, in Chromium, in about two dozen windows.
+- Both of those are only tested, in Chromium, in about two dozen windows.
 
 ### Saved games
 

@@ -46,14 +46,14 @@ view Page() {
         }
       </p>
     </header>
-    if play.is_unreadable {
-      <p class="alert warning" role="alert">
+    if play.is_unreadable or play.keeps_room_for_warning {
+      <p class="alert warning" class.cleared={not play.is_unreadable} role="alert">
         "Your saved game couldn’t be read, so this is a new one."
       </p>
     }
     if play.game.masterpiece_of(:tanka) is not none { <Celebration/> }
     <div class="workshop" tabindex="-1">
-      <Stage/>
+      <div class="wings" class.drilling={theater.is_drill and theater.is_playing}><Stage/></div>
       if theater.show is some(show) and show.lesson == :nest {
         <FieldNotes show={show}/>
       } else {

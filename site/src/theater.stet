@@ -25,7 +25,9 @@ pub live has_the_floor = @is_playing or @show?.lesson == Lesson.nest
 
 pub fn start(next: Show) {
   (@show, @beat, @time, @is_paused) = (next, 0, 0.0, false)
-  raise_curtain()
+
+  // Scrolling to a drill would take "Practice" from under the pointer.
+  if not @is_drill { raise_curtain() }
 }
 
 // This waits for any dialog to close, since that takes the page back to where it was opened.
@@ -33,11 +35,8 @@ action raise_curtain() {
   restart if running
 
   await next_draw()
-  if not @is_drill {
-    Window.focus("stage")
-    Window.scroll_into_view("masthead")
-  }
-
+  Window.focus("stage")
+  Window.scroll_into_view("masthead")
   Window.scroll_into_view("stage")
 }
 

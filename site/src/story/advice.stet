@@ -21,9 +21,11 @@ pub type Advice =
   | sew(Leaf)
   | sew_anyway
 
+pub const welcome = "Darzi is a young tailorbird, who has to sew this leaf into a nest. You grow the plants and leave out the fibers. She’ll do the rest, badly at first. Almond and cotton would suit the empty pots."
+
 pub fn advice(game: Game) -> Text {
   match advise(game) {
-    :welcome => "Darzi is a young tailorbird, who has to sew this leaf into a nest. You grow the plants and leave out the fibers. She’ll do the rest, badly at first. Almond and cotton would suit the empty pots."
+    :welcome => welcome
     :pot_almond => "There’s an empty pot. Plant almond, for a tougher leaf."
     :pot_cotton => "There’s an empty pot. Plant cotton, for a sound thread."
     :grow_fiber(spare) =>

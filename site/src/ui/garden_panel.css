@@ -8,7 +8,7 @@ small { display: block; color: var(--muted-foreground) }
 .invitation { color: var(--madder); text-decoration: underline }
 
 /* A quarter of a phone's width is too little for "Lemongrass". */
-@media (max-width: 26rem) {
+@container (max-width: 22.4rem) {
   .beds { grid-template-columns: repeat(2, minmax(0, 1fr)) }
   .bed { grid-template-columns: auto 1fr; place-items: center start; column-gap: .2rem }
   .bed svg { grid-row: span 2 }

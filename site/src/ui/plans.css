@@ -1,4 +1,4 @@
-.plans { display: grid; gap: .55rem; min-width: 0; margin: 0; padding: .8rem 1rem 1rem; align-self: stretch; align-content: space-between }
+.plans { display: grid; gap: .55rem; min-width: 0; margin: 0; padding: .8rem 1rem 1rem; align-self: stretch; align-content: space-between; container-type: inline-size }
 h2, h3, p { margin: 0 }
 h2 { font-size: 1.35rem }
 h3 small { color: var(--muted-foreground); font: .78rem var(--font-sans) }

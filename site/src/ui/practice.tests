@@ -84,13 +84,14 @@ test "in any window, no drill moves the buttons, and it's in view if there's roo
   expect_drills_to_move_no_button(tab, screen)
 }
 
-test "a drill beside the buttons is in view even if they're at the top of the window" {
+test "a drill beside the buttons is in view whether they're at the window's top or its bottom" {
   set_time_limit(120s)
   screen = each(Screen(1366, 650), Screen(844, 390), Screen(1440, 780))
   tab = open_tab("/")
   tab.resize(screen.width, screen.height)
   tab.set_frame_rate(4)
-  scroll_until(tab, "Practice piercing", 40)
+  (target, bottom) = each(("Practice piercing", 40), ("Practice tightening", screen.height))
+  scroll_until(tab, target, bottom)
   expect_drills_to_move_no_button(tab, screen)
 }
 

@@ -3,4 +3,5 @@
 button { grid-row: span 2 }
 small { grid-column: span 3; color: var(--muted-foreground); font-size: .78rem }
 .gifted { --stitch: #d9a62e }
+.gifted :global(.room) { font-weight: bold }
 strong { color: var(--madder) }

@@ -1,6 +1,17 @@
 // Her three skills, each with a button that spends a morning on it.
 import ../play
-import ../rules/skills { Skill }
+import ../rules/skills { Knack, Skill }
+import ./room { RoomFor }
+
+const gift = "Her gift. "
+const no_knack_left = "At 100, she never slips."
+const nothing_left = "She has nothing left to learn."
+
+fn hint_at(knack: Knack) -> Text { "At {knack.level}, she {knack.label}." }
+
+fn every_hint(skill: Skill) -> List<Text> {
+  Knack.all.filter(knack => knack.skill == skill).map(hint_at) + [no_knack_left, nothing_left]
+}
 
 pub view PracticePanel() {
   for skill in Skill.all {
@@ -19,13 +30,16 @@ pub view PracticePanel() {
         "Practice"
       </button>
       <small>
-        if is_gift { <strong>"Her gift. "</strong> }
+        for words in every_hint(skill) {
+          <RoomFor words="{if is_gift { gift } else { "" }}{words}"/>
+        }
+        if is_gift { <strong>{gift}</strong> }
         if play.game.skills.next_knack(skill) is some(knack) {
-          "At {knack.level}, she {knack.label}."
+          {hint_at(knack)}
         } else if level < 100 {
-          "At 100, she never slips."
+          {no_knack_left}
         } else {
-          "She has nothing left to learn."
+          {nothing_left}
         }
       </small>
     </div>

@@ -1,15 +1,18 @@
 // The picture, with its caption and the buttons that control a show.
 import icons { Icon }
 import ../play
-import ../story/advice { advice }
+import ../story/advice { advice, welcome }
 import ../story/captions
 import ../theater
+import ./room { RoomFor }
 import ./scene { Scene }
 
 pub view Stage() {
   <section id="stage" class="sheet" aria-label="The garden" tabindex="-1">
     <Scene/>
     <footer>
+      // No other advice is as long, and nor is any caption of a drill.
+      <RoomFor words={welcome}/>
       <p class="caption">
         if theater.has_the_floor and theater.shot is some(shot) {
           {captions.caption(shot.beat)}

@@ -3,26 +3,36 @@ import icons { Icon }
 import ../play
 import ../rules/materials { Fiber }
 import ../rules/sewing
+import ../rules/skills { Skills }
 import ../rules/supplies { garden_fibers, strands_in_a_bundle, tray_size }
+import ./room { RoomFor }
 import ./swatch { Swatch }
+
+const short_silk = "Spider silk is often too short for a slanting stitch, so she may make fewer."
+
+fn total(bundles: Int, skills: Skills) -> Text {
+  strands = bundles * strands_in_a_bundle
+  stitches = sewing.stitches_planned(skills)
+  "{bundles} of {tray_size} bundles out: {strands} strands for the {stitches} stitches she’ll try."
+}
 
 pub view TrayPanel() {
   live bundles = play.game.supplies.tray.size
+  live has_silk = play.game.supplies.tray.has(:silk)
 
   <ul>
     for fiber in garden_fibers { <FiberRow fiber={fiber}/> }
   </ul>
   <p class="tray-total">
-    "{@bundles} of {tray_size} bundles out: {@bundles * strands_in_a_bundle} strands"
-    " for the {sewing.stitches_planned(play.game.skills)} stitches she’ll try."
+    <RoomFor words={total(@bundles, Skills(threading: 100))}/>
+    {total(@bundles, play.game.skills)}
   </p>
-  if play.game.supplies.tray.has(:silk) and play.game.skills.has(:zigzag) {
-    <p>"Spider silk is often too short for a slanting stitch, so she may make fewer."</p>
-  }
+  if @has_silk and play.game.skills.has(:zigzag) { <p>{short_silk}</p> }
   if play.game.litter().first() is some(litter) {
     <p>"A bit of {litter.label} has blown in, too."</p>
   }
   <p class="prospect">"At best, her cradle will hold {play.game.best_capacity()} g."</p>
+  if @has_silk and not play.game.skills.has(:zigzag) { <p><RoomFor words={short_silk}/></p> }
 }
 
 view FiberRow(fiber: Fiber) {
