@@ -1,5 +1,7 @@
 // A key that's pressed once too often mustn't do anything that can't be undone.
 import test_tabs { BrowserTab, css, open_tab, wait }
+import ../rules/families { darzis_ten_nests, saved_family }
+import ./saved_games { open_saved }
 
 with test_tabs
 
@@ -35,4 +37,29 @@ test "Enter or Space on a pot plants nothing, twice or held down, until a plant 
   tab.press("enter")
   expect tab.texts(css(".bed b"))[place] == "Cotton"
   expect tab.texts(css(".bed small"))[place] == "in 2 seasons"
+}
+
+// This finds the dialogs by trying every control, so that it covers one that's added later.
+test "no dialog opens on a button that changes the game" {
+  set_time_limit(120s)
+  key = each("enter", "space")
+  saved = saved_family(darzis_ten_nests())
+  tab = open_saved(saved)
+  var dialogs_seen = 0
+  for place in 1..=tab.count(css("button:enabled")) {
+    tab.store(:local, "tailorbird", saved)
+    tab.reload()
+    for _ in 0..place { tab.press("tab") }
+    tab.press(key)
+    wait(100ms)
+    if tab.count(css("dialog[open]")) == 0 { continue }
+    dialogs_seen += 1
+    tab.press(key)
+    wait(100ms)
+    is_unchanged = tab.stored(:local, "tailorbird") == saved
+    expect is_unchanged
+  }
+
+  // They're for an apprentice, four pots, sewing early, ten nests and starting over.
+  expect dialogs_seen == 17
 }
