@@ -145,7 +145,9 @@ A close-up numbers the stitches in the order that she made them, in both its pic
 
 **When a nest or a replay starts, the whole leaf, the caption and the show's three buttons are in view,** in any window from 320 px wide and 360 px high. The picture shrinks to make room.
 
-- Both of those are only tested, in Chromium, in about two dozen windows.
+**Nothing is planted until you've moved to a plant and chosen it.** A pot's dialog opens on "Leave it", and no dialog opens on a button that changes the game.
+
+- All three are only tested, the first two in Chromium, in about two dozen windows.
 
 ### Saved games
 

@@ -32,5 +32,5 @@ h1, .goal { margin: 0 }
 @media (width <= 58rem) and (orientation: portrait) and (height >= 34rem), (width < 40rem) and (height >= 34rem) {
   .workshop { --stage-limit: 65svh }
   .wings { position: sticky; top: 0; z-index: 1 }
-  .wings + :global(*) :global(button) { scroll-margin-top: min(100vw * 215 / 300 + 5.5rem, var(--stage-limit)) }
+  .wings + :global(*) :global(button:not(dialog *)) { scroll-margin-top: min(100vw * 215 / 300 + 5.5rem, var(--stage-limit)) }
 }

@@ -17,6 +17,8 @@ small { display: block; color: var(--muted-foreground) }
 }
 
 .seeds { width: min(44rem, 94vw); max-width: none }
+header { display: flex; align-items: center; justify-content: space-between; gap: .5rem }
+header > * { margin: 0 }
 .packets { display: grid; grid-template-columns: repeat(auto-fit, minmax(min(11rem, 40%), 1fr)); gap: .6rem }
 .packet { gap: .3rem; padding: .7rem; font-size: .85rem }
 .packet:disabled { opacity: .45 }

@@ -58,7 +58,11 @@ view SeedPackets(bed: Bed, on.close) {
   live can_replant = play.game.garden.can_replant(bed)
 
   <dialog.Dialog class="seeds" aria-label="Choose a plant" on.close={on.close()}>
-    <h2>"What shall grow here?"</h2>
+    // The focus starts on the harmless button. Below the plants, it would scroll the warning away.
+    <header>
+      <h2>"What shall grow here?"</h2>
+      <button autofocus on.click={on.close()}>"Leave it"</button>
+    </header>
     if not @can_replant {
       <p>"These are her only leaves. Grow another leafy plant before you dig this one up."</p>
     } else if @current is some(current) {
@@ -85,6 +89,5 @@ view SeedPackets(bed: Bed, on.close) {
         </button>
       }
     </div>
-    <footer><button on.click={on.close()}>"Leave it"</button></footer>
   </dialog.Dialog>
 }

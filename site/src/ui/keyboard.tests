@@ -2,6 +2,7 @@
 import test_tabs { BrowserTab, css, open_tab, wait }
 import ../rules/families { darzis_ten_nests, saved_family }
 import ./saved_games { open_saved }
+import ./windows { Screen }
 
 with test_tabs
 
@@ -37,6 +38,14 @@ test "Enter or Space on a pot plants nothing, twice or held down, until a plant 
   tab.press("enter")
   expect tab.texts(css(".bed b"))[place] == "Cotton"
   expect tab.texts(css(".bed small"))[place] == "in 2 seasons"
+}
+
+test "in a short window, a pot's dialog opens on its warning" {
+  screen = Screen(844, 390)
+  tab = open_tab("/")
+  tab.resize(screen.width, screen.height)
+  tab.click("Pot 2: Lemongrass")
+  expect tab.is_focused("Leave it") and screen.shows(tab, css(".seeds > p"))
 }
 
 // This finds the dialogs by trying every control, so that it covers one that's added later.
