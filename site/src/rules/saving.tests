@@ -43,6 +43,10 @@ test "a family that was saved before there were visits reads with none, and is w
   expect json.encode(game) == suis_two_nests.trim()
 }
 
+// In this game's second nest, one gust snapped a stitch, and the next tore one out at the tip. The
+// version that saved it blamed the fiber.
+pub const torn_tip: Str = embed "golden/torn_tip.json"
+
 // Whether a nest reads back after the first `honest` in its text has been changed to `forged`.
 fn reads_after(nest: Nest, honest: Str, forged: Str) -> Bool {
   saved = json.encode(nest)

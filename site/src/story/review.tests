@@ -1,9 +1,16 @@
 import ../rules/families { forebears_of, read_game, saved_family, year_ending_in }
+import ../rules/gaps { gaps_in }
+import ../rules/materials { Strand }
+import ../rules/saving { torn_tip }
+import ../rules/sewing { Work }
 import ../rules/samples { all_rows, frail_nest, nest_holding, nest_of, rungs, visited_nest }
-import ../rules/seam { Spot }
+import ../rules/seam { Damage, Pass, Spot }
 
-const fiber_broke =
-  "The fiber broke before the leaf tore. She needs a stronger one, or more snug stitches."
+const blames_leaf = "The leaf tore. She needs a tougher leaf, or neater piercing."
+const blames_fiber = "The fiber broke. She needs a stronger one, or more snug stitches."
+
+const blames_both =
+  "Both the leaf and the fiber gave way. She needs a tougher leaf, and a stronger fiber."
 
 test "a score leaves out the blunders, and says when a skill wasn't used" {
   var work = rungs([], :grass)
@@ -29,6 +36,69 @@ test "a lost cradle is blamed on whichever of its leaf and its fiber gave way" {
   expect diagnosis(nest_of(all_rows, :grass)) is none
 }
 
+// Each snug stitch has its fiber, its holes' depths, and how far its right hole is from the edge.
+// The gale is the first that does just this damage, gust by gust, and loses the eggs.
+fn blown_open(stitches: [(Fiber, u8, u8, u8)], gusts: List<List<Damage>>) -> Nest {
+  var work = Work()
+  for at, (fiber, left, right, inset) in stitches {
+    work.make(:pierce(Spot { side: :left, inset: 8, depth: left }))
+    work.make(:pierce(Spot { side: :right, inset, depth: right }))
+    work.make(:thread(Pass {
+      strand: Strand { fiber, length: 36 },
+      left: 2 * at,
+      right: 2 * at + 1,
+    }))
+
+    work.make(:tug(at, :just_right))
+  }
+
+  for seed in 0..10_000 {
+    nest = Nest(work, :almond, :monsoon, seed)
+    damage = nest.trials[1..].map(trial => trial.damage)
+    if nest.outcome == :blown_open and damage == gusts { return nest }
+  }
+
+  panic("no gale does that")
+}
+
+fn gaps_left(nest: Nest) -> List<Text> { gaps_in(nest.remains).map(gap => gap.label()) }
+
+test "a tear that lost the eggs is blamed on the leaf, though a strand snapped first" {
+  nest = read_game(torn_tip).sampler[1]
+  expect (nest.capacity(), nest.eggs) == (24, 2) and gaps_left(nest) == ["37 mm"]
+  expect nest.trials[1..].map(trial => trial.damage) == [[:snap(3)], [:tear(10)]]
+  expect diagnosis(nest) == blames_leaf
+}
+
+test "a snap that lost the eggs is blamed on the fiber, though the same gust tore the leaf" {
+  nest = blown_open(
+    [
+      (:cotton, 7, 8, 8), (:cotton, 21, 21, 2), (:cotton, 35, 35, 8), (:cotton, 51, 51, 6),
+      (:grass, 62, 62, 8),
+    ],
+    [[:tear(3), :snap(4)]],
+  )
+  expect (nest.capacity(), nest.eggs) == (31, 2) and gaps_left(nest) == ["33 mm"]
+  expect diagnosis(nest) == blames_fiber
+}
+
+test "both are blamed if neither alone would have lost the eggs" {
+  nest = blown_open(
+    [(:cotton, 14, 14, 3), (:cotton, 28, 28, 5), (:cotton, 56, 56, 5), (:grass, 70, 70, 8)],
+    [[:tear(1)], [:snap(3)]],
+  )
+  expect (nest.capacity(), nest.eggs) == (21, 2) and gaps_left(nest) == []
+  expect diagnosis(nest) == blames_both
+}
+
+test "both are blamed if either alone would have lost the eggs" {
+  nest = blown_open(
+    [(:cotton, 6, 7, 3), (:grass, 35, 35, 8), (:cotton, 64, 64, 8), (:cotton, 76, 77, 3)],
+    [[:tear(1), :snap(1), :tear(7)]],
+  )
+  expect nest.eggs == 2 and diagnosis(nest) == blames_both
+}
+
 test "a cradle that never could have held grown chicks is said to have been too weak" {
   nest = frail_nest([])
   expect nest.eggs == 2 and nest.outcome == :outgrown
@@ -47,13 +117,13 @@ test "an outgrown cradle is too weak at 22 g, and at 23 or 24 is blamed on what 
   expect nests.map(nest => nest.capacity()) == [22, 23, 24]
   expect nests.all(nest => nest.outcome == :outgrown)
   expect (diagnosis(nests[0]) else "").starts_with("The cradle held only 22 g")
-  expect diagnosis(nests[1]) == fiber_broke and diagnosis(nests[2]) == fiber_broke
+  expect diagnosis(nests[1]) == blames_fiber and diagnosis(nests[2]) == blames_fiber
 }
 
 test "the chicks aren't mentioned if a weak cradle was blown open or abandoned" {
   blown = nest_of([1, 3, 5], :grass, season: :monsoon)
   expect blown.capacity() == 15 and blown.outcome == :blown_open
-  expect diagnosis(blown) == fiber_broke and diagnosis(nest_of([0], :grass)) is none
+  expect diagnosis(blown) == blames_fiber and diagnosis(nest_of([0], :grass)) is none
 }
 
 test "only four chicks in a monsoon are a near miss, and only until she's a master" {

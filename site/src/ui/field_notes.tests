@@ -3,6 +3,7 @@ import ../rules/families { forebears_of, saved_family, suis_eighth_nest }
 import ../rules/materials { Strand }
 import ../rules/nest { Nest }
 import ../rules/samples { all_rows, frail_nest, nest_of, rungs }
+import ../rules/saving { torn_tip }
 import ../rules/seam { Pass }
 import ../rules/skills { Skills }
 import ./saved_games { master, open_game, open_saved }
@@ -54,6 +55,12 @@ test "the notes say what a cradle must hold, and the report says when it held to
   tab.click("Skip")
   expect tab.texts(css(".remark"))[0]
     == "The cradle held only 20 g when she laid, and she and two grown chicks weigh 23 g. She needs more snug stitches, or stronger ones."
+}
+
+test "a replay of an old game blames the leaf, where a tear lost the nest" {
+  tab = open_saved(torn_tip)
+  for label in ["Summer, year 1: Blown open", "Watch it again", "Skip"] { tab.click(label) }
+  expect tab.texts(css(".remark"))[0] == "The leaf tore. She needs a tougher leaf, or neater piercing."
 }
 
 test "Sui's cradle of 119 g is a near miss, and one of 120 g is her masterpiece" {
