@@ -47,11 +47,31 @@ pub fn diagnosis(nest: Nest) -> Text? {
   if nest.outcome is :abandoned | :fledged { return none }
   if nest.outcome == :outgrown and nest.capacity() < least_capacity_to_fledge {
     "The cradle held only {nest.capacity()} g when she laid, and she and two grown chicks weigh {least_capacity_to_fledge} g. She needs more snug stitches, or stronger ones."
-  } else if lost(nest, :torn) > lost(nest, :snapped) {
-    "The leaf tore before the fiber broke. She needs a tougher leaf, or neater piercing."
   } else {
-    "The fiber broke before the leaf tore. She needs a stronger one, or more snug stitches."
+    (try culprit(nest)).remark
   }
+}
+
+table Culprit | remark: Str {
+  leaf        | "The leaf tore. She needs a tougher leaf, or neater piercing."
+  fiber       | "The fiber broke. She needs a stronger one, or more snug stitches."
+  both        | "Both the leaf and the fiber gave way. She needs a tougher leaf, and a stronger fiber."
+}
+
+// Some stitch held when she laid, and ended up like this.
+spec fn gave_way(nest: Nest, state: State) -> Bool {
+  any at, stitch in nest.cradle.stitches {
+    stitch.state is :slack | :snug and nest.remains.stitches[at].state == state
+  }
+}
+
+fn culprit(nest: Nest) -> Culprit? {
+  // No material is blamed unless it gave way after she laid, and if either did, something is.
+  claim if result is some(:leaf | :both) { gave_way(nest, :torn) }
+  claim if result is some(:fiber | :both) { gave_way(nest, :snapped) }
+  claim (result is none) == (not gave_way(nest, :torn) and not gave_way(nest, :snapped))
+
+  if lost(nest, :torn) > lost(nest, :snapped) { :leaf } else { :fiber }
 }
 
 // For a nest that only a stronger cradle would have made her first masterpiece.

@@ -1,6 +1,8 @@
 import ../rules/families { forebears_of, read_game, saved_family, year_ending_in }
 import ../rules/gaps { gaps_in }
 import ../rules/materials { Strand }
+import ../rules/nest { Outcome }
+import ../rules/strength { grip }
 import ../rules/saving { torn_tip }
 import ../rules/sewing { Work }
 import ../rules/samples { all_rows, frail_nest, nest_holding, nest_of, rungs, visited_nest }
@@ -97,6 +99,70 @@ test "both are blamed if either alone would have lost the eggs" {
     [[:tear(1), :snap(1), :tear(7)]],
   )
   expect nest.eggs == 2 and diagnosis(nest) == blames_both
+}
+
+// Whether the cradle would have been safe with these stitches gone, from the README's own figures.
+fn would_have_held(nest: Nest, gone: [Int]) -> Bool {
+  var half_millimeters: List<Int> = [0, 168], grams = 0
+  for at, stitch in nest.cradle.stitches {
+    if not stitch.state.is_holding or gone.has(at) { continue }
+    (left, right) = (nest.cradle.holes[stitch.pass.left], nest.cradle.holes[stitch.pass.right])
+    half_millimeters.push(Int(left.spot.depth) + right.spot.depth)
+    grams += grip(nest.cradle, nest.leaf, stitch)
+  }
+
+  half_millimeters.sort()
+  each_of_the_brood = [0, 2, 2, 2, 3, 5, 7][nest.trials.size - 1]
+  grams >= 9 + nest.eggs * each_of_the_brood and every at in 1..half_millimeters.size {
+    half_millimeters[at] - half_millimeters[at - 1] <= 64
+  }
+}
+
+// The stitches that tore out after she laid, and those that snapped, from watching each trial.
+fn tears_and_snaps(nest: Nest) -> (List<Int>, List<Int>) {
+  var tears = List<Int>(), snaps = List<Int>()
+  for damage in nest.trials[1..].flat_map(trial => trial.damage) {
+    for at, stitch in nest.cradle.stitches {
+      if not stitch.state.is_holding or tears.has(at) or snaps.has(at) { continue }
+      if damage == :snap(at) { snaps.push(at) }
+      if damage == :tear(stitch.pass.left) or damage == :tear(stitch.pass.right) { tears.push(at) }
+    }
+  }
+
+  (tears, snaps)
+}
+
+fn fair_blame(nest: Nest) -> Text {
+  (tears, snaps) = tears_and_snaps(nest)
+  if snaps.is_empty() { return blames_leaf }
+  if tears.is_empty() { return blames_fiber }
+  match (would_have_held(nest, tears), would_have_held(nest, snaps)) {
+    (false, true) => blames_leaf
+    (true, false) => blames_fiber
+    else => blames_both
+  }
+}
+
+test "every lost nest of many games is blamed as the README says" {
+  set_time_limit(120s)
+  var mixed_cases = Set<(Outcome, Text)>()
+  for seed in 0..300 {
+    var game = Game()
+    game.plant(2, :cotton)
+    for turn in 0..8 {
+      game.leave_out(:cotton)
+      for skill in Skill.all { _ = game.practice(skill, seed) }
+      nest = game.build_nest(8 * seed + turn)
+      is_too_weak = nest.outcome == :outgrown and nest.capacity() < 23
+      if nest.outcome is :abandoned | :fledged or is_too_weak { continue }
+      expect diagnosis(nest) == fair_blame(nest)
+      (tears, snaps) = tears_and_snaps(nest)
+      if tears.size > 0 and snaps.size > 0 { mixed_cases.add((nest.outcome, fair_blame(nest))) }
+    }
+  }
+
+  // Where both gave way, each verdict has come up in the wind, and each under the chicks.
+  expect mixed_cases.size == 6
 }
 
 test "a cradle that never could have held grown chicks is said to have been too weak" {
