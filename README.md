@@ -43,7 +43,9 @@ The advice under the picture gives the first of these that applies to the presen
 8. Until she's a master: with no tough plant, plant almond in place of the spare plant, and once a tough plant is grown, plant cotton in place of any turmeric.
 9. Let her sew. While Dhaga or Tanka isn't a master, and the garden lacks teak or jasmine, it adds that her masterpiece calls for both.
 
-She lays in a cradle that holds 13 g, since she judges by her eggs, but she and two grown chicks weigh 23 g. The field notes give both figures. If a nest is outgrown and held less than 23 g when she laid, the report says so. Any other nest that's lost is blamed on its leaf or its fiber, whichever gave way. If a bird who isn't yet a master misses her masterpiece only by what the cradle held, the report gives what it held when she laid, and what she needs.
+She lays in a cradle that holds 13 g, since she judges by her eggs, but she and two grown chicks weigh 23 g. The field notes give both figures. If a nest is outgrown and held less than 23 g when she laid, the report says so. Any other nest that's lost is blamed by the stitches that gave way after she laid: on the leaf if they all tore out, and on the fiber if they all snapped. If there were some of each, the cradle is judged with just the torn ones gone, and then with just the snapped ones gone, both with the brood as heavy as when it was lost. If only one of those is unsafe, that material is blamed, and otherwise both are.
+
+If a bird who isn't yet a master misses her masterpiece only by what the cradle held, the report gives what it held when she laid, and what she needs.
 
 The tray and the advice count strands, whatever their length. So when silk is on the tray and she knows the zigzag, the tray adds that she may make fewer stitches. It also says what her cradle will hold at best. That takes as many strands as she'll try stitches, strongest first, from the tray and the litter, and counts each for its fiber's strength or her leaf's toughness, whichever is less.
 
@@ -105,6 +107,11 @@ A close-up numbers the stitches in the order that she made them, in both its pic
 **A close-up marks each stretch of more than 32 mm with no stitch that holds.**
 
 - Proved: just those stretches are found, each at its full length, and one is found just when she would judge the seam to have a gap.
+
+**A report never blames a material that didn't give way.**
+
+- Proved, of saved nests too: the leaf is found at fault only if a stitch tore out after she laid, and the fiber only if one snapped. If either happened, at least one of them is.
+- Only tested: which is blamed when both gave way, and the report's words.
 
 ### Her family
 

@@ -4,6 +4,7 @@ import ../rules/game { Game }
 import ../rules/materials { Fiber }
 import ../rules/nest { Nest, least_capacity_to_fledge }
 import ../rules/record { Record }
+import ../rules/safety { egg_weight, is_safe }
 import ../rules/seam { State }
 import ../rules/skills { Knack, Skill, Skills, skill_of, uses }
 import ./script
@@ -71,7 +72,36 @@ fn culprit(nest: Nest) -> Culprit? {
   claim if result is some(:fiber | :both) { gave_way(nest, :snapped) }
   claim (result is none) == (not gave_way(nest, :torn) and not gave_way(nest, :snapped))
 
-  if lost(nest, :torn) > lost(nest, :snapped) { :leaf } else { :fiber }
+  (torn, snapped) = (lost(nest, :torn), lost(nest, :snapped))
+  if torn.is_empty() and snapped.is_empty() { return none }
+  if snapped.is_empty() { return :leaf }
+  if torn.is_empty() { return :fiber }
+  match (is_safe_without(nest, torn), is_safe_without(nest, snapped)) {
+    (false, true) => :leaf
+    (true, false) => :fiber
+    else => :both
+  }
+}
+
+// The positions of the stitches that gave way like this after she laid.
+fn lost(nest: Nest, state: State) -> List<Size> {
+  claim result.is_empty() == not gave_way(nest, state)
+
+  var found = List<Size>()
+  for at, stitch in nest.cradle.stitches {
+    if stitch.state.is_holding and nest.remains.stitches[at].state == state { found.push(at) }
+  }
+
+  found
+}
+
+// Whether losing just these stitches would have left it safe, for the brood at its last trial.
+fn is_safe_without(nest: Nest, stitches: [Size]) -> Bool {
+  // They're all snapped here, since a tear would also take any other stitch in the same hole.
+  var seam = copy nest.cradle
+  for at in stitches { seam.suffer(:snap(at)) }
+  weight = if nest.trials.last()?.strain is some(:chicks(grams)) { grams } else { egg_weight }
+  is_safe(seam, nest.leaf, nest.eggs * weight)
 }
 
 // For a nest that only a stronger cradle would have made her first masterpiece.
@@ -80,11 +110,6 @@ pub fn near_miss(game: Game, turn: Size) -> Text? {
   is_master_by_then = game.masterpiece_of(bird) is some(first) and first <= turn
   if is_master_by_then or not is_full_monsoon_brood(nest, turn) { return none }
   "Her cradle held {nest.capacity()} g when she laid, and her masterpiece needs {bird.standard} g."
-}
-
-fn lost(nest: Nest, state: State) -> Int {
-  nest.remains.stitches.count(it => it.state == state)
-    - nest.cradle.stitches.count(it => it.state == state)
 }
 
 pub fn news_of_knacks(before: Skills, after: Skills) -> List<Text> {

@@ -174,7 +174,7 @@ test "a cradle that never could have held grown chicks is said to have been too 
 
 test "it's said to have been too weak even if its leaf tore" {
   nest = nest_of([1, 3, 5], :silk, leaf: :turmeric)
-  expect lost(nest, :torn) == 3
+  expect lost(nest, :torn).size == 3
   expect (diagnosis(nest) else "").starts_with("The cradle held only 21 g")
 }
 
@@ -183,7 +183,10 @@ test "an outgrown cradle is too weak at 22 g, and at 23 or 24 is blamed on what 
   expect nests.map(nest => nest.capacity()) == [22, 23, 24]
   expect nests.all(nest => nest.outcome == :outgrown)
   expect (diagnosis(nests[0]) else "").starts_with("The cradle held only 22 g")
-  expect diagnosis(nests[1]) == blames_fiber and diagnosis(nests[2]) == blames_fiber
+
+  // The cotton's tear alone leaves 20 g, which is enough for eggs, but not for these chicks.
+  expect tears_and_snaps(nests[1]) == ([4], [0, 1, 2, 3])
+  expect diagnosis(nests[1]) == blames_both and diagnosis(nests[2]) == blames_fiber
 }
 
 test "the chicks aren't mentioned if a weak cradle was blown open or abandoned" {

@@ -60,7 +60,8 @@ test "the notes say what a cradle must hold, and the report says when it held to
 test "a replay of an old game blames the leaf, where a tear lost the nest" {
   tab = open_saved(torn_tip)
   for label in ["Summer, year 1: Blown open", "Watch it again", "Skip"] { tab.click(label) }
-  expect tab.texts(css(".remark"))[0] == "The leaf tore. She needs a tougher leaf, or neater piercing."
+  expect tab.texts(css(".remark"))[0]
+    == "The leaf tore. She needs a tougher leaf, or neater piercing."
 }
 
 test "Sui's cradle of 119 g is a near miss, and one of 120 g is her masterpiece" {
