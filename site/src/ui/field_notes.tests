@@ -1,5 +1,6 @@
 import test_tabs { css, open_tab, wait }
-import ../rules/families { forebears_of, saved_family, suis_eighth_nest }
+import ../rules/families { forebears_of, handover_at, saved_family, suis_eighth_nest }
+import ../rules/family { Handover }
 import ../rules/materials { Strand }
 import ../rules/nest { Nest }
 import ../rules/samples { all_rows, frail_nest, nest_of, rungs }
@@ -78,7 +79,10 @@ test "Sui's cradle of 119 g is a near miss, and one of 120 g is her masterpiece"
   tab.click("Monsoon, year 6: 4 fledged")
   tab.click("Watch it again")
   tab.click("Skip")
-  expect tab.is_visible("Masterpiece! You’ve helped her {goal}") == is_enough
+  expect tab.is_visible(
+    "Masterpiece! You’ve helped her raise four chicks in a monsoon, in a cradle that held {grams} g when she laid."
+  ) == is_enough
+  expect tab.has_text(css(".notes"), "Masterpiece!") == is_enough
   expect tab.is_visible("Her cradle held {grams} g when she laid, and her masterpiece needs 120 g.")
     != is_enough
 }
@@ -106,7 +110,32 @@ test "the report on Darzi's masterpiece gives her own figure, after she has reti
   tab.click("Watch it again")
   tab.click("Skip")
   expect tab.texts(css(".news")) == [
-    "Masterpiece! You’ve helped her raise four chicks in a monsoon, in a cradle that holds 100 g.",
+    "Masterpiece! You’ve helped her raise four chicks in a monsoon, in a cradle that held 100 g when she laid.",
+  ]
+}
+
+// Four chicks fledge from the first gale that leaves fifteen stitches of cotton holding 48 g.
+fn battered_masterpiece() -> Nest {
+  work = rungs(all_rows[..] + all_rows + [1, 3, 5], :cotton)
+  for seed in 0..1000 {
+    nest = Nest(work, :teak, :monsoon, seed)
+    if nest.fledglings() == 4 and nest.remains.holding() == 6 { return nest }
+  }
+
+  panic("no gale does that")
+}
+
+test "a masterpiece's report says what it held when she laid, even once her daughter sews" {
+  earlier = List.filled(2, nest_of([], :grass))
+  goal = "Next, help her raise four chicks in a monsoon, in a cradle that holds 100 g."
+  expect open_game(earlier + [nest_of(all_rows, :silk)]).is_visible(goal)
+
+  handovers: List<Handover> = each([], [handover_at(3)])
+  tab = open_saved(saved_family(earlier + [battered_masterpiece()], handovers))
+  for label in ["Monsoon, year 1: 4 fledged", "Watch it again", "Skip"] { tab.click(label) }
+  expect tab.texts(css(".figures dd"))[2] == "48 g"
+  expect tab.texts(css(".news")) == [
+    "Masterpiece! You’ve helped her raise four chicks in a monsoon, in a cradle that held 120 g when she laid.",
   ]
 }
 
