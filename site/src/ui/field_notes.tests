@@ -1,6 +1,6 @@
 import test_tabs { css, open_tab, wait }
 import ../rules/families { forebears_of, handover_at, saved_family, suis_eighth_nest }
-import ../rules/family { Handover }
+import ../rules/family { Bird, Handover }
 import ../rules/materials { Strand }
 import ../rules/nest { Nest }
 import ../rules/samples { all_rows, frail_nest, nest_of, rungs }
@@ -137,6 +137,25 @@ test "a masterpiece's report says what it held when she laid, even once her daug
   expect tab.texts(css(".news")) == [
     "Masterpiece! You’ve helped her raise four chicks in a monsoon, in a cradle that held 120 g when she laid.",
   ]
+}
+
+test "any bird's report on four chicks in a gale gives what the cradle held when she laid" {
+  bird = each(Bird.all)
+  stitches = each(16, 21)
+  work = rungs(List.filled_by(stitches, at => at % 6), :cotton)
+  gales = List.filled_by(20, seed => Nest(work, :teak, :monsoon, seed))
+  nest = gales.first_where(it => it.fledglings() == 4 and it.remains.holding() < stitches)
+    else panic("no gale does that")
+  (earlier, handovers) = forebears_of(bird)
+  tab = open_saved(saved_family(earlier + List.filled(2, nest_of([], :grass)) + [nest], handovers))
+  for label in ["Monsoon, year {Int(bird) + 1}: 4 fledged", "Watch it again", "Skip"] {
+    tab.click(label)
+  }
+
+  with_grams =
+    tab.texts(css(".remark, .news")).filter(line => line.contains(" g ") or line.contains(" g."))
+  expect with_grams.size == 1 and with_grams[0].contains("held {8 * stitches} g when she laid")
+  expect not with_grams[0].contains("holds")
 }
 
 test "a reload in the middle of a show neither loses the season nor repeats it" {
