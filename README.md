@@ -45,7 +45,7 @@ The advice under the picture gives the first of these that applies to the presen
 
 She lays in a cradle that holds 13 g, since she judges by her eggs, but she and two grown chicks weigh 23 g. The field notes give both figures. If a nest is outgrown and held less than 23 g when she laid, the report says so. Any other nest that's lost is blamed by the stitches that gave way after she laid: on the leaf if they all tore out, and on the fiber if they all snapped. If there were some of each, the cradle is judged with just the torn ones gone, and then with just the snapped ones gone, both with the brood as heavy as when it was lost. If only one of those is unsafe, that material is blamed, and otherwise both are.
 
-If a bird who isn't yet a master misses her masterpiece only by what the cradle held, the report gives what it held when she laid, and what she needs.
+The report on a bird's first masterpiece gives what its cradle held when she laid. If a bird who isn't yet a master misses her masterpiece only by what the cradle held, the report gives that figure, and what she needs.
 
 The tray and the advice count strands, whatever their length. So when silk is on the tray and she knows the zigzag, the tray adds that she may make fewer stitches. It also says what her cradle will hold at best. That takes as many strands as she'll try stitches, strongest first, from the tray and the litter, and counts each for its fiber's strength or her leaf's toughness, whichever is less.
 

@@ -22,6 +22,12 @@ pub fn Milestone.goal(self, bird: Bird) -> Text {
   }
 }
 
+// The goal, as this nest met it. The wind may have weakened its cradle since she laid.
+pub fn Milestone.feat(self, bird: Bird, nest: Nest) -> Text {
+  if self != :masterpiece { return @goal(bird) }
+  "raise four chicks in a monsoon, in a cradle that held {nest.capacity()} g when she laid"
+}
+
 fn Milestone.is_met_by(self, bird: Bird, nest: Nest, turn: Size) -> Bool {
   match self {
     :first_try => true

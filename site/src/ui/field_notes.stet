@@ -57,7 +57,8 @@ view Report(nest: Nest, turn: Size) {
   <p class="remark">{review.memories(nest)}</p>
   if milestones.earned(play.latest, turn) is some(milestone) {
     <p class="news">
-      <b>"{milestone.label}! "</b> "You’ve helped her {milestone.goal(play.latest.bird_at(turn))}."
+      <b>"{milestone.label}! "</b>
+      "You’ve helped her {milestone.feat(play.latest.bird_at(turn), nest)}."
     </p>
   }
   for news in review.news_of_knacks(before, after) { <p class="news">{news}</p> }
