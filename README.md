@@ -9,7 +9,7 @@ Darzi is a young tailorbird, who sews her nest from a leaf. She's bad at it. You
 Then watch her sew, and see the cradle through the wind and her growing chicks. Every nest goes into the sampler, where you can zoom in on it, measure its stitches or watch it again. She's a master once she has raised four chicks in a monsoon, which takes about nine seasons of good care. Then she can hand the needle down to a daughter. The game is saved in your browser.
 
     stet run --watch    # serves the page
-    stet test           # runs the tests, a few of which need Chromium
+    stet test           # runs the tests, some of which need Chromium
     stet prove          # proves the claims
     stet release        # writes the site to site/dist
 
@@ -148,7 +148,7 @@ A close-up numbers the stitches in the order that she made them, in both its pic
 
 ### The page
 
-**Pressing "Practice" again in the same place drills the same skill, or does nothing.** A drill never scrolls the page, and whatever it can reword keeps room for its longest wording. The drill stays in view, beside the buttons in a wide window and above them in a narrow one. A window that's under 640 px wide and under 544 px high hasn't room for both, and shows the buttons.
+**Pressing "Practice" again in the same place drills the same skill, or does nothing.** A drill never scrolls the page, and whatever it can reword keeps room for its longest wording. The drill stays in view, beside the buttons in a wide window and above them in a narrow one. A window that's under 640 px wide and under 544 px high hasn't room for both, and shows the buttons. There, the news of a knack can cover them until it goes.
 
 **When a nest or a replay starts, the whole leaf, the caption and the show's three buttons are in view,** in any window from 320 px wide and 360 px high. The picture shrinks to make room.
 
@@ -188,7 +188,7 @@ A close-up numbers the stitches in the order that she made them, in both its pic
 
 ## The code
 
-In site/src, rules/ is the game, and has its claims. Those are written in terms of rules/sketch.stet, which says what each move does, rules/choices.stet, which says what she may choose, and rules/mending.stet, which says why mending adds no stitch to her plan. None of those runs in the page. The sampler is one list for the whole family, and a handover for each retired bird says where her nests end. A nest's moves include any of her mother's, and its visit says which two those are. story/ retells it as beats, captions and advice, and the advice's claims are in story/following.stet. art/ draws it, and ui/ has the panels. play.stet keeps the game, and theater.stet plays the show.
+In site/src, rules/ is the game, and has its claims. Those are written in terms of rules/sketch.stet, which says what each move does, rules/choices.stet, which says what she may choose, and rules/mending.stet, which says why mending adds no stitch to her plan. None of those runs in the page. The sampler is one list for the whole family, and a handover for each retired bird says where her nests end. A nest's moves include any of her mother's, and its visit says which two those are. story/ retells it as beats, captions and advice, and the advice's claims are in story/following.stet. art/ draws it, and ui/ has the panels. play.stet keeps the game, and theater.stet plays the show. app.css places the picture in each shape of window, and any words near the practice buttons that a drill can change need a `RoomFor`.
 
 Since reading replays each nest, a change to what a move does, to the trials, to the size of a clutch, to what's safe, to what makes a masterpiece or to when a mother comes can make players' saved games unreadable. `stet check` stops such a change, and rules/saving.tests reads games that earlier versions saved.
 
