@@ -1,7 +1,8 @@
 import test_tabs { css, open_tab, role }
+import ./fixtures/games { master }
+import ./fixtures/nests { all_rows, nest_of, rungs }
+import ./fixtures/tabs { open_game }
 import ./rules/nest { Nest }
-import ./rules/samples { all_rows, nest_of, rungs }
-import ./ui/saved_games { master, open_game }
 
 with test_tabs
 

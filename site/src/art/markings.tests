@@ -1,4 +1,4 @@
-import ../rules/samples { stitches_at }
+import ../fixtures/nests { stitches_at }
 
 test "each number is tied to its own stitch, whatever order she made them in" {
   seam = stitches_at([(63, 63), (7, 7), (35, 35)], :grass).seam

@@ -1,4 +1,4 @@
-import ../rules/samples { rungs }
+import ../fixtures/nests { rungs }
 
 test "an open leaf is drawn to scale" {
   expect Pouch(Seam()).place(Spot { side: :left, inset: 5, depth: 30 }) == Point(-13.0, 30.0)

@@ -1,5 +1,5 @@
 import random
-import ./samples { rungs }
+import ../fixtures/nests { rungs }
 import ./skills { Level }
 
 fn beak_of(skills: Skills, seed: Int = 1, leaf: Leaf = :almond) -> Beak {

@@ -1,4 +1,4 @@
-import ./families {
+import ../fixtures/games {
   darzi_the_master, darzis_skills, darzis_ten_nests, forebears_of, handover_at, read_game,
   saved_family, year_ending_in,
 }

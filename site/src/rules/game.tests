@@ -1,4 +1,5 @@
-import ./samples { all_rows, nest_of }
+import ../fixtures/games { master }
+import ../fixtures/nests { all_rows, nest_of }
 import ./seam { Seam }
 import ./skills { Level }
 import ./strength { grip, weak_point }
@@ -22,9 +23,7 @@ test "she moves to a new leaf once it has grown, since she has never seen it fai
   expect game.sampler.map(nest => nest.leaf) == [:turmeric, :turmeric, :almond]
 }
 
-fn master_with(sampler: List<Nest>) -> Game {
-  Game { ..Game(), skills: Skills(piercing: 100, threading: 100, tightening: 100), sampler }
-}
+fn master_with(sampler: List<Nest>) -> Game { Game { ..Game(), skills: master, sampler } }
 
 test "she sews by what her earlier nests taught her, even when it's wrong" {
   // Cotton is the stronger, but here it failed her and grass didn't.

@@ -1,4 +1,4 @@
-import ./samples { stitches_at }
+import ../fixtures/nests { stitches_at }
 import ./seam { Damage }
 
 fn seam_at(depths: [u8]) -> Seam {

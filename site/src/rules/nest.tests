@@ -1,4 +1,4 @@
-import ./samples { all_rows, nest_of }
+import ../fixtures/nests { all_rows, nest_of }
 
 test "noodles fail her inspection, so she lays nothing" {
   nest = nest_of(all_rows, :noodle)
@@ -13,7 +13,7 @@ test "a strong cradle is abandoned if two rows in a row are open, wherever they 
 }
 
 fn outcome_of(depths: [(u8, u8)]) -> Outcome {
-  Nest(samples.stitches_at(depths, :silk), :teak, :spring, 1).outcome
+  Nest(nests.stitches_at(depths, :silk), :teak, :spring, 1).outcome
 }
 
 test "a gap between stitches may be 32 mm, and not half a millimeter more" {
@@ -29,7 +29,7 @@ test "so may a gap at the rim or at the tip" {
 }
 
 test "a closed cradle is abandoned if it's too weak" {
-  var work = samples.rungs([1, 3], :grass)
+  var work = nests.rungs([1, 3], :grass)
   work.make(:pierce(seam.Spot { side: :left, inset: 8, depth: 70 }))
   work.make(:pierce(seam.Spot { side: :right, inset: 8, depth: 70 }))
   work.make(:thread(seam.Pass { ..work.seam.stitches[0].pass, left: 4, right: 5 }))
@@ -69,7 +69,7 @@ fn wind_damaged(work: Work, leaf: Leaf, season: Season) -> Int {
 
 test "a gust can pull as hard as the forecast says, and no harder" {
   // Silk holds 7 g in turmeric, and 12 g in teak, or 6 g there while it's slack.
-  snug = samples.rungs(all_rows, :silk)
+  snug = nests.rungs(all_rows, :silk)
   expect wind_damaged(snug, :turmeric, :summer) == 0 and wind_damaged(snug, :teak, :monsoon) == 0
   var slack = copy snug
   slack.make(:thread(snug.seam.stitches[0].pass))
@@ -77,7 +77,7 @@ test "a gust can pull as hard as the forecast says, and no harder" {
 }
 
 test "a stitch that has snapped takes no share of the chicks' weight" {
-  var work = samples.rungs([1, 3, 5, 0, 2, 4], :silk)
+  var work = nests.rungs([1, 3, 5, 0, 2, 4], :silk)
   for stitch in 3..6 { work.make(:tug(stitch, :too_hard(:snap(stitch)))) }
   expect Nest(work, :turmeric, :spring, 1).remains.holding() == 0
 }

@@ -1,4 +1,4 @@
-import ./samples { visited_nest }
+import ../fixtures/nests { visited_nest }
 import ./seam { Pass, Spot }
 import ./sewing { Work }
 

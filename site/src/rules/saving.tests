@@ -1,16 +1,13 @@
 // What happens when a saved game is read, whether the page wrote it or somebody edited it.
 import json
+import ../fixtures/games { handover_at, saved_family, year_ending_in }
+import ../fixtures/nests { all_rows, nest_of, visited_nest }
+import ../fixtures/old_saves { five_seasons, suis_two_nests, wide_gap }
 import ./calendar { Season }
-import ./families { handover_at, saved_family, year_ending_in }
 import ./family { Bird }
 import ./game { Game }
 import ./materials { Fiber, Leaf }
 import ./nest { Nest, Outcome }
-import ./samples { all_rows, nest_of, visited_nest }
-
-// The page saved this before reading was made stricter. Players have games like it, so don't
-// write it afresh.
-pub const five_seasons: Str = embed "golden/five_seasons.json"
 
 // A game from before there were daughters is written back with only this added.
 fn with_no_handovers(saved: Str) -> Text {
@@ -24,28 +21,16 @@ test "a game that an earlier version saved still reads, with a nest of each outc
   expect json.encode(game) == with_no_handovers(five_seasons)
 }
 
-// In this game's last nest, she raised chicks over stitches that are 33 mm apart. Don't write it
-// afresh either.
-pub const wide_gap: Str = embed "golden/wide_gap.json"
-
 test "a game still reads if an earlier version let her lay beside a gap that's just too wide" {
   game = json.decode<Game>(wide_gap)
   expect game.sampler[4].outcome == :fledged and json.encode(game) == with_no_handovers(wide_gap)
 }
-
-// The page saved this before mothers came to visit, when Sui had sewn two nests. Don't write it
-// afresh either.
-pub const suis_two_nests: Str = embed "golden/suis_two_nests.json"
 
 test "a family that was saved before there were visits reads with none, and is written as it was" {
   game = json.decode<Game>(suis_two_nests)
   expect game.nests_of(:sui).size == 2 and game.sampler.all(nest => nest.visit is none)
   expect json.encode(game) == suis_two_nests.trim()
 }
-
-// In this game's second nest, one gust snapped a stitch, and the next tore one out at the tip. The
-// version that saved it blamed the fiber.
-pub const torn_tip: Str = embed "golden/torn_tip.json"
 
 // Whether a nest reads back after the first `honest` in its text has been changed to `forged`.
 fn reads_after(nest: Nest, honest: Str, forged: Str) -> Bool {

@@ -1,4 +1,5 @@
 import random
+import ../fixtures/games { master }
 import ./seam { Spot }
 import ./skills { Level, Skills, uses }
 
@@ -15,8 +16,6 @@ fn work_of(
 ) -> Work {
   sew(Beak { skills, leaf: :almond, rng: random.new(seed) }, record, strands, mother)
 }
-
-const master = Skills(piercing: 100, threading: 100, tightening: 100)
 
 test "a master sews six rungs and five crosses, and keeps short silk for the rungs" {
   work = work_of(master, many(12, :cotton, 35) + many(12, :silk, 32))

@@ -1,5 +1,5 @@
+import ../fixtures/nests
 import ./materials { Fiber, Strand }
-import ./samples
 import ./seam { Pass, Spot }
 
 // The right hole is half as far in as it should be.
@@ -27,5 +27,5 @@ test "a weak fiber snaps, and a strong one tears the weaker hole" {
 }
 
 test "a fiber that's just as strong as the leaf snaps, and spares the hole" {
-  expect weak_point(samples.rungs([0], :silk).seam, :teak, 0) == :snap(0)
+  expect weak_point(nests.rungs([0], :silk).seam, :teak, 0) == :snap(0)
 }

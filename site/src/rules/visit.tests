@@ -1,8 +1,10 @@
 import json
-import ./families { forebears_of, read_game, saved_family, suis_first_spring }
+import ../fixtures/games {
+  forebears_of, lucky_seed, read_game, saved_family, steady_beak, suis_first_spring,
+}
+import ../fixtures/old_saves { suis_two_nests }
 import ./game { Game }
 import ./materials { Fiber }
-import ./saving { suis_two_nests }
 import ./skills { Skills, uses }
 
 fn fetched(moves: [Move]) -> List<Fiber> {
@@ -12,9 +14,6 @@ fn fetched(moves: [Move]) -> List<Fiber> {
     none
   })
 }
-
-// With this luck, the holes nearest the tip are 32 mm apart, and Sui threads and tugs five strands.
-pub const lucky_seed = 640
 
 test "Darzi sews the tip of Sui's first nest with cotton, and Sui sews the rest" {
   var game = read_game(suis_first_spring())
@@ -52,8 +51,6 @@ test "Sui learns and remembers only what she did herself, and nothing of Darzi's
 
   expect untugged > 0
 }
-
-pub const steady_beak = Skills(piercing: 100)
 
 // A bird with no nests, whose holes are always 32 mm apart. The garden keeps cotton on the tray.
 fn newcomer(bird: Bird) -> Game {

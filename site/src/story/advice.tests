@@ -1,8 +1,8 @@
-import ../rules/families { forebears_of, read_game, saved_family, year_ending_in }
+import ../fixtures/games { forebears_of, read_game, saved_family, year_ending_in }
+import ../fixtures/situations { grown, monsoon, spring }
 import ../rules/family { Bird }
 import ../rules/garden { Planting }
 import ../rules/nest { Nest }
-import ./situations { grown, monsoon, spring }
 
 const eyeing_teak = "She’s eyeing that teak leaf. Let her sew when you’re ready."
 const tougher_leaf_now = "She has a tougher leaf now. Plant cotton in place of the turmeric."

@@ -1,5 +1,5 @@
+import ../fixtures/nests { nest_of, rungs, visited_nest }
 import ../rules/materials { Strand }
-import ../rules/samples { nest_of, rungs, visited_nest }
 import ../rules/seam { Pass }
 import ./script
 

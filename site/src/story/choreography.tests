@@ -1,6 +1,6 @@
+import ../fixtures/nests { all_rows, nest_of, rungs, visited_nest }
 import ../rules/moves { Move }
 import ../rules/nest { Nest }
-import ../rules/samples { all_rows, nest_of, rungs, visited_nest }
 import ./captions
 import ./script
 

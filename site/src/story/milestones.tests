@@ -1,4 +1,4 @@
-import ../rules/families { forebears_of, read_game, saved_family, year_ending_in }
+import ../fixtures/games { forebears_of, read_game, saved_family, year_ending_in }
 
 fn ribbons(game: Game) -> List<Text> {
   List.filled_by(game.turn(), turn => earned(game, turn)?.label else "")

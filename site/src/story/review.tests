@@ -1,11 +1,13 @@
-import ../rules/families { forebears_of, read_game, saved_family, year_ending_in }
+import ../fixtures/games { forebears_of, read_game, saved_family, year_ending_in }
 import ../rules/gaps { gaps_in }
 import ../rules/materials { Strand }
 import ../rules/nest { Outcome }
 import ../rules/strength { grip }
-import ../rules/saving { torn_tip }
+import ../fixtures/old_saves { torn_tip }
 import ../rules/sewing { Work }
-import ../rules/samples { all_rows, frail_nest, nest_holding, nest_of, rungs, visited_nest }
+import ../fixtures/nests as samples {
+  all_rows, frail_nest, nest_holding, nest_of, rungs, visited_nest,
+}
 import ../rules/seam { Damage, Pass, Spot }
 
 const blames_leaf = "The leaf tore. She needs a tougher leaf, or neater piercing."

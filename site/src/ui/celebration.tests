@@ -1,7 +1,7 @@
 import test_tabs { BrowserTab, css, wait }
-import ../rules/families { forebears_of, saved_family, year_ending_in }
+import ../fixtures/games { forebears_of, saved_family, year_ending_in }
+import ../fixtures/tabs { open_saved }
 import ../rules/nest { Nest }
-import ./saved_games { open_saved }
 
 with test_tabs
 

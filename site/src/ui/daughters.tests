@@ -1,11 +1,11 @@
 // What the page shows once the needle has been handed down.
 import test_tabs { css, open_tab }
-import ../rules/families {
+import ../fixtures/games {
   darzis_ten_nests, forebears_of, handover_at, saved_family, suis_eighth_nest,
 }
+import ../fixtures/old_saves { five_seasons, wide_gap }
+import ../fixtures/tabs { open_saved }
 import ../rules/family { Bird }
-import ../rules/saving { five_seasons, wide_gap }
-import ./saved_games { open_saved }
 
 with test_tabs
 

@@ -1,13 +1,13 @@
 import test_tabs { css, open_tab, wait }
-import ../rules/families { forebears_of, handover_at, saved_family, suis_eighth_nest }
+import ../fixtures/games { forebears_of, handover_at, master, saved_family, suis_eighth_nest }
+import ../fixtures/nests { all_rows, frail_nest, nest_of, rungs }
+import ../fixtures/old_saves { torn_tip }
+import ../fixtures/tabs { open_game, open_saved }
 import ../rules/family { Bird, Handover }
 import ../rules/materials { Strand }
 import ../rules/nest { Nest }
-import ../rules/samples { all_rows, frail_nest, nest_of, rungs }
-import ../rules/saving { torn_tip }
 import ../rules/seam { Pass }
 import ../rules/skills { Skills }
-import ./saved_games { master, open_game, open_saved }
 
 with test_tabs
 

@@ -1,9 +1,9 @@
 // The show has to fit the window.
 import test_tabs { BrowserTab, becomes_true, css, open_tab, wait }
-import ../rules/families { forebears_of, saved_family, year_ending_in }
-import ../rules/samples { all_rows, frail_nest, nest_of }
-import ./saved_games { master, open_game, open_saved }
-import ./windows { Screen, assorted_screens }
+import ../fixtures/games { forebears_of, master, saved_family, year_ending_in }
+import ../fixtures/nests { all_rows, frail_nest, nest_of }
+import ../fixtures/tabs { open_game, open_saved }
+import ../fixtures/windows { Screen, assorted_screens }
 
 with test_tabs
 

@@ -1,8 +1,8 @@
 // A key that's pressed once too often mustn't do anything that can't be undone.
 import test_tabs { BrowserTab, css, open_tab, wait }
-import ../rules/families { darzis_ten_nests, saved_family }
-import ./saved_games { open_saved }
-import ./windows { Screen }
+import ../fixtures/games { darzis_ten_nests, saved_family }
+import ../fixtures/tabs { open_saved }
+import ../fixtures/windows { Screen }
 
 with test_tabs
 

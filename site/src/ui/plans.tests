@@ -1,11 +1,11 @@
 import json
 import test_tabs { css, open_tab }
-import ../rules/families { saved_family }
+import ../fixtures/games { saved_family }
+import ../fixtures/nests { nest_of }
+import ../fixtures/situations { monsoon }
+import ../fixtures/tabs { open_game, open_saved }
 import ../rules/garden { Plant }
-import ../rules/samples { nest_of }
 import ../rules/skills { Skills }
-import ../story/situations { monsoon }
-import ./saved_games { open_game, open_saved }
 
 with test_tabs
 

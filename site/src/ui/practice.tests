@@ -1,9 +1,9 @@
 // A morning can't be taken back, so "Practice" has to stay under the pointer.
 import test_tabs { BoundingBox, BrowserTab, css, open_tab, wait }
-import ../rules/families { suis_first_spring }
+import ../fixtures/games { suis_first_spring }
+import ../fixtures/tabs { open_saved }
+import ../fixtures/windows { Screen, assorted_screens }
 import ../rules/skills { Skill, Skills }
-import ./saved_games { open_saved }
-import ./windows { Screen, assorted_screens }
 
 with test_tabs
 

@@ -1,6 +1,6 @@
 import test_tabs { css, open_tab }
-import ../rules/samples { all_rows, nest_of }
-import ./saved_games { open_game }
+import ../fixtures/nests { all_rows, nest_of }
+import ../fixtures/tabs { open_game }
 
 with test_tabs
 

@@ -1,9 +1,9 @@
 import test_tabs { BrowserTab, css, open_tab, wait }
+import ../fixtures/nests { all_rows, nest_of, rungs, stitches_at }
+import ../fixtures/tabs { open_game }
 import ../rules/materials { Strand }
 import ../rules/nest { Nest }
-import ../rules/samples { all_rows, nest_of, rungs, stitches_at }
 import ../rules/seam { Pass, Side, Spot }
-import ./saved_games { open_game }
 
 with test_tabs
 

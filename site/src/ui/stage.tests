@@ -1,9 +1,10 @@
 import json
 import test_tabs { becomes_true, css, open_tab, wait }
-import ../rules/samples { nest_of }
+import ../fixtures/games { master }
+import ../fixtures/nests { nest_of }
+import ../fixtures/situations { monsoon }
+import ../fixtures/tabs { open_game, open_saved }
 import ../rules/skills { Skills }
-import ../story/situations { monsoon }
-import ./saved_games { master, open_game, open_saved }
 
 with test_tabs
 

@@ -1,8 +1,8 @@
 import test_tabs { BrowserTab, css, open_tab }
-import ../rules/families {
+import ../fixtures/games {
   darzis_skills, darzis_ten_nests, saved_family, suis_eighth_nest, year_ending_in,
 }
-import ./saved_games { open_game, open_saved }
+import ../fixtures/tabs { open_game, open_saved }
 
 with test_tabs
 

@@ -1,7 +1,7 @@
 // What becomes of a dialog that's open in one tab, when the game goes on in another.
 import test_tabs { BrowserTab, css, open_tab }
-import ../rules/samples { all_rows, nest_of }
-import ./saved_games { open_game }
+import ../fixtures/nests as samples { all_rows, nest_of }
+import ../fixtures/tabs { open_game }
 
 with test_tabs
 

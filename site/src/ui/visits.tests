@@ -1,10 +1,11 @@
 // What the page shows when a mother comes to sew the first stitch.
 import test_tabs { BrowserTab, becomes_true, css, wait }
-import ../rules/families { forebears_of, handover_at, read_game, saved_family, suis_first_spring }
-import ../rules/samples { nest_holding, nest_of }
-import ../rules/saving { suis_two_nests }
-import ../rules/visit { lucky_seed, steady_beak }
-import ./saved_games { open_saved }
+import ../fixtures/games {
+  forebears_of, handover_at, lucky_seed, read_game, saved_family, steady_beak, suis_first_spring,
+}
+import ../fixtures/nests { nest_holding, nest_of }
+import ../fixtures/old_saves { suis_two_nests }
+import ../fixtures/tabs { open_saved }
 
 with test_tabs
 
