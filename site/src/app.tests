@@ -1,5 +1,5 @@
 import test_tabs { css, open_tab, role }
-import ./fixtures/games { master }
+import ./fixtures/games { Setup, master }
 import ./fixtures/nests { all_rows, nest_of, rungs }
 import ./fixtures/tabs { open_game }
 import ./rules/nest { Nest }
@@ -16,7 +16,7 @@ test "the garden is drawn in its season, which is kept after a reload" {
 }
 
 test "starting over asks first, and then clears everything, even in the middle of a show" {
-  tab = open_game([nest_of(all_rows, :grass)], skills: master)
+  tab = open_game(Setup { sampler: [nest_of(all_rows, :grass)], skills: master })
   tab.click("Start over")
   tab.click("Keep going")
   expect tab.count(css(".patch")) == 1
@@ -35,7 +35,7 @@ test "a drill that brings a knack says so" {
 
 test "a saved game that breaks a rule isn't loaded" {
   (honest, forged) = each((`"length":36`, `"length":31`), (`"eggs":0`, `"eggs":2`))
-  tab = open_game([nest_of([0], :grass)])
+  tab = open_game(Setup { sampler: [nest_of([0], :grass)] })
   expect tab.count(css(".patch")) == 1
   saved = tab.stored(:local, "tailorbird") else panic("nothing was saved")
   tab.store(:local, "tailorbird", saved.replace(honest, forged))
@@ -46,7 +46,7 @@ test "a saved game that breaks a rule isn't loaded" {
 test "a saved game with a loose end in a hole that isn't there is reported, and a new one starts" {
   var work = rungs([0], :grass)
   work.make(:miss_hole(work.seam.stitches[0].pass))
-  tab = open_game([Nest(work, :teak, :spring, 1)])
+  tab = open_game(Setup { sampler: [Nest(work, :teak, :spring, 1)] })
   expect tab.count(css(".patch .loose-end")) == 1
   saved = tab.stored(:local, "tailorbird") else panic("nothing was saved")
   forged = each(`"left":99,"right":1}]`, `"left":0,"right":99}]`)
@@ -67,14 +67,14 @@ test "the game goes on when nothing can be saved" {
 }
 
 test "the page fits a phone" {
-  tab = open_game(List.filled(3, nest_of(all_rows, :grass)))
+  tab = open_game(Setup { sampler: List.filled(3, nest_of(all_rows, :grass)) })
   tab.resize(360, 740)
   expect not tab.overflows_horizontally(css("html"))
 }
 
 test "no run of clicks breaks the page" {
   set_time_limit(120s)
-  tab = open_game([nest_of(all_rows, :grass)])
+  tab = open_game(Setup { sampler: [nest_of(all_rows, :grass)] })
   tab.set_frame_rate(4)
   tab.run_random_steps(150)
 }

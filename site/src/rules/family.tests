@@ -1,6 +1,6 @@
 import ../fixtures/games {
-  darzi_the_master, darzis_skills, darzis_ten_nests, forebears_of, handover_at, read_game,
-  saved_family, year_ending_in,
+  Setup, darzi_the_master, darzis_skills, darzis_ten_nests, family_of, handover_at, under_way,
+  year_ending_in,
 }
 import ./game { Game }
 import ./materials { Fiber }
@@ -13,10 +13,10 @@ fn sui_the_beginner() -> Game {
 }
 
 test "only a master can hand on" {
-  var game = read_game(saved_family(darzis_ten_nests()[..8]))
+  var game = under_way(darzis_ten_nests()[..8]).game()
   before = copy game
   expect not game.hand_on(:darzi, :threading) and game == before
-  expect read_game(saved_family(darzis_ten_nests()[..9])).can_hand_on()
+  expect under_way(darzis_ten_nests()[..9]).game().can_hand_on()
 }
 
 test "handing on takes no time, and the daughter begins afresh" {
@@ -37,8 +37,8 @@ test "her drills count double in her gift, up to 100, and leave her mother's ski
   expect game.skills == Skills(piercing: 13, threading: 21, tightening: 5)
   expect game.skills_of(:darzi) == darzis_skills
 
-  var nearly =
-    read_game(saved_family(darzis_ten_nests(), [handover_at(10)], skills: Skills(threading: 97)))
+  suis_start = under_way(darzis_ten_nests(), handovers: [handover_at(10)])
+  var nearly = Setup { ..suis_start, skills: Skills(threading: 97) }.game()
   _ = nearly.practice(:threading, 1)
   expect nearly.skills == Skills(threading: 100)
 }
@@ -71,19 +71,17 @@ test "she chooses by her own record, which counts only her own nest" (seed: u16)
 
 test "each bird's masterpiece needs 20 g more than her mother's, and Tanka has no daughter" {
   (bird, grams) = each((Bird.darzi, 100), (Bird.sui, 120), (Bird.dhaga, 140), (Bird.tanka, 160))
-  (earlier, handovers) = forebears_of(bird)
   if bird != :darzi {
-    expect not read_game(saved_family(earlier + year_ending_in(grams - 1), handovers)).is_master()
+    expect not family_of(bird, her_nests: year_ending_in(grams - 1)).game().is_master()
   }
 
-  var game = read_game(saved_family(earlier + year_ending_in(grams), handovers))
+  var game = family_of(bird, her_nests: year_ending_in(grams)).game()
   expect game.bird() == bird and game.is_master()
   expect game.hand_on(bird, :piercing) == (bird != :tanka)
 }
 
 test "a mother who has retired can't hand on again, even once her daughter is a master" {
-  (earlier, handovers) = forebears_of(:sui)
-  var game = read_game(saved_family(earlier + year_ending_in(120), handovers))
+  var game = family_of(:sui, her_nests: year_ending_in(120)).game()
   expect not game.hand_on(:darzi, :piercing) and game.bird() == :sui
 }
 
@@ -93,7 +91,7 @@ test "a family reads back from its saved text" {
 }
 
 fn reads(sampler: [Nest], handover_turns: [Size]) -> Bool {
-  saved = saved_family(sampler, handover_turns.map(turn => handover_at(turn)))
+  saved = under_way(sampler, handovers: handover_turns.map(turn => handover_at(turn))).saved()
   json.try_decode<Game>(saved) is not none
 }
 

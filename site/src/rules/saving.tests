@@ -1,6 +1,6 @@
 // What happens when a saved game is read, whether the page wrote it or somebody edited it.
 import json
-import ../fixtures/games { handover_at, saved_family, year_ending_in }
+import ../fixtures/games { handover_at, under_way, year_ending_in }
 import ../fixtures/nests { all_rows, nest_of, visited_nest }
 import ../fixtures/old_saves { five_seasons, suis_two_nests, wide_gap }
 import ./calendar { Season }
@@ -135,7 +135,7 @@ test "a game is read only if a mother came to one of her own daughter's first th
   (mother, turn) = (each(Bird.all), each(0, 3, 4, 6, 7, 9, 10))
   var sampler = [100, 100, 120, 100].flat_map(year_ending_in)
   sampler[turn] = visited_nest(mother)
-  saved = saved_family(sampler, [handover_at(3), handover_at(9)])
+  saved = under_way(sampler, handovers: [handover_at(3), handover_at(9)]).saved()
   expect (json.try_decode<Game>(saved) is not none)
     == ((mother, turn) is (:darzi, 3 | 4) | (:sui, 9 | 10))
 }
@@ -143,6 +143,6 @@ test "a game is read only if a mother came to one of her own daughter's first th
 test "nor if she came to her granddaughter, after a daughter who retired within three nests" {
   mother = each(Bird.darzi, Bird.sui)
   sampler = year_ending_in(100) + year_ending_in(120) + [visited_nest(mother)]
-  saved = saved_family(sampler, [handover_at(5), handover_at(6)])
+  saved = under_way(sampler, handovers: [handover_at(5), handover_at(6)]).saved()
   expect (json.try_decode<Game>(saved) is not none) == (mother == :sui)
 }

@@ -1,7 +1,5 @@
 import json
-import ../fixtures/games {
-  forebears_of, lucky_seed, read_game, saved_family, steady_beak, suis_first_spring,
-}
+import ../fixtures/games { Setup, family_of, lucky_seed, read_game, steady_beak, suis_first_spring }
 import ../fixtures/old_saves { suis_two_nests }
 import ./game { Game }
 import ./materials { Fiber }
@@ -16,7 +14,7 @@ fn fetched(moves: [Move]) -> List<Fiber> {
 }
 
 test "Darzi sews the tip of Sui's first nest with cotton, and Sui sews the rest" {
-  var game = read_game(suis_first_spring())
+  var game = suis_first_spring().game()
   expect game.litter() == List.filled(3, Fiber.tinsel)
   nest = game.build_nest(lucky_seed)
   pass = nest.cradle.stitches[0].pass
@@ -31,7 +29,7 @@ test "Darzi sews the tip of Sui's first nest with cotton, and Sui sews the rest"
 }
 
 test "Sui learns and remembers only what she did herself, and nothing of Darzi's changes" {
-  before = read_game(suis_first_spring())
+  before = suis_first_spring().game()
   var untugged = 0
   for seed in 0..200 {
     var game = copy before
@@ -53,10 +51,7 @@ test "Sui learns and remembers only what she did herself, and nothing of Darzi's
 }
 
 // A bird with no nests, whose holes are always 32 mm apart. The garden keeps cotton on the tray.
-fn newcomer(bird: Bird) -> Game {
-  (sampler, handovers) = forebears_of(bird)
-  read_game(saved_family(sampler, handovers, skills: steady_beak))
-}
+fn newcomer(bird: Bird) -> Game { Setup { ..family_of(bird), skills: steady_beak }.game() }
 
 test "each mother comes to just her own daughter's first three nests" (seed: u16) {
   (bird, mother) = each<(Bird, Bird?)>(
@@ -80,7 +75,8 @@ test "she stays away from an empty tray, and that nest is still one of the three
 
 // Silk is the gaudier, so a bird with no record takes that first.
 test "she goes by the record that she retired with, and her daughter by her own" {
-  var game = read_game(suis_first_spring(tray: [:silk, :cotton, :grass], skills: steady_beak))
+  tray: List<Fiber> = [:silk, :cotton, :grass]
+  var game = Setup { ..suis_first_spring(), tray, skills: steady_beak }.game()
   nest = game.build_nest(each(0..4))
   expect fetched(nest.moves) == [:cotton, :tinsel, :tinsel, :tinsel, :silk, :silk]
 }

@@ -1,5 +1,5 @@
-import ../fixtures/games { forebears_of, read_game, saved_family, year_ending_in }
-import ../fixtures/situations { grown, monsoon, spring }
+import ../fixtures/games { Setup, family_of, grown, year_ending_in }
+import ../fixtures/situations { monsoon, spring }
 import ../rules/family { Bird }
 import ../rules/garden { Planting }
 import ../rules/nest { Nest }
@@ -203,8 +203,7 @@ fn spring_of(
   her_nests: List<Nest> = [],
   plants: [Plant] = [:almond, :lemongrass, :cotton, :cotton],
 ) -> Game {
-  (earlier, handovers) = forebears_of(bird)
-  read_game(saved_family(earlier + her_nests, handovers, plants: plants, mornings_left: 0))
+  Setup { ..family_of(bird, her_nests: her_nests), beds: grown(plants), mornings_left: 0 }.game()
 }
 
 test "Dhaga and Tanka are said to need teak and jasmine until both are planted" {
@@ -224,9 +223,7 @@ test "that's never said of Sui, or of a master" {
 }
 
 test "it's added to the news that she'll run out, but to no earlier advice" {
-  (earlier, handovers) = forebears_of(:dhaga)
-  saved = saved_family(earlier, handovers, tray: [], mornings_left: 0)
-  var game = read_game(saved)
+  var game = Setup { ..family_of(:dhaga), tray: [], mornings_left: 0 }.game()
   expect advice(game).ends_with("Leave out a bundle of spider silk.")
   game.leave_out(:silk)
   expect advice(game) == "{none_to_spare} {teak_and_jasmine}"

@@ -1,4 +1,4 @@
-import ../fixtures/games { forebears_of, read_game, saved_family, year_ending_in }
+import ../fixtures/games { family_of, read_game, year_ending_in }
 import ../rules/gaps { gaps_in }
 import ../rules/materials { Strand }
 import ../rules/nest { Outcome }
@@ -198,11 +198,9 @@ test "the chicks aren't mentioned if a weak cradle was blown open or abandoned" 
 }
 
 test "only four chicks in a monsoon are a near miss, and only until she's a master" {
-  (earlier, handovers) = forebears_of(:dhaga)
   light = nest_holding(139)
   years = [light, light, nest_of(all_rows, :silk), light, light, light]
-  game =
-    read_game(saved_family(earlier + years + year_ending_in(140) + year_ending_in(139), handovers))
+  game = family_of(:dhaga, her_nests: years + year_ending_in(140) + year_ending_in(139)).game()
   expect List.filled_by(game.turn(), turn => turn).filter(turn => near_miss(game, turn) is not none)
     == [11]
   expect near_miss(game, 11)

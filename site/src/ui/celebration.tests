@@ -1,6 +1,6 @@
 import test_tabs { BrowserTab, css, wait }
-import ../fixtures/games { forebears_of, saved_family, year_ending_in }
-import ../fixtures/tabs { open_saved }
+import ../fixtures/games { Setup, family_of, year_ending_in }
+import ../fixtures/tabs { open_game }
 import ../rules/nest { Nest }
 
 with test_tabs
@@ -8,8 +8,7 @@ with test_tabs
 const heading = "A family of master tailors"
 
 fn open_tanka(her_nests: List<Nest>) -> BrowserTab {
-  (earlier, handovers) = forebears_of(:tanka)
-  open_saved(saved_family(earlier + her_nests, handovers, mornings_left: 0))
+  open_game(Setup { ..family_of(:tanka, her_nests: her_nests), mornings_left: 0 })
 }
 
 test "the family is celebrated once Tanka's cradle has held 160 g, and no apprentice is offered" {
@@ -38,12 +37,11 @@ test "the four stand side by side even on a phone" {
 }
 
 test "the celebration comes into view when it appears" {
-  (earlier, handovers) = forebears_of(:tanka)
   tab = open_tanka(year_ending_in(159))
   tab.resize(360, 740)
   tab.focus("Start over")
   expect tab.bounding_box(css("h1")).y < 0.0
-  tab.store(:local, "tailorbird", saved_family(earlier + year_ending_in(160), handovers))
+  tab.store(:local, "tailorbird", family_of(:tanka, her_nests: year_ending_in(160)).saved())
   wait(500ms)
   expect -1.0 < tab.bounding_box(css(".celebration")).y < 300.0
 }

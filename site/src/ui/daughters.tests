@@ -1,10 +1,8 @@
 // What the page shows once the needle has been handed down.
 import test_tabs { css, open_tab }
-import ../fixtures/games {
-  darzis_ten_nests, forebears_of, handover_at, saved_family, suis_eighth_nest,
-}
+import ../fixtures/games { darzis_ten_nests, family_of, handover_at, suis_eighth_nest, under_way }
 import ../fixtures/old_saves { five_seasons, wide_gap }
-import ../fixtures/tabs { open_saved }
+import ../fixtures/tabs { open_game, open_saved }
 import ../rules/family { Bird }
 
 with test_tabs
@@ -15,8 +13,7 @@ test "the page uses the present bird's name, and shows her ring and her gift" {
     (Bird.dhaga, "Dhaga", "Threading"),
     (Bird.tanka, "Tanka", "Tightening"),
   )
-  (sampler, handovers) = forebears_of(bird)
-  tab = open_saved(saved_family(sampler, handovers))
+  tab = open_game(family_of(bird))
   expect tab.texts(css(".record h2")) == ["What {name} remembers"]
   expect tab.attribute(css(".scene"), "aria-label") == "{name} in the garden, with a leaf of teak"
   expect tab.has_text(css("main > footer"), "Java. {name} is Hindi for")
@@ -36,7 +33,7 @@ test "a replay shows the bird who sewed that nest, and her fledglings have no ri
     ("Spring, year 4: 3 fledged", "darzi", "Darzi"),
     ("Summer, year 4: 3 fledged", "sui", "Sui"),
   )
-  tab = open_saved(suis_eighth_nest(120))
+  tab = open_game(suis_eighth_nest(120))
   tab.click(patch)
   tab.click("Watch it again")
   expect (tab.attribute(css(".scene"), "aria-label") else "").starts_with(name)
@@ -48,7 +45,7 @@ test "a replay shows the bird who sewed that nest, and her fledglings have no ri
 }
 
 test "each bird has a cloth with her own totals and ribbons, and the present one's is first" {
-  tab = open_saved(suis_eighth_nest(120))
+  tab = open_game(suis_eighth_nest(120))
   expect tab.texts(css(".sampler h2")) == ["Sui, Her Work", "Darzi, Her Work"]
   expect tab.texts(css(".totals")) == [
     "A sampler of 8 nests, with 25 chicks fledged",
@@ -65,7 +62,7 @@ test "each bird has a cloth with her own totals and ribbons, and the present one
 }
 
 test "a cloth says nothing of mastery until she's a master" {
-  expect open_saved(suis_eighth_nest(119)).texts(css(".ring-sui .merit")) == ["Gifted in threading"]
+  expect open_game(suis_eighth_nest(119)).texts(css(".ring-sui .merit")) == ["Gifted in threading"]
 }
 
 test "a game that an earlier version saved opens as Darzi's, with the same nests and ribbons" {
@@ -79,7 +76,7 @@ test "a game that an earlier version saved opens as Darzi's, with the same nests
 }
 
 test "a save in which a retired bird has no masterpiece is set aside" {
-  saved = saved_family(darzis_ten_nests(), [handover_at(8)])
+  saved = under_way(darzis_ten_nests(), handovers: [handover_at(8)]).saved()
   tab = open_saved(saved)
   expect tab.is_visible("Your saved game couldn’t be read, so this is a new one.")
   expect tab.texts(css(".sampler h2")) == ["Darzi, Her Work"] and tab.count(css(".patch")) == 0

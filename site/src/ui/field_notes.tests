@@ -1,5 +1,5 @@
 import test_tabs { css, open_tab, wait }
-import ../fixtures/games { forebears_of, handover_at, master, saved_family, suis_eighth_nest }
+import ../fixtures/games { Setup, family_of, handover_at, master, suis_eighth_nest, under_way }
 import ../fixtures/nests { all_rows, frail_nest, nest_of, rungs }
 import ../fixtures/old_saves { torn_tip }
 import ../fixtures/tabs { open_game, open_saved }
@@ -26,7 +26,7 @@ test "nothing gives the ending away until the player moves on" {
 }
 
 test "the report counts her work, in which a strand of licorice fails and eight of grass hold" {
-  tab = open_game(List.filled(3, nest_of([], :grass)), skills: master)
+  tab = open_game(Setup { sampler: List.filled(3, nest_of([], :grass)), skills: master })
   tab.click("Let her sew a nest")
   tab.click("Skip")
   expect tab.texts(css(".figures dd")) == ["12", "8", "40 g"]
@@ -39,7 +39,7 @@ test "the report counts her work, in which a strand of licorice fails and eight 
 }
 
 test "the report gives each skill's gain, and any new knack" {
-  tab = open_game([], skills: Skills(piercing: 24, threading: 100, tightening: 100))
+  tab = open_game(Setup { skills: Skills(piercing: 24, threading: 100, tightening: 100) })
   tab.click("Let her sew a nest")
   tab.click("Skip")
   expect tab.texts(css(".gain")) == ["+4", "", ""]
@@ -47,7 +47,7 @@ test "the report gives each skill's gain, and any new knack" {
 }
 
 test "the notes say what a cradle must hold, and the report says when it held too little" {
-  tab = open_game([frail_nest([])])
+  tab = open_game(Setup { sampler: [frail_nest([])] })
   tab.click("Spring, year 1: Outgrown")
   tab.click("Watch it again")
   expect tab.texts(css(".notes hgroup p")) == [
@@ -68,7 +68,7 @@ test "a replay of an old game blames the leaf, where a tear lost the nest" {
 test "Sui's cradle of 119 g is a near miss, and one of 120 g is her masterpiece" {
   goal = "raise four chicks in a monsoon, in a cradle that holds 120 g."
   (grams, is_enough) = each((119, false), (120, true))
-  tab = open_saved(suis_eighth_nest(grams))
+  tab = open_game(suis_eighth_nest(grams))
   expect tab.texts(css(".goal"))[0]
     == if is_enough {
       "Sui is a master tailor, and sews on for the love of it."
@@ -97,15 +97,14 @@ test "a near miss gives what the cradle held when she laid, and not what the win
 
   // This gale snaps four of the six stitches of cotton.
   hers = [nest_of([], :grass), nest_of([], :grass), Nest(work, :teak, :monsoon, 11)]
-  (earlier, handovers) = forebears_of(:dhaga)
-  tab = open_saved(saved_family(earlier + hers, handovers))
+  tab = open_game(family_of(:dhaga, her_nests: hers))
   for label in ["Monsoon, year 3: 4 fledged", "Watch it again", "Skip"] { tab.click(label) }
   expect tab.texts(css(".figures dd"))[2] == "88 g"
   expect tab.is_visible("Her cradle held 120 g when she laid, and her masterpiece needs 140 g.")
 }
 
 test "the report on Darzi's masterpiece gives her own figure, after she has retired" {
-  tab = open_saved(suis_eighth_nest(119))
+  tab = open_game(suis_eighth_nest(119))
   tab.click("Monsoon, year 3: 4 fledged")
   tab.click("Watch it again")
   tab.click("Skip")
@@ -128,10 +127,10 @@ fn battered_masterpiece() -> Nest {
 test "a masterpiece's report says what it held when she laid, even once her daughter sews" {
   earlier = List.filled(2, nest_of([], :grass))
   goal = "Next, help her raise four chicks in a monsoon, in a cradle that holds 100 g."
-  expect open_game(earlier + [nest_of(all_rows, :silk)]).is_visible(goal)
+  expect open_game(Setup { sampler: earlier + [nest_of(all_rows, :silk)] }).is_visible(goal)
 
   handovers: List<Handover> = each([], [handover_at(3)])
-  tab = open_saved(saved_family(earlier + [battered_masterpiece()], handovers))
+  tab = open_game(under_way(earlier + [battered_masterpiece()], handovers: handovers))
   for label in ["Monsoon, year 1: 4 fledged", "Watch it again", "Skip"] { tab.click(label) }
   expect tab.texts(css(".figures dd"))[2] == "48 g"
   expect tab.texts(css(".news")) == [
@@ -146,8 +145,7 @@ test "any bird's report on four chicks in a gale gives what the cradle held when
   gales = List.filled_by(20, seed => Nest(work, :teak, :monsoon, seed))
   nest = gales.first_where(it => it.fledglings() == 4 and it.remains.holding() < stitches)
     else panic("no gale does that")
-  (earlier, handovers) = forebears_of(bird)
-  tab = open_saved(saved_family(earlier + List.filled(2, nest_of([], :grass)) + [nest], handovers))
+  tab = open_game(family_of(bird, her_nests: List.filled(2, nest_of([], :grass)) + [nest]))
   for label in ["Monsoon, year {Int(bird) + 1}: 4 fledged", "Watch it again", "Skip"] {
     tab.click(label)
   }
@@ -177,7 +175,7 @@ test "two tabs share one game, and a show stops when the other tab moves on" {
 }
 
 test "after her first nest, the player is asked before unspent mornings are lost" {
-  tab = open_game([nest_of([], :grass)])
+  tab = open_game(Setup { sampler: [nest_of([], :grass)] })
   tab.click("Let her sew a nest")
   tab.click("Practice first")
   expect tab.is_visible("3 mornings left")
@@ -187,7 +185,7 @@ test "after her first nest, the player is asked before unspent mornings are lost
 }
 
 test "the log has the moves that are over, with the newest first" {
-  tab = open_game([], skills: master)
+  tab = open_game(Setup { skills: master })
   tab.click("Let her sew a nest")
   wait(3800ms)
   lines = tab.texts(css(".log li"))

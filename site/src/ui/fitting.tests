@@ -1,8 +1,8 @@
 // The show has to fit the window.
 import test_tabs { BrowserTab, becomes_true, css, open_tab, wait }
-import ../fixtures/games { forebears_of, master, saved_family, year_ending_in }
+import ../fixtures/games { Setup, family_of, grown, master }
 import ../fixtures/nests { all_rows, frail_nest, nest_of }
-import ../fixtures/tabs { open_game, open_saved }
+import ../fixtures/tabs { open_game }
 import ../fixtures/windows { Screen, assorted_screens }
 
 with test_tabs
@@ -40,7 +40,7 @@ fn expect_the_show_to_fit(tab: BrowserTab, screen: Screen) {
 test "a nest and a replay fit any window from 320 by 360" {
   set_time_limit(120s)
   screen = each(assorted_screens())
-  tab = open_game([frail_nest([])])
+  tab = open_game(Setup { sampler: [frail_nest([])] })
   tab.resize(screen.width, screen.height)
   for labels in [
     ["Let her sew a nest", "Sew anyway"],
@@ -55,7 +55,7 @@ test "a nest and a replay fit any window from 320 by 360" {
 test "the longest caption fits the smallest windows too" {
   set_time_limit(120s)
   screen = Screen(each(320, 640, 929), 360)
-  tab = open_game([frail_nest([])])
+  tab = open_game(Setup { sampler: [frail_nest([])] })
   tab.resize(screen.width, screen.height)
   tab.set_frame_rate(4)
   for label in ["Spring, year 1: Outgrown", "Watch it again", "Faster"] { tab.click(label) }
@@ -65,18 +65,15 @@ test "the longest caption fits the smallest windows too" {
 
 test "a replay fits though the family's celebration appears above it as it starts" {
   screen = Screen(844, 390)
-  (earlier, handovers) = forebears_of(:tanka)
   hers = [nest_of(all_rows, :silk), nest_of(all_rows, :silk)]
-  tab = open_saved(
-    saved_family(
-      earlier + hers,
-      handovers,
-      skills: master,
-      plants: [:teak, :cotton, :jasmine, :jasmine],
-      tray: [:cotton, :cotton, :silk, :silk, :silk],
-      mornings_left: 0,
-    )
-  )
+  tab = open_game(Setup {
+    ..family_of(:tanka, her_nests: hers),
+    skills: master,
+    beds: grown([:teak, :cotton, :jasmine, :jasmine]),
+    tray: [:cotton, :cotton, :silk, :silk, :silk],
+    mornings_left: 0,
+  })
+
   tab.resize(screen.width, screen.height)
   for label in ["Let her sew a nest", "Skip", "Spring, year 1: Abandoned", "Watch it again"] {
     tab.click(label)

@@ -1,6 +1,6 @@
 // A key that's pressed once too often mustn't do anything that can't be undone.
 import test_tabs { BrowserTab, css, open_tab, wait }
-import ../fixtures/games { darzis_ten_nests, saved_family }
+import ../fixtures/games { darzis_ten_nests, under_way }
 import ../fixtures/tabs { open_saved }
 import ../fixtures/windows { Screen }
 
@@ -52,7 +52,7 @@ test "in a short window, a pot's dialog opens on its warning" {
 test "no dialog opens on a button that changes the game" {
   set_time_limit(120s)
   key = each("enter", "space")
-  saved = saved_family(darzis_ten_nests())
+  saved = under_way(darzis_ten_nests()).saved()
   tab = open_saved(saved)
   var dialogs_seen = 0
   for place in 1..=tab.count(css("button:enabled")) {

@@ -1,6 +1,6 @@
 import json
 import test_tabs { css, open_tab }
-import ../fixtures/games { saved_family }
+import ../fixtures/games { Setup, grown, under_way }
 import ../fixtures/nests { nest_of }
 import ../fixtures/situations { monsoon }
 import ../fixtures/tabs { open_game, open_saved }
@@ -54,14 +54,13 @@ test "the tray says what her cradle will hold at best, counting litter if she's 
 
 test "it takes the strongest strands first, and none for more than her leaf can grip" {
   (leafy, grams) = each((Plant.teak, 176), (Plant.almond, 140))
-  tab = open_saved(
-    saved_family(
-      [],
-      skills: Skills(threading: 75),
-      plants: [leafy, :cotton, :jasmine, :jasmine],
-      tray: [:cotton, :silk, :cotton, :silk, :silk],
-    )
-  )
+  tab = open_game(Setup {
+    ..under_way([]),
+    skills: Skills(threading: 75),
+    beds: grown([leafy, :cotton, :jasmine, :jasmine]),
+    tray: [:cotton, :silk, :cotton, :silk, :silk],
+  })
+
   expect tab.is_visible("At best, her cradle will hold {grams} g.")
 }
 
@@ -91,7 +90,7 @@ test "practice raises only its own skill, and uses up the mornings" {
 }
 
 test "the forecast is for the season at hand" {
-  tab = open_game(List.filled(2, nest_of([], :grass)))
+  tab = open_game(Setup { sampler: List.filled(2, nest_of([], :grass)) })
   expect tab.is_visible("Expect a gale, pulling up to 12 g on a stitch.")
 }
 

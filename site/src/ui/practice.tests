@@ -1,7 +1,7 @@
 // A morning can't be taken back, so "Practice" has to stay under the pointer.
 import test_tabs { BoundingBox, BrowserTab, css, open_tab, wait }
-import ../fixtures/games { suis_first_spring }
-import ../fixtures/tabs { open_saved }
+import ../fixtures/games { Setup, suis_first_spring }
+import ../fixtures/tabs { open_game, open_saved }
 import ../fixtures/windows { Screen, assorted_screens }
 import ../rules/skills { Skill, Skills }
 
@@ -44,8 +44,13 @@ test "three presses in one place are three drills in piercing" {
 
 // Her next drills each change the words under a skill, and the one in threading teaches her the
 // zigzag, which adds to what the tray says.
-fn about_to_learn() -> Text {
-  suis_first_spring([:silk], Skills(piercing: 99, threading: 49, tightening: 54), mornings_left: 3)
+fn about_to_learn() -> Setup {
+  Setup {
+    ..suis_first_spring(),
+    tray: [:silk],
+    skills: Skills(piercing: 99, threading: 49, tightening: 54),
+    mornings_left: 3,
+  }
 }
 
 fn practice_buttons(tab: BrowserTab) -> List<BoundingBox> {
@@ -77,7 +82,7 @@ fn expect_drills_to_move_no_button(tab: BrowserTab, screen: Screen) {
 test "in any window, no drill moves the buttons, and it's in view if there's room" {
   set_time_limit(120s)
   screen = each(assorted_screens())
-  tab = if each(true, false) { open_tab("/") } else { open_saved(about_to_learn()) }
+  tab = if each(true, false) { open_tab("/") } else { open_game(about_to_learn()) }
   tab.resize(screen.width, screen.height)
   tab.set_frame_rate(4)
   scroll_until(tab, "Let her sew a nest", screen.height)

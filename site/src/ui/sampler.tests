@@ -1,4 +1,5 @@
 import test_tabs { BrowserTab, css, open_tab, wait }
+import ../fixtures/games { Setup }
 import ../fixtures/nests { all_rows, nest_of, rungs, stitches_at }
 import ../fixtures/tabs { open_game }
 import ../rules/materials { Strand }
@@ -8,7 +9,9 @@ import ../rules/seam { Pass, Side, Spot }
 with test_tabs
 
 fn open_first_year() -> BrowserTab {
-  open_game([nest_of([0, 1], :noodle), nest_of([1, 3, 5], :grass), nest_of(all_rows, :silk)])
+  open_game(Setup {
+    sampler: [nest_of([0, 1], :noodle), nest_of([1, 3, 5], :grass), nest_of(all_rows, :silk)],
+  })
 }
 
 test "an empty sampler says what it's for" {
@@ -28,9 +31,9 @@ test "the sampler has each nest in order, and counts only the chicks that fledge
 
 test "four chicks end the apprenticeship, but only in a monsoon" {
   strong = nest_of([0, 1, 2, 3, 4, 5, 1, 2, 3], :silk)
-  early = open_game([strong, strong])
+  early = open_game(Setup { sampler: [strong, strong] })
   expect early.texts(css(".goal")) == ["Next, help her raise a brood through a monsoon."]
-  late = open_game([strong, strong, strong])
+  late = open_game(Setup { sampler: [strong, strong, strong] })
   expect late.texts(css(".ribbon")) == ["First flight", "Masterpiece"]
   expect late.texts(css(".goal")) == ["Darzi is a master tailor, and sews on for the love of it."]
 }
@@ -49,7 +52,7 @@ test "a close-up measures each stitch, before the chicks and after them" {
 test "a close-up gives each stitch its own strand and span" {
   var work = rungs([0, 2], :grass)
   work.make(:thread(Pass { strand: Strand { fiber: :cotton, length: 45 }, left: 0, right: 3 }))
-  tab = open_game([Nest(work, :teak, :spring, 1)])
+  tab = open_game(Setup { sampler: [Nest(work, :teak, :spring, 1)] })
   tab.click("Spring, year 1: Abandoned")
   expect tab.texts(css("tbody td"))[6..]
     == ["2", "grass", "snug", "36", "32", "5", "3", "cotton", "slack", "45", "43", "4"]
@@ -59,7 +62,7 @@ test "a close-up numbers the stitches as she made them, and they keep their numb
   var work = rungs([0, 1], :grass)
   for side in Side.all { work.make(:pierce(Spot { side, inset: 8, depth: 63 })) }
   work.make(:thread(Pass { strand: Strand { fiber: :cotton, length: 40 }, left: 4, right: 5 }))
-  tab = open_game([Nest(work, :teak, :spring, 1)])
+  tab = open_game(Setup { sampler: [Nest(work, :teak, :spring, 1)] })
   tab.click("Spring, year 1: Abandoned")
   expect tab.texts(css(".stitch-number")) == ["1", "2", "3"]
   expect tab.texts(css("tbody td:nth-child(-n+2)")) == ["1", "grass", "2", "grass", "3", "cotton"]
@@ -69,11 +72,10 @@ test "a close-up numbers the stitches as she made them, and they keep their numb
 }
 
 test "a close-up marks the gap between stitches at 21 and 63 mm, and none between 21 and 53" {
-  tab = open_game(
-    [u8(63), 53].map(
-      last => Nest(stitches_at([(7, 7), (21, 21), (last, last)], :silk), :teak, :spring, 1)
-    )
+  sampler = [u8(63), 53].map(
+    last => Nest(stitches_at([(7, 7), (21, 21), (last, last)], :silk), :teak, :spring, 1)
   )
+  tab = open_game(Setup { sampler })
   tab.click("Spring, year 1: Abandoned")
   expect tab.texts(css(".gap")) == ["42 mm"] and tab.texts(css(".stitch-number")) == ["1", "2", "3"]
   expect tab.attribute(css(".gap rect"), "y") == "21"
@@ -94,7 +96,7 @@ test "a gap that a trial opened is marked on the nest as she left it" {
 }
 
 test "a close-up of a nest with no stitches says so" {
-  tab = open_game([nest_of([], :grass)])
+  tab = open_game(Setup { sampler: [nest_of([], :grass)] })
   tab.click("Spring, year 1: Abandoned")
   expect tab.is_visible("She didn’t manage a single stitch.")
 }
@@ -132,7 +134,7 @@ test "watching a nest again brings the garden into view" {
 }
 
 test "a close-up's six columns fit a phone" {
-  tab = open_game([nest_of(all_rows[..] + all_rows, :rubber_band)])
+  tab = open_game(Setup { sampler: [nest_of(all_rows[..] + all_rows, :rubber_band)] })
   tab.resize(360, 740)
   tab.click("Spring, year 1: Abandoned")
   expect tab.count(css("th")) == 6 and not tab.overflows_horizontally(css(".stitches"))

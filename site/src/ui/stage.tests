@@ -1,6 +1,6 @@
 import json
 import test_tabs { becomes_true, css, open_tab, wait }
-import ../fixtures/games { master }
+import ../fixtures/games { Setup, master }
 import ../fixtures/nests { nest_of }
 import ../fixtures/situations { monsoon }
 import ../fixtures/tabs { open_game, open_saved }
@@ -9,7 +9,7 @@ import ../rules/skills { Skills }
 with test_tabs
 
 test "a drill plays move by move, and stands still while it's paused" {
-  tab = open_game([], skills: Skills(piercing: 99))
+  tab = open_game(Setup { skills: Skills(piercing: 99) })
   tab.click("Practice piercing")
   wait(900ms)
   tab.click("Pause")
@@ -22,7 +22,7 @@ test "a drill plays move by move, and stands still while it's paused" {
 }
 
 test "Faster plays three times as fast" {
-  tab = open_game([], skills: Skills(piercing: 99))
+  tab = open_game(Setup { skills: Skills(piercing: 99) })
   tab.click("Practice piercing")
   tab.click("Faster")
   wait(520ms)
@@ -42,7 +42,7 @@ test "a second drill takes over from a paused one, and both count" {
 }
 
 test "a sound nest has eggs in the wind, then chicks, and then fledglings" {
-  tab = open_game(List.filled(3, nest_of([0], :licorice)), skills: master)
+  tab = open_game(Setup { sampler: List.filled(3, nest_of([0], :licorice)), skills: master })
   tab.set_frame_rate(5)
   tab.click("Let her sew a nest")
   expect becomes_true(60s, () => tab.count(css(".streak")) == 4)

@@ -1,6 +1,6 @@
 import test_tabs { BrowserTab, css, open_tab }
 import ../fixtures/games {
-  darzis_skills, darzis_ten_nests, saved_family, suis_eighth_nest, year_ending_in,
+  Setup, darzis_skills, darzis_ten_nests, suis_eighth_nest, under_way, year_ending_in,
 }
 import ../fixtures/tabs { open_game, open_saved }
 
@@ -9,11 +9,15 @@ with test_tabs
 const offer = "Take on an apprentice"
 
 // This is saved as games were before there were daughters.
-fn open_master() -> BrowserTab { open_game(darzis_ten_nests(), skills: darzis_skills) }
+fn open_master() -> BrowserTab {
+  saved = Setup { sampler: darzis_ten_nests(), skills: darzis_skills }.saved()
+  before_handovers = saved.strip_suffix(`,"handovers":[]}`) else panic("a bird has retired")
+  open_saved(before_handovers + "}")
+}
 
 test "an apprentice is offered only once she's a master" {
   (nests, is_offered) = each((8, false), (9, true))
-  expect open_game(darzis_ten_nests()[..nests]).is_visible(offer) == is_offered
+  expect open_game(Setup { sampler: darzis_ten_nests()[..nests] }).is_visible(offer) == is_offered
 }
 
 test "the dialog offers three daughters, and Not yet changes nothing" {
@@ -37,7 +41,7 @@ test "each daughter is shown at her gift, with Sui's ring" {
 }
 
 test "Sui takes over in the middle of a season, practices, and sews her first nest" {
-  tab = open_saved(saved_family(darzis_ten_nests(), mornings_left: 3))
+  tab = open_game(Setup { ..under_way(darzis_ten_nests()), mornings_left: 3 })
   tab.click("Practice piercing")
   (pots, ribbons) = (css(".bed, .spare, output"), css(".ring-darzi .ribbon"))
   (her_pots, her_ribbons) = (tab.texts(pots), tab.texts(ribbons))
@@ -71,8 +75,8 @@ test "Sui takes over in the middle of a season, practices, and sews her first ne
 }
 
 test "Sui can hand on after a cradle of 120 g, but not 119, and Dhaga's will need 140" {
-  expect not open_saved(suis_eighth_nest(119)).is_visible(offer)
-  tab = open_saved(suis_eighth_nest(120))
+  expect not open_game(suis_eighth_nest(119)).is_visible(offer)
+  tab = open_game(suis_eighth_nest(120))
   tab.click(offer)
   expect tab.is_visible("Dhaga’s masterpiece will need 140 g.")
 }
@@ -96,7 +100,7 @@ test "if two tabs each choose a daughter, the first choice stands in both" {
 test "a choice that was offered for Darzi doesn't retire her daughter, or another game's Darzi" {
   tab = open_master()
   tab.click(offer)
-  later = each(suis_eighth_nest(120), saved_family(year_ending_in(100)))
+  later = each(suis_eighth_nest(120).saved(), under_way(year_ending_in(100)).saved())
   tab.store(:local, "tailorbird", later)
   cloths = tab.texts(css(".sampler h2"))
   tab.click("Gifted in piercing")

@@ -1,12 +1,13 @@
 // What becomes of a dialog that's open in one tab, when the game goes on in another.
 import test_tabs { BrowserTab, css, open_tab }
-import ../fixtures/nests as samples { all_rows, nest_of }
+import ../fixtures/games { Setup }
 import ../fixtures/tabs { open_game }
+import ../fixtures/nests as samples { all_rows, nest_of }
 
 with test_tabs
 
 fn open_both() -> (BrowserTab, BrowserTab) {
-  (open_game([nest_of(all_rows, :grass)]), open_tab("/"))
+  (open_game(Setup { sampler: [nest_of(all_rows, :grass)] }), open_tab("/"))
 }
 
 fn sew(tab: BrowserTab) {

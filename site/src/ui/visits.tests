@@ -1,11 +1,11 @@
 // What the page shows when a mother comes to sew the first stitch.
 import test_tabs { BrowserTab, becomes_true, css, wait }
 import ../fixtures/games {
-  forebears_of, handover_at, lucky_seed, read_game, saved_family, steady_beak, suis_first_spring,
+  Setup, family_of, handover_at, lucky_seed, steady_beak, suis_first_spring, under_way,
 }
 import ../fixtures/nests { nest_holding, nest_of }
 import ../fixtures/old_saves { suis_two_nests }
-import ../fixtures/tabs { open_saved }
+import ../fixtures/tabs { open_game, open_saved }
 
 with test_tabs
 
@@ -20,7 +20,7 @@ fn comes_to(tab: BrowserTab, caption: Str) -> Bool {
 }
 
 test "after Sui's last peck, Darzi comes, sews a snug stitch of cotton, and leaves" {
-  tab = open_saved(suis_first_spring(skills: steady_beak))
+  tab = open_game(Setup { ..suis_first_spring(), skills: steady_beak })
   tab.click("Let her sew a nest")
   expect rings(tab) == ["sui"]
   expect comes_to(tab, "Darzi shows her how.") and rings(tab) == ["darzi", "sui"]
@@ -39,10 +39,10 @@ test "after Sui's last peck, Darzi comes, sews a snug stitch of cotton, and leav
 }
 
 test "the close-up and the replay still have Darzi once Dhaga has taken over" {
-  var game = read_game(suis_first_spring())
+  var game = suis_first_spring().game()
   _ = game.build_nest(lucky_seed)
   sampler = game.sampler + [nest_of([], :grass), nest_holding(120)]
-  tab = open_saved(saved_family(sampler, [handover_at(9), handover_at(12)]))
+  tab = open_game(under_way(sampler, handovers: [handover_at(9), handover_at(12)]))
   expect rings(tab) == ["dhaga"]
   tab.click("Spring, year 4: Abandoned")
   expect tab.is_visible("Darzi sewed stitch 1.")
@@ -55,8 +55,7 @@ test "the close-up and the replay still have Darzi once Dhaga has taken over" {
 }
 
 test "Sui comes to Dhaga's first nest" {
-  (sampler, handovers) = forebears_of(:dhaga)
-  tab = open_saved(saved_family(sampler, handovers, skills: steady_beak, mornings_left: 0))
+  tab = open_game(Setup { ..family_of(:dhaga), skills: steady_beak, mornings_left: 0 })
   tab.click("Let her sew a nest")
   expect comes_to(tab, "Sui shows her how.") and rings(tab) == ["sui", "dhaga"]
   for label in ["Skip", "On to Summer, year 3"] { tab.click(label) }
@@ -65,7 +64,7 @@ test "Sui comes to Dhaga's first nest" {
 }
 
 test "the close-up of a nest that she stayed away from doesn't name her" {
-  tab = open_saved(suis_first_spring(tray: [], skills: steady_beak))
+  tab = open_game(Setup { ..suis_first_spring(), tray: [], skills: steady_beak })
   for label in ["Let her sew a nest", "Skip", "On to Summer, year 4"] { tab.click(label) }
   tab.click(css(".ring-sui .patch"))
   expect tab.has_text(css("dialog"), "Sewn in") and not tab.has_text(css("dialog"), "Darzi")
