@@ -1,4 +1,4 @@
-import test_tabs { css, open_tab, role }
+import test_tabs { css, open_tab, role, wait }
 import ./fixtures/games { Setup, master }
 import ./fixtures/nests { all_rows, nest_of, rungs }
 import ./fixtures/tabs { open_game }
@@ -13,6 +13,14 @@ test "the garden is drawn in its season, which is kept after a reload" {
   tab.click("Let her sew a nest")
   tab.reload()
   expect tab.count(css(".scene.summer .tray .fiber-tinsel")) == 1
+}
+
+test "a reload in the middle of a show neither loses the season nor repeats it" {
+  tab = open_tab("/")
+  tab.click("Let her sew a nest")
+  wait(1s)
+  tab.reload()
+  expect tab.texts(css(".plans h2")) == ["Summer, year 1"]
 }
 
 test "starting over asks first, and then clears everything, even in the middle of a show" {

@@ -1,14 +1,13 @@
+import ../fixtures/nests { after_a_gale, snug_stitches }
 import ../fixtures/games { family_of, read_game, year_ending_in }
 import ../rules/gaps { gaps_in }
-import ../rules/materials { Strand }
 import ../rules/nest { Outcome }
 import ../rules/strength { grip }
 import ../fixtures/old_saves { torn_tip }
-import ../rules/sewing { Work }
 import ../fixtures/nests as samples {
   all_rows, frail_nest, nest_holding, nest_of, rungs, visited_nest,
 }
-import ../rules/seam { Damage, Pass, Spot }
+import ../rules/seam { Damage, Spot }
 
 const blames_leaf = "The leaf tore. She needs a tougher leaf, or neater piercing."
 const blames_fiber = "The fiber broke. She needs a stronger one, or more snug stitches."
@@ -40,29 +39,17 @@ test "a lost cradle is blamed on whichever of its leaf and its fiber gave way" {
   expect diagnosis(nest_of(all_rows, :grass)) is none
 }
 
-// Each snug stitch has its fiber, its holes' depths, and how far its right hole is from the edge.
-// The gale is the first that does just this damage, gust by gust, and loses the eggs.
+fn damage_after_laying(nest: Nest) -> List<List<Damage>> {
+  nest.trials[1..].map(trial => trial.damage)
+}
+
+// The gale does just this damage to these `snug_stitches`, gust by gust, and loses the eggs.
 fn blown_open(stitches: [(Fiber, u8, u8, u8)], gusts: List<List<Damage>>) -> Nest {
-  var work = Work()
-  for at, (fiber, left, right, inset) in stitches {
-    work.make(:pierce(Spot { side: :left, inset: 8, depth: left }))
-    work.make(:pierce(Spot { side: :right, inset, depth: right }))
-    work.make(:thread(Pass {
-      strand: Strand { fiber, length: 36 },
-      left: 2 * at,
-      right: 2 * at + 1,
-    }))
-
-    work.make(:tug(at, :just_right))
-  }
-
-  for seed in 0..10_000 {
-    nest = Nest(work, :almond, :monsoon, seed)
-    damage = nest.trials[1..].map(trial => trial.damage)
-    if nest.outcome == :blown_open and damage == gusts { return nest }
-  }
-
-  panic("no gale does that")
+  after_a_gale(
+    snug_stitches(stitches),
+    :almond,
+    nest => nest.outcome == :blown_open and damage_after_laying(nest) == gusts,
+  )
 }
 
 fn gaps_left(nest: Nest) -> List<Text> { gaps_in(nest.remains).map(gap => gap.label()) }
@@ -70,7 +57,7 @@ fn gaps_left(nest: Nest) -> List<Text> { gaps_in(nest.remains).map(gap => gap.la
 test "a tear that lost the eggs is blamed on the leaf, though a strand snapped first" {
   nest = read_game(torn_tip).sampler[1]
   expect (nest.capacity(), nest.eggs) == (24, 2) and gaps_left(nest) == ["37 mm"]
-  expect nest.trials[1..].map(trial => trial.damage) == [[:snap(3)], [:tear(10)]]
+  expect damage_after_laying(nest) == [[:snap(3)], [:tear(10)]]
   expect diagnosis(nest) == blames_leaf
 }
 

@@ -1,6 +1,6 @@
 import test_tabs { css, open_tab, wait }
 import ../fixtures/games { Setup, family_of, handover_at, master, suis_eighth_nest, under_way }
-import ../fixtures/nests { all_rows, frail_nest, nest_of, rungs }
+import ../fixtures/nests { after_a_gale, all_rows, frail_nest, nest_of, rungs }
 import ../fixtures/old_saves { torn_tip }
 import ../fixtures/tabs { open_game, open_saved }
 import ../rules/family { Bird, Handover }
@@ -116,12 +116,7 @@ test "the report on Darzi's masterpiece gives her own figure, after she has reti
 // Four chicks fledge from the first gale that leaves fifteen stitches of cotton holding 48 g.
 fn battered_masterpiece() -> Nest {
   work = rungs(all_rows[..] + all_rows + [1, 3, 5], :cotton)
-  for seed in 0..1000 {
-    nest = Nest(work, :teak, :monsoon, seed)
-    if nest.fledglings() == 4 and nest.remains.holding() == 6 { return nest }
-  }
-
-  panic("no gale does that")
+  after_a_gale(work, :teak, nest => nest.fledglings() == 4 and nest.remains.holding() == 6)
 }
 
 test "a masterpiece's report says what it held when she laid, even once her daughter sews" {
@@ -142,9 +137,7 @@ test "any bird's report on four chicks in a gale gives what the cradle held when
   bird = each(Bird.all)
   stitches = each(16, 21)
   work = rungs(List.filled_by(stitches, at => at % 6), :cotton)
-  gales = List.filled_by(20, seed => Nest(work, :teak, :monsoon, seed))
-  nest = gales.first_where(it => it.fledglings() == 4 and it.remains.holding() < stitches)
-    else panic("no gale does that")
+  nest = after_a_gale(work, :teak, it => it.fledglings() == 4 and it.remains.holding() < stitches)
   tab = open_game(family_of(bird, her_nests: List.filled(2, nest_of([], :grass)) + [nest]))
   for label in ["Monsoon, year {Int(bird) + 1}: 4 fledged", "Watch it again", "Skip"] {
     tab.click(label)
@@ -154,34 +147,6 @@ test "any bird's report on four chicks in a gale gives what the cradle held when
     tab.texts(css(".remark, .news")).filter(line => line.contains(" g ") or line.contains(" g."))
   expect with_grams.size == 1 and with_grams[0].contains("held {8 * stitches} g when she laid")
   expect not with_grams[0].contains("holds")
-}
-
-test "a reload in the middle of a show neither loses the season nor repeats it" {
-  tab = open_tab("/")
-  tab.click("Let her sew a nest")
-  wait(1s)
-  tab.reload()
-  expect tab.texts(css(".plans h2")) == ["Summer, year 1"]
-}
-
-test "two tabs share one game, and a show stops when the other tab moves on" {
-  (first, second) = (open_tab("/"), open_tab("/"))
-  first.click("Practice piercing")
-  second.click("Practice piercing")
-  expect first.texts(css(".level")) == ["21", "5", "5"]
-  first.click("Let her sew a nest")
-  second.click("Practice threading")
-  expect first.texts(css(".plans h2")) == ["Summer, year 1"] and first.is_visible("2 mornings left")
-}
-
-test "after her first nest, the player is asked before unspent mornings are lost" {
-  tab = open_game(Setup { sampler: [nest_of([], :grass)] })
-  tab.click("Let her sew a nest")
-  tab.click("Practice first")
-  expect tab.is_visible("3 mornings left")
-  tab.click("Let her sew a nest")
-  tab.click("Sew anyway")
-  expect tab.is_visible("Skip")
 }
 
 test "the log has the moves that are over, with the newest first" {

@@ -89,6 +89,16 @@ test "practice raises only its own skill, and uses up the mornings" {
   expect tab.is_visible("At 55, she goes back to mend gaps.")
 }
 
+test "after her first nest, the player is asked before unspent mornings are lost" {
+  tab = open_game(Setup { sampler: [nest_of([], :grass)] })
+  tab.click("Let her sew a nest")
+  tab.click("Practice first")
+  expect tab.is_visible("3 mornings left")
+  tab.click("Let her sew a nest")
+  tab.click("Sew anyway")
+  expect tab.is_visible("Skip")
+}
+
 test "the forecast is for the season at hand" {
   tab = open_game(Setup { sampler: List.filled(2, nest_of([], :grass)) })
   expect tab.is_visible("Expect a gale, pulling up to 12 g on a stitch.")

@@ -1,4 +1,4 @@
-// What becomes of a dialog that's open in one tab, when the game goes on in another.
+// What becomes of a show or a dialog that's open in one tab, when the game goes on in another.
 import test_tabs { BrowserTab, css, open_tab }
 import ../fixtures/games { Setup }
 import ../fixtures/tabs { open_game }
@@ -20,6 +20,16 @@ fn sew(tab: BrowserTab) {
 fn start_over(tab: BrowserTab) {
   tab.click("Start over")
   tab.click("Unpick it all")
+}
+
+test "two tabs share one game, and a show stops when the other tab moves on" {
+  (first, second) = (open_tab("/"), open_tab("/"))
+  first.click("Practice piercing")
+  second.click("Practice piercing")
+  expect first.texts(css(".level")) == ["21", "5", "5"]
+  first.click("Let her sew a nest")
+  second.click("Practice threading")
+  expect first.texts(css(".plans h2")) == ["Summer, year 1"] and first.is_visible("2 mornings left")
 }
 
 test "a yes to sewing in summer doesn't use up the monsoon" {
