@@ -5,7 +5,7 @@ import ../fixtures/nests { nest_of }
 import ../fixtures/situations { monsoon }
 import ../fixtures/tabs { open_game, open_saved }
 import ../rules/garden { Plant }
-import ../rules/skills { Skills }
+import ../rules/skills { Skill, Skills }
 
 with test_tabs
 
@@ -17,6 +17,19 @@ test "a seedling says how long it needs, and is still there after a reload" {
   expect tab.texts(css(".bed b")) == ["Turmeric", "Lemongrass", "Empty", "Teak"]
   expect tab.texts(css(".bed small")) == ["grown", "grown", "plant it", "in 4 seasons"]
   expect tab.count(css(".scene .plant")) == 3
+}
+
+test "a seed packet says what the plant gives, and when" {
+  tab = open_tab("/")
+  tab.click("Pot 3: empty")
+  for (plant, words) in [
+    (Plant.turmeric, "Leaves that grip 7 g a stitch, ready in 1 season."),
+    (Plant.teak, "Leaves that grip 12 g a stitch, ready in 4 seasons."),
+    (Plant.lemongrass, "3 bundles of grass a season, ready in 1 season."),
+    (Plant.jasmine, "1 bundle of spider silk a season, ready in 2 seasons."),
+  ] {
+    expect tab.texts(css("[aria-label='Plant {plant.label}'] span"))[0].starts_with(words)
+  }
 }
 
 test "her only leaves can't be dug up, and backing out digs up nothing" {
@@ -87,6 +100,18 @@ test "practice raises only its own skill, and uses up the mornings" {
   for _ in 0..2 { tab.click("Practice tightening") }
   expect tab.texts(css(".level")) == ["5", "5", "28"] and tab.is_disabled("Practice piercing")
   expect tab.is_visible("At 55, she goes back to mend gaps.")
+}
+
+test "once she has every knack, the hints tell of 100, and a skill at 100 can't be drilled" {
+  (nearly, done) = ("At 100, she never slips.", "She has nothing left to learn.")
+  tab = open_game(Setup { skills: Skills(piercing: 60, threading: 99, tightening: 100) })
+  expect tab.texts(css(".skill small")) == [nearly, nearly, done]
+  expect Skill.all.filter(skill => tab.is_disabled("Practice {skill.name}")) == [:tightening]
+  tab.click("Practice threading")
+  expect tab.texts(css(".level")) == ["60", "100", "100"] and tab.is_visible("2 mornings left")
+  expect tab.texts(css(".skill small")) == [nearly, done, done]
+  expect Skill.all.filter(skill => tab.is_disabled("Practice {skill.name}"))
+    == [:threading, :tightening]
 }
 
 test "after her first nest, the player is asked before unspent mornings are lost" {

@@ -111,6 +111,33 @@ test "nor do the buttons move when a drill clears the warning about an unreadabl
   expect not tab.is_visible(css(".alert"))
 }
 
+fn space_under_the_title(tab: BrowserTab) -> F64 {
+  tab.bounding_box(css(".scene")).y - tab.bounding_box(css("h1")).y
+}
+
+test "the warning's blank strip stays until the season is over, and no longer" {
+  (tab, new_game) = (open_saved("\{"), open_tab("/", browser: "another"))
+  for it in [tab, new_game] { it.resize(1280, 900) }
+  picture = tab.bounding_box(css(".scene"))
+  expect tab.is_visible(css(".alert")) and space_under_the_title(tab) > space_under_the_title(new_game)
+  tab.click("Practice piercing")
+  expect not tab.is_visible(css(".alert")) and tab.bounding_box(css(".scene")) == picture
+  for label in ["Let her sew a nest", "Skip"] { tab.click(label) }
+  expect tab.count(css(".alert")) == 1
+  tab.click("On to Summer, year 1")
+  expect tab.count(css(".alert")) == 0
+  expect space_under_the_title(tab) == space_under_the_title(new_game)
+}
+
+test "a warning that something else clears leaves no strip, even after a drill" {
+  tab = open_saved("\{")
+  expect tab.is_visible(css(".alert"))
+  for label in ["Leave out cotton", "Practice piercing"] {
+    tab.click(label)
+    expect tab.count(css(".alert")) == 0
+  }
+}
+
 test "the keyboard's focus isn't hidden behind the picture" {
   screen = each(Screen(768, 1024), Screen(320, 568))
   tab = open_tab("/")

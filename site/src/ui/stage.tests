@@ -29,6 +29,17 @@ test "Faster plays three times as fast" {
   expect tab.count(css(".scene .hole")) == 3
 }
 
+test "a new show isn't paused, and is still fast until the page is reloaded" {
+  tab = open_tab("/")
+  for label in ["Practice piercing", "Faster", "Pause", "Let her sew a nest"] { tab.click(label) }
+  expect tab.is_visible(css(".notes")) and tab.is_visible("Pause")
+  expect becomes_true(1s, () => tab.count(css(".log li")) > 0)
+  expect tab.attribute("Faster", "aria-pressed") == "true"
+  tab.reload()
+  tab.click("Practice piercing")
+  expect tab.attribute("Faster", "aria-pressed") == "false"
+}
+
 test "a second drill takes over from a paused one, and both count" {
   tab = open_tab("/")
   tab.click("Practice piercing")

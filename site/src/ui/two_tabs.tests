@@ -1,20 +1,13 @@
 // What becomes of a show or a dialog that's open in one tab, when the game goes on in another.
 import test_tabs { BrowserTab, css, open_tab }
 import ../fixtures/games { Setup }
-import ../fixtures/tabs { open_game }
+import ../fixtures/tabs { open_game, sew }
 import ../fixtures/nests as samples { all_rows, nest_of }
 
 with test_tabs
 
 fn open_both() -> (BrowserTab, BrowserTab) {
   (open_game(Setup { sampler: [nest_of(all_rows, :grass)] }), open_tab("/"))
-}
-
-fn sew(tab: BrowserTab) {
-  tab.click("Let her sew a nest")
-  if tab.is_visible("Sew anyway") { tab.click("Sew anyway") }
-  tab.click("Skip")
-  tab.click(css(".notes .primary"))
 }
 
 fn start_over(tab: BrowserTab) {
