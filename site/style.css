@@ -12,6 +12,9 @@
     repeating-linear-gradient(90deg, #8a70400f 0 1px, transparent 1px 4px) #f3e9d0;
   --moss: #4c7a34;
   --madder: #a8452a;
+
+  /* The garden's picture is this wide for its height, as its viewBox in ui/scene.stet says. */
+  --picture-ratio: 300 / 215;
 }
 
 h1, h2, h3 { font-family: var(--font-heading); letter-spacing: 0; color: #33401f }

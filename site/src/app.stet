@@ -10,6 +10,7 @@ import ./ui/plans { Plans }
 import ./ui/record_panel { RecordPanel }
 import ./ui/sampler { Sampler }
 import ./ui/stage { Stage }
+import ./ui/steady { UnreadableWarning, Workshop }
 
 // No handler starts over unless the player has said yes.
 claim before play.start_over() { dialog.confirm returned true }
@@ -46,20 +47,16 @@ view Page() {
         }
       </p>
     </header>
-    if play.is_unreadable or play.keeps_room_for_warning {
-      <p class="alert warning" class.cleared={not play.is_unreadable} role="alert">
-        "Your saved game couldn’t be read, so this is a new one."
-      </p>
-    }
+    <UnreadableWarning/>
     if play.game.masterpiece_of(:tanka) is not none { <Celebration/> }
-    <div class="workshop" tabindex="-1">
-      <div class="wings" class.drilling={theater.is_drill and theater.is_playing}><Stage/></div>
+    <Workshop>
+      view stage() { <Stage/> }
       if theater.show is some(show) and show.lesson == :nest {
         <FieldNotes show={show}/>
       } else {
         <Plans/>
       }
-    </div>
+    </Workshop>
     <RecordPanel/>
     <Sampler/>
     <footer>

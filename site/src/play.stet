@@ -17,17 +17,12 @@ live saved = storage.slot("tailorbird", Game(), on.outside_change: carry_on())
 // drawing the game as it was, so as not to give the ending away.
 var before_the_show: Game? = none
 
-// A drill saves the game, which clears the warning about an unreadable one. The page keeps the
-// warning's room until the season is over, so that "Practice" doesn't move.
-pub var keeps_room_for_warning = false
-
 pub live latest = @saved.value
 pub live game = @before_the_show else @latest
 pub live is_unreadable = @saved.is_unreadable
 
 pub fn carry_on() {
   @before_the_show = none
-  @keeps_room_for_warning = false
   theater.close()
 }
 
@@ -75,7 +70,6 @@ pub fn hand_on(offered: Game, gift: Skill) -> Bool {
 pub fn practice(skill: Skill) {
   seed = new_seed()
   before = copy @latest.skills
-  if @is_unreadable { @keeps_room_for_warning = true }
   drill = @saved.change(it => it.practice(skill, seed)) else return
   for news in review.news_of_knacks(before, @latest.skills) { toasts.show(news, kind: :success) }
   theater.start(Show {

@@ -119,7 +119,8 @@ test "the warning's blank strip stays until the season is over, and no longer" {
   (tab, new_game) = (open_saved("\{"), open_tab("/", browser: "another"))
   for it in [tab, new_game] { it.resize(1280, 900) }
   picture = tab.bounding_box(css(".scene"))
-  expect tab.is_visible(css(".alert")) and space_under_the_title(tab) > space_under_the_title(new_game)
+  expect tab.is_visible(css(".alert"))
+    and space_under_the_title(tab) > space_under_the_title(new_game)
   tab.click("Practice piercing")
   expect not tab.is_visible(css(".alert")) and tab.bounding_box(css(".scene")) == picture
   for label in ["Let her sew a nest", "Skip"] { tab.click(label) }

@@ -3,5 +3,7 @@
 button { grid-row: span 2 }
 small { grid-column: span 3; color: var(--muted-foreground); font-size: .78rem }
 .gifted { --stitch: #d9a62e }
-.gifted :global(.room) { font-weight: bold }
 strong { color: var(--madder) }
+
+/* "Her gift." is bold, and room is kept in one weight, so it's kept in the wider one. */
+.gifted :global(.room) { font-weight: bold }

@@ -1,7 +1,7 @@
 // Her three skills, each with a button that spends a morning on it.
 import ../play
 import ../rules/skills { Knack, Skill }
-import ./room { RoomFor }
+import ./steady { RoomFor }
 
 const gift = "Her gift. "
 const no_knack_left = "At 100, she never slips."
@@ -25,7 +25,10 @@ pub view PracticePanel() {
         class="small"
         aria-label="Practice {skill.name}"
         disabled={play.game.mornings_left == 0 or level == 100}
-        on.click={play.practice(skill)}
+        on.click={
+          steady.keep_warnings_room()
+          play.practice(skill)
+        }
       >
         "Practice"
       </button>

@@ -4,8 +4,8 @@ import ../play
 import ../story/advice { advice, welcome }
 import ../story/captions
 import ../theater
-import ./room { RoomFor }
 import ./scene { Scene }
+import ./steady { RoomFor }
 
 pub view Stage() {
   <section id="stage" class="sheet" aria-label="The garden" tabindex="-1">

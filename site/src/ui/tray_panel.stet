@@ -5,7 +5,7 @@ import ../rules/materials { Fiber }
 import ../rules/sewing
 import ../rules/skills { Skills }
 import ../rules/supplies { garden_fibers, strands_in_a_bundle, tray_size }
-import ./room { RoomFor }
+import ./steady { RoomFor }
 import ./swatch { Swatch }
 
 const short_silk = "Spider silk is often too short for a slanting stitch, so she may make fewer."
