@@ -114,8 +114,13 @@ pub fn sew(take beak: Beak, record: Record, strands: [Strand], mother: Mother?) 
   tailor.work
 }
 
+// At most, she plans a rung in each row, and a cross between each row and the next.
+pub const most_stitches_planned = row_count + 2 * (row_count - 1)
+
 // How many stitches she would make if nothing went wrong.
 pub fn stitches_planned(skills: Skills) -> Int {
+  claim result <= most_stitches_planned
+
   diagonals = if skills.has(:cross_stitch) { 2 } else if skills.has(:zigzag) { 1 } else { 0 }
   row_count + diagonals * (row_count - 1)
 }

@@ -55,10 +55,6 @@ pub fn Skills.most_in_need(self) -> Skill? {
   Skill.all.filter(skill => @level(skill) < 100).min_by(skill => @level(skill))
 }
 
-pub fn Skills.next_knack(self, skill: Skill) -> Knack? {
-  Knack.all.first_where(knack => knack.skill == skill and not @has(knack))
-}
-
 pub fn skill_of(move: Move) -> Skill {
   claim (result == :piercing) == (move is :pierce(_) | :miss_leaf(_))
   claim (result == :tightening) == (move is :tug(_, _))

@@ -28,7 +28,7 @@ test "a level stops at 100" {
 }
 
 test "a knack comes at its level, in its own skill" {
-  expect Skills(piercing: 100, threading: 49).next_knack(:threading) == Knack.zigzag
-  expect Skills(threading: 50).next_knack(:threading) == Knack.cross_stitch
-  expect Skills(threading: 75).next_knack(:threading) is none
+  expect not Skills(piercing: 100, threading: 49).has(:zigzag)
+  expect Skills(threading: 50).has(:zigzag) and not Skills(threading: 50).has(:cross_stitch)
+  expect Skills(threading: 75).has(:cross_stitch)
 }

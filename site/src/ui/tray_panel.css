@@ -5,3 +5,6 @@ small, p { color: var(--muted-foreground); font-size: .78rem }
 p { margin: 0; line-height: 1.1 }
 .spare { white-space: nowrap }
 .prospect { color: inherit; font-weight: 600 }
+
+/* It's kept below the other notes, where it leaves no hole between them. */
+.room-for-note { order: 1 }

@@ -2,37 +2,44 @@
 import icons { Icon }
 import ../play
 import ../rules/materials { Fiber }
-import ../rules/sewing
-import ../rules/skills { Skills }
+import ../rules/sewing { most_stitches_planned, stitches_planned }
 import ../rules/supplies { garden_fibers, strands_in_a_bundle, tray_size }
 import ./steady { RoomFor }
 import ./swatch { Swatch }
 
 const short_silk = "Spider silk is often too short for a slanting stitch, so she may make fewer."
 
-fn total(bundles: Int, skills: Skills) -> Text {
+fn total(bundles: Int, stitches: Int) -> Text {
   strands = bundles * strands_in_a_bundle
-  stitches = sewing.stitches_planned(skills)
   "{bundles} of {tray_size} bundles out: {strands} strands for the {stitches} stitches she’ll try."
 }
 
 pub view TrayPanel() {
   live bundles = play.game.supplies.tray.size
-  live has_silk = play.game.supplies.tray.has(:silk)
 
   <ul>
     for fiber in garden_fibers { <FiberRow fiber={fiber}/> }
   </ul>
   <p class="tray-total">
-    <RoomFor words={total(@bundles, Skills(threading: 100))}/>
-    {total(@bundles, play.game.skills)}
+    // A drill can teach her to try more stitches.
+    <RoomFor words={total(@bundles, most_stitches_planned)}/>
+    {total(@bundles, stitches_planned(play.game.skills))}
   </p>
-  if @has_silk and play.game.skills.has(:zigzag) { <p>{short_silk}</p> }
+  if play.game.supplies.tray.has(:silk) { <SilkNote/> }
   if play.game.litter().first() is some(litter) {
     <p>"A bit of {litter.label} has blown in, too."</p>
   }
   <p class="prospect">"At best, her cradle will hold {play.game.best_capacity()} g."</p>
-  if @has_silk and not play.game.skills.has(:zigzag) { <p><RoomFor words={short_silk}/></p> }
+}
+
+// Short silk only matters once she knows the zigzag. A drill can teach her that, so until then the
+// note's room is kept.
+view SilkNote() {
+  if play.game.skills.has(:zigzag) {
+    <p>{short_silk}</p>
+  } else {
+    <p class="room-for-note"><RoomFor words={short_silk}/></p>
+  }
 }
 
 view FiberRow(fiber: Fiber) {
