@@ -1,6 +1,5 @@
 // The shape of a leaf that's curled into a pouch. It's measured in millimeters, from the top of the
 // seam, and only its right half is described, since the left is a mirror image.
-import ../rules/safety { crossing }
 import ../rules/seam { Pass, Seam, Side, Spot, Stitch, open_gap, seam_length }
 import ./point { Point, ease, mix, polygon }
 
@@ -29,7 +28,7 @@ fn openness(seam: Seam, depth: Int) -> F64 {
   for stitch in seam.stitches {
     if not stitch.state.is_holding { continue }
     pull = if stitch.state == :snug { 0.9 } else { 0.25 }
-    distance = F64(depth - crossing(seam, stitch)) / 15.0
+    distance = F64(depth - seam.crossing_in_mm(stitch)) / 15.0
     open *= 1.0 - pull * (-distance * distance).exp()
   }
 

@@ -1,8 +1,8 @@
 // Where a seam is too open to be safe, so that the page can show it.
 import ./safety { dangerous_gap, has_gap }
-import ./seam { Seam, Stitch, seam_length }
+import ./seam { Seam, seam_length }
 
-// A stitch crosses halfway between its holes, so all depths here are in half millimeters.
+// All depths here are in half millimeters, as a stitch's crossing is.
 const bottom_of_seam = 2 * seam_length
 
 pub data Gap { key top: Int, bottom: Int }
@@ -14,11 +14,7 @@ pub fn Gap.label(self) -> Text {
 }
 
 fn is_held_at(seam: Seam, depth: Int) -> Bool {
-  seam.stitches.any(stitch => stitch.state.is_holding and depth_of(seam, stitch) == depth)
-}
-
-fn depth_of(seam: Seam, stitch: Stitch) -> Int {
-  Int(seam.holes[stitch.pass.left].spot.depth) + seam.holes[stitch.pass.right].spot.depth
+  seam.stitches.any(stitch => stitch.state.is_holding and seam.crossing_in_half_mm(stitch) == depth)
 }
 
 // No stitch that holds crosses inside it, and it runs as far as it can, both up and down.
@@ -31,7 +27,9 @@ spec fn is_gap(seam: Seam, top: Int, bottom: Int) -> Bool {
 }
 
 spec fn is_held_past(seam: Seam, top: Int) -> Bool {
-  seam.stitches.any(stitch => stitch.state.is_holding and top < depth_of(seam, stitch) <= top + 64)
+  seam.stitches.any(
+    stitch => stitch.state.is_holding and top < seam.crossing_in_half_mm(stitch) <= top + 64
+  )
 }
 
 proof fn a_gap_is_dangerous(seam: Seam, top: Int, bottom: Int) {
@@ -39,7 +37,7 @@ proof fn a_gap_is_dangerous(seam: Seam, top: Int, bottom: Int) {
   claim has_gap(seam)
 
   prove every stitch in seam.stitches {
-    not stitch.state.is_holding or is_held_at(seam, depth_of(seam, stitch))
+    not stitch.state.is_holding or is_held_at(seam, seam.crossing_in_half_mm(stitch))
   }
 
   prove not is_held_past(seam, top)

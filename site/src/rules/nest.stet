@@ -5,9 +5,8 @@ import ./calendar { Season }
 import ./family { Bird }
 import ./materials { Leaf }
 import ./moves { Move }
-import ./safety {
-  bird_weight, egg_weight, is_nearly_safe, is_safe, is_stitched_below, last_stretch,
-}
+import ./old_measure { passes_old_measure }
+import ./safety { bird_weight, egg_weight, is_safe, is_stitched_below, last_stretch }
 import ./seam { Damage, Seam, Stitch }
 import ./sewing { Work }
 import ./sketch { are_possible, sewn, sketch_of }
@@ -59,7 +58,7 @@ pub type Nest {
   claim @outcome != :abandoned or not is_safe(@cradle, @leaf, 2 * egg_weight)
   claim if @outcome == :abandoned { @eggs == 0 } else { 2 <= @eggs <= 4 }
   claim @eggs == 0 or @eggs == safety.eggs_for(strength.capacity(@cradle, @leaf))
-  claim @eggs == 0 or is_nearly_safe(@cradle, @leaf, @eggs * egg_weight)
+  claim @eggs == 0 or passes_old_measure(@cradle, @leaf, @eggs * egg_weight)
   // Her moves and its trials account for both seams. These two claims say the same thing, and the
   // first is the one that can be tested when a saved nest is read.
   claim retraces(@moves, @trials, @cradle, @remains)
@@ -72,12 +71,12 @@ pub type Nest {
     :blown_open => 2 <= @trials.size <= 4 and not is_safe(@remains, @leaf, @eggs * egg_weight)
     :outgrown => @trials[@trials.size - 1].strain is :chicks(weight)
       and not is_safe(@remains, @leaf, @eggs * weight)
-    :fledged => @trials.size == course.size and is_nearly_safe(@remains, @leaf, @eggs * 7)
+    :fledged => @trials.size == course.size and passes_old_measure(@remains, @leaf, @eggs * 7)
   }
 
 pub Nest is Json
 
-// Wherever the type's claims make do with a nearly safe cradle, this nest has a safe one.
+// Wherever the type's claims make do with the old measure, this nest is safe by today's.
 pub spec fn Nest.is_judged_exactly(self) -> Bool {
   (@eggs == 0 or is_safe(@cradle, @leaf, @eggs * egg_weight))
     and (@outcome != :fledged or is_safe(@remains, @leaf, @eggs * 7))
@@ -178,8 +177,8 @@ pub fn Nest.new(take work: Work, leaf: Leaf, season: Season, seed: Int) -> Nest 
   }
 
   // She judges both seams exactly, and the type asks for less.
-  proof safety.safe_is_nearly_safe(cradle, leaf, eggs * egg_weight)
-  proof safety.safe_is_nearly_safe(ordeal.seam, leaf, eggs * 7)
+  proof old_measure.a_safe_cradle_passes(cradle, leaf, eggs * egg_weight)
+  proof old_measure.a_safe_cradle_passes(ordeal.seam, leaf, eggs * 7)
   prove sketch_of(cradle) == sewn(moves).after_trials(ordeal.trials[..1])
   prove is_history_of(moves, ordeal.trials, cradle, ordeal.seam)
   Nest {

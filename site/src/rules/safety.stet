@@ -1,6 +1,6 @@
 // What makes a cradle safe.
 import ./materials { Leaf }
-import ./seam { Seam, Stitch, seam_length }
+import ./seam { Seam, seam_length }
 import ./strength
 
 // These are in grams.
@@ -11,59 +11,22 @@ pub const least_capacity = bird_weight + 2 * egg_weight
 // An egg can slip out wherever more than this many millimeters of the seam have no stitch.
 pub const dangerous_gap = 32
 
-// A stitch crosses halfway between its holes, so these two measure in half millimeters.
-fn is_closed_past(seam: Seam, top: Int) -> Bool {
+// Whether a stitch that holds crosses in the `dangerous_gap` below `top`, which is in half
+// millimeters.
+pub fn is_stretch_closed(seam: Seam, top: Int) -> Bool {
   seam.stitches.any(stitch => {
-    depth = Int(seam.holes[stitch.pass.left].spot.depth) + seam.holes[stitch.pass.right].spot.depth
+    depth = seam.crossing_in_half_mm(stitch)
     stitch.state.is_holding and top < depth <= top + 2 * dangerous_gap
   })
 }
 
 pub fn has_gap(seam: Seam) -> Bool {
-  any top in 0..2 * (seam_length - dangerous_gap) { not is_closed_past(seam, top) }
+  any top in 0..2 * (seam_length - dangerous_gap) { not is_stretch_closed(seam, top) }
 }
 
 // Whether the cradle can carry the bird and a brood that weighs this much, with no way to fall out.
 pub fn is_safe(seam: Seam, leaf: Leaf, brood_weight: Int) -> Bool {
   not has_gap(seam) and strength.capacity(seam, leaf) >= bird_weight + brood_weight
-}
-
-// How far below the rim a stitch crosses from one edge to the other, rounded down.
-pub fn crossing(seam: Seam, stitch: Stitch) -> Int {
-  (Int(seam.holes[stitch.pass.left].spot.depth) + seam.holes[stitch.pass.right].spot.depth) / 2
-}
-
-// A stitch crosses halfway between its holes, to the millimeter.
-pub proof fn crossing_is_halfway(seam: Seam, at: Size) {
-  require at < seam.stitches.size
-
-  spec pass = seam.stitches[at].pass
-  spec both_depths = Int(seam.holes[pass.left].spot.depth) + seam.holes[pass.right].spot.depth
-  claim both_depths - 1 <= 2 * crossing(seam, seam.stitches[at]) <= both_depths
-}
-
-fn is_closed_below(seam: Seam, top: Int) -> Bool {
-  seam.stitches.any(
-    stitch => stitch.state.is_holding and top <= crossing(seam, stitch) <= top + dangerous_gap
-  )
-}
-
-// This measures in whole millimeters, and so passes a gap of up to 33.5. Some nests in players'
-// samplers were judged by it, so it's all that a saved nest can be held to.
-pub fn is_nearly_safe(seam: Seam, leaf: Leaf, brood_weight: Int) -> Bool {
-  is_closed = every top in 0..=seam_length - dangerous_gap { is_closed_below(seam, top) }
-  is_closed and strength.capacity(seam, leaf) >= bird_weight + brood_weight
-}
-
-// So a new nest can be saved, and an old one that was lost or abandoned still counts as unsafe.
-pub proof fn safe_is_nearly_safe(seam: Seam, leaf: Leaf, brood_weight: Int) {
-  claim if is_safe(seam, leaf, brood_weight) { is_nearly_safe(seam, leaf, brood_weight) }
-
-  if not has_gap(seam) {
-    prove every top in 0..=seam_length - dangerous_gap { is_closed_below(seam, top) } by {
-      prove is_closed_past(seam, max(2 * top - 1, 0))
-    }
-  }
 }
 
 // She lays nothing in an unsafe cradle, and more eggs in a stronger one.
@@ -98,7 +61,7 @@ pub proof fn a_safe_cradle_has_no_opening(seam: Seam, leaf: Leaf, brood_weight: 
   require is_safe(seam, leaf, brood_weight) and 0 <= top <= last_stretch
   claim is_stitched_below(seam, top)
 
-  prove is_closed_past(seam, max(top - 1, 0) / 500)
+  prove is_stretch_closed(seam, max(top - 1, 0) / 500)
 }
 
 pub proof fn a_sound_cradle_is_safe(seam: Seam, leaf: Leaf) {
@@ -106,7 +69,7 @@ pub proof fn a_sound_cradle_is_safe(seam: Seam, leaf: Leaf) {
   require strength.capacity(seam, leaf) >= 13
   claim clutch_size(seam, leaf) >= 2
 
-  prove every top in 0..2 * (84 - 32) { is_closed_past(seam, top) } by {
+  prove every top in 0..2 * (84 - 32) { is_stretch_closed(seam, top) } by {
     prove is_stitched_below(seam, top * 500 + 250)
   }
 }

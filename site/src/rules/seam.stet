@@ -154,3 +154,24 @@ pub fn Seam.holding(self) -> Int { @stitches.count(stitch => stitch.state.is_hol
 pub fn Seam.span(self, pass: Pass) -> Int {
   F64(span_squared(@holes[pass.left].spot, @holes[pass.right].spot)).sqrt().ceil().to_int_clamped()
 }
+
+// How far below the rim a stitch crosses from one edge to the other. That's halfway between its
+// holes, so it takes half millimeters to be exact.
+pub fn Seam.crossing_in_half_mm(self, stitch: Stitch) -> Int {
+  Int(@holes[stitch.pass.left].spot.depth) + @holes[stitch.pass.right].spot.depth
+}
+
+// The same depth, rounded down.
+pub fn Seam.crossing_in_mm(self, stitch: Stitch) -> Int { @crossing_in_half_mm(stitch) / 2 }
+
+// A stitch crosses halfway between its holes, exactly by one measure and to the millimeter by the
+// other.
+pub proof fn crossing_is_halfway(seam: Seam, at: Size) {
+  require at < seam.stitches.size
+
+  spec stitch = seam.stitches[at]
+  spec both_depths =
+    Int(seam.holes[stitch.pass.left].spot.depth) + seam.holes[stitch.pass.right].spot.depth
+  claim seam.crossing_in_half_mm(stitch) == both_depths
+  claim both_depths - 1 <= 2 * seam.crossing_in_mm(stitch) <= both_depths
+}
