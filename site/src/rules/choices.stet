@@ -3,11 +3,12 @@
 import ./materials { Fiber, Strand }
 import ./mending { is_rung }
 import ./moves { Move }
-import ./nest { Nest, Trial }
+import ./nest { Nest }
 import ./record { Record }
 import ./seam { Damage, Pass }
 import ./sewing { Mother }
 import ./sketch { Sketch, are_possible, sewn, sketch_of }
+import ./trials { Trial }
 import ./visit { Visit }
 
 // What she has to choose from as she begins a nest, and what she goes by.

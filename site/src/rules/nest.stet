@@ -1,44 +1,23 @@
 // A finished cradle, and what the bird's inspection, the wind and the chicks did to it.
 import json { Json }
-import random { Rng }
+import random
 import ./calendar { Season }
 import ./family { Bird }
 import ./materials { Leaf }
 import ./moves { Move }
 import ./old_measure { passes_old_measure }
+import ./ordeal { Ordeal, chick_weights, least_capacity_to_fledge }
+import ./retracing { is_history_of, retraces }
 import ./safety { bird_weight, egg_weight, is_safe, is_stitched_below, last_stretch }
-import ./seam { Damage, Seam, Stitch }
+import ./seam { Seam, Stitch }
 import ./sewing { Work }
-import ./sketch { are_possible, sewn, sketch_of }
+import ./sketch { sewn, sketch_of }
 import ./strength
+import ./trials { Trial, course, follows_the_course, grown_chick_weight }
 import ./visit { Visit }
-
-// These are in grams.
-const inspection_tug = 2
-pub const chick_weights: List<Int> = [3, 5, 7]
-
-// She and the smallest brood weigh this much once it's grown, which is more than she needs to lay.
-pub const least_capacity_to_fledge = bird_weight + 2 * chick_weights[chick_weights.size - 1]
-
-const gust_count = 3
 
 pub type Outcome = abandoned | blown_open | outgrown | fledged
 pub Outcome is Json
-
-pub type Strain = inspection | gust | chicks(weight: Int)
-pub Strain is Json
-
-pub data Trial is Json { strain: Strain, damage: List<Damage> }
-
-pub fn Trial.inflict(self, edit seam: Seam) {
-  claim sketch_of(seam) == sketch_of(old seam).after_all(@damage)
-  claim never panics
-
-  for damage in @damage { seam.suffer(damage) }
-}
-
-// The trials that a nest has to come through, in order.
-const course: List<Strain> = [:inspection, :gust, :gust, :gust, :chicks(3), :chicks(5), :chicks(7)]
 
 pub type Nest {
   pub readonly leaf: Leaf,
@@ -71,7 +50,8 @@ pub type Nest {
     :blown_open => 2 <= @trials.size <= 4 and not is_safe(@remains, @leaf, @eggs * egg_weight)
     :outgrown => @trials[@trials.size - 1].strain is :chicks(weight)
       and not is_safe(@remains, @leaf, @eggs * weight)
-    :fledged => @trials.size == course.size and passes_old_measure(@remains, @leaf, @eggs * 7)
+    :fledged => @trials.size == course.size
+      and passes_old_measure(@remains, @leaf, @eggs * grown_chick_weight)
   }
 
 pub Nest is Json
@@ -79,51 +59,7 @@ pub Nest is Json
 // Wherever the type's claims make do with the old measure, this nest is safe by today's.
 pub spec fn Nest.is_judged_exactly(self) -> Bool {
   (@eggs == 0 or is_safe(@cradle, @leaf, @eggs * egg_weight))
-    and (@outcome != :fledged or is_safe(@remains, @leaf, @eggs * 7))
-}
-
-spec fn follows_the_course(trials: [Trial]) -> Bool {
-  trials.size <= course.size and every at, trial in trials { trial.strain == course[at] }
-}
-
-// The cradle is what her moves made, less what broke in the first trial. The remains are what the
-// other trials left of it. No move and no damage names a hole or a stitch that isn't there.
-pub spec fn is_history_of(moves: [Move], trials: [Trial], cradle: Seam, remains: Seam) -> Bool {
-  are_possible(moves)
-    and trials.size > 0
-    and sketch_of(cradle) == sewn(moves).after_trials(trials[..1])
-    and sketch_of(remains) == sewn(moves).after_trials(trials)
-    and every trial in trials {
-      every damage in trial.damage { cradle.can_suffer(damage) }
-    }
-}
-
-fn retraces(moves: [Move], trials: [Trial], cradle: Seam, remains: Seam) -> Bool {
-  claim result == is_history_of(moves, trials, cradle, remains)
-  claim never panics
-  claim terminates
-
-  var seam = Seam()
-  for at, move in moves {
-    // A move adds at most one thing to the seam, so its lists can't fill up.
-    invariant seam.holes.size + seam.stitches.size + seam.loose_ends.size <= at
-    invariant sketch_of(seam) == sewn(moves[..at]) and are_possible(moves[..at])
-
-    if not move.fits(seam) { return false }
-    move.apply(edit seam)
-  }
-
-  for at, trial in trials {
-    invariant sketch_of(seam) == sewn(moves).after_trials(trials[..at])
-    invariant at == 0 or sketch_of(cradle) == sewn(moves).after_trials(trials[..1])
-
-    trial.inflict(edit seam)
-    if at == 0 and seam != cradle { return false }
-  }
-
-  not trials.is_empty()
-    and seam == remains
-    and trials.all(trial => trial.damage.all(damage => cradle.can_suffer(damage)))
+    and (@outcome != :fledged or is_safe(@remains, @leaf, @eggs * grown_chick_weight))
 }
 
 // No egg is laid beside an open stretch of the seam, or in a cradle too weak for the whole clutch.
@@ -144,7 +80,7 @@ pub proof fn no_chick_fledges_from_a_ruin(nest: Nest, top: Int) {
     strength.capacity(nest.remains, nest.leaf) >= bird_weight + nest.fledglings() * weight
   }
 
-  safety.a_safe_cradle_has_no_opening(nest.remains, nest.leaf, nest.eggs * 7, top)
+  safety.a_safe_cradle_has_no_opening(nest.remains, nest.leaf, nest.eggs * grown_chick_weight, top)
 }
 
 // The page says that she and two grown chicks need 23 g. No brood fledges from less, and a cradle
@@ -161,9 +97,9 @@ pub fn Nest.new(take work: Work, leaf: Leaf, season: Season, seed: Int) -> Nest 
   claim result.cradle.holding() <= old work.seam.holding()
 
   spec moves = work.moves
-  var ordeal = Ordeal { start: proof_only(work.seam), seam: work.seam, leaf }
+  var ordeal = Ordeal(work.seam, leaf)
   var rng = random.new(seed)
-  ordeal.endure(:inspection, _ => inspection_tug)
+  ordeal.inspect()
   cradle = copy ordeal.seam
   eggs = safety.clutch_size(cradle, leaf)
   outcome: Outcome = if eggs == 0 {
@@ -178,7 +114,7 @@ pub fn Nest.new(take work: Work, leaf: Leaf, season: Season, seed: Int) -> Nest 
 
   // She judges both seams exactly, and the type asks for less.
   proof old_measure.a_safe_cradle_passes(cradle, leaf, eggs * egg_weight)
-  proof old_measure.a_safe_cradle_passes(ordeal.seam, leaf, eggs * 7)
+  proof old_measure.a_safe_cradle_passes(ordeal.seam, leaf, eggs * grown_chick_weight)
   prove sketch_of(cradle) == sewn(moves).after_trials(ordeal.trials[..1])
   prove is_history_of(moves, ordeal.trials, cradle, ordeal.seam)
   Nest {
@@ -214,59 +150,3 @@ pub fn Nest.fledglings(self) -> Int {
 }
 
 pub fn Nest.capacity(self) -> Int { strength.capacity(@cradle, @leaf) }
-
-type Ordeal { start: ProofOnly<Seam>, seam: Seam, leaf: Leaf, trials: List<Trial> = [] }
-  claim sketch_of(@seam) == sketch_of(@start).after_trials(@trials)
-  claim every trial in @trials {
-    every damage in trial.damage { sketch_of(@start).can_suffer(damage) }
-  }
-  claim every method {
-    @start == old @start and @leaf == old @leaf and (old @trials).is_prefix_of(@trials)
-  }
-
-// Pulls on each stitch in turn. `load` is given how many stitches there are to share the strain.
-fn Ordeal.endure(edit self, strain: Strain, load: fn(Int) -> Int) {
-  claim @trials.size == old @trials.size + 1 and @trials[@trials.size - 1].strain == strain
-  claim @seam.holding() <= old @seam.holding()
-
-  var damage = List<Damage>()
-  sharers = @seam.holding()
-  for at in 0..@seam.stitches.size {
-    stitch = @seam.stitches[at]
-    if stitch.state.is_holding and load(sharers) > strength.grip(@seam, @leaf, stitch) {
-      broken = strength.weak_point(@seam, @leaf, at)
-      @seam.suffer(broken)
-      damage.push(broken)
-    }
-  }
-
-  @trials.push(Trial { strain, damage })
-}
-
-// A gust catches about half of the stitches, some harder than others.
-fn Ordeal.outlasts_wind(edit self, season: Season, eggs: Int, edit rng: Rng) -> Bool {
-  proved require @trials.size == 1 and follows_the_course(@trials)
-  claim follows_the_course(@trials) and 2 <= @trials.size <= 4
-  claim result == is_safe(@seam, @leaf, eggs * egg_weight) and (@trials.size == 4 or not result)
-
-  for _ in 0..gust_count {
-    @endure(:gust, _ => if rng.chance(0.5) { 1 + rng.below(season.wind) } else { 0 })
-    if not is_safe(@seam, @leaf, eggs * egg_weight) { return false }
-  }
-
-  true
-}
-
-fn Ordeal.outlasts_chicks(edit self, chicks: Int) -> Bool {
-  proved require @trials.size == 4 and follows_the_course(@trials)
-  claim follows_the_course(@trials) and (@trials.size == course.size or not result)
-  claim @trials[@trials.size - 1].strain is :chicks(weight)
-    and result == is_safe(@seam, @leaf, chicks * weight)
-
-  for weight in chick_weights {
-    @endure(:chicks(weight), sharers => (bird_weight + chicks * weight).ceil_div(sharers))
-    if not is_safe(@seam, @leaf, chicks * weight) { return false }
-  }
-
-  true
-}

@@ -1,8 +1,8 @@
 // What a list of moves or trials does to a leaf, in the plainest terms, for claims to compare a
 // seam with. None of this runs in the page, and it calls none of the code that it checks.
 import ./moves { Move }
-import ./nest { Trial }
 import ./seam { Damage, Hole, Pass, Seam, State, Stitch, open_gap }
+import ./trials { Trial }
 
 pub spec data Sketch {
   holes: List<Hole> = [],

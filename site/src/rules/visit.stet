@@ -2,10 +2,11 @@
 import json { Json }
 import ./family { Bird }
 import ./moves { Move }
-import ./nest { Nest, Trial }
+import ./nest { Nest }
 import ./seam { Damage, Pass, Stitch }
 import ./sketch { Sketch, are_possible, sewn }
 import ./skills { uses }
+import ./trials { Trial }
 
 // She threaded the stitch with the move at this position, and drew it snug with the next.
 pub data Visit is Json { mother: Bird, at: Size }

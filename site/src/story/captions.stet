@@ -1,8 +1,9 @@
 // The words that go with each beat.
 import ../rules/moves { Move }
-import ../rules/nest { Outcome, Trial }
+import ../rules/nest { Outcome }
 import ../rules/safety
 import ../rules/seam { Damage, Seam }
+import ../rules/trials { Trial }
 import ./script { Beat }
 
 pub fn caption(beat: Beat) -> Text {

@@ -2,7 +2,8 @@
 import ../rules/family { is_full_monsoon_brood }
 import ../rules/game { Game }
 import ../rules/materials { Fiber }
-import ../rules/nest { Nest, least_capacity_to_fledge }
+import ../rules/nest { Nest }
+import ../rules/ordeal { least_capacity_to_fledge }
 import ../rules/record { Record }
 import ../rules/safety { egg_weight, is_safe }
 import ../rules/seam { State }

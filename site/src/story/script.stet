@@ -3,9 +3,10 @@ import ../rules/drill { Drill }
 import ../rules/family { Bird }
 import ../rules/materials { Fiber }
 import ../rules/moves { Move }
-import ../rules/nest { Nest, Outcome, Trial }
+import ../rules/nest { Nest, Outcome }
 import ../rules/seam { Seam }
 import ../rules/sketch { Sketch, sewn, sketch_of }
+import ../rules/trials { Trial }
 
 pub type Action = move(Move) | trial(Trial) | lay | ending(Outcome) | rest
 

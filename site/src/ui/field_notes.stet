@@ -1,7 +1,8 @@
 // What stands beside the picture while a nest is shown: a running log, and then a report.
 import ../play
 import ../rules/calendar
-import ../rules/nest { Nest, least_capacity_to_fledge }
+import ../rules/nest { Nest }
+import ../rules/ordeal { least_capacity_to_fledge }
 import ../rules/safety { least_capacity }
 import ../rules/skills { Skill }
 import ../story/captions
