@@ -7,8 +7,7 @@ import ./nest { Nest }
 import ./record { Record }
 import ./seam { Damage, Pass }
 import ./sewing { Mother }
-import ./sketch { Sketch, are_possible, sewn, sketch_of }
-import ./trials { Trial }
+import ./sketch { Sketch, are_possible, sewn, sketch_of, trials_keep_passes }
 import ./visit { Visit }
 
 // What she has to choose from as she begins a nest, and what she goes by.
@@ -94,8 +93,8 @@ pub proof fn nest_has_what_she_fetched(nest: Nest) {
   }
 
   // The cradle and the remains both have the strands that the moves put in.
-  trials_keep_strands(sewn(nest.moves), nest.trials[..1])
-  trials_keep_strands(sewn(nest.moves), nest.trials)
+  trials_keep_passes(sewn(nest.moves), nest.trials[..1])
+  trials_keep_passes(sewn(nest.moves), nest.trials)
   prove every strand: Strand {
     strands_in(sewn(nest.moves)).count_of(strand) == times_fetched(nest.moves, strand)
   } by {
@@ -116,21 +115,6 @@ proof fn moves_add_strands(moves: [Move], strand: Strand) {
 
 proof fn damage_keeps_strands(sketch: Sketch, damage: Damage) {
   claim strands_in(sketch.after_damage(damage)) == strands_in(sketch)
-}
-
-proof fn trial_keeps_strands(sketch: Sketch, damage: [Damage]) {
-  claim strands_in(sketch.after_all(damage)) == strands_in(sketch)
-
-  if damage.last() is some(last) { trial_keeps_strands(sketch, damage[..damage.size - 1]) }
-}
-
-proof fn trials_keep_strands(sketch: Sketch, trials: [Trial]) {
-  claim strands_in(sketch.after_trials(trials)) == strands_in(sketch)
-
-  if trials.last() is some(last) {
-    trials_keep_strands(sketch, trials[..trials.size - 1])
-    trial_keeps_strands(sketch.after_trials(trials[..trials.size - 1]), last.damage)
-  }
 }
 
 // If no strand is used more often than it was offered, then nor is any fiber.

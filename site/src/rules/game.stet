@@ -189,15 +189,7 @@ pub fn Game.hand_on(edit self, mother: Bird, gift: Skill) -> Bool {
   true
 }
 
-pub fn Game.record(self) -> Record {
-  spec hers = @nests_of(@bird())
-  claim every material: Material {
-    result.tally(material).tried == hers.sum(nest => tries(material, nest))
-      and result.tally(material).held == hers.sum(nest => successes(material, nest))
-  }
-
-  @record_of(@bird())
-}
+pub fn Game.record(self) -> Record { @record_of(@bird()) }
 
 // Her record is worked out from her own nests, so it can't disagree with them.
 pub fn Game.record_of(self, bird: Bird) -> Record {
@@ -355,25 +347,10 @@ pub fn Game.build_nest(edit self, seed: Int) -> Nest {
   leaf = @favorite_leaf()
   work = sewing.sew(Beak { skills: @skills, leaf, rng }, @record(), strands, @mother_on_call())
   nest = Nest(work, leaf, @season(), seed)
-  proof skills.work_leaves_a_trace(nest.moves)
+  spec planned = sewing.stitches_planned(@skills)
+  proof prospects.no_nest_beats_its_strands(nest, strands, @supplies.fibers(@litter()), planned)
   proof visit.a_mother_sews_just_the_first_stitch(nest)
-  proof choices.nest_has_what_she_fetched(nest)
-  spec used = strands_in(sketch_of(nest.remains))
-  prove every strand in used { strands.has(strand) }
-  prove every fiber: Fiber {
-    used.count(strand => strand.fiber == fiber) <= strands.count(strand => strand.fiber == fiber)
-  } by {
-    choices.no_fiber_is_overused(used, strands, fiber)
-  }
 
-  proof prospects.no_seam_is_better(
-    nest.cradle,
-    @supplies.fibers(@litter()),
-    leaf,
-    sewing.stitches_planned(@skills),
-  )
-
-  prove nest.capacity() <= @best_capacity()
   @skills.learn(nest.own_moves(), :nest, gift: @gift_of(@bird()))
   @sampler.push(nest)
   @garden.grow()

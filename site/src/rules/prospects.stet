@@ -1,6 +1,7 @@
 // The most that a cradle could hold, from what there is to sew it with.
-import ./choices { strands_in }
-import ./materials { Fiber, Leaf }
+import ./choices { strands_in, times_fetched }
+import ./materials { Fiber, Leaf, Strand }
+import ./nest { Nest }
 import ./seam { Seam, Stitch }
 import ./sketch { sketch_of }
 import ./strength { capacity, grip }
@@ -77,4 +78,41 @@ pub proof fn no_seam_is_better(seam: Seam, fibers: [Fiber], leaf: Leaf, stitches
   // The stitches that hold are one choice of strands, and no choice is better.
   each_stitch_is_one_strand(seam, leaf, seam.stitches.size)
   no_choice_is_better(holding_fibers(seam.stitches), fibers, leaf, stitches)
+}
+
+// She fetched only these strands, which are of these fibers. So the nest has no others, and holds
+// no more than they could.
+pub proof fn no_nest_beats_its_strands(
+  nest: Nest,
+  strands: [Strand],
+  fibers: [Fiber],
+  stitches: Size,
+) {
+  require every strand: Strand {
+    times_fetched(nest.moves, strand) <= strands.count_of(strand)
+  }
+
+  require every fiber: Fiber {
+    strands.count(strand => strand.fiber == fiber) == fibers.count_of(fiber)
+  }
+
+  require nest.cradle.holding() <= stitches
+
+  spec used = strands_in(sketch_of(nest.remains))
+  claim every strand: Strand { used.count_of(strand) <= strands.count_of(strand) }
+  claim every strand in used { strands.has(strand) }
+  claim every fiber: Fiber {
+    used.count(strand => strand.fiber == fiber) <= fibers.count_of(fiber)
+  }
+
+  claim nest.capacity() <= best_capacity(fibers, nest.leaf, stitches)
+
+  choices.nest_has_what_she_fetched(nest)
+  prove every fiber: Fiber {
+    used.count(strand => strand.fiber == fiber) <= strands.count(strand => strand.fiber == fiber)
+  } by {
+    choices.no_fiber_is_overused(used, strands, fiber)
+  }
+
+  no_seam_is_better(nest.cradle, fibers, nest.leaf, stitches)
 }

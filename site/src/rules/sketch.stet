@@ -109,3 +109,26 @@ pub spec fn sewn(moves: [Move]) -> Sketch {
 pub spec fn are_possible(moves: [Move]) -> Bool {
   every at in 0..moves.size { sewn(moves[..at]).allows(moves[at]) }
 }
+
+// It has the same strands between the same holes, though some may have broken.
+pub spec fn has_same_passes(before: Sketch, after: Sketch) -> Bool {
+  after.loose_ends == before.loose_ends
+    and after.stitches.size == before.stitches.size
+    and every at, stitch in before.stitches { after.stitches[at].pass == stitch.pass }
+}
+
+proof fn trial_keeps_passes(sketch: Sketch, damage: [Damage]) {
+  claim has_same_passes(sketch, sketch.after_all(damage))
+
+  if not damage.is_empty() { trial_keeps_passes(sketch, damage[..damage.size - 1]) }
+}
+
+// The trials neither add a strand nor take one away.
+pub proof fn trials_keep_passes(sketch: Sketch, trials: [Trial]) {
+  claim has_same_passes(sketch, sketch.after_trials(trials))
+
+  if trials.last() is some(last) {
+    trials_keep_passes(sketch, trials[..trials.size - 1])
+    trial_keeps_passes(sketch.after_trials(trials[..trials.size - 1]), last.damage)
+  }
+}

@@ -3,10 +3,9 @@ import json { Json }
 import ./family { Bird }
 import ./moves { Move }
 import ./nest { Nest }
-import ./seam { Damage, Pass, Stitch }
-import ./sketch { Sketch, are_possible, sewn }
+import ./seam { Stitch }
+import ./sketch { are_possible, sewn, trials_keep_passes }
 import ./skills { uses }
-import ./trials { Trial }
 
 // She threaded the stitch with the move at this position, and drew it snug with the next.
 pub data Visit is Json { mother: Bird, at: Size }
@@ -50,26 +49,5 @@ proof fn moves_keep_her_stitch(visit: Visit, moves: [Move]) {
     moves_keep_her_stitch(visit, moves[..moves.size - 1])
   } else {
     skills.work_leaves_a_trace(moves[..visit.at])
-  }
-}
-
-spec fn has_same_passes(before: Sketch, after: Sketch) -> Bool {
-  after.loose_ends == before.loose_ends
-    and after.stitches.size == before.stitches.size
-    and every at, stitch in before.stitches { after.stitches[at].pass == stitch.pass }
-}
-
-proof fn trial_keeps_passes(sketch: Sketch, damage: [Damage]) {
-  claim has_same_passes(sketch, sketch.after_all(damage))
-
-  if not damage.is_empty() { trial_keeps_passes(sketch, damage[..damage.size - 1]) }
-}
-
-proof fn trials_keep_passes(sketch: Sketch, trials: [Trial]) {
-  claim has_same_passes(sketch, sketch.after_trials(trials))
-
-  if trials.last() is some(last) {
-    trials_keep_passes(sketch, trials[..trials.size - 1])
-    trial_keeps_passes(sketch.after_trials(trials[..trials.size - 1]), last.damage)
   }
 }
