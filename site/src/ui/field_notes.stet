@@ -5,6 +5,7 @@ import ../rules/nest { Nest }
 import ../rules/ordeal { least_capacity_to_fledge }
 import ../rules/safety { least_capacity }
 import ../rules/skills { Skill }
+import ../story/blame
 import ../story/captions
 import ../story/milestones
 import ../story/review
@@ -41,7 +42,7 @@ view Report(nest: Nest, turn: Size) {
   (before, after) = (play.game.skills, play.latest.skills)
 
   <h3 class="verdict {nest.outcome.name}" role="status">{review.verdict(nest)}</h3>
-  if review.diagnosis(nest) is some(diagnosis) { <p class="remark">{diagnosis}</p> }
+  if blame.diagnosis(nest) is some(diagnosis) { <p class="remark">{diagnosis}</p> }
   if review.near_miss(play.latest, turn) is some(remark) { <p class="remark">{remark}</p> }
   <ul class="scores">
     for skill in Skill.all {
