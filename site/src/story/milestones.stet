@@ -12,21 +12,21 @@ pub table Milestone | label: Str {
   masterpiece       | "Masterpiece"
 }
 
-pub fn Milestone.goal(self, bird: Bird) -> Text {
+// `strength` ends the words of a milestone that asks for a strong cradle.
+fn Milestone.deed(self, strength: Str) -> Text {
   match self {
     :first_try => "sew her first nest"
     :first_eggs => "sew a nest that’s safe to lay in"
     :first_flight => "raise a brood until it flies"
     :stormproof => "raise a brood through a monsoon"
-    :masterpiece => "raise four chicks in a monsoon, in a cradle that holds {bird.standard} g"
+    :masterpiece => "raise four chicks in a monsoon, in a cradle that {strength}"
   }
 }
 
+pub fn Milestone.goal(self, bird: Bird) -> Text { @deed("holds {bird.standard} g") }
+
 // The goal, as this nest met it. The wind may have weakened its cradle since she laid.
-pub fn Milestone.feat(self, bird: Bird, nest: Nest) -> Text {
-  if self != :masterpiece { return @goal(bird) }
-  "raise four chicks in a monsoon, in a cradle that held {nest.capacity()} g when she laid"
-}
+pub fn Milestone.feat(self, nest: Nest) -> Text { @deed("held {nest.capacity()} g when she laid") }
 
 fn Milestone.is_met_by(self, bird: Bird, nest: Nest, turn: Size) -> Bool {
   match self {

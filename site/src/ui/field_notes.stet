@@ -60,7 +60,7 @@ view Report(nest: Nest, turn: Size) {
   if milestones.earned(play.latest, turn) is some(milestone) {
     <p class="news">
       <b>"{milestone.label}! "</b>
-      "You’ve helped her {milestone.feat(play.latest.bird_at(turn), nest)}."
+      "You’ve helped her {milestone.feat(nest)}."
     </p>
   }
   for news in review.news_of_knacks(before, after) { <p class="news">{news}</p> }
