@@ -3,7 +3,7 @@ import storage
 import widgets/toasts
 import ./rules/drill { scrap_leaf }
 import ./rules/game { Game }
-import ./rules/garden { Bed, Plant }
+import ./rules/garden { Plant, Pot }
 import ./rules/materials { Fiber }
 import ./rules/nest { Nest }
 import ./rules/skills { Skill }
@@ -55,7 +55,7 @@ fn show_nest(nest: Nest, turn: Size) {
   })
 }
 
-pub fn plant(bed: Bed, seedling: Plant) { @saved.change(it => it.plant(bed, seedling)) }
+pub fn plant(pot: Pot, seedling: Plant) { @saved.change(it => it.plant(pot, seedling)) }
 
 pub fn leave_out(fiber: Fiber) { @saved.change(it => it.leave_out(fiber)) }
 

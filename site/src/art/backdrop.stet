@@ -2,7 +2,7 @@
 import ../rules/garden { Garden }
 import ../rules/materials { Fiber }
 import ./cradle { Thread }
-import ./plants { Pot }
+import ./plants { PottedPlant }
 import ./point { Point }
 
 pub const tray_place = Point(104.0, 82.0)
@@ -26,8 +26,10 @@ pub view Backdrop(garden: Garden) {
   for x in -144..150 by 16 { <path class="niche" d="M{x},94v-8q0,-4 4,-6q4,2 4,6v8Z"/> }
   <rect class="niche" x="-150" y="70" width="300" height="4"/>
   <path class="lawn" d="M-150,102Q-60,98 20,103T150,101V123H-150Z"/>
-  for bed, planting in garden.beds key bed {
-    <g transform="translate({-133 + bed * 25} {101 + bed % 2 * 4})"><Pot planting={planting}/></g>
+  for pot, planting in garden.pots key pot {
+    <g transform="translate({-133 + pot * 25} {101 + pot % 2 * 4})">
+      <PottedPlant planting={planting}/>
+    </g>
   }
   <Boughs/>
 }

@@ -2,7 +2,7 @@
 import ../rules/garden { Plant, Planting }
 
 // A seedling is drawn smaller, by how much growing it has left.
-pub view Pot(planting: Planting?) {
+pub view PottedPlant(planting: Planting?) {
   if planting is some(growing) {
     size = 1.0 - 0.55 * F64(growing.seasons_left) / F64(growing.plant.seasons_to_grow)
     <g class="plant" transform="scale({size.to_fixed(2)})"><Foliage plant={growing.plant}/></g>

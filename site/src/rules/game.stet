@@ -6,7 +6,7 @@ import ./calendar { Season }
 import ./choices { Offer, is_visited_by, strands_in }
 import ./drill { Drill, scrap_leaf }
 import ./family { Bird, Handover, are_visits_due, is_line_of_masters, visited_nests }
-import ./garden { Bed, Garden, Plant }
+import ./garden { Garden, Plant, Pot }
 import ./materials { Fiber, Leaf, Strand }
 import ./nest { Nest }
 import ./prospects
@@ -239,7 +239,7 @@ fn materials_of(fibers: [Fiber], leaves: [Leaf]) -> List<Material> {
   fibers.map(fiber => Material.fiber(fiber)) + leaves.map(leaf => Material.leaf(leaf))
 }
 
-pub fn Game.plant(edit self, bed: Bed, plant: Plant) { @garden.plant(bed, plant) }
+pub fn Game.plant(edit self, pot: Pot, plant: Plant) { @garden.plant(pot, plant) }
 
 pub fn Game.leave_out(edit self, fiber: Fiber) { @supplies.leave_out(fiber) }
 

@@ -1,4 +1,4 @@
-// The beds in which the player grows leaves and fibers.
+// The pots in which the player grows leaves and fibers.
 import json { Json }
 import ./materials { Fiber, Leaf }
 import ./supplies { garden_fibers }
@@ -27,56 +27,59 @@ pub table crop_of(plant: Plant) -> Crop {
 
 pub data Planting is Json { plant: Plant, seasons_left: Size = 0 }
 
-pub const bed_count = 4
-pub type Bed = Int where 0 <= it < bed_count
+pub const pot_count = 4
 
-pub type Garden { pub readonly beds: List<Planting?> }
-  claim @beds.size == bed_count
+// A pot, by its place in the row.
+pub type Pot = Int where 0 <= it < pot_count
+
+pub type Garden { pub readonly pots: List<Planting?> }
+  claim @pots.size == pot_count
   // The bird always has a leaf to sew, so the game can't get stuck.
-  claim any bed in 0..bed_count { grown_leaf(@beds[bed]) is not none }
+  claim any pot in 0..pot_count { grown_leaf(@pots[pot]) is not none }
 
-pub Garden is Json
+// Players' saved games call them beds.
+pub Garden is Json { pots as "beds" }
 
 pub fn Garden.new() -> Garden {
-  Garden { beds: [Planting { plant: :turmeric }, Planting { plant: :lemongrass }, none, none] }
+  Garden { pots: [Planting { plant: :turmeric }, Planting { plant: :lemongrass }, none, none] }
 }
 
-fn ripe_crop(bed: Planting?) -> Crop? {
-  planting = try bed
+fn ripe_crop(pot: Planting?) -> Crop? {
+  planting = try pot
   if planting.seasons_left == 0 { crop_of(planting.plant) } else { none }
 }
 
-fn grown_leaf(bed: Planting?) -> Leaf? {
-  if ripe_crop(bed) is some(:leaves(leaf)) { leaf } else { none }
+fn grown_leaf(pot: Planting?) -> Leaf? {
+  if ripe_crop(pot) is some(:leaves(leaf)) { leaf } else { none }
 }
 
-pub fn Garden.leaves(self) -> List<Leaf> { @beds.filter_map(grown_leaf) }
+pub fn Garden.leaves(self) -> List<Leaf> { @pots.filter_map(grown_leaf) }
 
 // One item for each bundle that the grown plants give in a season.
 pub fn Garden.harvest(self) -> List<Fiber> {
   claim every fiber in result { garden_fibers.has(fiber) }
 
   var bundles = List<Fiber>()
-  for bed in @beds {
-    if ripe_crop(bed) is some(:bundles(fiber, count)) { bundles.grow_by(count, fiber) }
+  for pot in @pots {
+    if ripe_crop(pot) is some(:bundles(fiber, count)) { bundles.grow_by(count, fiber) }
   }
 
   bundles
 }
 
-pub fn Garden.can_replant(self, bed: Bed) -> Bool {
-  any other in 0..bed_count { other != bed and grown_leaf(@beds[other]) is not none }
+pub fn Garden.can_replant(self, pot: Pot) -> Bool {
+  any other in 0..pot_count { other != pot and grown_leaf(@pots[other]) is not none }
 }
 
-pub fn Garden.plant(edit self, bed: Bed, plant: Plant) {
-  if @can_replant(bed) {
-    @beds[bed] = Planting { plant, seasons_left: plant.seasons_to_grow }
+pub fn Garden.plant(edit self, pot: Pot, plant: Plant) {
+  if @can_replant(pot) {
+    @pots[pot] = Planting { plant, seasons_left: plant.seasons_to_grow }
   }
 }
 
-pub fn Garden.grow(edit self) { @beds = @beds.map(a_season_older) }
+pub fn Garden.grow(edit self) { @pots = @pots.map(a_season_older) }
 
-fn a_season_older(bed: Planting?) -> Planting? {
-  planting = try bed
+fn a_season_older(pot: Planting?) -> Planting? {
+  planting = try pot
   Planting { ..planting, seasons_left: max(planting.seasons_left - 1, 0) }
 }

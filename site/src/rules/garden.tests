@@ -13,8 +13,8 @@ test "the only grown leaves can't be dug up, even with a seedling on the way" {
   var garden = Garden()
   garden.plant(2, :turmeric)
   garden.plant(0, :cotton)
-  expect garden.beds[0] == Planting { plant: :turmeric }
+  expect garden.pots[0] == Planting { plant: :turmeric }
   garden.grow()
   garden.plant(0, :cotton)
-  expect garden.beds[0] == Planting { plant: :cotton, seasons_left: 2 }
+  expect garden.pots[0] == Planting { plant: :cotton, seasons_left: 2 }
 }

@@ -1,6 +1,6 @@
 // The one most useful thing to tell the player while they plan a season.
 import ../rules/game { Game }
-import ../rules/garden { Garden, Plant, bed_count, crop_of }
+import ../rules/garden { Garden, Plant, crop_of, pot_count }
 import ../rules/materials { Fiber, Leaf }
 import ../rules/sewing
 import ../rules/skills { Skill }
@@ -67,7 +67,7 @@ pub fn advise(game: Game) -> Advice {
 }
 
 // A seedling counts.
-fn has_plant(garden: Garden, plant: Plant) -> Bool { garden.beds.any(bed => bed?.plant == plant) }
+fn has_plant(garden: Garden, plant: Plant) -> Bool { garden.pots.any(pot => pot?.plant == plant) }
 
 fn has_tough_plant(garden: Garden) -> Bool {
   has_plant(garden, :almond) or has_plant(garden, :teak)
@@ -76,11 +76,11 @@ fn has_tough_plant(garden: Garden) -> Bool {
 const least_needed_first: List<Plant> = [:turmeric, :lemongrass, :jasmine, :cotton, :almond, :teak]
 
 fn can_dig_up(garden: Garden, plant: Plant) -> Bool {
-  any bed in 0..bed_count { garden.beds[bed]?.plant == plant and garden.can_replant(bed) }
+  any pot in 0..pot_count { garden.pots[pot]?.plant == plant and garden.can_replant(pot) }
 }
 
 fn spare_plant(garden: Garden) -> Plant {
-  proved require not garden.beds.has(none)
+  proved require not garden.pots.has(none)
   claim can_dig_up(garden, result)
   claim if can_dig_up(garden, :turmeric) { result == :turmeric }
   claim never panics
@@ -90,12 +90,12 @@ fn spare_plant(garden: Garden) -> Plant {
 }
 
 fn on_pots(game: Game) -> Advice? {
-  beds = game.garden.beds
-  if beds.has(none) {
+  pots = game.garden.pots
+  if pots.has(none) {
     return if has_tough_plant(game.garden) { :pot_cotton } else { :pot_almond }
   }
 
-  if beds.any(bed => bed is some(planting) and crop_of(planting.plant) is :bundles(_, _)) {
+  if pots.any(pot => pot is some(planting) and crop_of(planting.plant) is :bundles(_, _)) {
     return none
   }
 
@@ -145,7 +145,7 @@ fn on_practice(game: Game) -> Advice? {
 
 // A masterpiece has to come through a gale, so she needs a tough leaf, and no turmeric to prefer.
 fn on_mastery(game: Game) -> Advice? {
-  proved require not game.garden.beds.has(none)
+  proved require not game.garden.pots.has(none)
 
   if game.is_master() { return none }
   if not has_tough_plant(game.garden) { return :grow_tough_leaf(spare_plant(game.garden)) }

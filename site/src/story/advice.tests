@@ -28,7 +28,7 @@ test "a fiber is only warned of when the wind can snap it" {
   var game = Game()
   expect on_fiber(game) is none
   _ = game.build_nest(1)
-  for bed in 2..4 { game.plant(bed, :teak) }
+  for pot in 2..4 { game.plant(pot, :teak) }
   expect advice(game)
     == "She’ll reach for grass, which this wind can snap. Leave out less of it, and offer her cotton."
 }
@@ -43,10 +43,10 @@ test "an empty pot is for almond, and then for cotton once there's a tough seedl
 
 test "a garden of nothing but leaves is warned of, and keeps her only grown leaf" {
   var game = Game()
-  for bed in 2..4 { game.plant(bed, :almond) }
+  for pot in 2..4 { game.plant(pot, :almond) }
   game.plant(1, :teak)
   expect advice(game) == "Nothing in the garden gives fiber. Plant cotton in place of the almond."
-  for bed in 2..4 { game.plant(bed, :teak) }
+  for pot in 2..4 { game.plant(pot, :teak) }
   expect advice(game) == "Nothing in the garden gives fiber. Plant cotton in place of the teak."
   game.plant(3, :turmeric)
   expect advice(game) == "Nothing in the garden gives fiber. Plant cotton in place of the turmeric."
@@ -65,7 +65,7 @@ test "another bundle is asked for, even if only a weak one is spare" {
 
 test "the bundle to leave out is the strongest that's spare, and not the one just taken back" {
   var game = Game()
-  for bed in 2..4 { game.plant(bed, :cotton) }
+  for pot in 2..4 { game.plant(pot, :cotton) }
   game.take_back(:grass)
   expect advice(game)
     == "She’ll run out of strands before she’s done. Leave out a bundle of cotton."
@@ -148,7 +148,7 @@ test "cotton isn't warned of in turmeric, which tears before the cotton can snap
 
 test "once she has practiced, a garden with no tough plant is told to grow almond" {
   var game = Game()
-  for bed in 2..4 { game.plant(bed, :cotton) }
+  for pot in 2..4 { game.plant(pot, :cotton) }
   for seed in 0..3 {
     expect advice(game).starts_with("There’s still time to practice")
     _ = game.practice(:piercing, seed)
@@ -171,10 +171,10 @@ test "almond takes the place of spare turmeric, or else of lemongrass, jasmine o
 }
 
 test "turmeric makes way for cotton once a tough plant is grown, until she's a master" {
-  beds = grown([:turmeric, :lemongrass, :almond, :cotton])
-  expect advice(spring(beds)) == tougher_leaf_now
-  expect advice(spring(beds, mornings_left: 1)).starts_with("There’s still time to practice")
-  expect advice(spring(beds, is_master: true))
+  pots = grown([:turmeric, :lemongrass, :almond, :cotton])
+  expect advice(spring(pots)) == tougher_leaf_now
+  expect advice(spring(pots, mornings_left: 1)).starts_with("There’s still time to practice")
+  expect advice(spring(pots, is_master: true))
     == "She’s eyeing that almond leaf. Let her sew when you’re ready."
 }
 
@@ -189,9 +189,9 @@ test "so does a seedling of turmeric, though grown turmeric stays beside a tough
 
 test "the way to mastery comes before the news that she'll run out, and a master hears only that" {
   (third, start) = each((Plant.cotton, "Turmeric often tears"), (Plant.teak, "She has a tougher"))
-  beds = grown([:turmeric, :lemongrass, third, :cotton])
-  expect advice(spring(beds, tray: [])).starts_with(start)
-  expect advice(spring(beds, tray: [], is_master: true)) == none_to_spare
+  pots = grown([:turmeric, :lemongrass, third, :cotton])
+  expect advice(spring(pots, tray: [])).starts_with(start)
+  expect advice(spring(pots, tray: [], is_master: true)) == none_to_spare
 }
 
 const eyeing_almond = "She’s eyeing that almond leaf. Let her sew when you’re ready."
@@ -203,7 +203,7 @@ fn spring_of(
   her_nests: List<Nest> = [],
   plants: [Plant] = [:almond, :lemongrass, :cotton, :cotton],
 ) -> Game {
-  Setup { ..family_of(bird, her_nests: her_nests), beds: grown(plants), mornings_left: 0 }.game()
+  Setup { ..family_of(bird, her_nests: her_nests), pots: grown(plants), mornings_left: 0 }.game()
 }
 
 test "Dhaga and Tanka are said to need teak and jasmine until both are planted" {

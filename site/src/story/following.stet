@@ -1,7 +1,7 @@
 // What it means to do as the advice says, and the proofs that it's always possible and comes to an
 // end, and that what it says is true. None of this runs in the page.
 import ../rules/game { Game }
-import ../rules/garden { Bed, Plant, Planting, bed_count, crop_of }
+import ../rules/garden { Plant, Planting, Pot, crop_of, pot_count }
 import ../rules/materials { Fiber, Leaf }
 import ../rules/seam { Seam }
 import ../rules/sewing { stitches_planned }
@@ -12,7 +12,7 @@ import ./advice { advise, needs_teak_and_jasmine }
 
 // One thing that the player can do. A swap takes two presses, and is done once both are made.
 pub type Step =
-  | plant(Bed, Plant)
+  | plant(Pot, Plant)
   | leave_out(Fiber)
   | take_back(Fiber)
   | swap(back: Fiber, out: Fiber)
@@ -21,7 +21,7 @@ pub type Step =
 // The game lets the player take this step now.
 fn is_possible(game: Game, step: Step) -> Bool {
   match step {
-    :plant(bed, plant) => game.garden.can_replant(bed) and game.garden.beds[bed]?.plant != plant
+    :plant(pot, plant) => game.garden.can_replant(pot) and game.garden.pots[pot]?.plant != plant
     :leave_out(fiber) => game.supplies.can_leave_out(fiber)
     :take_back(fiber) => game.supplies.tray.has(fiber)
     :swap(back, out) => game.supplies.tray.has(back) and game.supplies.basket.has(out)
@@ -29,38 +29,38 @@ fn is_possible(game: Game, step: Step) -> Bool {
   }
 }
 
-fn has_grown(game: Game, bed: Bed, leaf: Leaf) -> Bool {
-  planting = game.garden.beds[bed] else return false
+fn has_grown(game: Game, pot: Pot, leaf: Leaf) -> Bool {
+  planting = game.garden.pots[pot] else return false
   planting.seasons_left == 0 and crop_of(planting.plant) == :leaves(leaf)
 }
 
 // Where the advice leaves a choice of pot or plant, it asks for any of them.
 spec fn is_asked_for(game: Game, step: Step) -> Bool {
   match (advise(game), step) {
-    (:pot_almond, :plant(bed, :almond)) => game.garden.beds[bed] is none
-    (:pot_cotton, :plant(bed, :cotton)) => game.garden.beds[bed] is none
-    (:grow_fiber(spare), :plant(bed, :cotton)) => game.garden.beds[bed]?.plant == spare
+    (:pot_almond, :plant(pot, :almond)) => game.garden.pots[pot] is none
+    (:pot_cotton, :plant(pot, :cotton)) => game.garden.pots[pot] is none
+    (:grow_fiber(spare), :plant(pot, :cotton)) => game.garden.pots[pot]?.plant == spare
     (:leave_out_more(strongest), :leave_out(fiber)) => fiber == strongest
     (:swap(weak, strong), :swap(back, out)) => back == weak and out == strong
     (:take_back(weak), :take_back(fiber)) => fiber == weak
-    (:dig_up(weak, _), :plant(bed, _)) => has_grown(game, bed, weak)
+    (:dig_up(weak, _), :plant(pot, _)) => has_grown(game, pot, weak)
     (:practice(weakest), :practice(skill)) => skill == weakest
-    (:grow_tough_leaf(spare), :plant(bed, :almond)) => game.garden.beds[bed]?.plant == spare
-    (:retire_turmeric, :plant(bed, :cotton)) => game.garden.beds[bed]?.plant == Plant.turmeric
+    (:grow_tough_leaf(spare), :plant(pot, :almond)) => game.garden.pots[pot]?.plant == spare
+    (:retire_turmeric, :plant(pot, :cotton)) => game.garden.pots[pot]?.plant == Plant.turmeric
     else => false
   }
 }
 
 spec fn can_plant_as_asked(game: Game, plant: Plant) -> Bool {
-  any bed in 0..bed_count {
-    is_asked_for(game, :plant(bed, plant)) and is_possible(game, :plant(bed, plant))
+  any pot in 0..pot_count {
+    is_asked_for(game, :plant(pot, plant)) and is_possible(game, :plant(pot, plant))
   }
 }
 
 fn after(game: Game, step: Step, seed: Int) -> Game {
   var next = game
   match step {
-    :plant(bed, plant) => next.plant(bed, plant)
+    :plant(pot, plant) => next.plant(pot, plant)
     :leave_out(fiber) => next.leave_out(fiber)
     :take_back(fiber) => next.take_back(fiber)
     :swap(back, out) => {
@@ -94,7 +94,7 @@ pub proof fn advice_can_be_followed(game: Game) {
 
 // Seedlings count in these three.
 spec fn grows(game: Game, plant: Plant) -> Bool {
-  any bed in 0..bed_count { game.garden.beds[bed]?.plant == plant }
+  any pot in 0..pot_count { game.garden.pots[pot]?.plant == plant }
 }
 
 spec fn grows_tough(game: Game) -> Bool { grows(game, :almond) or grows(game, :teak) }
@@ -109,16 +109,16 @@ pub proof fn following_keeps_what_she_needs(game: Game, step: Step, seed: Int) {
   claim if grows_tough(game) and after(game, step, seed) returns next { grows_tough(next) }
   claim if grows_fiber(game) and after(game, step, seed) returns next { grows_fiber(next) }
 
-  if step is :plant(bed, plant) {
+  if step is :plant(pot, plant) {
     prove if grows_tough(game) {
-      plant is :almond | :teak or any other in 0..bed_count {
-        other != bed and game.garden.beds[other]?.plant is some(:almond | :teak)
+      plant is :almond | :teak or any other in 0..pot_count {
+        other != pot and game.garden.pots[other]?.plant is some(:almond | :teak)
       }
     }
 
     prove if grows_fiber(game) {
-      plant == :cotton or any other in 0..bed_count {
-        other != bed and game.garden.beds[other]?.plant is some(:lemongrass | :cotton | :jasmine)
+      plant == :cotton or any other in 0..pot_count {
+        other != pot and game.garden.pots[other]?.plant is some(:lemongrass | :cotton | :jasmine)
       }
     }
   } else {
@@ -127,8 +127,8 @@ pub proof fn following_keeps_what_she_needs(game: Game, step: Step, seed: Int) {
 }
 
 // An empty pot or a grown leaf may become a leafy seedling, and that may make way for a fiber.
-spec fn replantings_left(bed: Planting?) -> Int {
-  planting = bed else return 2
+spec fn replantings_left(pot: Planting?) -> Int {
+  planting = pot else return 2
   if crop_of(planting.plant) is :bundles(_, _) {
     0
   } else if planting.seasons_left > 0 {
@@ -146,7 +146,7 @@ spec fn work_left(game: Game) -> (Int, Int, Int, Int) {
   tray = game.supplies.tray
 
   // Her first tough plant may take the place of a fiber, which is one step back and two forward.
-  replantings = game.garden.beds.sum(replantings_left) + (if grows_tough(game) { 0 } else { 2 })
+  replantings = game.garden.pots.sum(replantings_left) + (if grows_tough(game) { 0 } else { 2 })
   bundles_off = (tray.size - stitches_planned(game.skills).ceil_div(strands_in_a_bundle)).abs()
   weakness = tray.sum(fiber => Fiber.silk.strength - fiber.strength)
   (game.mornings_left, replantings, bundles_off, weakness)
@@ -203,8 +203,8 @@ spec fn has_her_masterpiece(game: Game) -> Bool {
 // Once she is, the player isn't asked to change it for that.
 pub proof fn garden_is_fit_for_mastery(game: Game) {
   spec is_master = has_her_masterpiece(game)
-  spec has_tough_leaf = any bed in 0..bed_count {
-    has_grown(game, bed, :almond) or has_grown(game, bed, :teak)
+  spec has_tough_leaf = any pot in 0..pot_count {
+    has_grown(game, pot, :almond) or has_grown(game, pot, :teak)
   }
 
   claim if advise(game) is :sew(_) | :sew_anyway and not is_master {

@@ -12,10 +12,10 @@ fn one_of<T: Copy>(choices: [T], edit rng: Rng) -> T {
 fn understand(words: Str, game: Game, edit rng: Rng) -> Step? {
   if words.starts_with("She’s eyeing") or words.contains("learn by trying.") { return none }
 
-  beds: List<Bed> = [0, 1, 2, 3]
-  free = beds.filter(bed => game.garden.can_replant(bed))
+  pots: List<Pot> = [0, 1, 2, 3]
+  free = pots.filter(pot => game.garden.can_replant(pot))
   if Plant.all.first_where(plant => words.contains("Plant {plant.name}")) is some(plant) {
-    named = free.filter(bed => match game.garden.beds[bed] {
+    named = free.filter(pot => match game.garden.pots[pot] {
       some(planting) => words.ends_with("in place of the {planting.plant.name}.")
       none => words.contains("empty pot")
     })
@@ -32,10 +32,10 @@ fn understand(words: Str, game: Game, edit rng: Rng) -> Step? {
     return if offer is some(strong) { :swap(weak, strong) } else { :take_back(weak) }
   }
 
-  for bed in free {
-    if Leaf.all.any(leaf => has_grown(game, bed, leaf) and words.contains("trusts {leaf.label}")) {
-      others = Plant.all.filter(plant => plant != game.garden.beds[bed]?.plant)
-      return :plant(bed, one_of(others, edit rng))
+  for pot in free {
+    if Leaf.all.any(leaf => has_grown(game, pot, leaf) and words.contains("trusts {leaf.label}")) {
+      others = Plant.all.filter(plant => plant != game.garden.pots[pot]?.plant)
+      return :plant(pot, one_of(others, edit rng))
     }
   }
 
@@ -95,9 +95,9 @@ test "so does a player who fills them by guessing" {
 // This player has solved the puzzle. The garden is teak, cotton and two of jasmine, and silk is
 // saved for the monsoon, once she can sew crosses.
 fn plan_for_a_masterpiece(edit game: Game, edit rng: Rng) {
-  wanted: List<(Bed, Plant)> = [(2, :teak), (3, :cotton), (1, :jasmine), (0, :jasmine)]
-  for (bed, plant) in wanted {
-    if game.garden.beds[bed]?.plant != plant { game.plant(bed, plant) }
+  wanted: List<(Pot, Plant)> = [(2, :teak), (3, :cotton), (1, :jasmine), (0, :jasmine)]
+  for (pot, plant) in wanted {
+    if game.garden.pots[pot]?.plant != plant { game.plant(pot, plant) }
   }
 
   while game.mornings_left > 0 and game.skills.most_in_need() is some(skill) {

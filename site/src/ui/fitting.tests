@@ -69,7 +69,7 @@ test "a replay fits though the family's celebration appears above it as it start
   tab = open_game(Setup {
     ..family_of(:tanka, her_nests: hers),
     skills: master,
-    beds: grown([:teak, :cotton, :jasmine, :jasmine]),
+    pots: grown([:teak, :cotton, :jasmine, :jasmine]),
     tray: [:cotton, :cotton, :silk, :silk, :silk],
     mornings_left: 0,
   })

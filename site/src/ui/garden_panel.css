@@ -1,19 +1,19 @@
-.beds { display: grid; grid-template-columns: repeat(4, minmax(0, 1fr)); gap: .4rem }
-.bed, .packet { display: grid; justify-items: center; align-content: start; gap: 0; padding: .3rem .1rem; border: 1px solid var(--hem); border-radius: .6rem; background: #f3f3de; text-align: center; white-space: normal; line-height: 1.25 }
-:is(.bed, .packet):hover:enabled { border-color: var(--moss); background: #e8efcf }
-.bed { font-size: .78rem }
-.bed svg { height: 3.2rem }
-.bed small { font-size: .72rem }
+.pots { display: grid; grid-template-columns: repeat(4, minmax(0, 1fr)); gap: .4rem }
+.pot, .packet { display: grid; justify-items: center; align-content: start; gap: 0; padding: .3rem .1rem; border: 1px solid var(--hem); border-radius: .6rem; background: #f3f3de; text-align: center; white-space: normal; line-height: 1.25 }
+:is(.pot, .packet):hover:enabled { border-color: var(--moss); background: #e8efcf }
+.pot { font-size: .78rem }
+.pot svg { height: 3.2rem }
+.pot small { font-size: .72rem }
 small { display: block; color: var(--muted-foreground) }
 .invitation { color: var(--madder); text-decoration: underline }
 
 /* A quarter of a phone's width is too little for "Lemongrass". */
 @container (max-width: 22.4rem) {
-  .beds { grid-template-columns: repeat(2, minmax(0, 1fr)) }
-  .bed { grid-template-columns: auto 1fr; place-items: center start; column-gap: .2rem }
-  .bed svg { grid-row: span 2 }
-  .bed b { align-self: end }
-  .bed small { align-self: start }
+  .pots { grid-template-columns: repeat(2, minmax(0, 1fr)) }
+  .pot { grid-template-columns: auto 1fr; place-items: center start; column-gap: .2rem }
+  .pot svg { grid-row: span 2 }
+  .pot b { align-self: end }
+  .pot small { align-self: start }
 }
 
 .seeds { width: min(44rem, 94vw); max-width: none }

@@ -1,8 +1,8 @@
 // The pots, and the dialog in which the player chooses what to plant.
 import widgets/dialog
-import ../art/plants { Pot }
+import ../art/plants { PottedPlant }
 import ../play
-import ../rules/garden { Bed, Plant, Planting, bed_count, crop_of }
+import ../rules/garden { Plant, Planting, Pot, crop_of, pot_count }
 
 table character(plant: Plant) -> Str {
   :turmeric   => "Soft, and easy for a beginner to pierce."
@@ -25,15 +25,15 @@ fn readiness(seasons: Int) -> Text {
 }
 
 pub view GardenPanel() {
-  var open_bed: Bed? = none
+  var open_pot: Pot? = none
 
-  <div class="beds">
-    for bed in 0..bed_count {
-      planting = play.game.garden.beds[bed]
+  <div class="pots">
+    for pot in 0..pot_count {
+      planting = play.game.garden.pots[pot]
       <button
-        class="plain bed"
-        aria-label="Pot {bed + 1}: {planting?.plant.label else "empty"}"
-        on.click={@open_bed = bed}
+        class="plain pot"
+        aria-label="Pot {pot + 1}: {planting?.plant.label else "empty"}"
+        on.click={@open_pot = pot}
       >
         <Portrait planting={planting}/>
         if planting is some(growing) {
@@ -46,16 +46,16 @@ pub view GardenPanel() {
       </button>
     }
   </div>
-  if @open_bed is some(bed) { <SeedPackets bed={bed} on.close={@open_bed = none}/> }
+  if @open_pot is some(pot) { <SeedPackets pot={pot} on.close={@open_pot = none}/> }
 }
 
 view Portrait(planting: Planting?) {
-  <svg viewBox="-24 -49 48 63" aria-hidden="true"><Pot planting={planting}/></svg>
+  <svg viewBox="-24 -49 48 63" aria-hidden="true"><PottedPlant planting={planting}/></svg>
 }
 
-view SeedPackets(bed: Bed, on.close) {
-  live current = play.game.garden.beds[bed]?.plant
-  live can_replant = play.game.garden.can_replant(bed)
+view SeedPackets(pot: Pot, on.close) {
+  live current = play.game.garden.pots[pot]?.plant
+  live can_replant = play.game.garden.can_replant(pot)
 
   <dialog.Dialog class="seeds" aria-label="Choose a plant" on.close={on.close()}>
     // The focus starts on the harmless button. Below the plants, it would scroll the warning away.
@@ -76,7 +76,7 @@ view SeedPackets(bed: Bed, on.close) {
           aria-describedby="about-{plant.name}"
           disabled={not @can_replant or @current == plant}
           on.click={
-            play.plant(bed, plant)
+            play.plant(pot, plant)
             on.close()
           }
         >

@@ -29,15 +29,15 @@ test "Enter or Space on a pot plants nothing, twice or held down, until a plant 
     tab.press(key)
   }
 
-  expect tab.texts(css(".bed b")) == ["Turmeric", "Lemongrass", "Empty", "Empty"]
-  expect tab.texts(css(".bed small")) == ["grown", "grown", "plant it", "plant it"]
+  expect tab.texts(css(".pot b")) == ["Turmeric", "Lemongrass", "Empty", "Empty"]
+  expect tab.texts(css(".pot small")) == ["grown", "grown", "plant it", "plant it"]
 
   tab.press("escape")
   tab.press_in(pot, "enter")
   tab_to(tab, "Plant Cotton")
   tab.press("enter")
-  expect tab.texts(css(".bed b"))[place] == "Cotton"
-  expect tab.texts(css(".bed small"))[place] == "in 2 seasons"
+  expect tab.texts(css(".pot b"))[place] == "Cotton"
+  expect tab.texts(css(".pot small"))[place] == "in 2 seasons"
 }
 
 test "in a short window, a pot's dialog opens on its warning" {

@@ -14,8 +14,8 @@ test "a seedling says how long it needs, and is still there after a reload" {
   tab.click("Pot 4: empty")
   tab.click("Plant Teak")
   tab.reload()
-  expect tab.texts(css(".bed b")) == ["Turmeric", "Lemongrass", "Empty", "Teak"]
-  expect tab.texts(css(".bed small")) == ["grown", "grown", "plant it", "in 4 seasons"]
+  expect tab.texts(css(".pot b")) == ["Turmeric", "Lemongrass", "Empty", "Teak"]
+  expect tab.texts(css(".pot small")) == ["grown", "grown", "plant it", "in 4 seasons"]
   expect tab.count(css(".scene .plant")) == 3
 }
 
@@ -41,7 +41,7 @@ test "her only leaves can't be dug up, and backing out digs up nothing" {
   expect tab.is_visible("Lemongrass is growing here, and will be dug up.")
   expect tab.is_disabled("Plant Lemongrass") and not tab.is_disabled("Plant Cotton")
   tab.click("Leave it")
-  expect tab.texts(css(".bed b")) == ["Turmeric", "Lemongrass", "Empty", "Empty"]
+  expect tab.texts(css(".pot b")) == ["Turmeric", "Lemongrass", "Empty", "Empty"]
 }
 
 test "bundles move between the basket and the tray" {
@@ -70,7 +70,7 @@ test "it takes the strongest strands first, and none for more than her leaf can 
   tab = open_game(Setup {
     ..under_way([]),
     skills: Skills(threading: 75),
-    beds: grown([leafy, :cotton, :jasmine, :jasmine]),
+    pots: grown([leafy, :cotton, :jasmine, :jasmine]),
     tray: [:cotton, :silk, :cotton, :silk, :silk],
   })
 
@@ -134,8 +134,8 @@ test "each plant's name fits its pot's button, on a narrow screen too" {
   for width in [320, 360, 390, 420, 1280] {
     tab.resize(width, 740)
     for pot in 1..=4 {
-      button = tab.bounding_box(css(".bed:nth-child({pot})"))
-      name = tab.bounding_box(css(".bed:nth-child({pot}) b"))
+      button = tab.bounding_box(css(".pot:nth-child({pot})"))
+      name = tab.bounding_box(css(".pot:nth-child({pot}) b"))
       expect button.x < name.x and name.x + name.width < button.x + button.width
     }
   }

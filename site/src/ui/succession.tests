@@ -43,7 +43,7 @@ test "each daughter is shown at her gift, with Sui's ring" {
 test "Sui takes over in the middle of a season, practices, and sews her first nest" {
   tab = open_game(Setup { ..under_way(darzis_ten_nests()), mornings_left: 3 })
   tab.click("Practice piercing")
-  (pots, ribbons) = (css(".bed, .spare, output"), css(".ring-darzi .ribbon"))
+  (pots, ribbons) = (css(".pot, .spare, output"), css(".ring-darzi .ribbon"))
   (her_pots, her_ribbons) = (tab.texts(pots), tab.texts(ribbons))
   expect tab.is_visible("she’ll choose a leaf of almond")
   tab.click(offer)
