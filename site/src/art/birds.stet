@@ -53,7 +53,7 @@ pub view Tailorbird(pose: Pose, bird: Bird? = none) {
   </g>
 }
 
-pub view Portrait(bird: Bird) {
+pub view BirdPortrait(bird: Bird) {
   <svg class="portrait" viewBox="-2 -35 80 76" aria-hidden="true">
     <Tailorbird pose={Pose { beak: Point(0.0, 0.0), is_flying: false }} bird={bird}/>
   </svg>

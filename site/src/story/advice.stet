@@ -23,8 +23,8 @@ pub type Advice =
 
 pub const welcome = "Darzi is a young tailorbird, who has to sew this leaf into a nest. You grow the plants and leave out the fibers. She’ll do the rest, badly at first. Almond and cotton would suit the empty pots."
 
-pub fn advice(game: Game) -> Text {
-  match advise(game) {
+pub fn advice_text(game: Game) -> Text {
+  match choose_advice(game) {
     :welcome => welcome
     :pot_almond => "There’s an empty pot. Plant almond, for a tougher leaf."
     :pot_cotton => "There’s an empty pot. Plant cotton, for a sound thread."
@@ -55,7 +55,7 @@ pub fn needs_teak_and_jasmine(game: Game) -> Bool {
   game.bird() is :dhaga | :tanka and not has_both and not game.is_master()
 }
 
-pub fn advise(game: Game) -> Advice {
+pub fn choose_advice(game: Game) -> Advice {
   if game == Game() { return :welcome }
   on_pots(game)
     else on_quantity(game)

@@ -8,7 +8,7 @@ import ../rules/sewing { stitches_planned }
 import ../rules/skills { Skill }
 import ../rules/strength { grip, safe_inset, weak_point }
 import ../rules/supplies { strands_in_a_bundle }
-import ./advice { advise, needs_teak_and_jasmine }
+import ./advice { choose_advice, needs_teak_and_jasmine }
 
 // One thing that the player can do. A swap takes two presses, and is done once both are made.
 pub type Step =
@@ -36,7 +36,7 @@ fn has_grown(game: Game, pot: Pot, leaf: Leaf) -> Bool {
 
 // Where the advice leaves a choice of pot or plant, it asks for any of them.
 spec fn is_asked_for(game: Game, step: Step) -> Bool {
-  match (advise(game), step) {
+  match (choose_advice(game), step) {
     (:pot_almond, :plant(pot, :almond)) => game.garden.pots[pot] is none
     (:pot_cotton, :plant(pot, :cotton)) => game.garden.pots[pot] is none
     (:grow_fiber(spare), :plant(pot, :cotton)) => game.garden.pots[pot]?.plant == spare
@@ -75,10 +75,10 @@ fn after(game: Game, step: Step, seed: Int) -> Game {
 
 // The advice never asks for something that the player can't do.
 pub proof fn advice_can_be_followed(game: Game) {
-  require advise(game) is not :welcome | :sew(_) | :sew_anyway
+  require choose_advice(game) is not :welcome | :sew(_) | :sew_anyway
   claim any step: Step { is_asked_for(game, step) and is_possible(game, step) }
 
-  spec given = advise(game)
+  spec given = choose_advice(game)
   prove if given is :pot_almond { can_plant_as_asked(game, :almond) }
   prove if given is :pot_cotton { can_plant_as_asked(game, :cotton) }
   prove if given is :grow_fiber(_) { can_plant_as_asked(game, :cotton) }
@@ -186,8 +186,8 @@ pub proof fn following_comes_to_an_end(game: Game, step: Step, seed: Int) {
 // She's sent to sew with strands for every stitch, or else with all that the player has.
 pub proof fn last_advice_is_true(game: Game) {
   spec has_enough = game.supplies.tray.size * strands_in_a_bundle >= stitches_planned(game.skills)
-  claim if advise(game) is :sew(_) { has_enough }
-  claim if advise(game) is :sew_anyway { not has_enough and game.supplies.basket.is_empty() }
+  claim if choose_advice(game) is :sew(_) { has_enough }
+  claim if choose_advice(game) is :sew_anyway { not has_enough and game.supplies.basket.is_empty() }
 }
 
 spec fn has_her_masterpiece(game: Game) -> Bool {
@@ -207,12 +207,12 @@ pub proof fn garden_is_fit_for_mastery(game: Game) {
     has_grown(game, pot, :almond) or has_grown(game, pot, :teak)
   }
 
-  claim if advise(game) is :sew(_) | :sew_anyway and not is_master {
+  claim if choose_advice(game) is :sew(_) | :sew_anyway and not is_master {
     grows_fiber(game) and grows_tough(game) and not (has_tough_leaf and grows(game, :turmeric))
   }
 
-  claim if advise(game) is :grow_tough_leaf(_) { not is_master and not grows_tough(game) }
-  claim if advise(game) is :retire_turmeric { not is_master and has_tough_leaf }
+  claim if choose_advice(game) is :grow_tough_leaf(_) { not is_master and not grows_tough(game) }
+  claim if choose_advice(game) is :retire_turmeric { not is_master and has_tough_leaf }
 }
 
 // Only Dhaga and Tanka are said to need teak and jasmine, and only until they have them.
@@ -224,7 +224,7 @@ pub proof fn teak_and_jasmine_are_named_when_needed(game: Game) {
 
 // The bundle that it asks for is never weaker than another that's spare.
 pub proof fn strongest_bundle_is_named(game: Game) {
-  claim if advise(game) is :leave_out_more(named) {
+  claim if choose_advice(game) is :leave_out_more(named) {
     every fiber in game.supplies.basket { fiber.strength <= named.strength }
   }
 }
@@ -238,7 +238,8 @@ pub proof fn fiber_warning_is_true(game: Game, seam: Seam, at: Size) {
 
   require seam.holes[stitch.pass.left].spot.inset >= safe_inset
   require seam.holes[stitch.pass.right].spot.inset >= safe_inset
-  require advise(game) is :swap(weak, _) | :take_back(weak) and weak == stitch.pass.strand.fiber
+  require choose_advice(game) is :swap(weak, _) | :take_back(weak)
+    and weak == stitch.pass.strand.fiber
 
   claim grip(seam, game.favorite_leaf(), stitch) < game.season().wind
   claim weak_point(seam, game.favorite_leaf(), at) == :snap(at)

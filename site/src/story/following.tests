@@ -47,7 +47,7 @@ test "a player who does as the words say is ready to sew in each of nine seasons
   _ = game.build_nest(seed)
   for _ in 0..9 {
     var seen: List<Game> = [game]
-    while understand(advice.advice(game), game, edit rng) is some(step) {
+    while understand(advice.advice_text(game), game, edit rng) is some(step) {
       if step is :swap(_, out) { expect game.supplies.basket.has(out) }
       game = after(game, step, seed)
       expect not seen.has(game)
@@ -64,7 +64,7 @@ fn is_master_in_18_seasons(third: Plant, fourth: Plant, seed: Int) -> Bool {
   game.plant(2, third)
   game.plant(3, fourth)
   for _ in 0..18 {
-    while understand(advice.advice(game), game, edit rng) is some(step) {
+    while understand(advice.advice_text(game), game, edit rng) is some(step) {
       expect is_possible(game, step)
       game = after(game, step, rng.below(1_000_000_000))
     }

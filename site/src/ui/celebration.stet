@@ -1,5 +1,5 @@
 // The family's four first masterpieces, for once the last bird is a master.
-import ../art/birds { Portrait }
+import ../art/birds { BirdPortrait }
 import ../art/cradle { Cradle }
 import ../art/pouch { Pouch }
 import ../play
@@ -34,7 +34,7 @@ view Masterpiece(bird: Bird) {
       <Cradle seam={nest.cradle} leaf={nest.leaf} pouch={Pouch(nest.cradle)}/>
     </svg>
     <figcaption>
-      <Portrait bird={bird}/>
+      <BirdPortrait bird={bird}/>
       <b>{bird.label}</b>
       <span>"{nest.capacity()} g"</span>
       <small>{date_of(turn)}</small>

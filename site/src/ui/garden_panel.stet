@@ -35,7 +35,7 @@ pub view GardenPanel() {
         aria-label="Pot {pot + 1}: {planting?.plant.label else "empty"}"
         on.click={@open_pot = pot}
       >
-        <Portrait planting={planting}/>
+        <PotPicture planting={planting}/>
         if planting is some(growing) {
           <b>{growing.plant.label}</b>
           <small>{readiness(growing.seasons_left)}</small>
@@ -49,7 +49,7 @@ pub view GardenPanel() {
   if @open_pot is some(pot) { <SeedPackets pot={pot} on.close={@open_pot = none}/> }
 }
 
-view Portrait(planting: Planting?) {
+view PotPicture(planting: Planting?) {
   <svg viewBox="-24 -49 48 63" aria-hidden="true"><PottedPlant planting={planting}/></svg>
 }
 
@@ -80,7 +80,7 @@ view SeedPackets(pot: Pot, on.close) {
             on.close()
           }
         >
-          <Portrait planting={Planting { plant }}/>
+          <PotPicture planting={Planting { plant }}/>
           <b>{plant.label}</b>
           <span id="about-{plant.name}">
             "{yield_of(plant)}, ready {readiness(plant.seasons_to_grow)}."

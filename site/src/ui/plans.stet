@@ -5,13 +5,17 @@ import ../play
 import ../rules/calendar
 import ./garden_panel { GardenPanel }
 import ./practice_panel { PracticePanel }
-import ./succession { Succession }
+import ./succession { Succession, say_that_she_has_left }
 import ./tray_panel { TrayPanel }
 
 // A newcomer gets to watch her first nest at once. After that, lost practice is worth a question.
-fn is_ready() -> Bool {
+fn is_worth_asking() -> Bool {
   could_learn = play.game.mornings_left > 0 and play.game.skills.most_in_need() is not none
-  if play.game.turn() == 0 or not could_learn { return true }
+  play.game.turn() > 0 and could_learn
+}
+
+// Another tab can move on while the dialog is open, and then a yes comes too late.
+fn ask_then_sew() {
   sampler = copy play.game.sampler
   bird = play.game.bird()
   is_sure = await dialog.confirm(
@@ -20,17 +24,14 @@ fn is_ready() -> Bool {
     accept: "Sew anyway",
     decline: "Practice first",
   )
-  if is_sure and play.game.sampler != sampler {
+  if not is_sure { return }
+  if play.game.sampler != sampler {
     toasts.show("That season has already ended, in another tab.")
-    return false
+  } else if play.game.bird() != bird {
+    say_that_she_has_left(bird)
+  } else {
+    play.build_nest()
   }
-
-  if is_sure and play.game.bird() != bird {
-    toasts.show("{bird.label} has already left, in another tab.")
-    return false
-  }
-
-  is_sure
 }
 
 pub view Plans() {
@@ -57,7 +58,10 @@ pub view Plans() {
       </h3>
       <PracticePanel/>
     </section>
-    <button class="primary" on.click={if await is_ready() { play.build_nest() }}>
+    <button
+      class="primary"
+      on.click={if is_worth_asking() { await ask_then_sew() } else { play.build_nest() }}
+    >
       "Let her sew a nest"
     </button>
   </section>

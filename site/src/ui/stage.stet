@@ -1,7 +1,7 @@
 // The picture, with its caption and the buttons that control a show.
 import icons { Icon }
 import ../play
-import ../story/advice { advice, welcome }
+import ../story/advice { advice_text, welcome }
 import ../story/captions
 import ../theater
 import ./scene { Scene }
@@ -17,7 +17,7 @@ pub view Stage() {
         if theater.has_the_floor and theater.shot is some(shot) {
           {captions.caption(shot.beat)}
         } else {
-          {advice(play.game)}
+          {advice_text(play.game)}
         }
       </p>
       if theater.is_playing { <Controls/> }

@@ -7,15 +7,17 @@ import ../rules/family { Bird }
 import ../rules/game { Game }
 import ../rules/skills { Skill }
 
+pub fn say_that_she_has_left(bird: Bird) {
+  toasts.show("{bird.label} has already left, in another tab.")
+}
+
 pub view Succession() {
   // The game as it was when the dialog opened, since another tab can move on meanwhile.
   var offered: Game? = none
 
   fn choose(gift: Skill) {
     game = @offered.take() else return
-    if not play.hand_on(game, gift) {
-      toasts.show("{game.bird().label} has already left, in another tab.")
-    }
+    if not play.hand_on(game, gift) { say_that_she_has_left(game.bird()) }
 
     // The button that opened the dialog has gone, so the focus can't go back to it.
     await next_draw()
