@@ -6,6 +6,24 @@ import ./rules/nest { Nest }
 
 with test_tabs
 
+test "the README's first season goes as it says" {
+  tab = open_tab("/")
+  for label in ["Pot 3: empty", "Plant Almond", "Pot 4: empty", "Plant Cotton"] { tab.click(label) }
+  expect tab.texts(css(".pot small"))[2..] == ["in 2 seasons", "in 2 seasons"]
+  expect tab.is_visible("At best, her cradle will hold 30 g.")
+  tab.click("Leave out cotton")
+  expect tab.is_visible("3 of 5 bundles out: 12 strands for the 6 stitches she’ll try.")
+  expect tab.is_visible("At best, her cradle will hold 38 g.")
+  expect tab.texts(css(".level")) == ["5", "5", "5"]
+  for skill in ["piercing", "threading", "tightening"] { tab.click("Practice {skill}") }
+  expect tab.texts(css(".level")) == ["13", "13", "13"]
+  for label in ["Let her sew a nest", "Skip"] { tab.click(label) }
+  expect tab.texts(css(".verdict")) == ["Abandoned"] and tab.texts(css(".gain"))[0] == "+4"
+  expect tab.has_text(css(".notes"), "noodle, 0 of 3")
+  tab.click("On to Summer, year 1")
+  expect tab.texts(css(".patch .ribbon")) == ["First try"]
+}
+
 test "the garden is drawn in its season, which is kept after a reload" {
   tab = open_tab("/")
   expect tab.count(css(".scene.spring .plant")) == 2
