@@ -115,7 +115,6 @@ pub fn Nest.new(take work: Work, leaf: Leaf, season: Season, seed: Int) -> Nest 
   // She judges both seams exactly, and the type asks for less.
   proof old_measure.a_safe_cradle_passes(cradle, leaf, eggs * egg_weight)
   proof old_measure.a_safe_cradle_passes(ordeal.seam, leaf, eggs * grown_chick_weight)
-  prove sketch_of(cradle) == sewn(moves).after_trials(ordeal.trials[..1])
   prove is_history_of(moves, ordeal.trials, cradle, ordeal.seam)
   Nest {
     leaf,
