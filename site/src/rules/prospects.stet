@@ -67,7 +67,7 @@ proof fn each_stitch_is_one_strand(seam: Seam, leaf: Leaf, count: Size) {
 }
 
 // This goes for any seam that's made of those strands, and has no more stitches that hold.
-pub proof fn no_seam_is_better(seam: Seam, fibers: [Fiber], leaf: Leaf, stitches: Size) {
+proof fn no_seam_is_better(seam: Seam, fibers: [Fiber], leaf: Leaf, stitches: Size) {
   require seam.holding() <= stitches
   require every fiber: Fiber {
     strands_in(sketch_of(seam)).count(strand => strand.fiber == fiber) <= fibers.count_of(fiber)
