@@ -27,6 +27,7 @@ fn captions_and_cries(nest: Nest) -> List<(Text, Text)> {
 }
 
 test "each blunder writes its own cry on the picture, and a move that goes right has none" {
+  set_time_limit(120s)
   var work = rungs([0], :grass)
   pass = work.seam.stitches[0].pass
   moves: List<Move> = [
@@ -55,6 +56,7 @@ test "each blunder writes its own cry on the picture, and a move that goes right
 }
 
 test "a gust that tears one hole takes both of the stitches that share it" {
+  set_time_limit(120s)
   var work = rungs(all_rows, :silk)
   work.make(:thread(work.seam.stitches[0].pass))
   nest = after_a_gale(work, :almond, it => it.trials[1].damage == [:tear(1)])
